@@ -1,0 +1,50 @@
+// The formats of a depth buffer, and how a depth from 0 to 1 is rounded into each.
+
+// A standard buffer has 0 at the near limit and 1 at the far one. Reverse Z swaps them.
+pub type Direction = standard | reverse_z
+
+pub type Encoding = int16 | int24 | float16 | float32
+
+pub table Format | label: Str     | encoding: Encoding | direction: Direction {
+  int16          | "int16"        | :int16             | :standard
+  int24          | "int24"        | :int24             | :standard
+  float16        | "float16"      | :float16           | :standard
+  float32        | "float32"      | :float32           | :standard
+  int16_revz     | "int16-revz"   | :int16             | :reverse_z
+  int24_revz     | "int24-revz"   | :int24             | :reverse_z
+  float16_revz   | "float16-revz" | :float16           | :reverse_z
+  float32_revz   | "float32-revz" | :float32           | :reverse_z
+}
+
+pub const format_count = 8
+pub const int16_top = 65_535.0
+pub const int24_top = 16_777_215.0
+
+// Returns the bits that the buffer holds for a depth. In every encoding, a greater depth never
+// gets a smaller number, so a depth test can compare them as integers.
+pub fn Encoding.store(self, depth: F32) -> u32 {
+  // Rounding can push a depth just outside 0 to 1, and a GPU clamps it too. -0 becomes 0.
+  clamped: F32 = if depth > 1.0 { 1.0 } else if depth > 0.0 { depth } else { 0.0 }
+  match self {
+    :int16 => nearest_step(clamped, int16_top)
+    :int24 => nearest_step(clamped, int24_top)
+    :float16 => clamped.half_bits()
+    :float32 => clamped.bits()
+  }
+}
+
+// The product is exact in an F64. In an F32 it would be rounded twice.
+fn nearest_step(depth: F32, top: F64) -> u32 {
+  step = (F64(depth) * top).round_half_even()
+  u32(step.to_int(0, u32.max_value()) else panic("a clamped depth has a step"))
+}
+
+// Returns the depth that stored bits stand for.
+pub fn Encoding.value(self, stored: u32) -> F64 {
+  match self {
+    :int16 => F64(stored) / int16_top
+    :int24 => F64(stored) / int24_top
+    :float16 => F32.from_half_bits(u16(stored))
+    :float32 => F32.from_bits(stored)
+  }
+}
