@@ -1,0 +1,117 @@
+// The plain pipeline, which takes one point at a time from the world to a stored depth. It works in
+// F32, as a GPU does.
+import vectors { vec3 }
+import ./camera { Axis, Lens, Vector, View }
+import ./depth { Direction, Format }
+import ./surfaces { Grid, Surfaces }
+
+// One pair of surfaces, as the camera sees it in one frame.
+pub data Shot { surfaces: Surfaces, grid: Grid, view: View, lens: Lens }
+
+pub type Place = in_view | too_near | too_far | off_screen
+
+// The steps of one point's journey that are the same for every depth format.
+pub data Journey {
+  world: vectors.Vec3<F32>,
+  view_x: F32,
+  view_y: F32,
+  distance: F32,
+  clip_x: F32,
+  clip_y: F32,
+  clip_w: F32,
+}
+
+fn measure(axis: Axis, point: vectors.Vec3<F32>) -> F32 {
+  axis.x * point.x + axis.y * point.y + axis.z * point.z + axis.offset
+}
+
+pub fn Journey.of(point: Vector, view: View, lens: Lens) -> Journey {
+  world = vec3(F32(point.x), F32(point.y), F32(point.z))
+  (view_x, view_y) = (measure(view.right, world), measure(view.up, world))
+  distance = measure(view.ahead, world)
+  (zoom_x, zoom_y) = lens.zoom()
+  Journey {
+    world,
+    view_x,
+    view_y,
+    distance,
+    clip_x: zoom_x * view_x,
+    clip_y: zoom_y * view_y,
+    clip_w: if lens.projection is :perspective(_) { distance } else { 1.0 },
+  }
+}
+
+// The limits are tested on the distance and not on clip z, so that the depth format and its
+// rounding have no say in what's visible. A point with a NaN in it is off the screen.
+pub fn Journey.place(self, lens: Lens) -> Place {
+  if @distance < lens.near { return :too_near }
+  if @distance > lens.far { return :too_far }
+  is_on_screen = @clip_x.abs() <= @clip_w and @clip_y.abs() <= @clip_w
+  if is_on_screen and not @distance.is_nan() { :in_view } else { :off_screen }
+}
+
+pub fn Journey.clip_z(self, lens: Lens, direction: Direction) -> F32 {
+  row = lens.depth_row(direction)
+  row.scale * @distance + row.offset
+}
+
+pub fn Journey.depth(self, lens: Lens, direction: Direction) -> F32 {
+  @clip_z(lens, direction) / @clip_w
+}
+
+pub fn Journey.stored(self, lens: Lens, format: Format) -> u32 {
+  format.encoding.store(@depth(lens, format.direction))
+}
+
+// Two points that compete for a pixel, one on each surface. `lead` is how much nearer the first
+// really is, along their line of sight.
+pub data Sample { first: Journey, second: Journey, lead: F64 }
+
+pub fn Shot.sample(self, column: Int, row_number: Int) -> Sample {
+  row = @surfaces.row(@grid, row_number)
+  point = row.point(column)
+  sight = if @lens.projection is :perspective(_) { point - @view.eye } else { @view.forward }
+  reach = @surfaces.reach(row, sight)
+  Sample {
+    first: Journey.of(point, @view, @lens),
+    second: Journey.of(point + sight.scale(reach), @view, @lens),
+    lead: reach * sight.length(),
+  }
+}
+
+pub table Outcome | label: Str {
+  correct         | "correct"
+  tied            | "tied"
+  reversed        | "reversed"
+  out_of_view     | "out of view"
+}
+
+// The depth test keeps the smaller depth, or with reverse Z the greater.
+pub fn depth_test(
+  first: u32,
+  second: u32,
+  direction: Direction,
+  is_first_in_front: Bool,
+) -> Outcome {
+  claim (result is :tied) == (first == second)
+  claim result is not :out_of_view
+
+  // A pair is only called correct if the surface in front would be drawn over the one behind.
+  spec front = if is_first_in_front { first } else { second }
+  spec back = if is_first_in_front { second } else { first }
+  claim (result is :correct) == if direction is :standard { front < back } else { front > back }
+
+  if first == second { return :tied }
+  is_first_drawn = (first < second) == (direction is :standard)
+  if is_first_drawn == is_first_in_front { :correct } else { :reversed }
+}
+
+pub fn Sample.is_in_view(self, lens: Lens) -> Bool {
+  @first.place(lens) is :in_view and @second.place(lens) is :in_view
+}
+
+pub fn Sample.outcome(self, lens: Lens, format: Format) -> Outcome {
+  if not @is_in_view(lens) { return :out_of_view }
+  (first, second) = (@first.stored(lens, format), @second.stored(lens, format))
+  depth_test(first, second, format.direction, @lead > 0.0)
+}

@@ -1,0 +1,29 @@
+// Shots for the tests of several modules.
+import vectors { vec3 }
+import ./camera { Lens, Vector, Waypoint }
+import ./journey { Shot }
+import ./surfaces { Grid, Surfaces }
+
+pub const lens = Lens { projection: :perspective(90.0), aspect: 1.0, near: 1.0, far: 1000.0 }
+
+// A 2 by 2 poster around the origin, which faces +z and has its wall `gap` behind it.
+pub fn poster(gap: F64, eye: Vector, grid: Grid = Grid { columns: 1, rows: 1 }) -> Shot {
+  surfaces = Surfaces.of(vec3(-1.0, -1.0, 0.0), vec3(2.0, 0.0, 0.0), vec3(0.0, 2.0, 0.0), gap, gap)
+    else panic("it has an area")
+  view = Waypoint { eye, target: vec3(0.0, 0.0, 0.0) }.view() else panic("the eye is elsewhere")
+  Shot { surfaces, grid, view, lens }
+}
+
+// A slanted poster that's so far from the origin that an F32 can't hold its gap. Most of it
+// is left of the eye while the camera looks right, so rounding x can move a point the wrong way.
+pub fn distant_poster(grid: Grid) -> Shot {
+  corner = vec3(9000.0, 0.0, 7000.0)
+  surfaces = Surfaces.of(corner, vec3(9.0, 0.0, 4.0), vec3(0.0, 6.0, 1.0), 0.0002, 0.0002)
+    else panic("it has an area")
+  view = Waypoint {
+    eye: corner + vec3(7.0, 2.0, 14.0),
+    target: corner + vec3(9.0, 3.0, 4.0),
+  }.view() else panic("the eye is elsewhere")
+
+  Shot { surfaces, grid, view, lens }
+}
