@@ -1,0 +1,58 @@
+// Counts of what happened to a set of sampled pairs.
+import ./depth { Format, format_count }
+import ./journey { Outcome }
+
+pub data Tally { correct: Size = 0, tied: Size = 0, reversed: Size = 0, out_of_view: Size = 0 }
+
+pub spec fn Tally.total(self) -> Int { @correct + @tied + @reversed + @out_of_view }
+
+pub fn Tally.flickering(self) -> Int { @tied + @reversed }
+
+pub fn Tally.in_view(self) -> Int { @correct + @tied + @reversed }
+
+pub fn Tally.record(edit self, outcome: Outcome) {
+  match outcome {
+    :correct => @correct += 1
+    :tied => @tied += 1
+    :reversed => @reversed += 1
+    :out_of_view => @out_of_view += 1
+  }
+}
+
+pub fn Tally.plus(self, other: Tally) -> Tally {
+  Tally {
+    correct: @correct + other.correct,
+    tied: @tied + other.tied,
+    reversed: @reversed + other.reversed,
+    out_of_view: @out_of_view + other.out_of_view,
+  }
+}
+
+pub data Survey {
+  tallies: [Tally; format_count] = [Tally {}; format_count],
+
+  // These two cover each point that's in view, whether or not its partner is.
+  visible_points: Size = 0,
+  nearest: F32 = F32.infinity(),
+}
+
+// Whether the four counts add up to `pairs`, in every format.
+pub spec fn Survey.accounts_for(self, pairs: Int) -> Bool {
+  every index in 0..format_count { @tallies[index].total() == pairs }
+}
+
+pub fn Survey.tally(self, format: Format) -> Tally { @tallies[Int(format)] }
+
+pub fn Survey.plus(self, other: Survey) -> Survey {
+  claim every index in 0..format_count {
+    result.tallies[index].total() == @tallies[index].total() + other.tallies[index].total()
+  }
+
+  var tallies = @tallies
+  for index in 0..format_count { tallies[index] = @tallies[index].plus(other.tallies[index]) }
+  Survey {
+    tallies,
+    visible_points: @visible_points + other.visible_points,
+    nearest: if other.nearest < @nearest { other.nearest } else { @nearest },
+  }
+}
