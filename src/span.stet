@@ -8,3 +8,8 @@ pub data Span { from: Index, to: Index } where from <= to
 pub fn Span.first(count: Index) -> Span { Span { from: 0, to: count } }
 
 pub fn Span.size(self) -> Index { @to - @from }
+
+pub fn Span.halves(self) -> (Span, Span) {
+  middle = @from + @size() / 2
+  (Span { from: @from, to: middle }, Span { from: middle, to: @to })
+}

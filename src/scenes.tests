@@ -1,0 +1,50 @@
+// Scenes for the tests of several modules.
+import random
+import ./scene { Scene }
+
+pub fn parsed(text: Str) -> Scene {
+  scene.parse(text) catch e { panic("{e.message}") }
+}
+
+// A poster that fills the picture from 2 away, and is then seen from 100 away.
+pub const poster = """
+  lens fov 90 aspect 1 near 0.01 far 1000
+  samples columns 4 rows 2 frames 2
+  camera eye 0 0 2 target 0 0 0
+  camera eye 0 0 100 target 0 0 0
+  pair poster corner -4 -1 0 across 8 0 0 along 0 2 0 gap 0.01
+  """
+
+fn any_vector(edit rng: random.Rng, size: F64, center: F64) -> Text {
+  List.filled_by(3, _ => "{center + (rng.float() - 0.5) * size}").join(" ")
+}
+
+// Random numbers would seldom put a surface in view, or make it flicker. These do both often.
+pub fn generated(seed: u32, max_columns: Int = 40) -> Scene {
+  var rng = random.new(seed)
+  size = F64(10.0).powi(rng.below(6) - 2)
+  center = size * [0.0, 3.0, 1e3, 1e4][rng.below(4)]
+  opening = if rng.below(4) == 0 { "height {size}" } else { "fov {20 + rng.below(150)}" }
+  near = size * [1e-6, 1e-3, 0.05, 0.6][rng.below(4)]
+  far = size * [1.2, 10.0, 1e6][rng.below(3)]
+  var text = "lens {opening} near {near} far {far}\n"
+  text.add(
+    "samples columns {1 + rng.below(max_columns)} rows {1 + rng.below(3)} frames {1 + rng.below(3)}\n"
+  )
+  for _ in 0..1 + rng.below(3) {
+    eye = any_vector(edit rng, size * 3.0, center)
+    text.add("camera eye {eye} target {any_vector(edit rng, size * 0.2, center)}\n")
+  }
+
+  for name in 0..1 + rng.below(2) {
+    // Reversals need a gap that's close to the rounding error of a coordinate.
+    error = (size + center) * 3e-8
+    gap = [0.0, error, -error, 0.3 * error, size * -1e-3, size * 0.3][rng.below(6)]
+    text.add("pair p{name} corner {any_vector(edit rng, size * 0.5, center)}")
+    text.add(" across {any_vector(edit rng, size * 2.0, 0.0)}")
+    text.add(" along {any_vector(edit rng, size * 2.0, 0.0)}")
+    text.add(" gap {gap} {gap * [1.0, 1.0, -2.0][rng.below(3)]}\n")
+  }
+
+  parsed(text)
+}

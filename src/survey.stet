@@ -1,0 +1,78 @@
+// Spreads the samples of a scene over the processor's cores, and adds up what they find.
+import parallel
+import ./plain
+import ./scene { Pair, Scene }
+import ./span { Span }
+import ./tally { Survey }
+
+// A region with no more pairs than this isn't worth sharing between cores.
+const job_size = 1 << 17
+
+// Some of one pair's samples, in some of the frames.
+pub data Region { frames: Span, rows: Span, columns: Span }
+
+pub fn Region.whole(scene: Scene) -> Region {
+  claim result.size() == scene.views.size * scene.grid.rows * scene.grid.columns
+
+  Region {
+    frames: Span.first(scene.views.size),
+    rows: Span.first(scene.grid.rows),
+    columns: Span.first(scene.grid.columns),
+  }
+}
+
+pub fn Region.size(self) -> Int { @frames.size() * (@rows.size() * @columns.size()) }
+
+// Cuts between frames if there are several, else between rows, and else between columns.
+pub fn Region.halves(self) -> (Region, Region) {
+  claim result.0.size() + result.1.size() == @size()
+
+  if @frames.size() > 1 {
+    (early, late) = @frames.halves()
+    (Region { ..self, frames: early }, Region { ..self, frames: late })
+  } else if @rows.size() > 1 {
+    (low, high) = @rows.halves()
+    (Region { ..self, rows: low }, Region { ..self, rows: high })
+  } else {
+    (left, right) = @columns.halves()
+    (Region { ..self, columns: left }, Region { ..self, columns: right })
+  }
+}
+
+fn on_one_core(scene: Scene, pair: Pair, region: Region) -> Survey {
+  claim result.accounts_for(region.size())
+
+  var found = Survey {}
+  for frame in region.frames.from..region.frames.to {
+    invariant found.accounts_for(
+      (frame - region.frames.from) * (region.rows.size() * region.columns.size())
+    )
+
+    found = found.plus(plain.survey(scene.shot(pair, frame), region.columns, region.rows))
+  }
+
+  found
+}
+
+pub fn of_region(scene: Scene, pair: Pair, region: Region, grain: Int = job_size) -> Survey {
+  require grain >= 1
+  claim result.accounts_for(region.size())
+
+  if region.size() <= grain { return on_one_core(scene, pair, region) }
+  (first, second) = region.halves()
+  halves = [first, second]
+  found = parallel.filled_by(2, half => of_region(scene, pair, halves[half], grain))
+  found[0].plus(found[1])
+}
+
+// Returns a survey for each pair of surfaces.
+pub fn of_scene(scene: Scene) -> List<Survey> {
+  // In every format, the four counts add up to the number of samples that the scene asks for.
+  claim result.size == scene.pairs.size
+  claim every found in result {
+    found.accounts_for(scene.views.size * scene.grid.rows * scene.grid.columns)
+  }
+
+  region = Region.whole(scene)
+  parallel.map(scene.pairs, pair => of_region(scene, pair, region))
+}

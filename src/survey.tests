@@ -1,0 +1,39 @@
+import ./depth { Format }
+import ./journey { Outcome, Sample }
+import ./scenes
+
+fn every_sample(scene: Scene, pair: Pair) -> List<Sample> {
+  (columns, rows) = (scene.grid.columns, scene.grid.rows)
+  List.filled_by(scene.views.size * rows * columns, index => {
+    scene.shot(pair, index / (rows * columns)).sample(index % columns, index / columns % rows)
+  })
+}
+
+test "however the work is cut up, each pair is counted once under its own outcome" (
+  seed: u32,
+  grain: u8,
+) {
+  scene = scenes.generated(seed)
+  found = of_region(scene, scene.pairs[0], Region.whole(scene), 1 + grain % 40)
+  samples = every_sample(scene, scene.pairs[0])
+  for format in Format.all {
+    outcomes = samples.map(sample => sample.outcome(scene.lens, format))
+    tally = found.tally(format)
+    expect [tally.correct, tally.tied, tally.reversed, tally.out_of_view][..]
+      == Outcome.all.map(wanted => outcomes.count(outcome => outcome == wanted))
+  }
+
+  distances = (samples.map(sample => sample.first) + samples.map(sample => sample.second))
+    .filter(point => point.place(scene.lens) is :in_view)
+    .map(point => point.distance)
+  expect found.visible_points == distances.size
+  expect found.nearest == (distances.min_by(distance => distance) else F32.infinity())
+}
+
+test "the generated scenes reach every outcome" {
+  tallies = List.filled_by(100, seed => of_scene(scenes.generated(u32(seed)))[0].tally(:int24))
+  expect tallies.count(tally => tally.correct > 0) >= 20
+  expect tallies.count(tally => tally.tied > 0) >= 20
+  expect tallies.count(tally => tally.reversed > 0) >= 3
+  expect tallies.count(tally => tally.out_of_view > 0) >= 20
+}
