@@ -1,5 +1,5 @@
-// Where a camera stands and what its lens does. Each matrix is worked out in F64 and rounded once
-// to F32, as a careful renderer does before it hands the matrix to a GPU.
+// Where a camera stands and what its lens does. The view and the projection are multiplied into one
+// matrix in F64, which is then rounded to F32, as a renderer does before it hands it to a GPU.
 import vectors { vec3 }
 import ./depth { Direction }
 
@@ -11,20 +11,18 @@ pub type Projection =
 
 pub data Lens { projection: Projection, aspect: F64, near: F32, far: F32 }
 
-// The row of the projection matrix that makes clip z, which is `scale * distance + offset`.
-pub data DepthRow { scale: F32, offset: F32 }
-
 // Returns the factors that turn a view's x and y into clip x and y.
-pub fn Lens.zoom(self) -> (F32, F32) {
+fn Lens.zoom(self) -> (F64, F64) {
   vertical = match @projection {
     :perspective(fov) => 1.0 / (fov.to_radians() / 2.0).tan()
     :orthographic(height) => 2.0 / height
   }
 
-  (F32(vertical / @aspect), F32(vertical))
+  (vertical / @aspect, vertical)
 }
 
-pub fn Lens.depth_row(self, direction: Direction) -> DepthRow {
+// Returns a scale and an offset, such that clip z is `scale * distance + offset`.
+pub fn Lens.depth_mapping(self, direction: Direction) -> (F64, F64) {
   (near, far) = (F64(@near), F64(@far))
   (scale, offset) = match (@projection, direction) {
     (:perspective(_), :standard) => (far, -far * near)
@@ -33,33 +31,51 @@ pub fn Lens.depth_row(self, direction: Direction) -> DepthRow {
     (:orthographic(_), :reverse_z) => (-1.0, far)
   }
 
-  DepthRow { scale: F32(scale / (far - near)), offset: F32(offset / (far - near)) }
+  (scale / (far - near), offset / (far - near))
 }
 
 // A stop on the camera's path.
 pub data Waypoint { eye: Vector, target: Vector }
 
-// A row of the view matrix.
-pub data Axis { x: F32, y: F32, z: F32, offset: F32 }
-
-// The camera in one frame. `ahead` gives a point's distance in front of it.
-pub data View { eye: Vector, forward: Vector, right: Axis, up: Axis, ahead: Axis }
-
-fn axis(direction: Vector, eye: Vector) -> Axis {
-  rounded = direction.to_f32()
-  Axis { x: rounded.x, y: rounded.y, z: rounded.z, offset: F32(-direction.dot(eye)) }
-}
+// The camera in one frame. Its three directions have a length of 1.
+pub data View { eye: Vector, forward: Vector, right: Vector, up: Vector }
 
 // Returns none if the eye is on its target. Up is +y, unless the camera looks straight along y.
 pub fn Waypoint.view(self) -> View? {
   forward = try (@target - @eye).normalize()
   right = forward.cross(vec3(0.0, 1.0, 0.0)).normalize() else vec3(1.0, 0.0, 0.0)
-  View {
-    eye: @eye,
-    forward,
-    right: axis(right, @eye),
-    up: axis(right.cross(forward), @eye),
-    ahead: axis(forward, @eye),
+  View { eye: @eye, forward, right, up: right.cross(forward) }
+}
+
+// A row of a matrix, which makes one number from a point in the world.
+pub data Axis { x: F32, y: F32, z: F32, offset: F32 }
+
+// The camera's transform. Clip w is the distance ahead of the eye, or 1 for an orthographic lens.
+// Only the two rows for clip z depend on the near and far limits.
+pub data Matrix { clip_x: Axis, clip_y: Axis, distance: Axis, standard_z: Axis, reverse_z: Axis }
+
+fn View.axis(self, direction: Vector, scale: F64, offset: F64 = 0.0) -> Axis {
+  Axis {
+    x: F32(direction.x * scale),
+    y: F32(direction.y * scale),
+    z: F32(direction.z * scale),
+    offset: F32(offset - direction.dot(@eye) * scale),
+  }
+}
+
+fn View.depth_axis(self, lens: Lens, direction: Direction) -> Axis {
+  (scale, offset) = lens.depth_mapping(direction)
+  @axis(@forward, scale, offset)
+}
+
+pub fn View.matrix(self, lens: Lens) -> Matrix {
+  (zoom_x, zoom_y) = lens.zoom()
+  Matrix {
+    clip_x: @axis(@right, zoom_x),
+    clip_y: @axis(@up, zoom_y),
+    distance: @axis(@forward, 1.0),
+    standard_z: @depth_axis(lens, :standard),
+    reverse_z: @depth_axis(lens, :reverse_z),
   }
 }
 

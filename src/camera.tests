@@ -4,16 +4,14 @@ fn from_z(z: F64) -> Waypoint {
 
 test "a camera on the z axis has x to its right and y above" {
   view = from_z(5.0).view() else panic("it has a direction")
-  expect view.right == Axis { x: 1.0, y: 0.0, z: 0.0, offset: 0.0 }
-  expect view.up == Axis { x: 0.0, y: 1.0, z: 0.0, offset: 0.0 }
-  expect view.ahead == Axis { x: 0.0, y: 0.0, z: -1.0, offset: 5.0 }
+  expect (view.right, view.up) == (vec3(1.0, 0.0, 0.0), vec3(0.0, 1.0, 0.0))
+  expect view.forward == vec3(0.0, 0.0, -1.0)
 }
 
 test "a camera can look straight down" {
   above = Waypoint { eye: vec3(0.0, 3.0, 0.0), target: vec3(0.0, 0.0, 0.0) }
   view = above.view() else panic("it has a direction")
-  expect view.up == Axis { x: 0.0, y: 0.0, z: -1.0, offset: 0.0 }
-  expect view.ahead == Axis { x: 0.0, y: -1.0, z: 0.0, offset: 3.0 }
+  expect (view.up, view.forward) == (vec3(0.0, 0.0, -1.0), vec3(0.0, -1.0, 0.0))
 }
 
 expect from_z(0.0).view() is none
@@ -25,14 +23,16 @@ test "frames are spread evenly over the legs of the path" {
   expect along_path(path[..1], each(0..3), 3) == path[0]
 }
 
-test "the limits map to 0 and 1, or to 1 and 0 with reverse Z" {
-  lens = Lens { projection: :perspective(90.0), aspect: 2.0, near: 1.0, far: 5.0 }
-  expect lens.zoom() == (0.5, 1.0)
-  expect lens.depth_row(:standard) == DepthRow { scale: 1.25, offset: -1.25 }
-  expect lens.depth_row(:reverse_z) == DepthRow { scale: -0.25, offset: 1.25 }
+fn along_z(z: F32, offset: F32) -> Axis { Axis { x: 0.0, y: 0.0, z, offset } }
 
-  flat = Lens { ..lens, projection: :orthographic(8.0) }
-  expect flat.zoom() == (0.125, 0.25)
-  expect flat.depth_row(:standard) == DepthRow { scale: 0.25, offset: -0.25 }
-  expect flat.depth_row(:reverse_z) == DepthRow { scale: -0.25, offset: 1.25 }
+test "the limits map to 0 and 1, or to 1 and 0 with reverse Z" {
+  view = from_z(5.0).view() else panic("it has a direction")
+  lens = Lens { projection: :perspective(90.0), aspect: 2.0, near: 1.0, far: 5.0 }
+  deep = view.matrix(lens)
+  expect (deep.clip_x.x, deep.clip_y.y, deep.distance) == (0.5, 1.0, along_z(-1.0, 5.0))
+  expect (deep.standard_z, deep.reverse_z) == (along_z(-1.25, 5.0), along_z(0.25, 0.0))
+
+  flat = view.matrix(Lens { ..lens, projection: :orthographic(8.0) })
+  expect (flat.clip_x.x, flat.clip_y.y) == (0.125, 0.25)
+  expect (flat.standard_z, flat.reverse_z) == (along_z(-0.25, 1.0), along_z(0.25, 0.0))
 }

@@ -1,43 +1,51 @@
 // The plain pipeline, which takes one point at a time from the world to a stored depth. It works in
 // F32, as a GPU does.
 import vectors { vec3 }
-import ./camera { Axis, Lens, Vector, View }
+import ./camera { Axis, Lens, Matrix, Vector, View }
 import ./depth { Direction, Format }
 import ./surfaces { Grid, Surfaces }
 
 // One pair of surfaces, as the camera sees it in one frame.
-pub data Shot { surfaces: Surfaces, grid: Grid, view: View, lens: Lens }
+pub type Shot {
+  pub readonly surfaces: Surfaces,
+  pub readonly grid: Grid,
+  pub readonly view: View,
+  pub readonly lens: Lens,
+  pub readonly matrix: Matrix,
+}
+
+pub fn Shot.new(surfaces: Surfaces, grid: Grid, view: View, lens: Lens) -> Shot {
+  Shot { surfaces, grid, view, lens, matrix: view.matrix(lens) }
+}
 
 pub type Place = in_view | too_near | too_far | off_screen
 
-// The steps of one point's journey that are the same for every depth format.
+// One point, before and after the camera's transform.
 pub data Journey {
   world: vectors.Vec3<F32>,
-  view_x: F32,
-  view_y: F32,
   distance: F32,
   clip_x: F32,
   clip_y: F32,
   clip_w: F32,
+  standard_z: F32,
+  reverse_z: F32,
 }
 
 fn measure(axis: Axis, point: vectors.Vec3<F32>) -> F32 {
   axis.x * point.x + axis.y * point.y + axis.z * point.z + axis.offset
 }
 
-pub fn Journey.of(point: Vector, view: View, lens: Lens) -> Journey {
+pub fn Journey.of(point: Vector, matrix: Matrix, lens: Lens) -> Journey {
   world = vec3(F32(point.x), F32(point.y), F32(point.z))
-  (view_x, view_y) = (measure(view.right, world), measure(view.up, world))
-  distance = measure(view.ahead, world)
-  (zoom_x, zoom_y) = lens.zoom()
+  distance = measure(matrix.distance, world)
   Journey {
     world,
-    view_x,
-    view_y,
     distance,
-    clip_x: zoom_x * view_x,
-    clip_y: zoom_y * view_y,
+    clip_x: measure(matrix.clip_x, world),
+    clip_y: measure(matrix.clip_y, world),
     clip_w: if lens.projection is :perspective(_) { distance } else { 1.0 },
+    standard_z: measure(matrix.standard_z, world),
+    reverse_z: measure(matrix.reverse_z, world),
   }
 }
 
@@ -50,17 +58,14 @@ pub fn Journey.place(self, lens: Lens) -> Place {
   if is_on_screen and not @distance.is_nan() { :in_view } else { :off_screen }
 }
 
-pub fn Journey.clip_z(self, lens: Lens, direction: Direction) -> F32 {
-  row = lens.depth_row(direction)
-  row.scale * @distance + row.offset
+pub fn Journey.clip_z(self, direction: Direction) -> F32 {
+  if direction is :standard { @standard_z } else { @reverse_z }
 }
 
-pub fn Journey.depth(self, lens: Lens, direction: Direction) -> F32 {
-  @clip_z(lens, direction) / @clip_w
-}
+pub fn Journey.depth(self, direction: Direction) -> F32 { @clip_z(direction) / @clip_w }
 
-pub fn Journey.stored(self, lens: Lens, format: Format) -> u32 {
-  format.encoding.store(@depth(lens, format.direction))
+pub fn Journey.stored(self, format: Format) -> u32 {
+  format.encoding.store(@depth(format.direction))
 }
 
 // Two points that compete for a pixel, one on each surface. `lead` is how much nearer the first
@@ -73,8 +78,8 @@ pub fn Shot.sample(self, column: Int, row_number: Int) -> Sample {
   sight = if @lens.projection is :perspective(_) { point - @view.eye } else { @view.forward }
   reach = @surfaces.reach(row, sight)
   Sample {
-    first: Journey.of(point, @view, @lens),
-    second: Journey.of(point + sight.scale(reach), @view, @lens),
+    first: Journey.of(point, @matrix, @lens),
+    second: Journey.of(point + sight.scale(reach), @matrix, @lens),
     lead: reach * sight.length(),
   }
 }
@@ -112,6 +117,6 @@ pub fn Sample.is_in_view(self, lens: Lens) -> Bool {
 
 pub fn Sample.outcome(self, lens: Lens, format: Format) -> Outcome {
   if not @is_in_view(lens) { return :out_of_view }
-  (first, second) = (@first.stored(lens, format), @second.stored(lens, format))
+  (first, second) = (@first.stored(format), @second.stored(format))
   depth_test(first, second, format.direction, @lead > 0.0)
 }

@@ -1,4 +1,4 @@
-import ./shots { distant_poster, lens, poster }
+import ./shots { distant_poster, lens, poster, through }
 
 fn outcome(shot: Shot, format: Format) -> Outcome { shot.sample(0, 0).outcome(shot.lens, format) }
 
@@ -6,16 +6,16 @@ fn on_axis(z: F64) -> Vector { vec3(0.0, 0.0, z) }
 
 test "a journey that was worked out by hand" {
   short = Lens { ..lens, aspect: 2.0, far: 5.0 }
-  journey = Journey.of(vec3(1.0, -0.5, 2.0), poster(1.0, on_axis(4.0)).view, short)
-  expect (journey.view_x, journey.view_y, journey.distance) == (1.0, -0.5, 2.0)
+  journey = Journey.of(vec3(1.0, -0.5, 2.0), poster(1.0, on_axis(4.0)).view.matrix(short), short)
+  expect journey.distance == 2.0
   expect (journey.clip_x, journey.clip_y, journey.clip_w) == (0.5, -0.5, 2.0)
-  expect journey.depth(short, :standard) == 0.625
-  expect journey.depth(short, :reverse_z) == 0.375
-  expect journey.stored(short, :int16) == 40_959  // 0.625 × 65,535 is 40,959.375.
+  expect journey.depth(:standard) == 0.625
+  expect journey.depth(:reverse_z) == 0.375
+  expect journey.stored(:int16) == 40_959  // 0.625 × 65,535 is 40,959.375.
 }
 
 test "the limits and the picture's edges are in view" {
-  view = poster(1.0, on_axis(4.0)).view
+  matrix = poster(1.0, on_axis(4.0)).matrix
   (point, place) = each(
     (on_axis(3.0), Place.in_view),
     (on_axis(3.001), Place.too_near),
@@ -27,7 +27,7 @@ test "the limits and the picture's edges are in view" {
     (vec3(0.0, -4.001, 0.0), Place.off_screen),
     (on_axis(F64.nan()), Place.off_screen),
   )
-  expect Journey.of(point, view, lens).place(lens) == place
+  expect Journey.of(point, matrix, lens).place(lens) == place
 }
 
 test "a wide gap is correct from either side, and no gap is tied" {
@@ -60,7 +60,7 @@ test "ties begin where the textbook says" {
 test "an orthographic lens has the same steps at every distance" {
   flat = Lens { ..lens, projection: :orthographic(4.0) }
   eye = on_axis(each(2.0, 30.0, 900.0))
-  expect outcome(Shot { ..poster(1.05 * 999.0 / 65_535.0, eye), lens: flat }, :int16) == :correct
+  expect outcome(through(flat, poster(1.05 * 999.0 / 65_535.0, eye)), :int16) == :correct
 }
 
 test "far from the origin, rounding to F32 reverses pairs even in the best format" {

@@ -42,6 +42,6 @@ pub fn survey(shot: Shot, columns: Span, rows: Span) -> Survey {
 pub fn stored_depths(shot: Shot, columns: Span, row: Int, format: Format) -> List<(u32, u32)> {
   List.filled_by(columns.size(), offset => {
     sample = shot.sample(columns.from + offset, row)
-    (sample.first.stored(shot.lens, format), sample.second.stored(shot.lens, format))
+    (sample.first.stored(format), sample.second.stored(format))
   })
 }

@@ -1,5 +1,5 @@
 import vectors { vec3 }
-import ./shots { lens, poster }
+import ./shots { lens, poster, through }
 import ./surfaces { Grid }
 import ./tally { Tally }
 
@@ -9,11 +9,8 @@ fn whole(shot: Shot) -> Survey { survey(shot, Span.first(10), Span.first(10)) }
 
 test "samples beyond the picture's edges are out of view" {
   // The picture is 1.2 wide and high, so it holds the middle 6 by 6 samples.
-  shot = Shot {
-    ..poster(0.5, vec3(0.0, 0.0, 2.0), grid),
-    lens: Lens { ..lens, projection: :orthographic(1.2) },
-  }
-
+  flat = Lens { ..lens, projection: :orthographic(1.2) }
+  shot = through(flat, poster(0.5, vec3(0.0, 0.0, 2.0), grid))
   found = whole(shot)
   expect found.tally(each(Format.all)) == Tally { correct: 36, out_of_view: 64 }
   expect (found.visible_points, found.nearest) == (72, 2.0)

@@ -17,7 +17,7 @@ pub data Scene { lens: Lens, grid: Grid, views: List<View>, pairs: List<Pair> }
 pub data Mistake { message: Text }
 
 pub fn Scene.shot(self, pair: Pair, frame: Int) -> Shot {
-  Shot { surfaces: pair.surfaces, grid: @grid, view: @views[frame], lens: @lens }
+  Shot(pair.surfaces, @grid, @views[frame], @lens)
 }
 
 pub fn Scene.with_near(self, near: F32) -> Scene { Scene { ..self, lens: Lens { ..@lens, near } } }

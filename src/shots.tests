@@ -11,11 +11,10 @@ pub fn poster(gap: F64, eye: Vector, grid: Grid = Grid { columns: 1, rows: 1 }) 
   surfaces = Surfaces.of(vec3(-1.0, -1.0, 0.0), vec3(2.0, 0.0, 0.0), vec3(0.0, 2.0, 0.0), gap, gap)
     else panic("it has an area")
   view = Waypoint { eye, target: vec3(0.0, 0.0, 0.0) }.view() else panic("the eye is elsewhere")
-  Shot { surfaces, grid, view, lens }
+  Shot(surfaces, grid, view, lens)
 }
 
-// A slanted poster that's so far from the origin that an F32 can't hold its gap. Most of it
-// is left of the eye while the camera looks right, so rounding x can move a point the wrong way.
+// A slanted poster that's so far from the origin that an F32 can't hold its gap.
 pub fn distant_poster(grid: Grid) -> Shot {
   corner = vec3(9000.0, 0.0, 7000.0)
   surfaces = Surfaces.of(corner, vec3(9.0, 0.0, 4.0), vec3(0.0, 6.0, 1.0), 0.0002, 0.0002)
@@ -25,5 +24,7 @@ pub fn distant_poster(grid: Grid) -> Shot {
     target: corner + vec3(9.0, 3.0, 4.0),
   }.view() else panic("the eye is elsewhere")
 
-  Shot { surfaces, grid, view, lens }
+  Shot(surfaces, grid, view, lens)
 }
+
+pub fn through(other: Lens, shot: Shot) -> Shot { Shot(shot.surfaces, shot.grid, shot.view, other) }

@@ -30,10 +30,10 @@ test "however the work is cut up, each pair is counted once under its own outcom
   expect found.nearest == (distances.min_by(distance => distance) else F32.infinity())
 }
 
-test "the generated scenes reach every outcome" {
+test "the generated scenes have plenty of every outcome" {
   tallies = List.filled_by(100, seed => of_scene(scenes.generated(u32(seed)))[0].tally(:int24))
   expect tallies.count(tally => tally.correct > 0) >= 20
   expect tallies.count(tally => tally.tied > 0) >= 20
-  expect tallies.count(tally => tally.reversed > 0) >= 3
+  expect tallies.count(tally => tally.reversed > 0) >= 15
   expect tallies.count(tally => tally.out_of_view > 0) >= 20
 }
