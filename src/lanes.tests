@@ -1,0 +1,21 @@
+// Tries the F32s on both sides of a depth.
+fn expect_agreement_around(encoding: Encoding, bits: u32) {
+  var depths = [F32(0); width], clamped = [F32(0); width]
+  for k in 0..width {
+    depths[k] = F32.from_bits((bits -% 16) +% u32(k))
+    clamped[k] = clamp(depths[k])
+  }
+
+  expect store(encoding, clamped)[..] == depths.map(depth => encoding.store(depth))
+}
+
+test "the ends of each range, and what lies beyond them" {
+  edge: F32 = each(0.0, smallest_normal_half, 0.5, 1.0, -1.0, F32.infinity())
+  expect_agreement_around(each(Encoding.all), edge.bits())
+}
+
+test "halfway between two stored values" (encoding: Encoding, position: u32) {
+  stored = position % encoding.store(1.0)
+  halfway = (encoding.value(stored) + encoding.value(stored + 1)) / 2.0
+  expect_agreement_around(encoding, F32(halfway).bits())
+}
