@@ -52,10 +52,15 @@ pub fn Journey.of(point: Vector, matrix: Matrix, lens: Lens) -> Journey {
 // The limits are tested on the distance and not on clip z, so that the depth format and its
 // rounding have no say in what's visible. A point with a NaN in it is off the screen.
 pub fn Journey.place(self, lens: Lens) -> Place {
-  if @distance < lens.near { return :too_near }
-  if @distance > lens.far { return :too_far }
   is_on_screen = @clip_x.abs() <= @clip_w and @clip_y.abs() <= @clip_w
-  if is_on_screen and not @distance.is_nan() { :in_view } else { :off_screen }
+  if is_on_screen and lens.near <= @distance <= lens.far { return :in_view }
+  if @distance < lens.near {
+    :too_near
+  } else if @distance > lens.far {
+    :too_far
+  } else {
+    :off_screen
+  }
 }
 
 pub fn Journey.clip_z(self, direction: Direction) -> F32 {
@@ -68,9 +73,12 @@ pub fn Journey.stored(self, format: Format) -> u32 {
   format.encoding.store(@depth(format.direction))
 }
 
-// Two points that compete for a pixel, one on each surface. `lead` is how much nearer the first
-// really is, along their line of sight.
-pub data Sample { first: Journey, second: Journey, lead: F64 }
+// Two points that compete for a pixel, one on each surface. The second is `reach` times `sight`
+// beyond the first, so the first is really in front if `reach` is positive.
+pub data Sample { first: Journey, second: Journey, sight: Vector, reach: F64 }
+
+// Returns how much nearer the first point really is, along the line of sight.
+pub fn Sample.lead(self) -> F64 { @reach * @sight.length() }
 
 pub fn Shot.sample(self, column: Int, row_number: Int) -> Sample {
   row = @surfaces.row(@grid, row_number)
@@ -80,7 +88,8 @@ pub fn Shot.sample(self, column: Int, row_number: Int) -> Sample {
   Sample {
     first: Journey.of(point, @matrix, @lens),
     second: Journey.of(point + sight.scale(reach), @matrix, @lens),
-    lead: reach * sight.length(),
+    sight,
+    reach,
   }
 }
 
@@ -118,5 +127,5 @@ pub fn Sample.is_in_view(self, lens: Lens) -> Bool {
 pub fn Sample.outcome(self, lens: Lens, format: Format) -> Outcome {
   if not @is_in_view(lens) { return :out_of_view }
   (first, second) = (@first.stored(format), @second.stored(format))
-  depth_test(first, second, format.direction, @lead > 0.0)
+  depth_test(first, second, format.direction, @reach > 0.0)
 }

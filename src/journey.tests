@@ -45,7 +45,7 @@ test "both points land on the same pixel, even at a grazing angle" {
   (first, second) = (sample.first, sample.second)
   expect (first.clip_x / first.clip_w).is_near(second.clip_x / second.clip_w, 1e-6)
   expect (first.clip_y / first.clip_w).is_near(second.clip_y / second.clip_w, 1e-6)
-  expect sample.lead.is_near(0.108, 0.001)
+  expect sample.lead().is_near(0.108, 0.001)
 }
 
 // The textbook says that a step of an n-bit buffer at distance d is about d² / (near × 2ⁿ) deep.

@@ -1,9 +1,9 @@
 // Spreads the samples of a scene over the processor's cores, and adds up what they find.
 import parallel
-import ./plain
 import ./scene { Pair, Scene }
 import ./span { Span }
 import ./tally { Survey }
+import ./vector
 
 // A region with no more pairs than this isn't worth sharing between cores.
 const job_size = 1 << 17
@@ -48,7 +48,7 @@ fn on_one_core(scene: Scene, pair: Pair, region: Region) -> Survey {
       (frame - region.frames.from) * (region.rows.size() * region.columns.size())
     )
 
-    found = found.plus(plain.survey(scene.shot(pair, frame), region.columns, region.rows))
+    found = found.plus(vector.survey(scene.shot(pair, frame), region.columns, region.rows))
   }
 
   found

@@ -1,0 +1,36 @@
+import vectors { vec3 }
+import ./camera { Lens }
+import ./scenes
+import ./shots
+import ./surfaces { Grid }
+
+fn expect_agreement(shot: Shot, from: Int) {
+  columns = Span { from, to: shot.grid.columns }
+  rows = Span.first(shot.grid.rows)
+  expect survey(shot, columns, rows) == plain.survey(shot, columns, rows)
+  for format in Format.all {
+    expect stored_depths(shot, columns, 0, format) == plain.stored_depths(shot, columns, 0, format)
+  }
+}
+
+test "generated scenes" (seed: u32, from: u8) {
+  scene = scenes.generated(seed, max_columns: 70)
+  expect_agreement(scene.shot(scene.pairs[0], 0), Int(from) % scene.grid.columns)
+}
+
+test "rows that end before, at and after the end of a block" {
+  expect_agreement(shots.distant_poster(Grid { columns: each(1, 31, 32, 33, 64, 65), rows: 2 }), 0)
+}
+
+test "edge on, from behind, on the limits and with the eye in the surface" {
+  eye = each(
+    vec3(3.0, 0.0, 0.0),
+    vec3(0.0, 0.0, -3.0),
+    vec3(0.0, 0.0, 1.0),
+    vec3(0.0, 0.0, 1000.0),
+    vec3(0.25, 0.0, 0.0),
+  )
+  shot = shots.poster(each(0.0, 0.01, -1.0), eye, Grid { columns: 4, rows: 1 })
+  lens = each(shots.lens, Lens { ..shots.lens, projection: :orthographic(1.5) })
+  expect_agreement(shots.through(lens, shot), 0)
+}
