@@ -2,6 +2,7 @@
 import cli
 import io
 import system
+import ./compare
 import ./report
 import ./scene { Mistake, Scene }
 import ./survey
@@ -13,7 +14,8 @@ data Options {
 }
 
 type Command =
-  | report(scene: cli.File)  // count the correct, tied and reversed pairs in each depth format
+  | report(scene: cli.File)   // count the correct, tied and reversed pairs in each depth format
+  | compare(scene: cli.File)  // time the SIMD and plain versions, and compare their stored depths
 
 Options is cli.Cli { command as "COMMAND" }
 
@@ -24,11 +26,17 @@ fn load(file: cli.File, near: F32?) -> Scene {
   loaded.with_near(limit)
 }
 
-fn run(options: Options) -> Text {
+data Output { text: Text, exit_code: u8 = 0 }
+
+fn run(options: Options) -> Output {
   match options.command {
     :report(file) => {
       loaded = load(file, options.near)
-      report.text(loaded, survey.of_scene(loaded))
+      Output { text: report.text(loaded, survey.of_scene(loaded)) }
+    }
+    :compare(file) => {
+      comparison = compare.run(load(file, options.near))
+      Output { text: comparison.text, exit_code: if comparison.agrees { 0 } else { 1 } }
     }
   }
 }
@@ -46,6 +54,6 @@ fn main() -> u8 {
     }
   }
 
-  io.with_stdout(add => add(output)) catch e { return complain(3, "output was lost: {e}") }
-  0
+  io.with_stdout(add => add(output.text)) catch e { return complain(3, "output was lost: {e}") }
+  output.exit_code
 }

@@ -49,3 +49,15 @@ test "a scene that can't be used" with scenarios {
     expect run_command("report bad") == refused("line 2: fov must be less than 180 degrees")
   })
 }
+
+test "compare looks at both points of each pair, in each format" with scenarios {
+  with_tool(() => {
+    expect run_command("compare poster") == printed("""
+      plain time                 0.0 ms
+      SIMD time                  0.0 ms
+      stored depths that agree      256
+      stored depths that differ       0
+      counts                      agree
+      """)
+  })
+}

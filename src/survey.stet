@@ -1,5 +1,6 @@
 // Spreads the samples of a scene over the processor's cores, and adds up what they find.
 import parallel
+import ./plain
 import ./scene { Pair, Scene }
 import ./span { Span }
 import ./tally { Survey }
@@ -7,6 +8,8 @@ import ./vector
 
 // A region with no more pairs than this isn't worth sharing between cores.
 const job_size = 1 << 17
+
+pub type Engine = vector | plain
 
 // Some of one pair's samples, in some of the frames.
 pub data Region { frames: Span, rows: Span, columns: Span }
@@ -39,7 +42,7 @@ pub fn Region.halves(self) -> (Region, Region) {
   }
 }
 
-fn on_one_core(scene: Scene, pair: Pair, region: Region) -> Survey {
+fn on_one_core(scene: Scene, pair: Pair, region: Region, engine: Engine) -> Survey {
   claim result.accounts_for(region.size())
 
   var found = Survey {}
@@ -48,25 +51,35 @@ fn on_one_core(scene: Scene, pair: Pair, region: Region) -> Survey {
       (frame - region.frames.from) * (region.rows.size() * region.columns.size())
     )
 
-    found = found.plus(vector.survey(scene.shot(pair, frame), region.columns, region.rows))
+    shot = scene.shot(pair, frame)
+    found = found.plus(match engine {
+      :vector => vector.survey(shot, region.columns, region.rows)
+      :plain => plain.survey(shot, region.columns, region.rows)
+    })
   }
 
   found
 }
 
-pub fn of_region(scene: Scene, pair: Pair, region: Region, grain: Int = job_size) -> Survey {
+pub fn of_region(
+  scene: Scene,
+  pair: Pair,
+  region: Region,
+  engine: Engine = :vector,
+  grain: Int = job_size,
+) -> Survey {
   require grain >= 1
   claim result.accounts_for(region.size())
 
-  if region.size() <= grain { return on_one_core(scene, pair, region) }
+  if region.size() <= grain { return on_one_core(scene, pair, region, engine) }
   (first, second) = region.halves()
   halves = [first, second]
-  found = parallel.filled_by(2, half => of_region(scene, pair, halves[half], grain))
+  found = parallel.filled_by(2, half => of_region(scene, pair, halves[half], engine, grain))
   found[0].plus(found[1])
 }
 
 // Returns a survey for each pair of surfaces.
-pub fn of_scene(scene: Scene) -> List<Survey> {
+pub fn of_scene(scene: Scene, engine: Engine = :vector) -> List<Survey> {
   // In every format, the four counts add up to the number of samples that the scene asks for.
   claim result.size == scene.pairs.size
   claim every found in result {
@@ -74,5 +87,5 @@ pub fn of_scene(scene: Scene) -> List<Survey> {
   }
 
   region = Region.whole(scene)
-  parallel.map(scene.pairs, pair => of_region(scene, pair, region))
+  parallel.map(scene.pairs, pair => of_region(scene, pair, region, engine))
 }

@@ -11,10 +11,11 @@ fn every_sample(scene: Scene, pair: Pair) -> List<Sample> {
 
 test "however the work is cut up, each pair is counted once under its own outcome" (
   seed: u32,
+  engine: Engine,
   grain: u8,
 ) {
   scene = scenes.generated(seed)
-  found = of_region(scene, scene.pairs[0], Region.whole(scene), 1 + grain % 40)
+  found = of_region(scene, scene.pairs[0], Region.whole(scene), engine, 1 + grain % 40)
   samples = every_sample(scene, scene.pairs[0])
   for format in Format.all {
     outcomes = samples.map(sample => sample.outcome(scene.lens, format))
