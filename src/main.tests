@@ -61,3 +61,28 @@ test "compare looks at both points of each pair, in each format" with scenarios 
       """)
   })
 }
+
+test "map" with scenarios {
+  with_tool(() => {
+    expect run_command("map poster") == printed("""
+      poster in int24
+
+      Along the path, from frame 0 to frame 1:
+      tied      |.#|
+      reversed  |..|
+
+      Frame 1 has 8 tied and 0 reversed, of 8 in view:
+      tied    reversed
+      |####|  |....|
+      |####|  |....|
+      Trace a tie:      --pair poster --frame 1 --column 0 --row 0 --format int24
+
+      {flicker_map.legend}
+      """)
+    expect run_command("map poster --pair poster --frame 0 --format float32-revz").stdout
+      .contains("of 4 in view:\ntied    reversed\n| .. |  | .. |\n| .. |  | .. |\n\n")
+    expect run_command("map poster --frame 2") == refused("--frame must be from 0 to 1")
+    expect run_command("map poster --pair x")
+      == refused("no pair is named 'x' (the scene has poster)")
+  })
+}

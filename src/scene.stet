@@ -20,6 +20,13 @@ pub fn Scene.shot(self, pair: Pair, frame: Int) -> Shot {
   Shot(pair.surfaces, @grid, @views[frame], @lens)
 }
 
+pub fn Scene.pair_named(self, name: Str) -> Pair {
+  @pairs.first_where(pair => pair.name == name) else {
+    names = @pairs.map(pair => pair.name).join(", ")
+    fail Mistake { message: "no pair is named '{name}' (the scene has {names})" }
+  }
+}
+
 pub fn Scene.with_near(self, near: F32) -> Scene { Scene { ..self, lens: Lens { ..@lens, near } } }
 
 pub fn check_limits(near: F32, far: F32) {

@@ -1,4 +1,4 @@
-import ./surfaces { max_count }
+import ./surfaces { Count, max_count }
 
 pub type Index = Int where 0 <= it <= max_count
 
@@ -12,4 +12,22 @@ pub fn Span.size(self) -> Index { @to - @from }
 pub fn Span.halves(self) -> (Span, Span) {
   middle = @from + @size() / 2
   (Span { from: @from, to: middle }, Span { from: middle, to: @to })
+}
+
+// Cuts the span into `most` nearly equal parts, or into single items if it has fewer than that.
+pub fn Span.parts(self, most: Count) -> List<Span> {
+  count = min(most, @size())
+  List.filled_by(count, part => {
+    Span { from: @from + part * @size() / count, to: @from + (part + 1) * @size() / count }
+  })
+}
+
+test "parts cover a span with no gap, overlap or empty part" (whole: Span, most: u8) {
+  var next = whole.from
+  for part in whole.parts(Int(most) + 1) {
+    expect part.from == next and part.size() > 0
+    next = part.to
+  }
+
+  expect next == whole.to
 }
