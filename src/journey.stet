@@ -73,9 +73,9 @@ pub fn Journey.stored(self, format: Format) -> u32 {
   format.encoding.store(@depth(format.direction))
 }
 
-// Two points that compete for a pixel, one on each surface. The second is `reach` times `sight`
-// beyond the first, so the first is really in front if `reach` is positive.
-pub data Sample { first: Journey, second: Journey, sight: Vector, reach: F64 }
+// Two points that compete for a pixel, one on each surface. The first is really at `point`, and
+// the second is `reach` times `sight` beyond it. So the first is in front if `reach` is positive.
+pub data Sample { first: Journey, second: Journey, point: Vector, sight: Vector, reach: F64 }
 
 // Returns how much nearer the first point really is, along the line of sight.
 pub fn Sample.lead(self) -> F64 { @reach * @sight.length() }
@@ -88,6 +88,7 @@ pub fn Shot.sample(self, column: Int, row_number: Int) -> Sample {
   Sample {
     first: Journey.of(point, @matrix, @lens),
     second: Journey.of(point + sight.scale(reach), @matrix, @lens),
+    point,
     sight,
     reach,
   }

@@ -7,6 +7,7 @@ import ./depth { Format }
 import ./flicker_map { Subject }
 import ./report
 import ./scene { Mistake, Pair, Scene }
+import ./story
 import ./survey
 
 // Shows where nearly touching surfaces will flicker.
@@ -18,6 +19,7 @@ data Options {
 type Command =
   | report(scene: cli.File)  // count the correct, tied and reversed pairs in each depth format
   | map(scene: cli.File, MapOptions)  // draw where the ties and reversals are
+  | trace(scene: cli.File, TraceOptions)  // print one sample's journey, step by step
   | compare(scene: cli.File)  // time the SIMD and plain versions, and compare their stored depths
 
 data MapOptions {
@@ -26,8 +28,17 @@ data MapOptions {
   frame: Int?,              // draw this frame, counting from 0, and not the worst
 }
 
+data TraceOptions {
+  format: Format = :int24,  // the depth format
+  pair: Text?,              // the pair of surfaces (the first by default)
+  frame: Int = 0,           // the frame, counting from 0
+  column: Int?,             // the sample's column, counting from 0 (the middle by default)
+  row: Int?,                // the sample's row, counting from 0 (the middle by default)
+}
+
 Options is cli.Cli { command as "COMMAND" }
 MapOptions is cli.Cli { format as "--format", pair as "--pair NAME" }
+TraceOptions is cli.Cli { format as "--format", pair as "--pair NAME" }
 
 fn load(file: cli.File, near: F32?) -> Scene {
   loaded = scene.parse(io.read_text(file.path()))
@@ -55,6 +66,18 @@ fn draw_maps(loaded: Scene, options: MapOptions) -> Text {
   "{maps.join("\n")}\n{flicker_map.legend}\n"
 }
 
+fn trace_sample(loaded: Scene, options: TraceOptions) -> Text {
+  pair = if options.pair is some(name) { loaded.pair_named(name) } else { loaded.pairs[0] }
+  column = options.column else (loaded.grid.columns / 2)
+  row = options.row else (loaded.grid.rows / 2)
+  check_index("--frame", options.frame, loaded.views.size)
+  check_index("--column", column, loaded.grid.columns)
+  check_index("--row", row, loaded.grid.rows)
+
+  steps = story.tell(loaded.shot(pair, options.frame), column, row, options.format)
+  "{pair.name}, frame {options.frame}, column {column}, row {row}\n{steps}"
+}
+
 data Output { text: Text, exit_code: u8 = 0 }
 
 fn run(options: Options) -> Output {
@@ -64,6 +87,7 @@ fn run(options: Options) -> Output {
       Output { text: report.text(loaded, survey.of_scene(loaded)) }
     }
     :map(file, chosen) => Output { text: draw_maps(load(file, options.near), chosen) }
+    :trace(file, chosen) => Output { text: trace_sample(load(file, options.near), chosen) }
     :compare(file) => {
       comparison = compare.run(load(file, options.near))
       Output { text: comparison.text, exit_code: if comparison.agrees { 0 } else { 1 } }

@@ -86,3 +86,41 @@ test "map" with scenarios {
       == refused("no pair is named 'x' (the scene has poster)")
   })
 }
+
+test "trace" with scenarios {
+  with_tool(() => {
+    expect run_command("trace poster --frame 1 --format int16") == printed("""
+      poster, frame 1, column 2, row 1
+      The eye is at 0 0 100, with near 0.01 and far 1000.
+      The first surface is really 0.01 nearer along the line of sight.
+
+                                            first surface  second surface
+      1. World position, in 32-bit floats
+        x                                               1          1.0001
+        y                                             0.5         0.50005
+        z                                               0           -0.01
+      2. Camera transform
+        clip x                                          1          1.0001
+        clip y                                        0.5         0.50005
+        clip z                                     99.991         100.001
+        clip w                                        100          100.01
+      3. Clipping
+        distance ahead                                100          100.01
+        place                                     in view         in view
+      4. Perspective division
+        screen x = x / w                             0.01            0.01
+        screen y = y / w                            0.005           0.005
+        depth = z / w                      0.999909996986  0.999909996986
+        depth with no rounding             0.999909999102  0.999910009101
+      5. Rounding to int16
+        stored bits                                0xfff9          0xfff9
+        which stand for                    0.999908445869  0.999908445869
+        distance to the next value                   15.3            15.3
+
+      Result: tied, since the depth test can't tell the surfaces apart.
+      """)
+    expect run_command("trace poster --column 4") == refused("--column must be from 0 to 3")
+    expect run_command("trace poster --row -1") == refused("--row must be from 0 to 1")
+    expect run_command("trace poster --frame 2") == refused("--frame must be from 0 to 1")
+  })
+}

@@ -1,0 +1,125 @@
+// Tells one sample's journey step by step, with its two points side by side.
+import ./camera { Vector }
+import ./depth { Format }
+import ./journey { Journey, Outcome, Place, Sample, Shot }
+import ./report
+
+table describe(place: Place) -> Str {
+  :in_view    => "in view"
+  :too_near   => "before near"
+  :too_far    => "beyond far"
+  :off_screen => "off screen"
+}
+
+table verdict(outcome: Outcome) -> Str {
+  :correct     => "the depth test draws the surface that's in front"
+  :tied        => "the depth test can't tell the surfaces apart"
+  :reversed    => "the depth test draws the surface that's behind"
+  :out_of_view => "the two points don't compete for a pixel"
+}
+
+fn roughly(number: F64) -> Text {
+  if number == 0.0 or not number.is_finite() { return "{number}" }
+  exponent = (number.abs().log10().floor().to_int() else panic("it's finite")) - 2
+  digits = (number / F64(10.0).powi(exponent)).round().to_int() else return "{number}"
+  "{F64.from_decimal(digits, exponent)}"
+}
+
+// Reverse Z makes tiny depths, which need more places for two neighboring F32s to look different.
+fn precisely(depth: F64) -> Text {
+  if depth == 0.0 { return "0" }
+  depth.to_fixed((9.0 - depth.abs().log10().floor()).to_int_clamped(12, 100))
+}
+
+fn true_distance(shot: Shot, point: Vector) -> F64 { shot.view.forward.dot(point - shot.view.eye) }
+
+// Returns the depth that the point would get if nothing were rounded to an F32.
+fn ideal_depth(shot: Shot, point: Vector, format: Format) -> F64 {
+  (scale, offset) = shot.lens.depth_mapping(format.direction)
+  distance = true_distance(shot, point)
+  if shot.lens.projection is :perspective(_) {
+    scale + offset / distance
+  } else {
+    scale * distance + offset
+  }
+}
+
+// Returns about how much distance lies between the point's stored depth and the next.
+fn step_length(shot: Shot, point: Journey, format: Format) -> F64 {
+  (scale, offset) = shot.lens.depth_mapping(format.direction)
+  slope = if shot.lens.projection is :perspective(_) {
+    offset / F64(point.distance).powi(2)
+  } else {
+    scale
+  }
+
+  stored = point.stored(format)
+  (format.encoding.value(stored + 1) - format.encoding.value(stored)) / slope.abs()
+}
+
+fn both(label: Str, sample: Sample, cell: fn(Journey) -> Text) -> List<Text> {
+  ["  {label}", cell(sample.first), cell(sample.second)]
+}
+
+fn steps_to_clipping(shot: Shot, sample: Sample, format: Format) -> List<List<Text>> {
+  [
+    ["", "first surface", "second surface"],
+    ["1. World position, in 32-bit floats"],
+    both("x", sample, point => "{point.world.x}"),
+    both("y", sample, point => "{point.world.y}"),
+    both("z", sample, point => "{point.world.z}"),
+    ["2. Camera transform"],
+    both("clip x", sample, point => "{point.clip_x}"),
+    both("clip y", sample, point => "{point.clip_y}"),
+    both("clip z", sample, point => "{point.clip_z(format.direction)}"),
+    both("clip w", sample, point => "{point.clip_w}"),
+    ["3. Clipping"],
+    both("distance ahead", sample, point => "{point.distance}"),
+    both("place", sample, point => describe(point.place(shot.lens))),
+  ]
+}
+
+fn steps_to_storage(shot: Shot, sample: Sample, format: Format) -> List<List<Text>> {
+  ideal = [sample.point, sample.point + sample.sight.scale(sample.reach)].map(
+    point => precisely(ideal_depth(shot, point, format))
+  )
+  [
+    ["4. Perspective division"],
+    both("screen x = x / w", sample, point => "{point.clip_x / point.clip_w}"),
+    both("screen y = y / w", sample, point => "{point.clip_y / point.clip_w}"),
+    both("depth = z / w", sample, point => precisely(point.depth(format.direction))),
+    ["  depth with no rounding", ideal[0], ideal[1]],
+    ["5. Rounding to {format.label}"],
+    both("stored bits", sample, point => "0x{point.stored(format).hex(4)}"),
+    both(
+      "which stand for",
+      sample,
+      point => precisely(format.encoding.value(point.stored(format))),
+    ),
+    both("distance to the next value", sample, point => roughly(step_length(shot, point, format))),
+  ]
+}
+
+fn truth(sample: Sample) -> Text {
+  if not sample.reach.is_finite() { return "The line of sight never meets the second surface." }
+  if sample.reach == 0.0 { return "The surfaces touch here." }
+  front = if sample.reach > 0.0 { "first" } else { "second" }
+  "The {front} surface is really {roughly(sample.lead().abs())} nearer along the line of sight."
+}
+
+pub fn tell(shot: Shot, column: Int, row: Int, format: Format) -> Text {
+  sample = shot.sample(column, row)
+  outcome = sample.outcome(shot.lens, format)
+  var steps = steps_to_clipping(shot, sample, format)
+  if outcome is not :out_of_view { steps.append(steps_to_storage(shot, sample, format)) }
+
+  eye = shot.view.eye.to_f32()
+  """
+    The eye is at {eye.x} {eye.y} {eye.z}, with near {shot.lens.near} and far {shot.lens.far}.
+    {truth(sample)}
+
+    {report.number_table(steps)}
+    Result: {outcome.label}, since {verdict(outcome)}.
+
+    """
+}

@@ -1,0 +1,39 @@
+import vectors { vec3 }
+import ./camera { Lens }
+import ./shots { lens, poster, through }
+
+expect [0.0, 0.012345, -987_654.0, 9.996].map(roughly) == ["0", "0.0123", "-988000", "10"]
+expect [0.5, 1.25e-8].map(precisely) == ["0.500000000000", "0.00000001250000000"]
+
+test "a step is as long as the textbook says" {
+  shot = poster(1.0, vec3(0.0, 0.0, 100.0))
+  expect step_length(shot, shot.sample(0, 0).first, :int16).is_near(100.0 * 100.0 / 65_536.0, 0.001)
+
+  flat = through(Lens { ..lens, projection: :orthographic(4.0) }, shot)
+  expect step_length(flat, flat.sample(0, 0).first, :int16_revz).is_near(999.0 / 65_535.0, 1e-9)
+}
+
+test "the ideal depth is close to the one that's worked out in F32" {
+  format = each(Format.all)
+  shot = through(
+    each(lens, Lens { ..lens, projection: :orthographic(4.0) }),
+    poster(1.0, vec3(1.0, 2.0, 9.0)),
+  )
+  sample = shot.sample(0, 0)
+  expect ideal_depth(shot, sample.point, format).is_near(sample.first.depth(format.direction), 1e-6)
+}
+
+test "the story says what's really in front" {
+  (gap, eye, line) = each(
+    (0.5, vec3(0.0, 0.0, -4.0), "The second surface is really 0.5 nearer along the line of sight."),
+    (0.0, vec3(0.0, 0.0, 4.0), "The surfaces touch here."),
+    (0.5, vec3(4.0, 0.0, 0.0), "The line of sight never meets the second surface."),
+  )
+  expect tell(poster(gap, eye), 0, 0, :int24).lines()[1] == line
+}
+
+test "a pair that's out of view stops at clipping" {
+  expect tell(poster(2.0, vec3(0.0, 0.0, 999.0)), 0, 0, :int24).ends_with(
+    "beyond far\n\nResult: out of view, since the two points don't compete for a pixel.\n"
+  )
+}
