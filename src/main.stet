@@ -5,6 +5,7 @@ import system
 import ./compare
 import ./depth { Format }
 import ./flicker_map { Subject }
+import ./near_limit
 import ./report
 import ./scene { Mistake, Pair, Scene }
 import ./story
@@ -20,6 +21,7 @@ type Command =
   | report(scene: cli.File)  // count the correct, tied and reversed pairs in each depth format
   | map(scene: cli.File, MapOptions)  // draw where the ties and reversals are
   | trace(scene: cli.File, TraceOptions)  // print one sample's journey, step by step
+  | near(scene: cli.File)  // suggest a better near limit
   | compare(scene: cli.File)  // time the SIMD and plain versions, and compare their stored depths
 
 data MapOptions {
@@ -88,6 +90,7 @@ fn run(options: Options) -> Output {
     }
     :map(file, chosen) => Output { text: draw_maps(load(file, options.near), chosen) }
     :trace(file, chosen) => Output { text: trace_sample(load(file, options.near), chosen) }
+    :near(file) => Output { text: near_limit.text(load(file, options.near)) }
     :compare(file) => {
       comparison = compare.run(load(file, options.near))
       Output { text: comparison.text, exit_code: if comparison.agrees { 0 } else { 1 } }

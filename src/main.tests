@@ -124,3 +124,28 @@ test "trace" with scenarios {
     expect run_command("trace poster --frame 2") == refused("--frame must be from 0 to 1")
   })
 }
+
+test "near" with scenarios {
+  with_tool(() => {
+    expect run_command("near poster") == printed("""
+      The nearest visible point is 2 ahead of the camera.
+      With near 1.8, all 24 visible points stay visible.
+
+      tied or reversed  near 0.01         near 1.8
+      int16                     8  66.7%         0     0%
+      int24                     8  66.7%         0     0%
+      float16                  12   100%         8  66.7%
+      float32                   8  66.7%         0     0%
+      int16-revz                8  66.7%         0     0%
+      int24-revz                8  66.7%         0     0%
+      float16-revz              8  66.7%         0     0%
+      float32-revz              0     0%         0     0%
+
+      Suggested near limit: 1.8
+      """)
+    expect run_command("near poster --near 1.8")
+      == printed("Keep the near limit at 1.8. A visible point is only 2 ahead.")
+    expect run_command("near poster --near 500")
+      == printed("No sample is visible, so there's no near limit to suggest.")
+  })
+}

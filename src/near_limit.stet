@@ -1,0 +1,99 @@
+// Suggests a near limit that's just short of the nearest visible point.
+import ./camera { Lens, Vector, View }
+import ./depth { Format }
+import ./journey { Journey }
+import ./report
+import ./scene { Scene }
+import ./survey
+import ./tally { Survey }
+
+// The surfaces may come a little nearer between samples and between frames.
+const margin = 0.9
+
+// Rounds down to two significant digits, so that the limit is easy to type.
+fn round_down(distance: F64) -> F32 {
+  exponent = (distance.log10().floor().to_int() else panic("a visible distance is positive")) - 1
+  digits = (distance / F64(10.0).powi(exponent)).floor().to_int() else panic("it has two digits")
+  F32(F64.from_decimal(digits, exponent))
+}
+
+// Returns none if there's no room to raise the limit.
+fn raised_limit(near: F32, nearest: F32) -> F32? {
+  claim if result is some(limit) { near < limit <= nearest }
+
+  limit = round_down(F64(nearest) * margin)
+  if not (limit <= nearest) { panic("rounding down went up") }
+  if limit > near { limit } else { none }
+}
+
+// Changing the near limit changes the camera's matrix. But it can't move a point out of view,
+// however the floats round, unless the new limit is beyond that point.
+pub proof fn a_point_stays_visible(point: Vector, view: View, lens: Lens, limit: F32) {
+  spec raised = Lens { ..lens, near: limit }
+  spec before = Journey.of(point, view.matrix(lens), lens)
+  claim if before.place(lens) is :in_view and limit <= before.distance {
+    Journey.of(point, view.matrix(raised), raised).place(raised) is :in_view
+  }
+}
+
+fn survey_all(scene: Scene) -> Survey {
+  var all = Survey {}
+  for found in survey.of_scene(scene) { all = all.plus(found) }
+  all
+}
+
+// A raised limit, and what the whole scene looks like before and after.
+data Trial { limit: F32, before: Survey, after: Survey }
+
+type Advice = nothing_visible | no_room(nearest: F32) | tried(Trial)
+
+fn advise(scene: Scene) -> Advice {
+  before = survey_all(scene)
+  if before.visible_points == 0 { return :nothing_visible }
+  limit = raised_limit(scene.lens.near, before.nearest) else return :no_room(before.nearest)
+
+  // Raising the limit can't bring a point into view, so an equal count means that none was lost.
+  after = survey_all(scene.with_near(limit))
+  if after.visible_points != before.visible_points { panic("the new near limit hides a sample") }
+  :tried(Trial { limit, before, after })
+}
+
+fn flickering(found: Survey) -> Int { found.tallies.sum(tally => tally.flickering()) }
+
+fn Trial.text(self, near: F32) -> Text {
+  var rows: List<List<Text>> = [["tied or reversed", "near {near}", "", "near {@limit}", ""]]
+  for format in Format.all {
+    (before, after) = (@before.tally(format), @after.tally(format))
+    rows.push([
+      format.label,
+      before.flickering().with_commas(),
+      report.flicker_share(before),
+      after.flickering().with_commas(),
+      report.flicker_share(after),
+    ])
+  }
+
+  conclusion = if flickering(@after) < flickering(@before) {
+    "Suggested near limit: {@limit}"
+  } else {
+    "Keep the near limit at {near}. Raising it doesn't reduce the flicker."
+  }
+
+  """
+    The nearest visible point is {@before.nearest} ahead of the camera.
+    With near {@limit}, all {@after.visible_points.with_commas()} visible points stay visible.
+
+    {report.number_table(rows)}
+    {conclusion}
+
+    """
+}
+
+pub fn text(scene: Scene) -> Text {
+  near = scene.lens.near
+  match advise(scene) {
+    :nothing_visible => "No sample is visible, so there's no near limit to suggest.\n"
+    :no_room(nearest) => "Keep the near limit at {near}. A visible point is only {nearest} ahead.\n"
+    :tried(trial) => trial.text(near)
+  }
+}

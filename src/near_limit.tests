@@ -1,0 +1,53 @@
+import ./scenes
+
+test "the limit is a round number a little short of the nearest point" {
+  expect raised_limit(0.01, 2.0) == 1.8
+  expect raised_limit(0.01, 1234.5) == 1100.0
+  expect raised_limit(1e-15, 3.3e-14) == 2.9e-14
+  expect raised_limit(1.0, 1e15) == 8.9e14  // The F32 is just under 1e15.
+  expect raised_limit(each(F32(1.8), F32(2.0)), 2.0) is none
+}
+
+test "a limit is found at any scale, and reads back as it's printed" (bits: u32) {
+  (low, high) = (F32(1e-14).bits(), F32(1e15).bits())
+  nearest = F32.from_bits(low + bits % (high - low))
+  limit = raised_limit(1e-15, nearest) else panic("there's room")
+  expect 0.8 * nearest <= limit <= 0.91 * nearest
+  expect "{limit}".to_f32() == limit
+}
+
+// Says of each point whether it's in view, by the plain pipeline and with no survey.
+fn visibility(scene: Scene) -> List<Bool> {
+  var seen = List<Bool>()
+  for pair in scene.pairs {
+    for frame in 0..scene.views.size {
+      shot = scene.shot(pair, frame)
+      for index in 0..scene.grid.rows * scene.grid.columns {
+        sample = shot.sample(index % scene.grid.columns, index / scene.grid.columns)
+        for point in [sample.first, sample.second] {
+          seen.push(point.place(scene.lens) is :in_view)
+        }
+      }
+    }
+  }
+
+  seen
+}
+
+test "a suggested limit hides no point that was visible" (seed: u32) {
+  scene = scenes.generated(seed, max_columns: 8)
+  if advise(scene) is :tried(trial) {
+    expect scene.lens.near < trial.limit < scene.lens.far
+    expect visibility(scene.with_near(trial.limit)) == visibility(scene)
+  }
+}
+
+test "a point whose partner is out of view is protected too" {
+  lonely = "pair lonely corner -0.1 -0.1 1.5 across 0.2 0 0 along 0 0.2 0 gap 5000"
+  expect text(scenes.parsed("{scenes.poster}\n{lonely}")).ends_with("Suggested near limit: 0.45\n")
+}
+
+test "a limit that wouldn't help isn't suggested" {
+  expect text(scenes.parsed(scenes.poster.replace("gap 0.01", "gap 0")))
+    .ends_with("Keep the near limit at 0.01. Raising it doesn't reduce the flicker.\n")
+}
