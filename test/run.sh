@@ -23,6 +23,15 @@ scenes=$(dirname "$0")/../scenes
 expect_exit 0 "$PROGRAM" report "$scenes/street.scene"
 expect_text out 'poster: 4,194,304 sampled'
 
+# The samples that a map points to trace as it says.
+expect_exit 0 "$PROGRAM" map "$scenes/far-from-origin.scene"
+tie=$(sed -n 's/^Trace a tie://p' out)
+reversal=$(sed -n 's/^Trace a reversal://p' out)
+expect_exit 0 "$PROGRAM" trace "$scenes/far-from-origin.scene" $tie
+expect_text out 'Result: tied'
+expect_exit 0 "$PROGRAM" trace "$scenes/far-from-origin.scene" $reversal
+expect_text out 'Result: reversed'
+
 expect_exit 2 "$PROGRAM" report missing
 expect_text err 'no such file or folder'
 
