@@ -14,3 +14,13 @@ SPEC.md is a short brief. These are the readings that were chosen.
 4. A pair is only called correct if the depth test would draw the surface that's really in front.
 5. A depth is stored as the nearest value that its format has.
 6. A map never shows a place as clean if a sample there is tied or reversed.
+
+## Other rules
+- A point is in view if its distance ahead is from near to far and it's inside the picture, edges included. That's judged on the distance and not on clip z, so it's the same in every format. A depth that rounding pushes outside 0 to 1 is clamped.
+- A depth that's halfway between two stored values goes to the even one. `float16` keeps its subnormal values.
+- Surfaces that touch exactly are tied. A surface is seen from both sides, and no pair of surfaces hides another.
+- A pair is out of view if its line of sight never meets the second surface.
+- A camera that looks straight up or down has +x to its right. A scene is refused if the eye is on its target at a stop or in a frame. With one frame, the camera is at the first stop.
+- The suggested near limit is 90% of the distance to the nearest visible point, rounded down to two digits. It's never lower than the present limit, and is only suggested if it lowers the flicker of all the formats added together. One format may get a little worse, which the table shows.
+- A map's worst frame is the earliest with the most ties and reversals, and among those the most pairs in view.
+- A scene's numbers can't be beyond ±1e15, and a lens's must be at least 1e-15, so that their products fit in a 32-bit float. Columns, rows and frames stop at a million each, so that their product fits in 64 bits.
