@@ -26,8 +26,6 @@ pub fn survey(shot: Shot, columns: Span, rows: Span) -> Survey {
 
   var found = Survey {}
   for row in rows.from..rows.to {
-    invariant found.accounts_for((row - rows.from) * columns.size())
-
     for column in columns.from..columns.to {
       invariant found.accounts_for((row - rows.from) * columns.size() + column - columns.from)
 

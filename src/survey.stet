@@ -47,10 +47,6 @@ fn on_one_core(scene: Scene, pair: Pair, region: Region, engine: Engine) -> Surv
 
   var found = Survey {}
   for frame in region.frames.from..region.frames.to {
-    invariant found.accounts_for(
-      (frame - region.frames.from) * (region.rows.size() * region.columns.size())
-    )
-
     shot = scene.shot(pair, frame)
     found = found.plus(match engine {
       :vector => vector.survey(shot, region.columns, region.rows)

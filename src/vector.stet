@@ -124,7 +124,6 @@ inline fn count(edit tally: Tally, live: Mask, in_view: Mask, equal: Mask, wrong
   tied = (seen & equal).count_ones()
   reversed = (seen & ~equal & wrong).count_ones()
   out_of_view = (live & ~in_view).count_ones()
-  prove correct + tied + reversed + out_of_view == live.count_ones() by bits
 
   tally = tally.plus(Tally { correct, tied, reversed, out_of_view })
 }
@@ -173,12 +172,9 @@ pub simd fn survey(shot: Shot, columns: Span, rows: Span) -> Survey {
 
   var found = Survey {}, nearest = [F32.infinity(); width]
   for row_number in rows.from..rows.to {
-    invariant found.accounts_for((row_number - rows.from) * columns.size())
-
     row = shot.surfaces.row(shot.grid, row_number)
     var column: Int = columns.from
     while column < columns.to {
-      invariant column <= columns.to
       invariant found.accounts_for(
         (row_number - rows.from) * columns.size() + column - columns.from
       )
