@@ -54,6 +54,10 @@ pub data Axis { x: F32, y: F32, z: F32, offset: F32 }
 // Only the two rows for clip z depend on the near and far limits.
 pub data Matrix { clip_x: Axis, clip_y: Axis, distance: Axis, standard_z: Axis, reverse_z: Axis }
 
+pub inline fn Matrix.depth_axis(self, direction: Direction) -> Axis {
+  if direction is :standard { @standard_z } else { @reverse_z }
+}
+
 fn View.axis(self, direction: Vector, scale: F64, offset: F64 = 0.0) -> Axis {
   Axis {
     x: F32(direction.x * scale),

@@ -1,54 +1,103 @@
-// Rounds many depths at once, with no branches, so that each loop becomes vector instructions.
+// Vectors of 16 numbers, and the rounding of 16 depths at once. There are no branches, so that each
+// loop becomes vector instructions.
+import masks
 import ./depth { Encoding, int16_top, int24_top }
 
-pub const width = 32
+pub const width = 16
 
 pub type Floats = [F32; width]
+pub type Doubles = [F64; width]
 pub type Words = [u32; width]
 
-// From 2²³ to 2²⁴ the F32s are the whole numbers. So adding 2²³ rounds a number to a whole one,
-// which can then be read from the sum's low bits. A fused multiply-add only rounds that once.
-const two_to_23: F32 = 8_388_608.0
-const two_to_23_bits: u32 = 0x4b00_0000
+// Bit k of a mask is about lane k.
+pub type Mask = u16
 
-inline fn small_step(depth: F32, top: F32) -> u32 {
-  depth.mul_add(top, two_to_23).bits() -% two_to_23_bits
+pub inline fn floats(lane: fn(masks.Lane16) -> F32) -> Floats {
+  var all = [F32(0); width]
+  for k in 0..width { all[k] = lane(k) }
+  all
 }
 
-// A product of 2²³ or more has already been rounded to a whole number.
-inline fn int24_step(depth: F32) -> u32 {
-  product = depth * F32(int24_top)
-  large = (product.bits() -% two_to_23_bits) +% (1 << 23)
-  small = small_step(depth, F32(int24_top))
-  if product >= two_to_23 { large } else { small }
+pub inline fn doubles(lane: fn(masks.Lane16) -> F64) -> Doubles {
+  var all = [0.0; width]
+  for k in 0..width { all[k] = lane(k) }
+  all
 }
 
-const smallest_normal_half: F32 = 0.00006103515625
-const half_exponent_shift: u32 = (127 - 15) << 23
+pub inline fn mask_where(holds: fn(masks.Lane16) -> Bool) -> Mask { masks.bitmask_x16(holds) }
 
-inline fn half_float(depth: F32) -> u32 {
-  // A subnormal half counts in steps of 2⁻²⁴, as the F32s above 0.5 do.
-  subnormal = (depth + 0.5).bits() -% F32(0.5).bits()
+// Returns the lanes whose samples exist, given how many samples are left.
+pub inline fn live(left: Int) -> Mask {
+  require left > 0
+  claim result.count_ones() == min(left, width)
 
-  // A normal one drops 13 bits, with a tie going to the even neighbor.
-  bits = depth.bits()
-  normal = ((bits -% half_exponent_shift) +% 0xfff +% ((bits >> 13) & 1)) >> 13
-  if depth < smallest_normal_half { subnormal } else { normal }
+  if left >= width { u16.max_value() } else { (u16(1) << left) - 1 }
 }
+
+// The samples are in the middles of their cells.
+pub const middles: Doubles = doubles(k => F64(k) + 0.5)
 
 pub inline fn clamp(depth: F32) -> F32 {
   positive: F32 = if depth > 0.0 { depth } else { 0.0 }
   if positive < 1.0 { positive } else { 1.0 }
 }
 
-// Each depth has to be clamped already.
+// From 2²³ to 2²⁴ the F32s are the whole numbers. So adding 2²³ rounds a number to a whole one,
+// and a fused multiply-add only rounds once.
+const two_to_23: F32 = 8_388_608.0
+
+inline fn small_step(depth: F32, top: F32) -> F32 { depth.mul_add(top, two_to_23) - two_to_23 }
+
+// A product of 2²³ or more has already been rounded to a whole number.
+inline fn int24_step(depth: F32) -> F32 {
+  (product, small) = (depth * F32(int24_top), small_step(depth, F32(int24_top)))
+  if product >= two_to_23 { product } else { small }
+}
+
+const smallest_normal_half: F32 = 0.00006103515625
+
+inline fn nearest_half(depth: F32) -> F32 {
+  // A subnormal half counts in steps of 2⁻²⁴, as the F32s above 0.5 do.
+  subnormal = (depth + 0.5) - 0.5
+
+  // A normal one has 13 bits fewer than an F32, which Veltkamp's splitting rounds away.
+  spread = depth * 8193.0
+  normal = spread - (spread - depth)
+  if depth < smallest_normal_half { subnormal } else { normal }
+}
+
+// Rounds clamped depths to a count of steps, or to the float that's stored. A depth test can
+// compare these as they are, which is quicker than making their bits.
+pub inline fn round(encoding: Encoding, depths: Floats) -> Floats {
+  match encoding {
+    :int16 => floats(k => small_step(depths[k], F32(int16_top)))
+    :int24 => floats(k => int24_step(depths[k]))
+    :float16 => floats(k => nearest_half(depths[k]))
+    :float32 => depths
+  }
+}
+
+inline fn whole_bits(steps: F32) -> u32 {
+  (small, large) = ((steps + two_to_23).bits(), steps.bits() +% (1 << 23))
+  (if steps < two_to_23 { small } else { large }) -% two_to_23.bits()
+}
+
+const half_exponent_shift: u32 = (127 - 15) << 23
+
+inline fn half_bits(half: F32) -> u32 {
+  subnormal = (half + 0.5).bits() -% F32(0.5).bits()
+  normal = (half.bits() -% half_exponent_shift) >> 13
+  if half < smallest_normal_half { subnormal } else { normal }
+}
+
+// Returns the bits that a buffer holds for clamped depths.
 pub inline fn store(encoding: Encoding, depths: Floats) -> Words {
+  rounded = round(encoding, depths)
   var stored = [u32(0); width]
   match encoding {
-    :int16 => for k in 0..width { stored[k] = small_step(depths[k], F32(int16_top)) }
-    :int24 => for k in 0..width { stored[k] = int24_step(depths[k]) }
-    :float16 => for k in 0..width { stored[k] = half_float(depths[k]) }
-    :float32 => for k in 0..width { stored[k] = depths[k].bits() }
+    :int16 | :int24 => for k in 0..width { stored[k] = whole_bits(rounded[k]) }
+    :float16 => for k in 0..width { stored[k] = half_bits(rounded[k]) }
+    :float32 => for k in 0..width { stored[k] = rounded[k].bits() }
   }
 
   stored

@@ -1,12 +1,10 @@
 // Tries the F32s on both sides of a depth.
 fn expect_agreement_around(encoding: Encoding, bits: u32) {
-  var depths = [F32(0); width], clamped = [F32(0); width]
-  for k in 0..width {
-    depths[k] = F32.from_bits((bits -% 16) +% u32(k))
-    clamped[k] = clamp(depths[k])
+  for start in [bits -% width, bits] {
+    depths = floats(k => F32.from_bits(start +% u32(k)))
+    clamped = floats(k => clamp(depths[k]))
+    expect store(encoding, clamped)[..] == depths.map(depth => encoding.store(depth))
   }
-
-  expect store(encoding, clamped)[..] == depths.map(depth => encoding.store(depth))
 }
 
 test "the ends of each range, and what lies beyond them" {

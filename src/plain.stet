@@ -3,6 +3,7 @@ import ./camera { Lens }
 import ./depth { Format, format_count }
 import ./journey { Sample, Shot }
 import ./span { Span }
+import ./surfaces { max_count }
 import ./tally { Survey }
 
 fn record(edit survey: Survey, sample: Sample, lens: Lens) {
@@ -38,6 +39,8 @@ pub fn survey(shot: Shot, columns: Span, rows: Span) -> Survey {
 
 // Returns the stored depths of part of a row: the first point's and the second's for each column.
 pub fn stored_depths(shot: Shot, columns: Span, row: Int, format: Format) -> List<(u32, u32)> {
+  require 0 <= row < max_count
+
   List.filled_by(columns.size(), offset => {
     sample = shot.sample(columns.from + offset, row)
     (sample.first.stored(format), sample.second.stored(format))

@@ -22,6 +22,11 @@ pub fn Span.parts(self, most: Count) -> List<Span> {
   })
 }
 
+// A rectangle of a surface's samples. They're numbered from 0, along each row in turn.
+pub data Tile { columns: Span, rows: Span }
+
+pub fn Tile.size(self) -> Size { @rows.size() * @columns.size() }
+
 test "parts cover a span with no gap, overlap or empty part" (whole: Span, most: u8) {
   var next = whole.from
   for part in whole.parts(Int(most) + 1) {

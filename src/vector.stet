@@ -1,165 +1,101 @@
-// The SIMD pipeline, which carries 32 pairs side by side. It does the same float operations in the
+// The SIMD pipeline, which carries 16 pairs side by side. It does the same float operations in the
 // same order as the plain one, so that their stored depths agree to the bit.
 import ./camera { Axis }
-import ./depth { Direction, Encoding, Format, format_count }
+import ./depth { Direction, Format }
 import ./journey { Shot }
-import ./lanes { Floats, Words, width }
+import ./lanes { Doubles, Floats, Mask, doubles, floats, mask_where, middles, width }
 import ./plain
-import ./span { Span }
-import ./surfaces { Row }
-import ./tally { Survey, Tally }
+import ./span { Span, Tile }
+import ./surfaces { max_count }
+import ./tally { Survey }
+import ./verdicts { Contest, Verdicts, slot_count }
 
-// Bit k of a mask is about lane k.
-type Mask = u32
+// Points on the first surface, before they're rounded to F32s.
+data Spots { x: Doubles, y: Doubles, z: Doubles, gap: Doubles }
 
-type Positions { x: Floats, y: Floats, z: Floats }
+data Positions { x: Floats, y: Floats, z: Floats }
 
-// The depths are clamped.
-type Points { distance: Floats, standard: Floats, reverse_z: Floats, in_view: Mask }
+data Pairs { first: Positions, second: Positions, first_in_front: Mask }
 
-type Block { first: Points, second: Points, first_in_front: Mask }
+// Returns a tile's samples from number `start` on. The lanes run on into the next row, so a narrow
+// tile fills them too. Any past the tile's end are harmless, and the caller leaves them out.
+inline fn spots(shot: Shot, tile: Tile, start: Int) -> Spots {
+  surfaces = shot.surfaces
+  (corner, along) = (surfaces.corner, surfaces.along)
+  step = surfaces.across.scale(1.0 / F64(shot.grid.columns))
+  length = F64(tile.columns.size())
 
-const zeros = [F32(0); width]
+  // These are exact, since the middle of a cell is never close to the end of a row.
+  numbers = doubles(k => F64(start) + middles[k])
+  rows = doubles(k => (numbers[k] * (1.0 / length)).floor())
+  steps = doubles(k => numbers[k] - rows[k] * length + F64(tile.columns.from))
 
-// The middles of a block's columns.
-const middles: [F64; width] = column_middles()
-
-fn column_middles() -> [F64; width] {
-  var all = [0.0; width]
-  for k in 0..width { all[k] = F64(k) + 0.5 }
-  all
+  parts = doubles(k => (rows[k] + (F64(tile.rows.from) + 0.5)) / F64(shot.grid.rows))
+  Spots {
+    x: doubles(k => corner.x + along.x * parts[k] + step.x * steps[k]),
+    y: doubles(k => corner.y + along.y * parts[k] + step.y * steps[k]),
+    z: doubles(k => corner.z + along.z * parts[k] + step.z * steps[k]),
+    gap: doubles(k => surfaces.start_gap + (surfaces.end_gap - surfaces.start_gap) * parts[k]),
+  }
 }
 
-inline fn mask_where(holds: fn(Int) -> Bool) -> Mask {
-  var mask: Mask = 0
-  for k in 0..width {
-    mask |= if holds(k) { u32(1) << k } else { 0 }
-  }
+inline fn sight(shot: Shot, at: Doubles, eye: F64, forward: F64) -> Doubles {
+  if shot.lens.projection is :perspective(_) { doubles(k => at[k] - eye) } else { [forward; width] }
+}
 
-  mask
+// Finds each spot's partner on the second surface.
+inline fn pair_up(shot: Shot, at: Spots) -> Pairs {
+  (eye, forward, normal) = (shot.view.eye, shot.view.forward, shot.surfaces.normal)
+  x = sight(shot, at.x, eye.x, forward.x)
+  y = sight(shot, at.y, eye.y, forward.y)
+  z = sight(shot, at.z, eye.z, forward.z)
+  reach = doubles(k => -at.gap[k] / (normal.x * x[k] + normal.y * y[k] + normal.z * z[k]))
+  Pairs {
+    first: Positions {
+      x: floats(k => F32(at.x[k])),
+      y: floats(k => F32(at.y[k])),
+      z: floats(k => F32(at.z[k])),
+    },
+    second: Positions {
+      x: floats(k => F32(at.x[k] + x[k] * reach[k])),
+      y: floats(k => F32(at.y[k] + y[k] * reach[k])),
+      z: floats(k => F32(at.z[k] + z[k] * reach[k])),
+    },
+    first_in_front: mask_where(k => reach[k] > 0.0),
+  }
 }
 
 inline fn measure(axis: Axis, at: Positions) -> Floats {
-  var measured = zeros
-  for k in 0..width {
-    measured[k] = axis.x * at.x[k] + axis.y * at.y[k] + axis.z * at.z[k] + axis.offset
-  }
-
-  measured
+  floats(k => axis.x * at.x[k] + axis.y * at.y[k] + axis.z * at.z[k] + axis.offset)
 }
 
-inline fn divide(clip_z: Floats, clip_w: Floats) -> Floats {
-  var depths = zeros
-  for k in 0..width { depths[k] = lanes.clamp(clip_z[k] / clip_w[k]) }
-  depths
-}
+// 16 points after the camera's transform. Clip z is left until a format needs it.
+type Points { at: Positions, distance: Floats, clip_w: Floats, in_view: Mask }
 
 inline fn project(shot: Shot, at: Positions) -> Points {
   distance = measure(shot.matrix.distance, at)
   (clip_x, clip_y) = (measure(shot.matrix.clip_x, at), measure(shot.matrix.clip_y, at))
   clip_w = if shot.lens.projection is :perspective(_) { distance } else { [F32(1); width] }
-  Points {
-    distance,
-    standard: divide(measure(shot.matrix.standard_z, at), clip_w),
-    reverse_z: divide(measure(shot.matrix.reverse_z, at), clip_w),
-    in_view: mask_where(k => {
-      (distance[k] >= shot.lens.near)
-        & (distance[k] <= shot.lens.far)
-        & (clip_x[k].abs() <= clip_w[k])
-        & (clip_y[k].abs() <= clip_w[k])
-    }),
-  }
+  in_view = mask_where(k => {
+    (distance[k] >= shot.lens.near)
+      & (distance[k] <= shot.lens.far)
+      & (clip_x[k].abs() <= clip_w[k])
+      & (clip_y[k].abs() <= clip_w[k])
+  })
+
+  Points { at, distance, clip_w, in_view }
 }
 
-// Samples `width` columns. Any past the row's end are harmless, and the caller leaves them out.
-inline fn sample(shot: Shot, row: Row, column: Int) -> Block {
-  (eye, forward, normal) = (shot.view.eye, shot.view.forward, shot.surfaces.normal)
-  is_perspective = shot.lens.projection is :perspective(_)
-  var first = Positions { x: zeros, y: zeros, z: zeros }
-  var second = copy first
-  var reaches = [0.0; width]
-  for k in 0..width {
-    steps = F64(column) + middles[k]
-    x = row.start.x + row.step.x * steps
-    y = row.start.y + row.step.y * steps
-    z = row.start.z + row.step.z * steps
-    sight_x = if is_perspective { x - eye.x } else { forward.x }
-    sight_y = if is_perspective { y - eye.y } else { forward.y }
-    sight_z = if is_perspective { z - eye.z } else { forward.z }
-    reach = -row.gap / (normal.x * sight_x + normal.y * sight_y + normal.z * sight_z)
-    reaches[k] = reach
-    first.x[k] = F32(x)
-    first.y[k] = F32(y)
-    first.z[k] = F32(z)
-    second.x[k] = F32(x + sight_x * reach)
-    second.y[k] = F32(y + sight_y * reach)
-    second.z[k] = F32(z + sight_z * reach)
-  }
-
-  Block {
-    first: project(shot, first),
-    second: project(shot, second),
-    first_in_front: mask_where(k => reaches[k] > 0.0),
-  }
-}
-
-inline fn Points.stored(self, format: Format) -> Words {
-  lanes.store(format.encoding, if format.direction is :standard { @standard } else { @reverse_z })
-}
-
-// Returns the lanes whose columns exist, given how many columns are left.
-inline fn live_lanes(left: Int) -> Mask {
-  require left > 0
-  claim result.count_ones() == min(left, width)
-
-  if left >= width { u32.max_value() } else { (u32(1) << left) - 1 }
-}
-
-// Each of the four is counted from a mask of its own, and none is worked out as what's left.
-inline fn count(edit tally: Tally, live: Mask, in_view: Mask, equal: Mask, wrong: Mask) {
-  claim tally.total() == (old tally).total() + live.count_ones()
-
-  seen = live & in_view
-  correct = (seen & ~equal & ~wrong).count_ones()
-  tied = (seen & equal).count_ones()
-  reversed = (seen & ~equal & wrong).count_ones()
-  out_of_view = (live & ~in_view).count_ones()
-
-  tally = tally.plus(Tally { correct, tied, reversed, out_of_view })
-}
-
-inline fn depth_test(edit tally: Tally, block: Block, live: Mask, format: Format) {
-  claim tally.total() == (old tally).total() + live.count_ones()
-
-  (first, second) = (block.first.stored(format), block.second.stored(format))
-  equal = mask_where(k => first[k] == second[k])
-  smaller = mask_where(k => i32.wrap(first[k]) < i32.wrap(second[k]))
-  first_drawn = if format.direction is :standard { smaller } else { ~smaller }
-  in_view = block.first.in_view & block.second.in_view
-  count(edit tally, live, in_view, equal, first_drawn ^ block.first_in_front)
-}
-
-// The formats are written out so that each test is compiled for its own format.
-inline fn test_each_format(edit tallies: [Tally; format_count], block: Block, live: Mask) {
-  claim every index in 0..format_count {
-    tallies[index].total() == (old tallies)[index].total() + live.count_ones()
-  }
-
-  depth_test(edit tallies[Int(Format.int16)], block, live, :int16)
-  depth_test(edit tallies[Int(Format.int24)], block, live, :int24)
-  depth_test(edit tallies[Int(Format.float16)], block, live, :float16)
-  depth_test(edit tallies[Int(Format.float32)], block, live, :float32)
-  depth_test(edit tallies[Int(Format.int16_revz)], block, live, :int16_revz)
-  depth_test(edit tallies[Int(Format.int24_revz)], block, live, :int24_revz)
-  depth_test(edit tallies[Int(Format.float16_revz)], block, live, :float16_revz)
-  depth_test(edit tallies[Int(Format.float32_revz)], block, live, :float32_revz)
+inline fn Points.depths(self, shot: Shot, direction: Direction) -> Floats {
+  clip_z = measure(shot.matrix.depth_axis(direction), @at)
+  floats(k => lanes.clamp(clip_z[k] / @clip_w[k]))
 }
 
 // Lowers each lane of `nearest` to its point's distance, if that's visible. Returns how many are.
 inline fn note_visible(edit nearest: Floats, points: Points, live: Mask) -> Int {
   visible = points.in_view & live
   for k in 0..width {
-    is_nearer = ((visible & (u32(1) << k)) != 0) & (points.distance[k] < nearest[k])
+    is_nearer = ((visible & (u16(1) << k)) != 0) & (points.distance[k] < nearest[k])
     nearest[k] = if is_nearer { points.distance[k] } else { nearest[k] }
   }
 
@@ -168,23 +104,42 @@ inline fn note_visible(edit nearest: Floats, points: Points, live: Mask) -> Int 
 
 pub simd fn survey(shot: Shot, columns: Span, rows: Span) -> Survey {
   tested claim same as plain.survey
-  claim result.accounts_for(rows.size() * columns.size())
+  tested claim result.accounts_for(rows.size() * columns.size())
 
-  var found = Survey {}, nearest = [F32.infinity(); width]
-  for row_number in rows.from..rows.to {
-    row = shot.surfaces.row(shot.grid, row_number)
-    var column: Int = columns.from
-    while column < columns.to {
-      invariant found.accounts_for(
-        (row_number - rows.from) * columns.size() + column - columns.from
-      )
+  tile = Tile { columns, rows }
+  var found = Survey {}, tests = Verdicts(), nearest = [F32.infinity(); width]
 
-      (block, live) = (sample(shot, row, column), live_lanes(columns.to - column))
-      test_each_format(edit found.tallies, block, live)
-      found.visible_points += note_visible(edit nearest, block.first, live)
-      found.visible_points += note_visible(edit nearest, block.second, live)
-      column = min(column + width, columns.to)
+  // Each stage works a block ahead of the next, which then has work while a division is pending.
+  var next_pairs = pair_up(shot, spots(shot, tile, 0)), next_spots = spots(shot, tile, width)
+  for start in 0..tile.size() by slot_count * width {
+    size = min(tile.size() - start, slot_count * width)
+    slots = size.ceil_div(width)
+    for slot in 0..slots {
+      pairs = next_pairs
+      next_pairs = pair_up(shot, next_spots)
+      (first, second) = (project(shot, pairs.first), project(shot, pairs.second))
+      live = lanes.live(size - slot * width)
+      found.visible_points += note_visible(edit nearest, first, live)
+      found.visible_points += note_visible(edit nearest, second, live)
+      tests.set_in_view(slot, live & first.in_view & second.in_view)
+      standard = Contest {
+        first: first.depths(shot, :standard),
+        second: second.depths(shot, :standard),
+        first_in_front: pairs.first_in_front,
+      }
+
+      reverse_z = Contest {
+        first: first.depths(shot, :reverse_z),
+        second: second.depths(shot, :reverse_z),
+        first_in_front: pairs.first_in_front,
+      }
+
+      next_spots = spots(shot, tile, start + (slot + 2) * width)
+      tests.test(slot, :standard, standard)
+      tests.test(slot, :reverse_z, reverse_z)
     }
+
+    tests.add_to(edit found.tallies, slots, size)
   }
 
   for distance in nearest {
@@ -195,13 +150,17 @@ pub simd fn survey(shot: Shot, columns: Span, rows: Span) -> Survey {
 }
 
 pub simd fn stored_depths(shot: Shot, columns: Span, row: Int, format: Format) -> List<(u32, u32)> {
+  require 0 <= row < max_count
   tested claim same as plain.stored_depths
 
+  tile = Tile { columns, rows: Span { from: row, to: row + 1 } }
   var depths = List<(u32, u32)>()
-  for column in columns.from..columns.to by width {
-    block = sample(shot, shot.surfaces.row(shot.grid, row), column)
-    (first, second) = (block.first.stored(format), block.second.stored(format))
-    for k in 0..min(width, columns.to - column) { depths.push((first[k], second[k])) }
+  for start in 0..tile.size() by width {
+    pairs = pair_up(shot, spots(shot, tile, start))
+    first = lanes.store(format.encoding, project(shot, pairs.first).depths(shot, format.direction))
+    second =
+      lanes.store(format.encoding, project(shot, pairs.second).depths(shot, format.direction))
+    for k in 0..min(width, tile.size() - start) { depths.push((first[k], second[k])) }
   }
 
   depths

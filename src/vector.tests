@@ -19,7 +19,10 @@ test "generated scenes" (seed: u32, from: u8) {
 }
 
 test "rows that end before, at and after the end of a block" {
-  expect_agreement(shots.distant_poster(Grid { columns: each(1, 31, 32, 33, 64, 65), rows: 2 }), 0)
+  expect_agreement(
+    shots.distant_poster(Grid { columns: each(1, 7, 15, 16, 17, 31, 32, 33, 64, 65), rows: 3 }),
+    0,
+  )
 }
 
 test "edge on, from behind, on the limits and with the eye in the surface" {
@@ -33,4 +36,17 @@ test "edge on, from behind, on the limits and with the eye in the surface" {
   shot = shots.poster(each(0.0, 0.01, -1.0), eye, Grid { columns: 4, rows: 1 })
   lens = each(shots.lens, Lens { ..shots.lens, projection: :orthographic(1.5) })
   expect_agreement(shots.through(lens, shot), 0)
+}
+
+test "the last samples of the largest grid" {
+  shot = shots.distant_poster(Grid { columns: max_count, rows: max_count })
+  columns = Span { from: max_count - each(1, 3, 49), to: max_count }
+  rows = Span { from: max_count - 7, to: max_count }
+  expect survey(shot, columns, rows) == plain.survey(shot, columns, rows)
+}
+
+test "a tile that needs more than one set of slots" {
+  shot = shots.distant_poster(Grid { columns: 17, rows: 242 })
+  (columns, rows) = (Span.first(17), Span.first(242))
+  expect survey(shot, columns, rows) == plain.survey(shot, columns, rows)
 }

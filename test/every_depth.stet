@@ -5,13 +5,21 @@ import /src/lanes { width }
 
 const batch = 1 << 16
 
+// The depth tests compare rounded floats, so each has to stand for just the bits that are stored.
+inline fn rounded_form(encoding: Encoding, stored: u32) -> F32 {
+  if encoding is :int16 | :int24 { F32(stored) } else { F32(encoding.value(stored)) }
+}
+
 simd fn differences(encoding: Encoding, start: Int) -> Int {
   var found = 0, depths = [F32(0); width], clamped = [F32(0); width]
   for at in start..start + batch by width {
     for k in 0..width { depths[k] = F32.from_bits(u32.wrap(at) +% u32(k)) }
     for k in 0..width { clamped[k] = lanes.clamp(depths[k]) }
-    stored = lanes.store(encoding, clamped)
-    for k in 0..width { found += Int(stored[k] != encoding.store(depths[k])) }
+    (rounded, stored) = (lanes.round(encoding, clamped), lanes.store(encoding, clamped))
+    for k in 0..width {
+      expected = encoding.store(depths[k])
+      found += Int(stored[k] != expected or rounded[k] != rounded_form(encoding, expected))
+    }
   }
 
   found

@@ -1,0 +1,81 @@
+// The depth tests of the SIMD pipeline. A test only saves a mask, and the masks are counted
+// afterwards, which takes far fewer instructions than counting each as it's made.
+import ./depth { Direction, Format, format_count }
+import ./lanes { Floats, Mask, mask_where }
+import ./tally { Tally }
+
+// A slot holds the masks for 16 pairs.
+pub const slot_count = 256
+pub type Slot = Int where 0 <= it < slot_count
+
+type Masks = [Mask; slot_count]
+
+const blank: Masks = [0; slot_count]
+
+pub type Verdicts {
+  in_view: Masks = blank,
+
+  // For each direction, the pairs whose unrounded depths wouldn't draw the front surface.
+  misordered: [Masks; 2] = [blank; 2],
+  tied: [Masks; format_count] = [blank; format_count],
+}
+
+pub inline fn Verdicts.new() -> Verdicts { Verdicts {} }
+
+// The clamped depths of 16 pairs, in one direction.
+pub data Contest { first: Floats, second: Floats, first_in_front: Mask }
+
+pub inline fn Verdicts.set_in_view(edit self, slot: Slot, pairs: Mask) { @in_view[slot] = pairs }
+
+inline fn Verdicts.find_ties(edit self, slot: Slot, format: Format, contest: Contest) {
+  first = lanes.round(format.encoding, contest.first)
+  second = lanes.round(format.encoding, contest.second)
+  @tied[Int(format)][slot] = mask_where(k => first[k] == second[k])
+}
+
+// The formats are written out so that each test is compiled for its own format.
+pub inline fn Verdicts.test(edit self, slot: Slot, direction: Direction, contest: Contest) {
+  // Rounding never swaps two depths. So unless it ties them, it leaves this order.
+  first_drawn = if direction is :standard {
+    mask_where(k => contest.first[k] < contest.second[k])
+  } else {
+    mask_where(k => contest.first[k] > contest.second[k])
+  }
+
+  @misordered[Int(direction)][slot] = first_drawn ^ contest.first_in_front
+  if direction is :standard {
+    @find_ties(slot, :int16, contest)
+    @find_ties(slot, :int24, contest)
+    @find_ties(slot, :float16, contest)
+    @find_ties(slot, :float32, contest)
+  } else {
+    @find_ties(slot, :int16_revz, contest)
+    @find_ties(slot, :int24_revz, contest)
+    @find_ties(slot, :float16_revz, contest)
+    @find_ties(slot, :float32_revz, contest)
+  }
+}
+
+inline fn count_where(slots: Int, mask: fn(Slot) -> Mask) -> Size {
+  require 0 <= slots <= slot_count
+
+  var count: u16 = 0
+  for slot in 0..slots { count += u16(mask(slot).count_ones()) }
+  count
+}
+
+// Counts the first `slots` slots, which hold `size` pairs. Those in view that don't flicker are
+// correct.
+pub simd fn Verdicts.add_to(self, edit tallies: [Tally; format_count], slots: Int, size: Size) {
+  require 0 <= slots <= slot_count
+
+  in_view = count_where(slots, slot => @in_view[slot])
+  for index, format in Format.all {
+    (ties, misordered) = (@tied[index][..], @misordered[Int(format.direction)][..])
+    tied = count_where(slots, slot => @in_view[slot] & ties[slot])
+    reversed = count_where(slots, slot => @in_view[slot] & misordered[slot] & ~ties[slot])
+    correct = in_view - tied - reversed
+    tallies[index] =
+      tallies[index].plus(Tally { correct, tied, reversed, out_of_view: size - in_view })
+  }
+}
