@@ -2,6 +2,7 @@
 import parallel
 import ./depth { Format }
 import ./plain
+import ./question
 import ./report
 import ./scene { Pair, Scene }
 import ./span { Span }
@@ -51,7 +52,7 @@ fn match_pair(scene: Scene, pair: Pair) -> Matches {
 
 fn timed(scene: Scene, engine: Engine) -> (List<Survey>, Text) {
   start = Clock.monotonic()
-  surveys = survey.of_scene(scene, engine)
+  surveys = survey.of_scene(scene, question.everything, engine)
   (surveys, "{((Clock.monotonic() - start).float_seconds() * 1000.0).to_fixed(1)} ms")
 }
 

@@ -1,6 +1,7 @@
 // Draws where ties and reversals are: along the camera's path, and over the surface in one frame.
 import parallel
 import ./depth { Format }
+import ./question
 import ./scene { Pair, Scene }
 import ./span { Span }
 import ./survey { Region }
@@ -49,7 +50,7 @@ fn reversals(cells: [Tally]) -> Text {
 pub data Subject { scene: read Scene, pair: read Pair, format: Format }
 
 fn Subject.tally(self, region: Region) -> Tally {
-  survey.of_region(@scene, @pair, region).tally(@format)
+  survey.of_region(@scene, @pair, region, question.counts_in(@format)).tally(@format)
 }
 
 fn Subject.frame(self, frame: Int) -> Region {

@@ -6,6 +6,7 @@ import ./compare
 import ./depth { Format }
 import ./flicker_map { Subject }
 import ./near_limit
+import ./question
 import ./report
 import ./scene { Mistake, Pair, Scene }
 import ./story
@@ -86,7 +87,7 @@ fn run(options: Options) -> Output {
   match options.command {
     :report(file) => {
       loaded = load(file, options.near)
-      Output { text: report.text(loaded, survey.of_scene(loaded)) }
+      Output { text: report.text(loaded, survey.of_scene(loaded, question.all_counts)) }
     }
     :map(file, chosen) => Output { text: draw_maps(load(file, options.near), chosen) }
     :trace(file, chosen) => Output { text: trace_sample(load(file, options.near), chosen) }

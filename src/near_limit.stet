@@ -2,6 +2,7 @@
 import ./camera { Lens, Vector, View }
 import ./depth { Format }
 import ./journey { Journey }
+import ./question
 import ./report
 import ./scene { Scene }
 import ./survey
@@ -38,7 +39,7 @@ pub proof fn a_point_stays_visible(point: Vector, view: View, lens: Lens, limit:
 
 fn survey_all(scene: Scene) -> Survey {
   var all = Survey {}
-  for found in survey.of_scene(scene) { all = all.plus(found) }
+  for found in survey.of_scene(scene, question.everything) { all = all.plus(found) }
   all
 }
 

@@ -1,8 +1,9 @@
 // Spreads the samples of a scene over the processor's cores, and adds up what they find.
 import parallel
 import ./plain
+import ./question { Question }
 import ./scene { Pair, Scene }
-import ./span { Span }
+import ./span { Span, Tile }
 import ./tally { Survey }
 import ./vector
 
@@ -42,15 +43,21 @@ pub fn Region.halves(self) -> (Region, Region) {
   }
 }
 
-fn on_one_core(scene: Scene, pair: Pair, region: Region, engine: Engine) -> Survey {
-  claim result.accounts_for(region.size())
+fn on_one_core(
+  scene: Scene,
+  pair: Pair,
+  region: Region,
+  asked: Question,
+  engine: Engine,
+) -> Survey {
+  tested claim result.answers(asked, region.size())
 
   var found = Survey {}
   for frame in region.frames.from..region.frames.to {
     shot = scene.shot(pair, frame)
     found = found.plus(match engine {
-      :vector => vector.survey(shot, region.columns, region.rows)
-      :plain => plain.survey(shot, region.columns, region.rows)
+      :vector => vector.survey(shot, Tile { columns: region.columns, rows: region.rows }, asked)
+      :plain => plain.survey(shot, region.columns, region.rows).only(asked)
     })
   }
 
@@ -61,27 +68,29 @@ pub fn of_region(
   scene: Scene,
   pair: Pair,
   region: Region,
+  asked: Question,
   engine: Engine = :vector,
   grain: Int = job_size,
 ) -> Survey {
   require grain >= 1
-  claim result.accounts_for(region.size())
+  tested claim result.answers(asked, region.size())
 
-  if region.size() <= grain { return on_one_core(scene, pair, region, engine) }
+  if region.size() <= grain { return on_one_core(scene, pair, region, asked, engine) }
   (first, second) = region.halves()
   halves = [first, second]
-  found = parallel.filled_by(2, half => of_region(scene, pair, halves[half], engine, grain))
+  found = parallel.filled_by(2, half => of_region(scene, pair, halves[half], asked, engine, grain))
   found[0].plus(found[1])
 }
 
 // Returns a survey for each pair of surfaces.
-pub fn of_scene(scene: Scene, engine: Engine = :vector) -> List<Survey> {
-  // In every format, the four counts add up to the number of samples that the scene asks for.
+pub fn of_scene(scene: Scene, asked: Question, engine: Engine = :vector) -> List<Survey> {
+  // In every format that's asked for, the four counts add up to the number of samples that the
+  // scene asks for.
   claim result.size == scene.pairs.size
-  claim every found in result {
-    found.accounts_for(scene.views.size * scene.grid.rows * scene.grid.columns)
+  tested claim every found in result {
+    found.answers(asked, scene.views.size * scene.grid.rows * scene.grid.columns)
   }
 
   region = Region.whole(scene)
-  parallel.map(scene.pairs, pair => of_region(scene, pair, region, engine))
+  parallel.map(scene.pairs, pair => of_region(scene, pair, region, asked, engine))
 }

@@ -1,5 +1,6 @@
 import ./depth { Format }
 import ./journey { Outcome, Sample }
+import ./question
 import ./scenes
 
 fn every_sample(scene: Scene, pair: Pair) -> List<Sample> {
@@ -15,7 +16,14 @@ test "however the work is cut up, each pair is counted once under its own outcom
   grain: u8,
 ) {
   scene = scenes.generated(seed)
-  found = of_region(scene, scene.pairs[0], Region.whole(scene), engine, 1 + grain % 40)
+  found = of_region(
+    scene,
+    scene.pairs[0],
+    Region.whole(scene),
+    question.everything,
+    engine,
+    1 + grain % 40,
+  )
   samples = every_sample(scene, scene.pairs[0])
   for format in Format.all {
     outcomes = samples.map(sample => sample.outcome(scene.lens, format))
@@ -32,9 +40,18 @@ test "however the work is cut up, each pair is counted once under its own outcom
 }
 
 test "the generated scenes have plenty of every outcome" {
-  tallies = List.filled_by(100, seed => of_scene(scenes.generated(u32(seed)))[0].tally(:int24))
+  tallies = List.filled_by(
+    100,
+    seed => of_scene(scenes.generated(u32(seed)), question.all_counts)[0].tally(:int24),
+  )
   expect tallies.count(tally => tally.correct > 0) >= 20
   expect tallies.count(tally => tally.tied > 0) >= 20
   expect tallies.count(tally => tally.reversed > 0) >= 15
   expect tallies.count(tally => tally.out_of_view > 0) >= 20
+}
+
+test "asking for less gives the same answers" (seed: u32, asked: Question, engine: Engine) {
+  scene = scenes.generated(seed)
+  expect of_scene(scene, asked, engine)
+    == of_scene(scene, question.everything).map(found => found.only(asked))
 }

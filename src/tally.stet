@@ -1,6 +1,7 @@
 // Counts of what happened to a set of sampled pairs.
 import ./depth { Format, format_count }
 import ./journey { Outcome }
+import ./question { Question }
 
 pub data Tally { correct: Size = 0, tied: Size = 0, reversed: Size = 0, out_of_view: Size = 0 }
 
@@ -39,6 +40,27 @@ pub data Survey {
 // Whether the four counts add up to `pairs`, in every format.
 pub spec fn Survey.accounts_for(self, pairs: Int) -> Bool {
   every index in 0..format_count { @tallies[index].total() == pairs }
+}
+
+// Whether they add up to `pairs` in every format that was asked for, and to 0 in the others.
+pub spec fn Survey.answers(self, asked: Question, pairs: Int) -> Bool {
+  every index in 0..format_count {
+    @tallies[index].total() == if asked.wants(Format.all[index]) { pairs } else { 0 }
+  }
+}
+
+// Leaves out what wasn't asked for.
+pub fn Survey.only(self, asked: Question) -> Survey {
+  claim every index in 0..format_count {
+    result.tallies[index] == if asked.wants(Format.all[index]) { @tallies[index] } else { Tally {} }
+  }
+
+  var kept = if asked.wants_points { self } else { Survey { tallies: @tallies } }
+  for index in 0..format_count {
+    if not asked.wants(Format.all[index]) { kept.tallies[index] = Tally {} }
+  }
+
+  kept
 }
 
 pub fn Survey.tally(self, format: Format) -> Tally { @tallies[Int(format)] }

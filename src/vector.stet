@@ -5,6 +5,7 @@ import ./depth { Direction, Format }
 import ./journey { Shot }
 import ./lanes { Doubles, Floats, Mask, doubles, floats, mask_where, middles, width }
 import ./plain
+import ./question { Question }
 import ./span { Span, Tile }
 import ./surfaces { max_count }
 import ./tally { Survey }
@@ -102,12 +103,25 @@ inline fn note_visible(edit nearest: Floats, points: Points, live: Mask) -> Int 
   visible.count_ones()
 }
 
-pub simd fn survey(shot: Shot, columns: Span, rows: Span) -> Survey {
-  tested claim same as plain.survey
-  tested claim result.accounts_for(rows.size() * columns.size())
+inline fn Points.against(
+  self,
+  second: Points,
+  pairs: Pairs,
+  shot: Shot,
+  direction: Direction,
+) -> Contest {
+  Contest {
+    first: @depths(shot, direction),
+    second: second.depths(shot, direction),
+    first_in_front: pairs.first_in_front,
+  }
+}
 
-  tile = Tile { columns, rows }
-  var found = Survey {}, tests = Verdicts(), nearest = [F32.infinity(); width]
+pub simd fn survey(shot: Shot, tile: Tile, asked: Question) -> Survey {
+  tested claim result == plain.survey(shot, tile.columns, tile.rows).only(asked)
+  tested claim result.answers(asked, tile.size())
+
+  var found = Survey {}, tests = Verdicts(asked), nearest = [F32.infinity(); width]
 
   // Each stage works a block ahead of the next, which then has work while a division is pending.
   var next_pairs = pair_up(shot, spots(shot, tile, 0)), next_spots = spots(shot, tile, width)
@@ -119,24 +133,20 @@ pub simd fn survey(shot: Shot, columns: Span, rows: Span) -> Survey {
       next_pairs = pair_up(shot, next_spots)
       (first, second) = (project(shot, pairs.first), project(shot, pairs.second))
       live = lanes.live(size - slot * width)
-      found.visible_points += note_visible(edit nearest, first, live)
-      found.visible_points += note_visible(edit nearest, second, live)
       tests.set_in_view(slot, live & first.in_view & second.in_view)
-      standard = Contest {
-        first: first.depths(shot, :standard),
-        second: second.depths(shot, :standard),
-        first_in_front: pairs.first_in_front,
-      }
-
-      reverse_z = Contest {
-        first: first.depths(shot, :reverse_z),
-        second: second.depths(shot, :reverse_z),
-        first_in_front: pairs.first_in_front,
+      if asked.wants_points {
+        found.visible_points += note_visible(edit nearest, first, live)
+        found.visible_points += note_visible(edit nearest, second, live)
       }
 
       next_spots = spots(shot, tile, start + (slot + 2) * width)
-      tests.test(slot, :standard, standard)
-      tests.test(slot, :reverse_z, reverse_z)
+      if asked.needs(:standard) {
+        tests.test(slot, :standard, first.against(second, pairs, shot, :standard))
+      }
+
+      if asked.needs(:reverse_z) {
+        tests.test(slot, :reverse_z, first.against(second, pairs, shot, :reverse_z))
+      }
     }
 
     tests.add_to(edit found.tallies, slots, size)

@@ -2,6 +2,7 @@
 // afterwards, which takes far fewer instructions than counting each as it's made.
 import ./depth { Direction, Format, format_count }
 import ./lanes { Floats, Mask, mask_where }
+import ./question { Question }
 import ./tally { Tally }
 
 // A slot holds the masks for 16 pairs.
@@ -13,6 +14,7 @@ type Masks = [Mask; slot_count]
 const blank: Masks = [0; slot_count]
 
 pub type Verdicts {
+  asked: Question,
   in_view: Masks = blank,
 
   // For each direction, the pairs whose unrounded depths wouldn't draw the front surface.
@@ -20,7 +22,7 @@ pub type Verdicts {
   tied: [Masks; format_count] = [blank; format_count],
 }
 
-pub inline fn Verdicts.new() -> Verdicts { Verdicts {} }
+pub inline fn Verdicts.new(asked: Question) -> Verdicts { Verdicts { asked } }
 
 // The clamped depths of 16 pairs, in one direction.
 pub data Contest { first: Floats, second: Floats, first_in_front: Mask }
@@ -28,6 +30,7 @@ pub data Contest { first: Floats, second: Floats, first_in_front: Mask }
 pub inline fn Verdicts.set_in_view(edit self, slot: Slot, pairs: Mask) { @in_view[slot] = pairs }
 
 inline fn Verdicts.find_ties(edit self, slot: Slot, format: Format, contest: Contest) {
+  if not @asked.wants(format) { return }
   first = lanes.round(format.encoding, contest.first)
   second = lanes.round(format.encoding, contest.second)
   @tied[Int(format)][slot] = mask_where(k => first[k] == second[k])
@@ -71,6 +74,7 @@ pub simd fn Verdicts.add_to(self, edit tallies: [Tally; format_count], slots: In
 
   in_view = count_where(slots, slot => @in_view[slot])
   for index, format in Format.all {
+    if not @asked.wants(format) { continue }
     (ties, misordered) = (@tied[index][..], @misordered[Int(format.direction)][..])
     tied = count_where(slots, slot => @in_view[slot] & ties[slot])
     reversed = count_where(slots, slot => @in_view[slot] & misordered[slot] & ~ties[slot])
