@@ -285,6 +285,8 @@ pub inline fn Bounds.visibility(self, patch: Patch) -> Visibility {
 
 pub inline fn Bounds.distance_ramp(self) -> Ramp { @distance.ramp }
 
+pub inline fn Bounds.facing_ramp(self) -> Ramp { @facing.0 }
+
 pub inline fn Bounds.gap_ramp(self) -> Ramp { @gap.0 }
 
 // Bounds the quotients z / w, before they're rounded and clamped. Returns none if a w may be 0 or

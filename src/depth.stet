@@ -16,6 +16,21 @@ pub table Format | label: Str     | encoding: Encoding | direction: Direction {
   float32_revz   | "float32-revz" | :float32           | :reverse_z
 }
 
+// The formats are written out, so that the SIMD code is compiled for each in turn.
+pub inline fn Direction.each_format(self, action: fn(Format)) {
+  if self is :standard {
+    action(:int16)
+    action(:int24)
+    action(:float16)
+    action(:float32)
+  } else {
+    action(:int16_revz)
+    action(:int24_revz)
+    action(:float16_revz)
+    action(:float32_revz)
+  }
+}
+
 pub const format_count = 8
 pub const int16_top = 65_535.0
 pub const int24_top = 16_777_215.0

@@ -54,7 +54,7 @@ inline fn int24_step(depth: F32) -> F32 {
   if product >= two_to_23 { product } else { small }
 }
 
-const smallest_normal_half: F32 = 0.00006103515625
+pub const smallest_normal_half: F32 = 0.00006103515625
 
 inline fn nearest_half(depth: F32) -> F32 {
   // A subnormal half counts in steps of 2⁻²⁴, as the F32s above 0.5 do.
@@ -66,14 +66,14 @@ inline fn nearest_half(depth: F32) -> F32 {
   if depth < smallest_normal_half { subnormal } else { normal }
 }
 
-// Rounds clamped depths to a count of steps, or to the float that's stored. A depth test can
+// Rounds a clamped depth to a count of steps, or to the float that's stored. A depth test can
 // compare these as they are, which is quicker than making their bits.
-pub inline fn round(encoding: Encoding, depths: Floats) -> Floats {
+pub inline fn round(encoding: Encoding, depth: F32) -> F32 {
   match encoding {
-    :int16 => floats(k => small_step(depths[k], F32(int16_top)))
-    :int24 => floats(k => int24_step(depths[k]))
-    :float16 => floats(k => nearest_half(depths[k]))
-    :float32 => depths
+    :int16 => small_step(depth, F32(int16_top))
+    :int24 => int24_step(depth)
+    :float16 => nearest_half(depth)
+    :float32 => depth
   }
 }
 
@@ -92,12 +92,12 @@ inline fn half_bits(half: F32) -> u32 {
 
 // Returns the bits that a buffer holds for clamped depths.
 pub inline fn store(encoding: Encoding, depths: Floats) -> Words {
-  rounded = round(encoding, depths)
   var stored = [u32(0); width]
   match encoding {
-    :int16 | :int24 => for k in 0..width { stored[k] = whole_bits(rounded[k]) }
-    :float16 => for k in 0..width { stored[k] = half_bits(rounded[k]) }
-    :float32 => for k in 0..width { stored[k] = rounded[k].bits() }
+    :int16 => for k in 0..width { stored[k] = whole_bits(round(:int16, depths[k])) }
+    :int24 => for k in 0..width { stored[k] = whole_bits(round(:int24, depths[k])) }
+    :float16 => for k in 0..width { stored[k] = half_bits(round(:float16, depths[k])) }
+    :float32 => for k in 0..width { stored[k] = depths[k].bits() }
   }
 
   stored

@@ -19,6 +19,16 @@ pub fn counts_in(format: Format) -> Question {
 
 pub inline fn Question.wants(self, format: Format) -> Bool { (@formats & bit(format)) != 0 }
 
+pub inline fn Question.wants_counts(self) -> Bool { @formats != 0 }
+
+pub inline fn Question.is_answered(self) -> Bool { not @wants_counts() and not @wants_points }
+
+pub inline fn Question.without(self, format: Format) -> Question {
+  Question { ..self, formats: @formats & ~bit(format) }
+}
+
+pub inline fn Question.without_points(self) -> Question { Question { ..self, wants_points: false } }
+
 // Whether any wanted format has this direction. The standard ones come first in Format.
 pub inline fn Question.needs(self, direction: Direction) -> Bool {
   (@formats & if direction is :standard { 0x0f } else { 0xf0 }) != 0

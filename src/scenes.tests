@@ -48,3 +48,32 @@ pub fn generated(seed: u32, max_columns: Int = 40) -> Scene {
 
   parsed(text)
 }
+
+fn on_axes(first: Int, sizes: [F64]) -> Text {
+  List.filled_by(3, axis => "{sizes[(axis + 3 - first) % 3]}").join(" ")
+}
+
+// Scenes as people write them, with round numbers and with edges that mostly follow the axes. These
+// put points exactly on limits and halfway between stored values, which `generated` seldom does.
+pub fn street(seed: u32, max_side: Int = 24) -> Scene {
+  var rng = random.new(seed)
+  opening = if rng.below(5) == 0 { "height 8" } else { "fov {[30, 60, 90][rng.below(3)]}" }
+  near = [0.001, 0.01, 0.1, 1.0, 4.0][rng.below(5)]
+  var text = "lens {opening} aspect 1 near {near} far {[16, 1000, 1_000_000][rng.below(3)]}\n"
+  text.add("samples columns {1 + rng.below(max_side)} rows {1 + rng.below(max_side)} frames 1\n")
+
+  // The surface faces along the axis `front`, and one edge may lean.
+  front = rng.below(3)
+  (lean, length) = ([0.0, 0.0, 0.5][rng.below(3)], [0.25, 4.0, -30.0][rng.below(3)])
+  straight = on_axes(front, [0.0, [0.5, -3.0][rng.below(2)], 0.0])
+  leaning = on_axes(front, [lean, 0.0, length])
+  (across, along) = if rng.below(2) == 0 { (straight, leaning) } else { (leaning, straight) }
+  gap = [0.0, 1e-5, 0.001, 0.05, -0.01, 2.0][rng.below(6)]
+  text.add("pair p corner {on_axes(front, [F64(rng.below(2)) * 3.0, 0.0, 1.0])}")
+  text.add(" across {across} along {along} gap {gap} {gap * [1.0, 1.0, 0.0, -1.0][rng.below(4)]}\n")
+
+  distance = [0.0, 2.0, 8.0, -8.0, 16.0, 100.0, 700.0][rng.below(7)]
+  eye = on_axes(front, [distance, [0.0, 1.7, 9.0][rng.below(3)], [0.0, 2.0][rng.below(2)]])
+  text.add("camera eye {eye} target {on_axes(front, [1.0, 0.0, [0.0, 2.0][rng.below(2)]])}\n")
+  parsed(text)
+}

@@ -41,6 +41,8 @@ pub fn Surfaces.of(
   Surfaces { corner, across, along, start_gap, end_gap, normal }
 }
 
+pub fn Surfaces.is_touching(self) -> Bool { @start_gap == 0.0 and @end_gap == 0.0 }
+
 // One row of samples. Column c is `c + 0.5` steps from `start`.
 pub data Row { start: Vector, step: Vector, gap: F64 }
 

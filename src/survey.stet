@@ -5,10 +5,10 @@ import ./question { Question }
 import ./scene { Pair, Scene }
 import ./span { Span, Tile }
 import ./tally { Survey }
-import ./vector
+import ./tiles
 
 // A region with no more pairs than this isn't worth sharing between cores.
-const job_size = 1 << 17
+const job_size = 1 << 20
 
 pub type Engine = vector | plain
 
@@ -56,7 +56,7 @@ fn on_one_core(
   for frame in region.frames.from..region.frames.to {
     shot = scene.shot(pair, frame)
     found = found.plus(match engine {
-      :vector => vector.survey(shot, Tile { columns: region.columns, rows: region.rows }, asked)
+      :vector => tiles.survey(shot, Tile { columns: region.columns, rows: region.rows }, asked)
       :plain => plain.survey(shot, region.columns, region.rows).only(asked)
     })
   }

@@ -11,12 +11,12 @@ pub fn Tally.flickering(self) -> Int { @tied + @reversed }
 
 pub fn Tally.in_view(self) -> Int { @correct + @tied + @reversed }
 
-pub fn Tally.record(edit self, outcome: Outcome) {
+pub fn Tally.record(edit self, outcome: Outcome, pairs: Size = 1) {
   match outcome {
-    :correct => @correct += 1
-    :tied => @tied += 1
-    :reversed => @reversed += 1
-    :out_of_view => @out_of_view += 1
+    :correct => @correct += pairs
+    :tied => @tied += pairs
+    :reversed => @reversed += pairs
+    :out_of_view => @out_of_view += pairs
   }
 }
 

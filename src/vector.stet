@@ -117,11 +117,9 @@ inline fn Points.against(
   }
 }
 
-pub simd fn survey(shot: Shot, tile: Tile, asked: Question) -> Survey {
-  tested claim result == plain.survey(shot, tile.columns, tile.rows).only(asked)
-  tested claim result.answers(asked, tile.size())
-
-  var found = Survey {}, tests = Verdicts(asked), nearest = [F32.infinity(); width]
+// Adds a tile's answers to `found`, and returns how many of its pairs are in view.
+pub simd fn add(edit found: Survey, shot: Shot, tile: Tile, asked: Question) -> Size {
+  var tests = Verdicts(asked), nearest = [F32.infinity(); width], in_view = 0
 
   // Each stage works a block ahead of the next, which then has work while a division is pending.
   var next_pairs = pair_up(shot, spots(shot, tile, 0)), next_spots = spots(shot, tile, width)
@@ -149,14 +147,14 @@ pub simd fn survey(shot: Shot, tile: Tile, asked: Question) -> Survey {
       }
     }
 
-    tests.add_to(edit found.tallies, slots, size)
+    in_view += tests.add_to(edit found.tallies, slots, size)
   }
 
   for distance in nearest {
     if distance < found.nearest { found.nearest = distance }
   }
 
-  found
+  in_view
 }
 
 pub simd fn stored_depths(shot: Shot, columns: Span, row: Int, format: Format) -> List<(u32, u32)> {

@@ -5,11 +5,17 @@ import ./scenes
 import ./shots
 import ./surfaces { Grid }
 
+fn survey(shot: Shot, columns: Span, rows: Span) -> Survey {
+  var found = Survey {}
+  in_view = add(edit found, shot, Tile { columns, rows }, question.everything)
+  expect in_view == found.tally(:int16).in_view()
+  found
+}
+
 fn expect_agreement(shot: Shot, from: Int) {
   columns = Span { from, to: shot.grid.columns }
   rows = Span.first(shot.grid.rows)
-  expect survey(shot, Tile { columns, rows }, question.everything)
-    == plain.survey(shot, columns, rows)
+  expect survey(shot, columns, rows) == plain.survey(shot, columns, rows)
   for format in Format.all {
     expect stored_depths(shot, columns, 0, format) == plain.stored_depths(shot, columns, 0, format)
   }
@@ -44,13 +50,11 @@ test "the last samples of the largest grid" {
   shot = shots.distant_poster(Grid { columns: max_count, rows: max_count })
   columns = Span { from: max_count - each(1, 3, 49), to: max_count }
   rows = Span { from: max_count - 7, to: max_count }
-  expect survey(shot, Tile { columns, rows }, question.everything)
-    == plain.survey(shot, columns, rows)
+  expect survey(shot, columns, rows) == plain.survey(shot, columns, rows)
 }
 
 test "a tile that needs more than one set of slots" {
   shot = shots.distant_poster(Grid { columns: 17, rows: 242 })
   (columns, rows) = (Span.first(17), Span.first(242))
-  expect survey(shot, Tile { columns, rows }, question.everything)
-    == plain.survey(shot, columns, rows)
+  expect survey(shot, columns, rows) == plain.survey(shot, columns, rows)
 }

@@ -29,34 +29,24 @@ pub data Contest { first: Floats, second: Floats, first_in_front: Mask }
 
 pub inline fn Verdicts.set_in_view(edit self, slot: Slot, pairs: Mask) { @in_view[slot] = pairs }
 
-inline fn Verdicts.find_ties(edit self, slot: Slot, format: Format, contest: Contest) {
-  if not @asked.wants(format) { return }
-  first = lanes.round(format.encoding, contest.first)
-  second = lanes.round(format.encoding, contest.second)
-  @tied[Int(format)][slot] = mask_where(k => first[k] == second[k])
-}
-
-// The formats are written out so that each test is compiled for its own format.
 pub inline fn Verdicts.test(edit self, slot: Slot, direction: Direction, contest: Contest) {
+  (first, second) = (contest.first, contest.second)
+
   // Rounding never swaps two depths. So unless it ties them, it leaves this order.
   first_drawn = if direction is :standard {
-    mask_where(k => contest.first[k] < contest.second[k])
+    mask_where(k => first[k] < second[k])
   } else {
-    mask_where(k => contest.first[k] > contest.second[k])
+    mask_where(k => first[k] > second[k])
   }
 
   @misordered[Int(direction)][slot] = first_drawn ^ contest.first_in_front
-  if direction is :standard {
-    @find_ties(slot, :int16, contest)
-    @find_ties(slot, :int24, contest)
-    @find_ties(slot, :float16, contest)
-    @find_ties(slot, :float32, contest)
-  } else {
-    @find_ties(slot, :int16_revz, contest)
-    @find_ties(slot, :int24_revz, contest)
-    @find_ties(slot, :float16_revz, contest)
-    @find_ties(slot, :float32_revz, contest)
-  }
+  direction.each_format(format => {
+    if @asked.wants(format) {
+      @tied[Int(format)][slot] = mask_where(k => {
+        lanes.round(format.encoding, first[k]) == lanes.round(format.encoding, second[k])
+      })
+    }
+  })
 }
 
 inline fn count_where(slots: Int, mask: fn(Slot) -> Mask) -> Size {
@@ -68,8 +58,13 @@ inline fn count_where(slots: Int, mask: fn(Slot) -> Mask) -> Size {
 }
 
 // Counts the first `slots` slots, which hold `size` pairs. Those in view that don't flicker are
-// correct.
-pub simd fn Verdicts.add_to(self, edit tallies: [Tally; format_count], slots: Int, size: Size) {
+// correct. Returns how many are in view.
+pub simd fn Verdicts.add_to(
+  self,
+  edit tallies: [Tally; format_count],
+  slots: Int,
+  size: Size,
+) -> Size {
   require 0 <= slots <= slot_count
 
   in_view = count_where(slots, slot => @in_view[slot])
@@ -82,4 +77,6 @@ pub simd fn Verdicts.add_to(self, edit tallies: [Tally; format_count], slots: In
     tallies[index] =
       tallies[index].plus(Tally { correct, tied, reversed, out_of_view: size - in_view })
   }
+
+  in_view
 }

@@ -15,7 +15,8 @@ simd fn differences(encoding: Encoding, start: Int) -> Int {
   for at in start..start + batch by width {
     for k in 0..width { depths[k] = F32.from_bits(u32.wrap(at) +% u32(k)) }
     for k in 0..width { clamped[k] = lanes.clamp(depths[k]) }
-    (rounded, stored) = (lanes.round(encoding, clamped), lanes.store(encoding, clamped))
+    rounded = lanes.floats(k => lanes.round(encoding, clamped[k]))
+    stored = lanes.store(encoding, clamped)
     for k in 0..width {
       expected = encoding.store(depths[k])
       found += Int(stored[k] != expected or rounded[k] != rounded_form(encoding, expected))

@@ -1,0 +1,175 @@
+// Surveys a shot by cutting it into tiles. What a tile's bounds settle is counted at once, and only
+// the rest of the question is put to its halves, and in the end to its samples.
+import ./bounds { Bounds, Patch, Ramp, Seen, Visibility }
+import ./depth { Direction, Format, format_count }
+import ./journey { Outcome, Shot }
+import ./lanes { width }
+import ./plain
+import ./question { Question }
+import ./shortcuts
+import ./span { Span, Tile }
+import ./tally { Survey }
+import ./vector
+
+// Cutting up a tile of no more samples than these would cost more than it saves. The sizes make no
+// difference to the answer.
+pub data Sizes {
+  in_view: Int where it >= 1 = 4096,  // for a tile that's wholly in view
+  other: Int where it >= 1 = 256,
+}
+
+type Walk { shot: read Shot, bounds: read Bounds, sizes: Sizes, found: Survey = Survey {} }
+
+// Cuts a long span between two blocks of lanes.
+fn cut_span(span: Span) -> (Span, Span) {
+  require span.size() >= 2
+
+  half = span.size() / 2
+  middle = span.from + if span.size() > width { half.round_up(width) } else { half }
+  (Span { from: span.from, to: middle }, Span { from: middle, to: span.to })
+}
+
+// Cuts the side along which `doubt` changes most, or else the longer one. A side stays whole if
+// it's no longer than `shortest` and the other is. The half where `doubt` is lower comes first.
+fn cut(tile: Tile, doubt: Ramp, shortest: Int) -> (Tile, Tile) {
+  require tile.size() >= 2, shortest >= 1
+
+  (columns, rows) = (tile.columns.size(), tile.rows.size())
+  (across, along) = (doubt.per_column.abs() * F64(columns), doubt.per_row.abs() * F64(rows))
+  cuts_columns = if min(columns, rows) <= shortest or across == along {
+    columns > rows
+  } else {
+    across > along
+  }
+
+  if cuts_columns {
+    (low, high) = cut_span(tile.columns)
+    halves = (Tile { ..tile, columns: low }, Tile { ..tile, columns: high })
+    if doubt.per_column < 0.0 { (halves.1, halves.0) } else { halves }
+  } else {
+    (low, high) = cut_span(tile.rows)
+    halves = (Tile { ..tile, rows: low }, Tile { ..tile, rows: high })
+    if doubt.per_row < 0.0 { (halves.1, halves.0) } else { halves }
+  }
+}
+
+// Counts the visible points if the bounds give their number, and none of them can be the nearest.
+inline fn Walk.settle_points(
+  edit self,
+  edit open: Question,
+  tile: Tile,
+  patch: Patch,
+  seen: Visibility,
+) {
+  var visible = 0
+  for (surface, distances) in [
+    (seen.first, patch.distance.first),
+    (seen.second, patch.distance.second),
+  ] {
+    if surface is :nothing { continue }
+    if surface is :unsure or distances.low < @found.nearest { return }
+    visible += tile.size()
+  }
+
+  @found.visible_points += visible
+  open = open.without_points()
+}
+
+// For each format, the outcome of all the pairs in view, if that's been settled.
+type Settled = [Outcome?; format_count]
+
+inline fn settle(edit settled: Settled, edit open: Question, format: Format, outcome: Outcome?) {
+  if outcome is none { return }
+  settled[Int(format)] = outcome
+  open = open.without(format)
+}
+
+inline fn Walk.settle_direction(
+  self,
+  edit settled: Settled,
+  edit open: Question,
+  patch: Patch,
+  direction: Direction,
+) {
+  if not open.needs(direction) { return }
+  depths = @bounds.depths(patch, direction) else return
+  direction.each_format(format => {
+    if open.wants(format) {
+      settle(
+        edit settled,
+        edit open,
+        format,
+        shortcuts.shared_outcome(format, depths, patch.reach.low > 0.0),
+      )
+    }
+  })
+}
+
+// Answers the question for a tile, and returns how many of its pairs are in view.
+simd fn Walk.cover(edit self, tile: Tile, asked: Question, is_known_in_view: Bool) -> Size {
+  patch = @bounds.patch(tile) else return @cover_doubtful(tile, asked, @bounds.facing_ramp())
+  seen = if is_known_in_view {
+    Visibility { first: :all, second: :all, doubt: @bounds.distance_ramp() }
+  } else {
+    @bounds.visibility(patch)
+  }
+
+  is_hidden = seen.first is :nothing or seen.second is :nothing
+  is_in_view = seen.first is :all and seen.second is :all
+  is_order_known = patch.reach.clearance() > 0.0
+
+  var open = asked, settled: Settled = [none; format_count]
+  if open.wants_points { @settle_points(edit open, tile, patch, seen) }
+  if is_hidden or @shot.surfaces.is_touching() {
+    // With no gap, a pair's points are the same. If none is in view, any outcome will do.
+    for format in Format.all {
+      if open.wants(format) { settle(edit settled, edit open, format, :tied) }
+    }
+  } else if is_order_known {
+    @settle_direction(edit settled, edit open, patch, :standard)
+    @settle_direction(edit settled, edit open, patch, :reverse_z)
+  }
+
+  in_view = if open.is_answered() and (is_hidden or is_in_view) {
+    if is_in_view { tile.size() } else { 0 }
+  } else if not is_in_view {
+    @cover_doubtful(tile, open, seen.doubt)
+  } else if not is_order_known and open.wants_counts() {
+    @cover_doubtful(tile, open, @bounds.gap_ramp())
+  } else if tile.size() > @sizes.in_view {
+    (nearer, farther) = cut(tile, @bounds.distance_ramp(), 2 * width)
+    @cover(nearer, open, true) + @cover(farther, open, true)
+  } else {
+    vector.add(edit @found, @shot, tile, open)
+  }
+
+  for index, outcome in settled {
+    if outcome is some(shared) {
+      @found.tallies[index].record(shared, in_view)
+      @found.tallies[index].record(:out_of_view, tile.size() - in_view)
+    }
+  }
+
+  in_view
+}
+
+fn Walk.cover_doubtful(edit self, tile: Tile, asked: Question, doubt: Ramp) -> Size {
+  if tile.size() <= @sizes.other { return vector.add(edit @found, @shot, tile, asked) }
+  (first, second) = cut(tile, doubt, 1)
+  @cover(first, asked, false) + @cover(second, asked, false)
+}
+
+pub fn survey(shot: Shot, tile: Tile, asked: Question, sizes: Sizes = Sizes {}) -> Survey {
+  tested claim result == plain.survey(shot, tile.columns, tile.rows).only(asked)
+  tested claim result.answers(asked, tile.size())
+
+  if tile.size() > sizes.other and Bounds.of(shot, tile) is some(bounds) {
+    var walk = Walk { shot, bounds, sizes }
+    _ = walk.cover(tile, asked, false)
+    return walk.found
+  }
+
+  var found = Survey {}
+  _ = vector.add(edit found, shot, tile, asked)
+  found
+}

@@ -1,0 +1,50 @@
+import vectors { vec3 }
+import ./camera { Lens }
+import ./scene { Scene }
+import ./scenes
+import ./shots
+import ./surfaces { Grid }
+
+fn whole(shot: Shot) -> Tile {
+  Tile { columns: Span.first(shot.grid.columns), rows: Span.first(shot.grid.rows) }
+}
+
+// With small sizes, a small grid is cut up as much as a large one would be.
+fn expect_agreement(shot: Shot, asked: Question, sizes: Sizes) {
+  tile = whole(shot)
+  expected = plain.survey(shot, tile.columns, tile.rows)
+  expect survey(shot, tile, question.everything, sizes) == expected
+  expect survey(shot, tile, asked, sizes) == expected.only(asked)
+}
+
+fn expect_scene_agreement(scene: Scene, asked: Question, size: u8) {
+  sizes = Sizes { in_view: 1 + size, other: 1 + size % 8 }
+  expect_agreement(scene.shot(scene.pairs[0], 0), asked, sizes)
+}
+
+test "generated scenes" (seed: u32, asked: Question, size: u8) {
+  expect_scene_agreement(scenes.generated(seed), asked, size)
+}
+
+test "generated streets" (seed: u32, asked: Question, size: u8) {
+  expect_scene_agreement(scenes.street(seed, max_side: 12), asked, size)
+}
+
+test "edge on, from behind, on the limits and with the eye in the surface" {
+  eye = each(
+    vec3(3.0, 0.0, 0.0),
+    vec3(0.0, 0.0, -3.0),
+    vec3(0.0, 0.0, 1.0),
+    vec3(0.0, 0.0, 1000.0),
+    vec3(0.25, 0.0, 0.0),
+  )
+  shot = shots.poster(each(0.0, 1e-300, 0.01, -1.0, 1e15), eye, Grid { columns: 4, rows: 2 })
+  lens = each(shots.lens, Lens { ..shots.lens, projection: :orthographic(1.5) })
+  expect_agreement(shots.through(lens, shot), question.all_counts, Sizes { in_view: 4, other: 1 })
+}
+
+test "the halves of a tile cover it, and neither is empty" (tile: Tile, doubt: Ramp, shortest: u8) {
+  if tile.size() < 2 { return }
+  (first, second) = cut(tile, doubt, 1 + shortest)
+  expect first.size() > 0 and second.size() > 0 and first.size() + second.size() == tile.size()
+}
