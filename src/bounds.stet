@@ -240,7 +240,7 @@ pub inline fn Bounds.patch(self, tile: Tile) -> Patch? {
   Patch { ..patch, distance: @read(@distance, patch, 0.0) }
 }
 
-inline fn Bounds.clip_w(self, patch: Patch) -> Reading {
+pub inline fn Bounds.clip_w(self, patch: Patch) -> Reading {
   if @is_perspective { return patch.distance }
   Reading { first: Interval.at(1.0), second: Interval.at(1.0), change: Interval.at(0.0) }
 }

@@ -16,7 +16,12 @@ pub table Format | label: Str     | encoding: Encoding | direction: Direction {
   float32_revz   | "float32-revz" | :float32           | :reverse_z
 }
 
-// The formats are written out, so that the SIMD code is compiled for each in turn.
+// These two write their cases out, so that the SIMD code is compiled for each in turn.
+pub inline fn each_direction(action: fn(Direction)) {
+  action(:standard)
+  action(:reverse_z)
+}
+
 pub inline fn Direction.each_format(self, action: fn(Format)) {
   if self is :standard {
     action(:int16)

@@ -37,6 +37,26 @@ pub inline fn live(left: Int) -> Mask {
 // The samples are in the middles of their cells.
 pub const middles: Doubles = doubles(k => F64(k) + 0.5)
 
+pub inline fn lesser(a: F32, b: F32) -> F32 {
+  if a < b { a } else { b }
+}
+
+pub inline fn least(all: Floats) -> F32 {
+  var half = [F32(0); width / 2], least = F32.infinity()
+  for k in 0..width / 2 { half[k] = lesser(all[k], all[k + width / 2]) }
+  for value in half { least = lesser(value, least) }
+  least
+}
+
+// Returns `z / w` to the last bit, given `1 / w`, so that two quotients can share one division.
+// This is algorithm 1 of Brisebarre, Muller and Raina's "Accelerating correctly rounded
+// floating-point division when the divisor is known in advance". It needs numbers that are far from
+// underflow.
+pub inline fn quotient(z: F32, w: F32, per_w: F32) -> F32 {
+  rough = z * per_w
+  (-rough).mul_add(w, z).mul_add(per_w, rough)
+}
+
 pub inline fn clamp(depth: F32) -> F32 {
   positive: F32 = if depth > 0.0 { depth } else { 0.0 }
   if positive < 1.0 { positive } else { 1.0 }
@@ -44,7 +64,7 @@ pub inline fn clamp(depth: F32) -> F32 {
 
 // From 2²³ to 2²⁴ the F32s are the whole numbers. So adding 2²³ rounds a number to a whole one,
 // and a fused multiply-add only rounds once.
-const two_to_23: F32 = 8_388_608.0
+pub const two_to_23: F32 = 8_388_608.0
 
 inline fn small_step(depth: F32, top: F32) -> F32 { depth.mul_add(top, two_to_23) - two_to_23 }
 

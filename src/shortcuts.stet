@@ -4,6 +4,7 @@ import ./depth { Direction, Encoding, Format, int16_top, int24_top }
 import ./interval { Interval }
 import ./journey { Outcome }
 import ./lanes
+import ./verdicts { Rounding }
 
 // Returns the greatest power of two that isn't above a depth, and at least the least normal F32.
 inline fn power_below(depth: F64) -> F64 {
@@ -56,4 +57,19 @@ pub inline fn shared_outcome(format: Format, depths: Reading, is_first_in_front:
     (try only_value(encoding, depths.first), try only_value(encoding, depths.second))
   if first == second { return :tied }
   outcome_apart(F64(second) - F64(first), format.direction, is_first_in_front)
+}
+
+// Returns a quick way to round these depths, which have to be from 0 to 1, if they have one.
+pub inline fn rounding(encoding: Encoding, depths: Interval) -> Rounding? {
+  if keeps_every_bit(encoding, depths) { return Rounding { scale: 1.0, offset: 0.0 } }
+  match encoding {
+    :int16 => Rounding { scale: F32(int16_top), offset: lanes.two_to_23 }
+    :int24 if depths.high <= 0.5 => Rounding { scale: F32(int24_top), offset: lanes.two_to_23 }
+
+    // A sum with 2²³ steps is rounded to whole steps.
+    :float16 if step_at(encoding, depths.low) == step_at(encoding, depths.high) => {
+      Rounding { scale: 1.0, offset: F32(step_at(encoding, depths.low)) * lanes.two_to_23 }
+    }
+    else => none
+  }
 }

@@ -2,6 +2,7 @@
 // the rest of the question is put to its halves, and in the end to its samples.
 import ./bounds { Bounds, Patch, Ramp, Seen, Visibility }
 import ./depth { Direction, Format, format_count }
+import ./interior
 import ./journey { Outcome, Shot }
 import ./lanes { width }
 import ./plain
@@ -10,6 +11,7 @@ import ./shortcuts
 import ./span { Span, Tile }
 import ./tally { Survey }
 import ./vector
+import ./verdicts { Verdicts }
 
 // Cutting up a tile of no more samples than these would cost more than it saves. The sizes make no
 // difference to the answer.
@@ -18,7 +20,13 @@ pub data Sizes {
   other: Int where it >= 1 = 256,
 }
 
-type Walk { shot: read Shot, bounds: read Bounds, sizes: Sizes, found: Survey = Survey {} }
+type Walk {
+  shot: read Shot,
+  bounds: read Bounds,
+  sizes: Sizes,
+  found: Survey = Survey {},
+  tests: Verdicts = Verdicts(),
+}
 
 // Cuts a long span between two blocks of lanes.
 fn cut_span(span: Span) -> (Span, Span) {
@@ -105,6 +113,21 @@ inline fn Walk.settle_direction(
   })
 }
 
+// Returns false if the tile's depths are too extreme for the interior's pipeline.
+inline fn Walk.prepare_interior(edit self, patch: Patch, asked: Question) -> Bool {
+  @tests.start(asked)
+  for direction in Direction.all {
+    if not asked.needs(direction) { continue }
+    depths = @bounds.depths(patch, direction) else return false
+    if not interior.can_divide(@bounds.clip_w(patch), depths) { return false }
+    direction.each_format(format => {
+      @tests.use_rounding(format, shortcuts.rounding(format.encoding, depths.both()))
+    })
+  }
+
+  true
+}
+
 // Answers the question for a tile, and returns how many of its pairs are in view.
 simd fn Walk.cover(edit self, tile: Tile, asked: Question, is_known_in_view: Bool) -> Size {
   patch = @bounds.patch(tile) else return @cover_doubtful(tile, asked, @bounds.facing_ramp())
@@ -136,11 +159,14 @@ simd fn Walk.cover(edit self, tile: Tile, asked: Question, is_known_in_view: Boo
     @cover_doubtful(tile, open, seen.doubt)
   } else if not is_order_known and open.wants_counts() {
     @cover_doubtful(tile, open, @bounds.gap_ramp())
-  } else if tile.size() > @sizes.in_view {
+  } else if tile.size() > @sizes.in_view or not interior.fits(tile) {
     (nearer, farther) = cut(tile, @bounds.distance_ramp(), 2 * width)
     @cover(nearer, open, true) + @cover(farther, open, true)
+  } else if @prepare_interior(patch, open) {
+    interior.add(edit @found, edit @tests, @shot, tile, patch.reach.low > 0.0)
+    tile.size()
   } else {
-    vector.add(edit @found, @shot, tile, open)
+    vector.add(edit @found, edit @tests, @shot, tile, open)
   }
 
   for index, outcome in settled {
@@ -154,7 +180,10 @@ simd fn Walk.cover(edit self, tile: Tile, asked: Question, is_known_in_view: Boo
 }
 
 fn Walk.cover_doubtful(edit self, tile: Tile, asked: Question, doubt: Ramp) -> Size {
-  if tile.size() <= @sizes.other { return vector.add(edit @found, @shot, tile, asked) }
+  if tile.size() <= @sizes.other {
+    return vector.add(edit @found, edit @tests, @shot, tile, asked)
+  }
+
   (first, second) = cut(tile, doubt, 1)
   @cover(first, asked, false) + @cover(second, asked, false)
 }
@@ -169,7 +198,7 @@ pub fn survey(shot: Shot, tile: Tile, asked: Question, sizes: Sizes = Sizes {}) 
     return walk.found
   }
 
-  var found = Survey {}
-  _ = vector.add(edit found, shot, tile, asked)
+  var found = Survey {}, tests = Verdicts()
+  _ = vector.add(edit found, edit tests, shot, tile, asked)
   found
 }

@@ -48,3 +48,9 @@ test "the halves of a tile cover it, and neither is empty" (tile: Tile, doubt: R
   (first, second) = cut(tile, doubt, 1 + shortest)
   expect first.size() > 0 and second.size() > 0 and first.size() + second.size() == tile.size()
 }
+
+test "tiles whose sides end before, at and after the end of a block" {
+  (long, short) = (each(15, 16, 17, 33), each(1, 2, 17))
+  grid = each(Grid { columns: long, rows: short }, Grid { columns: short, rows: long })
+  expect_agreement(shots.distant_poster(grid), question.all_counts, Sizes { other: 1 })
+}

@@ -1,7 +1,7 @@
 // The SIMD pipeline, which carries 16 pairs side by side. It does the same float operations in the
 // same order as the plain one, so that their stored depths agree to the bit.
 import ./camera { Axis }
-import ./depth { Direction, Format }
+import ./depth { Direction, Format, each_direction }
 import ./journey { Shot }
 import ./lanes { Doubles, Floats, Mask, doubles, floats, mask_where, middles, width }
 import ./plain
@@ -9,14 +9,14 @@ import ./question { Question }
 import ./span { Span, Tile }
 import ./surfaces { max_count }
 import ./tally { Survey }
-import ./verdicts { Contest, Verdicts, slot_count }
+import ./verdicts { Verdicts, slot_count }
 
 // Points on the first surface, before they're rounded to F32s.
-data Spots { x: Doubles, y: Doubles, z: Doubles, gap: Doubles }
+pub data Spots { x: Doubles, y: Doubles, z: Doubles, gap: Doubles }
 
-data Positions { x: Floats, y: Floats, z: Floats }
+pub data Positions { x: Floats, y: Floats, z: Floats }
 
-data Pairs { first: Positions, second: Positions, first_in_front: Mask }
+pub data Pairs { first: Positions, second: Positions, first_in_front: Mask }
 
 // Returns a tile's samples from number `start` on. The lanes run on into the next row, so a narrow
 // tile fills them too. Any past the tile's end are harmless, and the caller leaves them out.
@@ -45,7 +45,7 @@ inline fn sight(shot: Shot, at: Doubles, eye: F64, forward: F64) -> Doubles {
 }
 
 // Finds each spot's partner on the second surface.
-inline fn pair_up(shot: Shot, at: Spots) -> Pairs {
+pub inline fn pair_up(shot: Shot, at: Spots) -> Pairs {
   (eye, forward, normal) = (shot.view.eye, shot.view.forward, shot.surfaces.normal)
   x = sight(shot, at.x, eye.x, forward.x)
   y = sight(shot, at.y, eye.y, forward.y)
@@ -66,7 +66,7 @@ inline fn pair_up(shot: Shot, at: Spots) -> Pairs {
   }
 }
 
-inline fn measure(axis: Axis, at: Positions) -> Floats {
+pub inline fn measure(axis: Axis, at: Positions) -> Floats {
   floats(k => axis.x * at.x[k] + axis.y * at.y[k] + axis.z * at.z[k] + axis.offset)
 }
 
@@ -103,23 +103,16 @@ inline fn note_visible(edit nearest: Floats, points: Points, live: Mask) -> Int 
   visible.count_ones()
 }
 
-inline fn Points.against(
-  self,
-  second: Points,
-  pairs: Pairs,
-  shot: Shot,
-  direction: Direction,
-) -> Contest {
-  Contest {
-    first: @depths(shot, direction),
-    second: second.depths(shot, direction),
-    first_in_front: pairs.first_in_front,
-  }
-}
-
 // Adds a tile's answers to `found`, and returns how many of its pairs are in view.
-pub simd fn add(edit found: Survey, shot: Shot, tile: Tile, asked: Question) -> Size {
-  var tests = Verdicts(asked), nearest = [F32.infinity(); width], in_view = 0
+pub simd fn add(
+  edit found: Survey,
+  edit tests: Verdicts,
+  shot: Shot,
+  tile: Tile,
+  asked: Question,
+) -> Size {
+  tests.start(asked)
+  var nearest = [F32.infinity(); width], in_view = 0
 
   // Each stage works a block ahead of the next, which then has work while a division is pending.
   var next_pairs = pair_up(shot, spots(shot, tile, 0)), next_spots = spots(shot, tile, width)
@@ -131,29 +124,24 @@ pub simd fn add(edit found: Survey, shot: Shot, tile: Tile, asked: Question) -> 
       next_pairs = pair_up(shot, next_spots)
       (first, second) = (project(shot, pairs.first), project(shot, pairs.second))
       live = lanes.live(size - slot * width)
-      tests.set_in_view(slot, live & first.in_view & second.in_view)
+      tests.describe(slot, slot + 1, live & first.in_view & second.in_view, pairs.first_in_front)
       if asked.wants_points {
         found.visible_points += note_visible(edit nearest, first, live)
         found.visible_points += note_visible(edit nearest, second, live)
       }
 
       next_spots = spots(shot, tile, start + (slot + 2) * width)
-      if asked.needs(:standard) {
-        tests.test(slot, :standard, first.against(second, pairs, shot, :standard))
-      }
-
-      if asked.needs(:reverse_z) {
-        tests.test(slot, :reverse_z, first.against(second, pairs, shot, :reverse_z))
-      }
+      each_direction(direction => {
+        if asked.needs(direction) {
+          tests.test(slot, direction, first.depths(shot, direction), second.depths(shot, direction))
+        }
+      })
     }
 
     in_view += tests.add_to(edit found.tallies, slots, size)
   }
 
-  for distance in nearest {
-    if distance < found.nearest { found.nearest = distance }
-  }
-
+  found.nearest = lanes.lesser(lanes.least(nearest), found.nearest)
   in_view
 }
 

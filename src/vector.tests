@@ -6,8 +6,8 @@ import ./shots
 import ./surfaces { Grid }
 
 fn survey(shot: Shot, columns: Span, rows: Span) -> Survey {
-  var found = Survey {}
-  in_view = add(edit found, shot, Tile { columns, rows }, question.everything)
+  var found = Survey {}, tests = Verdicts()
+  in_view = add(edit found, edit tests, shot, Tile { columns, rows }, question.everything)
   expect in_view == found.tally(:int16).in_view()
   found
 }

@@ -13,39 +13,72 @@ type Masks = [Mask; slot_count]
 
 const blank: Masks = [0; slot_count]
 
-pub type Verdicts {
-  asked: Question,
-  in_view: Masks = blank,
+// Within some range of depths, `depth * scale + offset` rounds just as a format does.
+pub data Rounding { scale: F32, offset: F32 }
 
-  // For each direction, the pairs whose unrounded depths wouldn't draw the front surface.
-  misordered: [Masks; 2] = [blank; 2],
+pub type Verdicts {
+  pub readonly asked: Question = question.all_counts,
+  roundings: [Rounding?; format_count] = [none; format_count],
+  in_view: Masks = blank,
+  first_in_front: Masks = blank,
+
+  // For each direction, the pairs whose first point would be drawn if no format rounded its depth.
+  first_drawn: [Masks; 2] = [blank; 2],
   tied: [Masks; format_count] = [blank; format_count],
 }
 
-pub inline fn Verdicts.new(asked: Question) -> Verdicts { Verdicts { asked } }
+pub inline fn Verdicts.new() -> Verdicts { Verdicts {} }
 
-// The clamped depths of 16 pairs, in one direction.
-pub data Contest { first: Floats, second: Floats, first_in_front: Mask }
+// Gets ready for another tile.
+pub inline fn Verdicts.start(edit self, asked: Question) {
+  @asked = asked
+  @roundings = [none; format_count]
+}
 
-pub inline fn Verdicts.set_in_view(edit self, slot: Slot, pairs: Mask) { @in_view[slot] = pairs }
+pub inline fn Verdicts.use_rounding(edit self, format: Format, rounding: Rounding?) {
+  @roundings[Int(format)] = rounding
+}
 
-pub inline fn Verdicts.test(edit self, slot: Slot, direction: Direction, contest: Contest) {
-  (first, second) = (contest.first, contest.second)
+pub inline fn Verdicts.describe(
+  edit self,
+  from: Int,
+  to: Int,
+  in_view: Mask,
+  first_in_front: Mask,
+) {
+  require 0 <= from <= to <= slot_count
 
+  for slot in from..to {
+    (@in_view[slot], @first_in_front[slot]) = (in_view, first_in_front)
+  }
+}
+
+inline fn Verdicts.ties(self, format: Format, first: Floats, second: Floats) -> Mask {
+  encoding = format.encoding
+  if encoding is not :float32 and @roundings[Int(format)] is some(Rounding { scale, offset }) {
+    mask_where(k => first[k].mul_add(scale, offset) == second[k].mul_add(scale, offset))
+  } else {
+    mask_where(k => lanes.round(encoding, first[k]) == lanes.round(encoding, second[k]))
+  }
+}
+
+// Tests the clamped depths of 16 pairs, in the formats that have this direction.
+pub inline fn Verdicts.test(
+  edit self,
+  slot: Slot,
+  direction: Direction,
+  first: Floats,
+  second: Floats,
+) {
   // Rounding never swaps two depths. So unless it ties them, it leaves this order.
-  first_drawn = if direction is :standard {
+  @first_drawn[Int(direction)][slot] = if direction is :standard {
     mask_where(k => first[k] < second[k])
   } else {
     mask_where(k => first[k] > second[k])
   }
 
-  @misordered[Int(direction)][slot] = first_drawn ^ contest.first_in_front
   direction.each_format(format => {
-    if @asked.wants(format) {
-      @tied[Int(format)][slot] = mask_where(k => {
-        lanes.round(format.encoding, first[k]) == lanes.round(format.encoding, second[k])
-      })
-    }
+    if @asked.wants(format) { @tied[Int(format)][slot] = @ties(format, first, second) }
   })
 }
 
@@ -70,9 +103,12 @@ pub simd fn Verdicts.add_to(
   in_view = count_where(slots, slot => @in_view[slot])
   for index, format in Format.all {
     if not @asked.wants(format) { continue }
-    (ties, misordered) = (@tied[index][..], @misordered[Int(format.direction)][..])
+    (ties, drawn) = (@tied[index][..], @first_drawn[Int(format.direction)][..])
     tied = count_where(slots, slot => @in_view[slot] & ties[slot])
-    reversed = count_where(slots, slot => @in_view[slot] & misordered[slot] & ~ties[slot])
+    reversed = count_where(
+      slots,
+      slot => @in_view[slot] & (drawn[slot] ^ @first_in_front[slot]) & ~ties[slot],
+    )
     correct = in_view - tied - reversed
     tallies[index] =
       tallies[index].plus(Tally { correct, tied, reversed, out_of_view: size - in_view })
