@@ -80,12 +80,7 @@ fn factors(axis: Axis) -> Vector { vec3(F64(axis.x), F64(axis.y), F64(axis.z)) }
 fn is_perspective(shot: Shot) -> Bool { shot.lens.projection is :perspective(_) }
 
 fn Gauge.new(shot: Shot, lattice: Lattice, clip: Axis, share: F64) -> Gauge {
-  w = if is_perspective(shot) {
-    shot.matrix.distance
-  } else {
-    Axis { x: 0.0, y: 0.0, z: 0.0, offset: 1.0 }
-  }
-
+  w = shot.w_axis()
   combined = factors(clip) - factors(w).scale(share)
   offset = F64(clip.offset) - F64(w.offset) * share
   sizes = factors(clip).abs() + factors(w).abs().scale(share.abs())

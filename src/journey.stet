@@ -18,6 +18,12 @@ pub fn Shot.new(surfaces: Surfaces, grid: Grid, view: View, lens: Lens) -> Shot 
   Shot { surfaces, grid, view, lens, matrix: view.matrix(lens) }
 }
 
+// The row of the matrix that makes clip w from any finite point.
+pub inline fn Shot.w_axis(self) -> Axis {
+  if @lens.projection is :perspective(_) { return @matrix.distance }
+  Axis { x: 0.0, y: 0.0, z: 0.0, offset: 1.0 }
+}
+
 pub type Place = in_view | too_near | too_far | off_screen
 
 // One point, before and after the camera's transform.

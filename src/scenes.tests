@@ -49,7 +49,8 @@ pub fn generated(seed: u32, max_columns: Int = 40) -> Scene {
   parsed(text)
 }
 
-fn on_axes(first: Int, sizes: [F64]) -> Text {
+// Writes a vector whose coordinates are `sizes`, starting from the axis `first`.
+pub fn on_axes(first: Int, sizes: [F64]) -> Text {
   List.filled_by(3, axis => "{sizes[(axis + 3 - first) % 3]}").join(" ")
 }
 

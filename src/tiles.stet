@@ -9,6 +9,7 @@ import ./plain
 import ./question { Question }
 import ./shortcuts
 import ./span { Span, Tile }
+import ./strips { Strips }
 import ./tally { Survey }
 import ./vector
 import ./verdicts { Verdicts }
@@ -115,11 +116,12 @@ inline fn Walk.settle_direction(
 
 // Returns false if the tile's depths are too extreme for the interior's pipeline.
 inline fn Walk.prepare_interior(edit self, patch: Patch, asked: Question) -> Bool {
+  if asked.wants_points and @shot.lens.projection is :orthographic(_) { return false }
   @tests.start(asked)
   for direction in Direction.all {
     if not asked.needs(direction) { continue }
     depths = @bounds.depths(patch, direction) else return false
-    if not interior.can_divide(@bounds.clip_w(patch), depths) { return false }
+    if not strips.can_divide(@bounds.clip_w(patch), depths) { return false }
     direction.each_format(format => {
       @tests.use_rounding(format, shortcuts.rounding(format.encoding, depths.both()))
     })
@@ -159,14 +161,16 @@ simd fn Walk.cover(edit self, tile: Tile, asked: Question, is_known_in_view: Boo
     @cover_doubtful(tile, open, seen.doubt)
   } else if not is_order_known and open.wants_counts() {
     @cover_doubtful(tile, open, @bounds.gap_ramp())
-  } else if tile.size() > @sizes.in_view or not interior.fits(tile) {
+  } else if tile.size() <= @sizes.in_view and Strips.of(tile) is some(leaf) {
+    if @prepare_interior(patch, open) {
+      interior.add(edit @found, edit @tests, @shot, leaf, patch.reach.low > 0.0)
+      tile.size()
+    } else {
+      vector.add(edit @found, edit @tests, @shot, tile, open)
+    }
+  } else {
     (nearer, farther) = cut(tile, @bounds.distance_ramp(), 2 * width)
     @cover(nearer, open, true) + @cover(farther, open, true)
-  } else if @prepare_interior(patch, open) {
-    interior.add(edit @found, edit @tests, @shot, tile, patch.reach.low > 0.0)
-    tile.size()
-  } else {
-    vector.add(edit @found, edit @tests, @shot, tile, open)
   }
 
   for index, outcome in settled {

@@ -54,3 +54,19 @@ test "tiles whose sides end before, at and after the end of a block" {
   grid = each(Grid { columns: long, rows: short }, Grid { columns: short, rows: long })
   expect_agreement(shots.distant_poster(grid), question.all_counts, Sizes { other: 1 })
 }
+
+test "a straight edge along each axis, as either side, with the other upright or leaning" {
+  (axis, lean) = (each(0..3), each(0.0, 0.4))
+  straight = scenes.on_axes(axis, [3.1, 0.0, 0.0])
+  other = scenes.on_axes(axis, [0.0, 2.3, lean])
+  edges = each("across {straight} along {other}", "across {other} along {straight}")
+
+  // From here the gap is close to the rounding error, so any change in the last bit shows.
+  scene = scenes.parsed("""
+    lens fov 60 near 0.7 far 900
+    samples {each("columns 19 rows 3", "columns 3 rows 19")} frames 1
+    camera eye 31 47 59 target 4 5 6
+    pair p corner 3.3 4.4 5.5 {edges} gap {each("5e-6", "9e-6 1e-6")}
+    """)
+  expect_agreement(scene.shot(scene.pairs[0], 0), question.all_counts, Sizes { other: 1 })
+}

@@ -9,7 +9,7 @@ import ./question { Question }
 import ./span { Span, Tile }
 import ./surfaces { max_count }
 import ./tally { Survey }
-import ./verdicts { Verdicts, slot_count }
+import ./verdicts { Batch, Verdicts, batch_slots }
 
 // Points on the first surface, before they're rounded to F32s.
 pub data Spots { x: Doubles, y: Doubles, z: Doubles, gap: Doubles }
@@ -17,6 +17,14 @@ pub data Spots { x: Doubles, y: Doubles, z: Doubles, gap: Doubles }
 pub data Positions { x: Floats, y: Floats, z: Floats }
 
 pub data Pairs { first: Positions, second: Positions, first_in_front: Mask }
+
+// Returns `cell / rows` to the last bit, in the way of `lanes.quotient`. Numbers this short never
+// have a quotient that's close to halfway between two F64s.
+pub inline fn part_along(shot: Shot, cell: F64) -> F64 {
+  rows = F64(shot.grid.rows)
+  rough = cell * (1.0 / rows)
+  (-rough).mul_add(rows, cell).mul_add(1.0 / rows, rough)
+}
 
 // Returns a tile's samples from number `start` on. The lanes run on into the next row, so a narrow
 // tile fills them too. Any past the tile's end are harmless, and the caller leaves them out.
@@ -31,7 +39,7 @@ inline fn spots(shot: Shot, tile: Tile, start: Int) -> Spots {
   rows = doubles(k => (numbers[k] * (1.0 / length)).floor())
   steps = doubles(k => numbers[k] - rows[k] * length + F64(tile.columns.from))
 
-  parts = doubles(k => (rows[k] + (F64(tile.rows.from) + 0.5)) / F64(shot.grid.rows))
+  parts = doubles(k => part_along(shot, rows[k] + (F64(tile.rows.from) + 0.5)))
   Spots {
     x: doubles(k => corner.x + along.x * parts[k] + step.x * steps[k]),
     y: doubles(k => corner.y + along.y * parts[k] + step.y * steps[k]),
@@ -40,7 +48,7 @@ inline fn spots(shot: Shot, tile: Tile, start: Int) -> Spots {
   }
 }
 
-inline fn sight(shot: Shot, at: Doubles, eye: F64, forward: F64) -> Doubles {
+pub inline fn sight(shot: Shot, at: Doubles, eye: F64, forward: F64) -> Doubles {
   if shot.lens.projection is :perspective(_) { doubles(k => at[k] - eye) } else { [forward; width] }
 }
 
@@ -112,36 +120,32 @@ pub simd fn add(
   asked: Question,
 ) -> Size {
   tests.start(asked)
-  var nearest = [F32.infinity(); width], in_view = 0
-
-  // Each stage works a block ahead of the next, which then has work while a division is pending.
-  var next_pairs = pair_up(shot, spots(shot, tile, 0)), next_spots = spots(shot, tile, width)
-  for start in 0..tile.size() by slot_count * width {
-    size = min(tile.size() - start, slot_count * width)
+  var batch = Batch(asked), in_view = 0
+  for start in 0..tile.size() by batch_slots * width {
+    size = min(tile.size() - start, batch_slots * width)
     slots = size.ceil_div(width)
     for slot in 0..slots {
-      pairs = next_pairs
-      next_pairs = pair_up(shot, next_spots)
+      pairs = pair_up(shot, spots(shot, tile, start + slot * width))
       (first, second) = (project(shot, pairs.first), project(shot, pairs.second))
       live = lanes.live(size - slot * width)
       tests.describe(slot, slot + 1, live & first.in_view & second.in_view, pairs.first_in_front)
       if asked.wants_points {
-        found.visible_points += note_visible(edit nearest, first, live)
-        found.visible_points += note_visible(edit nearest, second, live)
+        found.visible_points += note_visible(edit batch.nearest, first, live)
+        found.visible_points += note_visible(edit batch.nearest, second, live)
       }
 
-      next_spots = spots(shot, tile, start + (slot + 2) * width)
       each_direction(direction => {
         if asked.needs(direction) {
-          tests.test(slot, direction, first.depths(shot, direction), second.depths(shot, direction))
+          batch.put(slot, direction, first.depths(shot, direction), second.depths(shot, direction))
         }
       })
     }
 
-    in_view += tests.add_to(edit found.tallies, slots, size)
+    tests.test(batch, 0, slots)
+    tests.note_distance(lanes.least(batch.nearest))
+    in_view += tests.add_to(edit found, slots, size)
   }
 
-  found.nearest = lanes.lesser(lanes.least(nearest), found.nearest)
   in_view
 }
 

@@ -1,9 +1,9 @@
 // The depth tests of the SIMD pipeline. A test only saves a mask, and the masks are counted
 // afterwards, which takes far fewer instructions than counting each as it's made.
-import ./depth { Direction, Format, format_count }
-import ./lanes { Floats, Mask, mask_where }
+import ./depth { Direction, Format, each_direction, format_count }
+import ./lanes { Floats, Mask, mask_where, width }
 import ./question { Question }
-import ./tally { Tally }
+import ./tally { Survey, Tally }
 
 // A slot holds the masks for 16 pairs.
 pub const slot_count = 256
@@ -13,12 +13,33 @@ type Masks = [Mask; slot_count]
 
 const blank: Masks = [0; slot_count]
 
+// The depths are tested a batch at a time, so that each format has a short loop of its own.
+pub const batch_slots = 32
+
+pub type Batch {
+  // By direction, and then the first and the second point.
+  depths: [[[Floats; batch_slots]; 2]; 2] = [[[[0.0; width]; batch_slots]; 2]; 2],
+  pub nearest: Floats = [F32.infinity(); width],
+  pub readonly asked: Question,
+}
+
+pub inline fn Batch.new(asked: Question) -> Batch { Batch { asked } }
+
+// The depths have to be from 0 to 1.
+pub inline fn Batch.put(edit self, slot: Int, direction: Direction, first: Floats, second: Floats) {
+  require 0 <= slot < batch_slots
+
+  @depths[Int(direction)][0][slot] = first
+  @depths[Int(direction)][1][slot] = second
+}
+
 // Within some range of depths, `depth * scale + offset` rounds just as a format does.
 pub data Rounding { scale: F32, offset: F32 }
 
 pub type Verdicts {
   pub readonly asked: Question = question.all_counts,
   roundings: [Rounding?; format_count] = [none; format_count],
+  nearest: F32 = F32.infinity(),
   in_view: Masks = blank,
   first_in_front: Masks = blank,
 
@@ -32,6 +53,7 @@ pub inline fn Verdicts.new() -> Verdicts { Verdicts {} }
 // Gets ready for another tile.
 pub inline fn Verdicts.start(edit self, asked: Question) {
   @asked = asked
+  @nearest = F32.infinity()
   @roundings = [none; format_count]
 }
 
@@ -53,32 +75,45 @@ pub inline fn Verdicts.describe(
   }
 }
 
-inline fn Verdicts.ties(self, format: Format, first: Floats, second: Floats) -> Mask {
-  encoding = format.encoding
-  if encoding is not :float32 and @roundings[Int(format)] is some(Rounding { scale, offset }) {
-    mask_where(k => first[k].mul_add(scale, offset) == second[k].mul_add(scale, offset))
-  } else {
-    mask_where(k => lanes.round(encoding, first[k]) == lanes.round(encoding, second[k]))
+pub inline fn Verdicts.note_distance(edit self, distance: F32) {
+  @nearest = lanes.lesser(distance, @nearest)
+}
+
+inline fn compare(
+  edit masks: [Mask],
+  depths: [[Floats; batch_slots]; 2],
+  holds: fn(F32, F32) -> Bool,
+) {
+  require masks.size <= batch_slots
+
+  for slot in 0..masks.size {
+    masks[slot] = mask_where(k => holds(depths[0][slot][k], depths[1][slot][k]))
   }
 }
 
-// Tests the clamped depths of 16 pairs, in the formats that have this direction.
-pub inline fn Verdicts.test(
-  edit self,
-  slot: Slot,
-  direction: Direction,
-  first: Floats,
-  second: Floats,
-) {
-  // Rounding never swaps two depths. So unless it ties them, it leaves this order.
-  @first_drawn[Int(direction)][slot] = if direction is :standard {
-    mask_where(k => first[k] < second[k])
-  } else {
-    mask_where(k => first[k] > second[k])
-  }
+// Tests the first `count` slots of a batch, and keeps their masks from slot `start` on.
+pub simd fn Verdicts.test(edit self, batch: Batch, start: Int, count: Int) {
+  require 0 <= start, 0 <= count <= batch_slots, start + count <= slot_count
 
-  direction.each_format(format => {
-    if @asked.wants(format) { @tied[Int(format)][slot] = @ties(format, first, second) }
+  each_direction(direction => {
+    if not @asked.needs(direction) { return }
+    depths = batch.depths[Int(direction)]
+
+    // Rounding never swaps two depths. So unless it ties them, it leaves this order.
+    compare(edit @first_drawn[Int(direction)][start..start + count], depths, (first, second) => {
+      if direction is :standard { first < second } else { first > second }
+    })
+
+    direction.each_format(format => {
+      if not @asked.wants(format) { return }
+      (encoding, rounding) = (format.encoding, @roundings[Int(format)])
+      edit tied = @tied[Int(format)][start..start + count]
+      if encoding is not :float32 and rounding is some(Rounding { scale, offset }) {
+        compare(edit tied, depths, (a, b) => a.mul_add(scale, offset) == b.mul_add(scale, offset))
+      } else {
+        compare(edit tied, depths, (a, b) => lanes.round(encoding, a) == lanes.round(encoding, b))
+      }
+    })
   })
 }
 
@@ -92,12 +127,7 @@ inline fn count_where(slots: Int, mask: fn(Slot) -> Mask) -> Size {
 
 // Counts the first `slots` slots, which hold `size` pairs. Those in view that don't flicker are
 // correct. Returns how many are in view.
-pub simd fn Verdicts.add_to(
-  self,
-  edit tallies: [Tally; format_count],
-  slots: Int,
-  size: Size,
-) -> Size {
+pub simd fn Verdicts.add_to(self, edit found: Survey, slots: Int, size: Size) -> Size {
   require 0 <= slots <= slot_count
 
   in_view = count_where(slots, slot => @in_view[slot])
@@ -110,9 +140,10 @@ pub simd fn Verdicts.add_to(
       slot => @in_view[slot] & (drawn[slot] ^ @first_in_front[slot]) & ~ties[slot],
     )
     correct = in_view - tied - reversed
-    tallies[index] =
-      tallies[index].plus(Tally { correct, tied, reversed, out_of_view: size - in_view })
+    found.tallies[index] =
+      found.tallies[index].plus(Tally { correct, tied, reversed, out_of_view: size - in_view })
   }
 
+  found.nearest = lanes.lesser(@nearest, found.nearest)
   in_view
 }

@@ -1,0 +1,104 @@
+// A tile that's cut into strips of 16 lanes, and the steps that the interior's pipelines share.
+import ./bounds { Reading }
+import ./camera { Axis, Vector }
+import ./depth { each_direction }
+import ./journey { Shot }
+import ./lanes { Doubles, Floats, doubles, floats, middles, width }
+import ./span { Span, Tile }
+import ./vector
+import ./verdicts { Batch, Verdicts, batch_slots, slot_count }
+
+// A tile's columns or its rows.
+pub data Side { span: Span, is_rows: Bool }
+
+// Returns the move that `steps` counts in.
+pub inline fn Side.edge(self, shot: Shot) -> Vector {
+  if @is_rows {
+    shot.surfaces.along
+  } else {
+    shot.surfaces.across.scale(1.0 / F64(shot.grid.columns))
+  }
+}
+
+// Returns how far 16 columns or rows are from the corner. Lanes past the side's end repeat its
+// last.
+pub inline fn Side.steps(self, shot: Shot, block: Int) -> Doubles {
+  (start, last) = (F64(@span.from + block * width), F64(@span.to) - 0.5)
+  cells = doubles(k => if start + middles[k] < last { start + middles[k] } else { last })
+  if @is_rows { doubles(k => vector.part_along(shot, cells[k])) } else { cells }
+}
+
+// The lanes run along the long side. Each place on the short side is a line, which takes a slot in
+// each strip.
+pub data Strips { long: Side, short: Side } where 1 <= short.span.size() <= max_lines
+
+pub const max_lines = batch_slots
+
+// Returns none if the tile is too large.
+pub inline fn Strips.of(tile: Tile) -> Strips? {
+  (columns, rows) =
+    (Side { span: tile.columns, is_rows: false }, Side { span: tile.rows, is_rows: true })
+  (long, short) = if tile.columns.size() >= tile.rows.size() {
+    (columns, rows)
+  } else {
+    (rows, columns)
+  }
+
+  lines = short.span.size()
+  if not (1 <= lines <= max_lines and lines * long.span.size().ceil_div(width) <= slot_count) {
+    return none
+  }
+
+  Strips { long, short }
+}
+
+pub inline fn Strips.lines(self) -> Int { @short.span.size() }
+
+pub inline fn Strips.count(self) -> Int { @long.span.size().ceil_div(width) }
+
+// Has `fill` put the depths of a range of strips in a batch, and tests them, until all are done.
+pub inline fn Strips.in_batches(self, edit tests: Verdicts, fill: fn(Int, Int, edit Batch)) {
+  var batch = Batch(tests.asked)
+  per_batch = batch_slots / @lines()
+  for from in 0..@count() by per_batch {
+    to = min(from + per_batch, @count())
+    fill(from, to, edit batch)
+    tests.test(batch, from * @lines(), (to - from) * @lines())
+  }
+
+  tests.note_distance(lanes.least(batch.nearest))
+}
+
+// The rows that make clip w, and clip z in each direction.
+pub inline fn matrix_rows(shot: Shot) -> [Axis; 3] {
+  [shot.w_axis(), shot.matrix.standard_z, shot.matrix.reverse_z]
+}
+
+// Whether depths need no clamping, and are in the range where `lanes.quotient` is exact.
+pub inline fn can_divide(w: Reading, depths: Reading) -> Bool {
+  w.both().low > 1e-10 and depths.both().low > 1e-10 and depths.both().high < 1.0
+}
+
+// Puts the depths of 16 pairs in a batch. `measure` applies one of `matrix_rows` to both points.
+pub inline fn divide(edit batch: Batch, slot: Int, measure: fn(Int) -> (Floats, Floats)) {
+  require 0 <= slot < batch_slots
+
+  (first_w, second_w) = measure(0)
+  if batch.asked.wants_points {
+    batch.nearest =
+      floats(k => lanes.lesser(batch.nearest[k], lanes.lesser(first_w[k], second_w[k])))
+  }
+
+  (per_first, per_second) = (floats(k => 1.0 / first_w[k]), floats(k => 1.0 / second_w[k]))
+  each_direction(direction => {
+    if batch.asked.needs(direction) {
+      (first_z, second_z) = measure(1 + Int(direction))
+      batch.put(
+        slot,
+        direction,
+        floats(k => lanes.quotient(first_z[k], first_w[k], per_first[k])),
+        floats(k => lanes.quotient(second_z[k], second_w[k], per_second[k])),
+      )
+    }
+  })
+}
