@@ -1,72 +1,141 @@
 // Runs a scene through both pipelines, and compares every depth that they store.
-import parallel
-import ./depth { Format }
-import ./plain
+import ./depth { format_count }
+import ./journey { Shot }
+import ./lanes { mask_where, width }
+import ./plain { Stored, nothing_stored }
 import ./question
 import ./report
 import ./scene { Pair, Scene }
-import ./span { Span }
-import ./survey { Engine }
+import ./survey { Region }
 import ./tally { Survey }
 import ./vector
 
+// The plain version takes most of the time, so it only runs once. It takes turns with the SIMD
+// version, so that it can be timed alone and yet few of its depths have to be kept.
+const job_count = 8
+const job_blocks = 32
+
+// A pair of surfaces' samples, cut into regions that each fit a job.
+data Pieces { whole: Region, columns: Int, rows: Int, frames: Int }
+
+fn Pieces.of(scene: Scene, blocks: Int) -> Pieces {
+  require blocks >= 1
+
+  columns = min(scene.grid.columns, blocks * width)
+  rows = min(scene.grid.rows, blocks * width / columns)
+  Pieces {
+    whole: Region.whole(scene),
+    columns,
+    rows,
+    frames: blocks / (columns * rows).ceil_div(width),
+  }
+}
+
+fn Pieces.count(self) -> Int {
+  @whole.columns.size().ceil_div(@columns) * @whole.rows.size().ceil_div(@rows)
+    * @whole.frames.size().ceil_div(@frames)
+}
+
+// Those past the last are empty.
+fn Pieces.at(self, index: Int) -> Region {
+  (across, along) = (@whole.columns.size().ceil_div(@columns), @whole.rows.size().ceil_div(@rows))
+  Region {
+    columns: @whole.columns.chunk(index % across, @columns),
+    rows: @whole.rows.chunk(index / across % along, @rows),
+    frames: @whole.frames.chunk(index / across / along, @frames),
+  }
+}
+
 data Matches { same: Int = 0, different: Int = 0 }
 
-fn Matches.add(edit self, other: Matches) {
-  @same += other.same
-  @different += other.different
-}
+// Compares the depths of the first `pairs` pairs.
+inline fn Matches.add(edit self, expected: Stored, found: Stored, pairs: Int) {
+  require pairs > 0
 
-fn Matches.record(edit self, is_same: Bool) {
-  if is_same { @same += 1 } else { @different += 1 }
-}
-
-fn match_depths(expected: [(u32, u32)], found: [(u32, u32)]) -> Matches {
-  require expected.size == found.size
-
-  var matches = Matches {}
-  for index, (first, second) in expected {
-    matches.record(found[index].0 == first)
-    matches.record(found[index].1 == second)
+  var same = 0, different = 0
+  live = lanes.live(pairs)
+  for format in 0..format_count {
+    for point in 0..2 {
+      equal = mask_where(k => expected[format][point][k] == found[format][point][k])
+      same += (live & equal).count_ones()
+      different += (live & ~equal).count_ones()
+    }
   }
 
-  matches
+  @same += same
+  @different += different
 }
 
-fn match_pair(scene: Scene, pair: Pair) -> Matches {
-  columns = Span.first(scene.grid.columns)
-  parallel.fold(
-    scene.views.size * scene.grid.rows,
-    500,
-    Matches {},
-    (edit matches, line) => {
-      (shot, row) = (scene.shot(pair, line / scene.grid.rows), line % scene.grid.rows)
-      for format in Format.all {
-        expected = plain.stored_depths(shot, columns, row, format)
-        matches.add(match_depths(expected, vector.stored_depths(shot, columns, row, format)))
-      }
-    },
-    (edit matches, take later) => matches.add(later),
-  )
+type Job { stored: List<Stored>, found: Survey = Survey {}, matches: Matches = Matches {} }
+
+// Calls `visit` with the number, the shot and the first sample of each block in a region.
+inline fn each_block(scene: Scene, pair: Pair, region: Region, visit: fn(Int, Shot, Int)) {
+  var block = 0
+  for frame in region.frames.from..region.frames.to {
+    shot = scene.shot(pair, frame)
+    for start in 0..region.tile().size() by width {
+      visit(block, shot, start)
+      block += 1
+    }
+  }
 }
 
-fn timed(scene: Scene, engine: Engine) -> (List<Survey>, Text) {
-  start = Clock.monotonic()
-  surveys = survey.of_scene(scene, question.everything, engine)
-  (surveys, "{((Clock.monotonic() - start).float_seconds() * 1000.0).to_fixed(1)} ms")
+fn Job.run_plain(edit self, scene: Scene, pair: Pair, region: Region) {
+  each_block(scene, pair, region, (block, shot, start) => {
+    plain.carry(edit @found, edit @stored[block], shot, region.tile(), start)
+  })
 }
+
+simd fn Job.check(edit self, scene: Scene, pair: Pair, region: Region) {
+  each_block(scene, pair, region, (block, shot, start) => {
+    tile = region.tile()
+    @matches.add(@stored[block], vector.stored_depths(shot, tile, start), tile.size() - start)
+  })
+}
+
+data PlainRun { surveys: List<Survey> = [], matches: Matches = Matches {}, time: Duration = 0s }
+
+fn run_plain(scene: Scene, blocks: Int = job_blocks) -> PlainRun {
+  pieces = Pieces.of(scene, blocks)
+  var jobs = List.filled_by(min(job_count, pieces.count()), _ => Job {
+    stored: List.filled(blocks, nothing_stored),
+  })
+
+  var run = PlainRun {}
+  for pair in scene.pairs {
+    for first in 0..pieces.count() by jobs.size {
+      start = Clock.monotonic()
+      jobs.parallel_each((index, edit job) => job.run_plain(scene, pair, pieces.at(first + index)))
+      run.time += Clock.monotonic() - start
+      jobs.parallel_each((index, edit job) => job.check(scene, pair, pieces.at(first + index)))
+    }
+
+    var found = Survey {}
+    for edit job in jobs { found = found.plus(replace(edit job.found, Survey {})) }
+    run.surveys.push(found)
+  }
+
+  run.matches = Matches {
+    same: jobs.sum(job => job.matches.same),
+    different: jobs.sum(job => job.matches.different),
+  }
+
+  run
+}
+
+fn milliseconds(time: Duration) -> Text { "{(time.float_seconds() * 1000.0).to_fixed(1)} ms" }
 
 pub data Comparison { text: Text, agrees: Bool }
 
 pub fn run(scene: Scene) -> Comparison {
-  (expected, plain_time) = timed(scene, :plain)
-  (found, vector_time) = timed(scene, :vector)
-  var matches = Matches {}
-  for pair in scene.pairs { matches.add(match_pair(scene, pair)) }
+  PlainRun { surveys: expected, matches, time } = run_plain(scene)
+  start = Clock.monotonic()
+  found = survey.of_scene(scene, question.everything)
+  vector_time = Clock.monotonic() - start
 
   text = report.number_table([
-    ["plain time", plain_time],
-    ["SIMD time", vector_time],
+    ["plain time", milliseconds(time)],
+    ["SIMD time", milliseconds(vector_time)],
     ["stored depths that agree", matches.same.with_commas()],
     ["stored depths that differ", matches.different.with_commas()],
     ["counts", if found == expected { "agree" } else { "differ" }],
@@ -74,6 +143,3 @@ pub fn run(scene: Scene) -> Comparison {
 
   Comparison { text, agrees: matches.different == 0 and found == expected }
 }
-
-expect match_depths([(1, 2), (3, 4), (5, 6)], [(1, 2), (0, 4), (5, 0)])
-  == Matches { same: 4, different: 2 }

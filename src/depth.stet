@@ -36,15 +36,20 @@ pub inline fn Direction.each_format(self, action: fn(Format)) {
   }
 }
 
+pub inline fn each_format(action: fn(Format)) {
+  each_direction(direction => direction.each_format(action))
+}
+
 pub const format_count = 8
 pub const int16_top = 65_535.0
 pub const int24_top = 16_777_215.0
 
 // Returns the bits that the buffer holds for a depth. In every encoding, a greater depth never
 // gets a smaller number, so a depth test can compare them as integers.
-pub fn Encoding.store(self, depth: F32) -> u32 {
+pub inline fn Encoding.store(self, depth: F32) -> u32 {
   // Rounding can push a depth just outside 0 to 1, and a GPU clamps it too. -0 becomes 0.
-  clamped: F32 = if depth > 1.0 { 1.0 } else if depth > 0.0 { depth } else { 0.0 }
+  positive: F32 = if depth > 0.0 { depth } else { 0.0 }
+  clamped: F32 = if positive < 1.0 { positive } else { 1.0 }
   match self {
     :int16 => nearest_step(clamped, int16_top)
     :int24 => nearest_step(clamped, int24_top)
@@ -54,7 +59,7 @@ pub fn Encoding.store(self, depth: F32) -> u32 {
 }
 
 // The product is exact in an F64. In an F32 it would be rounded twice.
-fn nearest_step(depth: F32, top: F64) -> u32 {
+inline fn nearest_step(depth: F32, top: F64) -> u32 {
   step = (F64(depth) * top).round_half_even()
   u32(step.to_int(0, u32.max_value()) else panic("a clamped depth has a step"))
 }

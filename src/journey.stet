@@ -3,7 +3,7 @@
 import vectors { vec3 }
 import ./camera { Axis, Lens, Matrix, Vector, View }
 import ./depth { Direction, Format }
-import ./surfaces { Grid, Surfaces }
+import ./surfaces { Grid, Row, Surfaces }
 
 // One pair of surfaces, as the camera sees it in one frame.
 pub type Shot {
@@ -41,7 +41,7 @@ fn measure(axis: Axis, point: vectors.Vec3<F32>) -> F32 {
   axis.x * point.x + axis.y * point.y + axis.z * point.z + axis.offset
 }
 
-pub fn Journey.of(point: Vector, matrix: Matrix, lens: Lens) -> Journey {
+pub inline fn Journey.of(point: Vector, matrix: Matrix, lens: Lens) -> Journey {
   world = vec3(F32(point.x), F32(point.y), F32(point.z))
   distance = measure(matrix.distance, world)
   Journey {
@@ -86,8 +86,11 @@ pub data Sample { first: Journey, second: Journey, point: Vector, sight: Vector,
 // Returns how much nearer the first point really is, along the line of sight.
 pub fn Sample.lead(self) -> F64 { @reach * @sight.length() }
 
-pub fn Shot.sample(self, column: Int, row_number: Int) -> Sample {
-  row = @surfaces.row(@grid, row_number)
+pub fn Shot.sample(self, column: Int, row: Int) -> Sample {
+  @sample_in(@surfaces.row(@grid, row), column)
+}
+
+pub inline fn Shot.sample_in(self, row: Row, column: Int) -> Sample {
   point = row.point(column)
   sight = if @lens.projection is :perspective(_) { point - @view.eye } else { @view.forward }
   reach = @surfaces.reach(row, sight)

@@ -1,48 +1,97 @@
-// Surveys a block of samples one pair at a time. The SIMD version has to agree with this.
+// Surveys a tile one pair at a time. The SIMD version has to agree with this.
 import ./camera { Lens }
-import ./depth { Format, format_count }
-import ./journey { Sample, Shot }
-import ./span { Span }
-import ./surfaces { max_count }
+import ./depth { Format, each_format, format_count }
+import ./journey { Outcome, Sample, Shot, depth_test }
+import ./lanes { width }
+import ./span { Tile }
 import ./tally { Survey }
 
-fn record(edit survey: Survey, sample: Sample, lens: Lens) {
-  claim every index in 0..format_count {
-    survey.tallies[index].total() == (old survey).tallies[index].total() + 1
-  }
+// What a buffer holds for 16 pairs: by format, then for the first or second point, then by pair.
+pub type Stored = [[[u32; width]; 2]; format_count]
 
-  for index in 0..format_count {
-    survey.tallies[index].record(sample.outcome(lens, Format.all[index]))
-  }
+pub const nothing_stored: Stored = [[[0; width]; 2]; format_count]
 
+// A pair after the perspective division. Its depths are by direction.
+data Divided {
+  first: [F32; 2] = [0.0; 2],
+  second: [F32; 2] = [0.0; 2],
+  is_in_view: Bool = false,
+  is_first_in_front: Bool = false,
+}
+
+inline fn Divided.of(sample: Sample, lens: Lens) -> Divided {
+  Divided {
+    first: [sample.first.depth(:standard), sample.first.depth(:reverse_z)],
+    second: [sample.second.depth(:standard), sample.second.depth(:reverse_z)],
+    is_in_view: sample.is_in_view(lens),
+    is_first_in_front: sample.reach > 0.0,
+  }
+}
+
+inline fn note_points(edit found: Survey, sample: Sample, lens: Lens) {
   for point in [sample.first, sample.second] {
     if point.place(lens) is not :in_view { continue }
-    survey.visible_points += 1
-    if point.distance < survey.nearest { survey.nearest = point.distance }
+    found.visible_points += 1
+    if point.distance < found.nearest { found.nearest = point.distance }
   }
 }
 
-pub fn survey(shot: Shot, columns: Span, rows: Span) -> Survey {
-  claim result.accounts_for(rows.size() * columns.size())
+// How many pairs had each outcome, in each format.
+type Counts = [[Int; 4]; format_count]
 
-  var found = Survey {}
-  for row in rows.from..rows.to {
-    for column in columns.from..columns.to {
-      invariant found.accounts_for((row - rows.from) * columns.size() + column - columns.from)
+inline fn record(edit counts: Counts, edit stored: Stored, index: Int, pair: Divided) {
+  require 0 <= index < width
 
-      record(edit found, shot.sample(column, row), shot.lens)
+  each_format(format => {
+    first = format.encoding.store(pair.first[Int(format.direction)])
+    second = format.encoding.store(pair.second[Int(format.direction)])
+    stored[Int(format)][0][index] = first
+    stored[Int(format)][1][index] = second
+    outcome = if pair.is_in_view {
+      depth_test(first, second, format.direction, pair.is_first_in_front)
+    } else {
+      :out_of_view
+    }
+
+    counts[Int(format)][Int(outcome)] += 1
+  })
+}
+
+// Counts up to 16 of a tile's samples, from number `start` on, and stores their depths.
+pub fn carry(edit found: Survey, edit stored: Stored, shot: Shot, tile: Tile, start: Int) {
+  require 0 <= start < tile.size()
+
+  // With the two halves of the work in separate loops, the processor can overlap several pairs.
+  count = min(tile.size() - start, width)
+  var pairs = [Divided {}; width]
+  var column = tile.columns.from + start % tile.columns.size()
+  var row_number = tile.rows.from + start / tile.columns.size()
+  var row = shot.surfaces.row(shot.grid, row_number)
+  for index in 0..count {
+    if column == tile.columns.to {
+      (column, row_number) = (tile.columns.from, row_number + 1)
+      row = shot.surfaces.row(shot.grid, row_number)
+    }
+
+    sample = shot.sample_in(row, column)
+    note_points(edit found, sample, shot.lens)
+    pairs[index] = Divided.of(sample, shot.lens)
+    column += 1
+  }
+
+  var counts: Counts = [[0; 4]; format_count]
+  for index in 0..count { record(edit counts, edit stored, index, pairs[index]) }
+  for format in 0..format_count {
+    for outcome in Outcome.all {
+      found.tallies[format].record(outcome, counts[format][Int(outcome)])
     }
   }
-
-  found
 }
 
-// Returns the stored depths of part of a row: the first point's and the second's for each column.
-pub fn stored_depths(shot: Shot, columns: Span, row: Int, format: Format) -> List<(u32, u32)> {
-  require 0 <= row < max_count
+pub fn survey(shot: Shot, tile: Tile) -> Survey {
+  tested claim result.accounts_for(tile.size())
 
-  List.filled_by(columns.size(), offset => {
-    sample = shot.sample(columns.from + offset, row)
-    (sample.first.stored(format), sample.second.stored(format))
-  })
+  var found = Survey {}, stored = nothing_stored
+  for start in 0..tile.size() by width { carry(edit found, edit stored, shot, tile, start) }
+  found
 }

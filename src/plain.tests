@@ -1,11 +1,15 @@
 import vectors { vec3 }
+import ./scenes
 import ./shots { lens, poster, through }
+import ./span { Span }
 import ./surfaces { Grid }
 import ./tally { Tally }
 
 const grid = Grid { columns: 10, rows: 10 }
 
-fn whole(shot: Shot) -> Survey { survey(shot, Span.first(10), Span.first(10)) }
+fn whole(shot: Shot) -> Survey {
+  survey(shot, Tile { columns: Span.first(10), rows: Span.first(10) })
+}
 
 test "samples beyond the picture's edges are out of view" {
   // The picture is 1.2 wide and high, so it holds the middle 6 by 6 samples.
@@ -30,4 +34,28 @@ test "a point is visible even if its partner isn't" {
 
 test "the second surface can be the nearest" {
   expect whole(poster(1.0, vec3(0.0, 0.0, -4.0), grid)).nearest == 3.0
+}
+
+test "each sample gets the stored depths and the outcome of its own journey" (seed: u32) {
+  scene = scenes.generated(seed, max_columns: 5)
+  (shot, columns, rows) = (scene.shot(scene.pairs[0], 0), scene.grid.columns, scene.grid.rows)
+  var found = Survey {}, stored = nothing_stored
+  carry(
+    edit found,
+    edit stored,
+    shot,
+    Tile { columns: Span.first(columns), rows: Span.first(rows) },
+    0,
+  )
+  for format in Format.all {
+    var expected = Tally {}
+    for index in 0..columns * rows {
+      sample = shot.sample(index % columns, index / columns)
+      expect stored[Int(format)][0][index] == sample.first.stored(format)
+      expect stored[Int(format)][1][index] == sample.second.stored(format)
+      expected.record(sample.outcome(scene.lens, format))
+    }
+
+    expect found.tally(format) == expected
+  }
 }

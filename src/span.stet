@@ -14,6 +14,11 @@ pub fn Span.halves(self) -> (Span, Span) {
   (Span { from: @from, to: middle }, Span { from: middle, to: @to })
 }
 
+// Returns run number `index` of `length` items. It's shorter at the span's end, and empty past it.
+pub fn Span.chunk(self, index: Size, length: Size) -> Span {
+  Span { from: min(@from + index * length, @to), to: min(@from + (index + 1) * length, @to) }
+}
+
 // Cuts the span into `most` nearly equal parts, or into single items if it has fewer than that.
 pub fn Span.parts(self, most: Count) -> List<Span> {
   count = min(most, @size())

@@ -1,6 +1,5 @@
 // Spreads the samples of a scene over the processor's cores, and adds up what they find.
 import parallel
-import ./plain
 import ./question { Question }
 import ./scene { Pair, Scene }
 import ./span { Span, Tile }
@@ -9,8 +8,6 @@ import ./tiles
 
 // A region with no more pairs than this isn't worth sharing between cores.
 const job_size = 1 << 20
-
-pub type Engine = vector | plain
 
 // Some of one pair's samples, in some of the frames.
 pub data Region { frames: Span, rows: Span, columns: Span }
@@ -26,6 +23,8 @@ pub fn Region.whole(scene: Scene) -> Region {
 }
 
 pub fn Region.size(self) -> Int { @frames.size() * (@rows.size() * @columns.size()) }
+
+pub fn Region.tile(self) -> Tile { Tile { columns: @columns, rows: @rows } }
 
 // Cuts between frames if there are several, else between rows, and else between columns.
 pub fn Region.halves(self) -> (Region, Region) {
@@ -43,22 +42,12 @@ pub fn Region.halves(self) -> (Region, Region) {
   }
 }
 
-fn on_one_core(
-  scene: Scene,
-  pair: Pair,
-  region: Region,
-  asked: Question,
-  engine: Engine,
-) -> Survey {
+fn on_one_core(scene: Scene, pair: Pair, region: Region, asked: Question) -> Survey {
   tested claim result.answers(asked, region.size())
 
   var found = Survey {}
   for frame in region.frames.from..region.frames.to {
-    shot = scene.shot(pair, frame)
-    found = found.plus(match engine {
-      :vector => tiles.survey(shot, Tile { columns: region.columns, rows: region.rows }, asked)
-      :plain => plain.survey(shot, region.columns, region.rows).only(asked)
-    })
+    found = found.plus(tiles.survey(scene.shot(pair, frame), region.tile(), asked))
   }
 
   found
@@ -69,21 +58,20 @@ pub fn of_region(
   pair: Pair,
   region: Region,
   asked: Question,
-  engine: Engine = :vector,
   grain: Int = job_size,
 ) -> Survey {
   require grain >= 1
   tested claim result.answers(asked, region.size())
 
-  if region.size() <= grain { return on_one_core(scene, pair, region, asked, engine) }
+  if region.size() <= grain { return on_one_core(scene, pair, region, asked) }
   (first, second) = region.halves()
   halves = [first, second]
-  found = parallel.filled_by(2, half => of_region(scene, pair, halves[half], asked, engine, grain))
+  found = parallel.filled_by(2, half => of_region(scene, pair, halves[half], asked, grain))
   found[0].plus(found[1])
 }
 
 // Returns a survey for each pair of surfaces.
-pub fn of_scene(scene: Scene, asked: Question, engine: Engine = :vector) -> List<Survey> {
+pub fn of_scene(scene: Scene, asked: Question) -> List<Survey> {
   // In every format that's asked for, the four counts add up to the number of samples that the
   // scene asks for.
   claim result.size == scene.pairs.size
@@ -92,5 +80,5 @@ pub fn of_scene(scene: Scene, asked: Question, engine: Engine = :vector) -> List
   }
 
   region = Region.whole(scene)
-  parallel.map(scene.pairs, pair => of_region(scene, pair, region, asked, engine))
+  parallel.map(scene.pairs, pair => of_region(scene, pair, region, asked))
 }

@@ -12,18 +12,10 @@ fn every_sample(scene: Scene, pair: Pair) -> List<Sample> {
 
 test "however the work is cut up, each pair is counted once under its own outcome" (
   seed: u32,
-  engine: Engine,
   grain: u8,
 ) {
   scene = scenes.generated(seed)
-  found = of_region(
-    scene,
-    scene.pairs[0],
-    Region.whole(scene),
-    question.everything,
-    engine,
-    1 + grain % 40,
-  )
+  found = of_region(scene, scene.pairs[0], Region.whole(scene), question.everything, 1 + grain % 40)
   samples = every_sample(scene, scene.pairs[0])
   for format in Format.all {
     outcomes = samples.map(sample => sample.outcome(scene.lens, format))
@@ -50,8 +42,8 @@ test "the generated scenes have plenty of every outcome" {
   expect tallies.count(tally => tally.out_of_view > 0) >= 20
 }
 
-test "asking for less gives the same answers" (seed: u32, asked: Question, engine: Engine) {
+test "asking for less gives the same answers" (seed: u32, asked: Question) {
   scene = scenes.generated(seed)
-  expect of_scene(scene, asked, engine)
+  expect of_scene(scene, asked)
     == of_scene(scene, question.everything).map(found => found.only(asked))
 }

@@ -193,7 +193,7 @@ fn Walk.cover_doubtful(edit self, tile: Tile, asked: Question, doubt: Ramp) -> S
 }
 
 pub fn survey(shot: Shot, tile: Tile, asked: Question, sizes: Sizes = Sizes {}) -> Survey {
-  tested claim result == plain.survey(shot, tile.columns, tile.rows).only(asked)
+  tested claim result == plain.survey(shot, tile).only(asked)
   tested claim result.answers(asked, tile.size())
 
   if tile.size() > sizes.other and Bounds.of(shot, tile) is some(bounds) {

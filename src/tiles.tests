@@ -12,7 +12,7 @@ fn whole(shot: Shot) -> Tile {
 // With small sizes, a small grid is cut up as much as a large one would be.
 fn expect_agreement(shot: Shot, asked: Question, sizes: Sizes) {
   tile = whole(shot)
-  expected = plain.survey(shot, tile.columns, tile.rows)
+  expected = plain.survey(shot, tile)
   expect survey(shot, tile, question.everything, sizes) == expected
   expect survey(shot, tile, asked, sizes) == expected.only(asked)
 }

@@ -4,10 +4,9 @@ import ./camera { Axis }
 import ./depth { Direction, Format, each_direction }
 import ./journey { Shot }
 import ./lanes { Doubles, Floats, Mask, doubles, floats, mask_where, middles, width }
-import ./plain
+import ./plain { Stored, nothing_stored }
 import ./question { Question }
 import ./span { Span, Tile }
-import ./surfaces { max_count }
 import ./tally { Survey }
 import ./verdicts { Batch, Verdicts, batch_slots }
 
@@ -149,19 +148,28 @@ pub simd fn add(
   in_view
 }
 
-pub simd fn stored_depths(shot: Shot, columns: Span, row: Int, format: Format) -> List<(u32, u32)> {
-  require 0 <= row < max_count
-  tested claim same as plain.stored_depths
-
-  tile = Tile { columns, rows: Span { from: row, to: row + 1 } }
-  var depths = List<(u32, u32)>()
-  for start in 0..tile.size() by width {
-    pairs = pair_up(shot, spots(shot, tile, start))
-    first = lanes.store(format.encoding, project(shot, pairs.first).depths(shot, format.direction))
-    second =
-      lanes.store(format.encoding, project(shot, pairs.second).depths(shot, format.direction))
-    for k in 0..min(width, tile.size() - start) { depths.push((first[k], second[k])) }
+// Returns the stored depths of 16 of a tile's samples, from number `start` on.
+pub inline fn stored_depths(shot: Shot, tile: Tile, start: Int) -> Stored {
+  require 0 <= start < tile.size()
+  tested claim every k in 0..min(tile.size() - start, width), format: Format {
+    spec sample = shot.sample(
+      tile.columns.from + (start + k) % tile.columns.size(),
+      tile.rows.from + (start + k) / tile.columns.size(),
+    )
+    result[Int(format)][0][k] == sample.first.stored(format)
+      and result[Int(format)][1][k] == sample.second.stored(format)
   }
 
-  depths
+  pairs = pair_up(shot, spots(shot, tile, start))
+  (first, second) = (project(shot, pairs.first), project(shot, pairs.second))
+  var stored = nothing_stored
+  each_direction(direction => {
+    (first_depths, second_depths) = (first.depths(shot, direction), second.depths(shot, direction))
+    direction.each_format(format => {
+      stored[Int(format)][0] = lanes.store(format.encoding, first_depths)
+      stored[Int(format)][1] = lanes.store(format.encoding, second_depths)
+    })
+  })
+
+  stored
 }

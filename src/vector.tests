@@ -1,9 +1,11 @@
 import vectors { vec3 }
 import ./camera { Lens }
+import ./depth { format_count }
+import ./plain
 import ./question
 import ./scenes
 import ./shots
-import ./surfaces { Grid }
+import ./surfaces { Grid, max_count }
 
 fn survey(shot: Shot, columns: Span, rows: Span) -> Survey {
   var found = Survey {}, tests = Verdicts()
@@ -15,9 +17,17 @@ fn survey(shot: Shot, columns: Span, rows: Span) -> Survey {
 fn expect_agreement(shot: Shot, from: Int) {
   columns = Span { from, to: shot.grid.columns }
   rows = Span.first(shot.grid.rows)
-  expect survey(shot, columns, rows) == plain.survey(shot, columns, rows)
-  for format in Format.all {
-    expect stored_depths(shot, columns, 0, format) == plain.stored_depths(shot, columns, 0, format)
+  expect survey(shot, columns, rows) == plain.survey(shot, Tile { columns, rows })
+  tile = Tile { columns, rows }
+  var found = Survey {}, expected = nothing_stored
+  for start in 0..tile.size() by width {
+    plain.carry(edit found, edit expected, shot, tile, start)
+    (stored, live) = (stored_depths(shot, tile, start), min(tile.size() - start, width))
+    for format in 0..format_count {
+      for point in 0..2 {
+        expect stored[format][point][..live] == expected[format][point][..live]
+      }
+    }
   }
 }
 
@@ -50,11 +60,11 @@ test "the last samples of the largest grid" {
   shot = shots.distant_poster(Grid { columns: max_count, rows: max_count })
   columns = Span { from: max_count - each(1, 3, 49), to: max_count }
   rows = Span { from: max_count - 7, to: max_count }
-  expect survey(shot, columns, rows) == plain.survey(shot, columns, rows)
+  expect survey(shot, columns, rows) == plain.survey(shot, Tile { columns, rows })
 }
 
 test "a tile that needs more than one set of slots" {
   shot = shots.distant_poster(Grid { columns: 17, rows: 242 })
   (columns, rows) = (Span.first(17), Span.first(242))
-  expect survey(shot, columns, rows) == plain.survey(shot, columns, rows)
+  expect survey(shot, columns, rows) == plain.survey(shot, Tile { columns, rows })
 }
