@@ -278,6 +278,22 @@ pub inline fn Bounds.visibility(self, patch: Patch) -> Visibility {
   Visibility { first, second, doubt }
 }
 
+// No coordinate of a second point is beyond `sizes`. Along a row, it keeps within `limits` of where
+// it would be if each column had the first one's reach.
+pub data Stray { sizes: Vector, limits: Vector }
+
+pub inline fn Bounds.stray(self, patch: Patch) -> Stray {
+  facing_change = @facing.0.per_column.abs() * 2.0 * patch.window.half_width + 2.0 * @facing.1
+  facing = @facing.0.over(patch.window).widen(@facing.1).clearance()
+
+  // The second term covers 36 roundings to an F64, and there are 12.
+  reach = patch.reach.size()
+  Stray {
+    sizes: patch.coordinate_sizes,
+    limits: @lattice.limit.scale(reach * facing_change / facing + 4e-15 * (1.0 + reach)),
+  }
+}
+
 pub inline fn Bounds.distance_ramp(self) -> Ramp { @distance.ramp }
 
 pub inline fn Bounds.facing_ramp(self) -> Ramp { @facing.0 }

@@ -1,10 +1,14 @@
 // The SIMD pipeline for a tile that's wholly in view, with the same surface in front throughout. It
 // needs no clipping or clamping, and does once what a whole row or column shares.
+import arrays
 import masks
 import vectors { vec3 }
+import ./bounds { Stray }
 import ./journey { Shot }
 import ./lanes { doubles, width }
+import ./partners { Partners }
 import ./strips { Side, Strips, max_lines }
+import ./surfaces { Grid }
 import ./tally { Survey }
 import ./upright { Layout }
 import ./vector { Positions, Spots }
@@ -36,10 +40,13 @@ inline fn spots(strip: Spots, lines: Spots, line: masks.Lane16) -> Spots {
   }
 }
 
+const line_numbers: [F32; max_lines] = arrays.filled_by(line => F32(line))
+
 const origin = Positions { x: [0.0; width], y: [0.0; width], z: [0.0; width] }
 
 // The pipeline for a surface at any angle.
-simd fn sweep(edit tests: Verdicts, shot: Shot, tile: Strips) {
+simd fn sweep(edit tests: Verdicts, shot: Shot, tile: Strips, stray: Stray) {
+  is_quick = tile.long.is_rows and 5 <= tile.lines() <= partners.max_steps
   lines: [Spots; max_lines / width] = [shares(shot, tile.short, 0), shares(shot, tile.short, 1)]
   rows = strips.matrix_rows(shot)
   var firsts = [origin; batch_slots], seconds = [origin; batch_slots]
@@ -47,12 +54,23 @@ simd fn sweep(edit tests: Verdicts, shot: Shot, tile: Strips) {
   // Short loops let the processor get on with the next slot while a division is pending.
   tile.in_batches(edit tests, (from, to, edit batch) => {
     for strip in from..to {
-      lane_shares = shares(shot, tile.long, strip)
+      (lane_shares, start) = (shares(shot, tile.long, strip), (strip - from) * tile.lines())
+      if is_quick {
+        track = Partners(shot, spots(lane_shares, lines[0], 0), tile.short.edge(shot), stray)
+        var sure: lanes.Mask = 0xffff
+        for line in 0..tile.lines() {
+          at = spots(lane_shares, lines[line / width], line % width)
+          firsts[start + line] = Positions.of(at.x, at.y, at.z)
+          seconds[start + line] = track.after(line_numbers[line], edit sure)
+        }
+
+        if sure == 0xffff { continue }
+      }
+
       for line in 0..tile.lines() {
         pairs = vector.pair_up(shot, spots(lane_shares, lines[line / width], line % width))
-        slot = (strip - from) * tile.lines() + line
-        firsts[slot] = pairs.first
-        seconds[slot] = pairs.second
+        firsts[start + line] = pairs.first
+        seconds[start + line] = pairs.second
       }
     }
 
@@ -64,18 +82,28 @@ simd fn sweep(edit tests: Verdicts, shot: Shot, tile: Strips) {
   })
 }
 
+// Returns the sides that a tile shouldn't be cut below, to share its rows' and columns' work well.
+pub fn best_shape(shot: Shot) -> Grid {
+  if upright.has_straight_side(shot) {
+    Grid { columns: 16, rows: 16 }
+  } else {
+    Grid { columns: 32, rows: 128 }
+  }
+}
+
 // Adds a tile's answers to `found`. The points are only answered for a perspective lens.
 pub simd fn add(
   edit found: Survey,
   edit tests: Verdicts,
   shot: Shot,
   tile: Strips,
+  stray: Stray,
   is_first_in_front: Bool,
 ) {
   if Layout.of(shot, tile) is some(layout) {
     layout.sweep(edit tests, shot, tile)
   } else {
-    sweep(edit tests, shot, tile)
+    sweep(edit tests, shot, tile, stray)
   }
 
   (lines, length) = (tile.lines(), tile.long.span.size())

@@ -57,6 +57,12 @@ pub inline fn quotient(z: F32, w: F32, per_w: F32) -> F32 {
   (-rough).mul_add(w, z).mul_add(per_w, rough)
 }
 
+// Returns the greatest power of two that isn't above a number's F32, or else the least normal F32.
+// The F32s around the number are no more than 2⁻²³ of that apart.
+pub inline fn power_below(number: F64) -> F64 {
+  F32.from_bits(max(F32(number).bits() & 0x7f80_0000, 0x0080_0000))
+}
+
 pub inline fn clamp(depth: F32) -> F32 {
   positive: F32 = if depth > 0.0 { depth } else { 0.0 }
   if positive < 1.0 { positive } else { 1.0 }

@@ -3,13 +3,8 @@ import ./bounds { Reading }
 import ./depth { Direction, Encoding, Format, int16_top, int24_top }
 import ./interval { Interval }
 import ./journey { Outcome }
-import ./lanes
+import ./lanes { power_below }
 import ./verdicts { Rounding }
-
-// Returns the greatest power of two that isn't above a depth, and at least the least normal F32.
-inline fn power_below(depth: F64) -> F64 {
-  F32.from_bits(max(F32(depth).bits() & 0x7f80_0000, 0x0080_0000))
-}
 
 // Returns the distance between the stored values around a depth. It's no greater for lower depths.
 inline fn step_at(encoding: Encoding, depth: F64) -> F64 {

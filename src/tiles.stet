@@ -10,6 +10,7 @@ import ./question { Question }
 import ./shortcuts
 import ./span { Span, Tile }
 import ./strips { Strips }
+import ./surfaces { Grid }
 import ./tally { Survey }
 import ./vector
 import ./verdicts { Verdicts }
@@ -25,6 +26,7 @@ type Walk {
   shot: read Shot,
   bounds: read Bounds,
   sizes: Sizes,
+  shortest: Grid,
   found: Survey = Survey {},
   tests: Verdicts = Verdicts(),
 }
@@ -38,17 +40,18 @@ fn cut_span(span: Span) -> (Span, Span) {
   (Span { from: span.from, to: middle }, Span { from: middle, to: span.to })
 }
 
-// Cuts the side along which `doubt` changes most, or else the longer one. A side stays whole if
-// it's no longer than `shortest` and the other is. The half where `doubt` is lower comes first.
-fn cut(tile: Tile, doubt: Ramp, shortest: Int) -> (Tile, Tile) {
-  require tile.size() >= 2, shortest >= 1
+// Cuts the side along which `doubt` changes most, or else the longer one. It spares a side that's
+// no longer than in `shortest`, if it can. The half where `doubt` is lower comes first.
+fn cut(tile: Tile, doubt: Ramp, shortest: Grid) -> (Tile, Tile) {
+  require tile.size() >= 2
 
   (columns, rows) = (tile.columns.size(), tile.rows.size())
   (across, along) = (doubt.per_column.abs() * F64(columns), doubt.per_row.abs() * F64(rows))
-  cuts_columns = if min(columns, rows) <= shortest or across == along {
-    columns > rows
-  } else {
-    across > along
+  cuts_columns = match (columns > shortest.columns, rows > shortest.rows) {
+    (true, false) => true
+    (false, true) => false
+    (true, true) if across != along => across > along
+    else => columns > rows
   }
 
   if cuts_columns {
@@ -163,13 +166,20 @@ simd fn Walk.cover(edit self, tile: Tile, asked: Question, is_known_in_view: Boo
     @cover_doubtful(tile, open, @bounds.gap_ramp())
   } else if tile.size() <= @sizes.in_view and Strips.of(tile) is some(leaf) {
     if @prepare_interior(patch, open) {
-      interior.add(edit @found, edit @tests, @shot, leaf, patch.reach.low > 0.0)
+      interior.add(
+        edit @found,
+        edit @tests,
+        @shot,
+        leaf,
+        @bounds.stray(patch),
+        patch.reach.low > 0.0,
+      )
       tile.size()
     } else {
       vector.add(edit @found, edit @tests, @shot, tile, open)
     }
   } else {
-    (nearer, farther) = cut(tile, @bounds.distance_ramp(), 2 * width)
+    (nearer, farther) = cut(tile, @bounds.distance_ramp(), @shortest)
     @cover(nearer, open, true) + @cover(farther, open, true)
   }
 
@@ -188,7 +198,7 @@ fn Walk.cover_doubtful(edit self, tile: Tile, asked: Question, doubt: Ramp) -> S
     return vector.add(edit @found, edit @tests, @shot, tile, asked)
   }
 
-  (first, second) = cut(tile, doubt, 1)
+  (first, second) = cut(tile, doubt, Grid { columns: 1, rows: 1 })
   @cover(first, asked, false) + @cover(second, asked, false)
 }
 
@@ -197,7 +207,7 @@ pub fn survey(shot: Shot, tile: Tile, asked: Question, sizes: Sizes = Sizes {}) 
   tested claim result.answers(asked, tile.size())
 
   if tile.size() > sizes.other and Bounds.of(shot, tile) is some(bounds) {
-    var walk = Walk { shot, bounds, sizes }
+    var walk = Walk { shot, bounds, sizes, shortest: interior.best_shape(shot) }
     _ = walk.cover(tile, asked, false)
     return walk.found
   }

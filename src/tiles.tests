@@ -43,9 +43,13 @@ test "edge on, from behind, on the limits and with the eye in the surface" {
   expect_agreement(shots.through(lens, shot), question.all_counts, Sizes { in_view: 4, other: 1 })
 }
 
-test "the halves of a tile cover it, and neither is empty" (tile: Tile, doubt: Ramp, shortest: u8) {
+test "the halves of a tile cover it, and neither is empty" (
+  tile: Tile,
+  doubt: Ramp,
+  shortest: Grid,
+) {
   if tile.size() < 2 { return }
-  (first, second) = cut(tile, doubt, 1 + shortest)
+  (first, second) = cut(tile, doubt, shortest)
   expect first.size() > 0 and second.size() > 0 and first.size() + second.size() == tile.size()
 }
 

@@ -66,15 +66,15 @@ pub type Layout {
 
 // Returns the axis along which only this side moves the samples, if it moves them along no other
 // and doesn't change their reach.
-inline fn straight_axis(shot: Shot, side: Side) -> vectors.Axis? {
+inline fn straight_axis(shot: Shot, is_rows: Bool) -> vectors.Axis? {
   surfaces = shot.surfaces
-  (edge, other) = if side.is_rows {
+  (edge, other) = if is_rows {
     (surfaces.along, surfaces.across)
   } else {
     (surfaces.across, surfaces.along)
   }
 
-  if side.is_rows and surfaces.start_gap != surfaces.end_gap { return none }
+  if is_rows and surfaces.start_gap != surfaces.end_gap { return none }
   axis: vectors.Axis = if edge.x != 0.0 { 0 } else if edge.y != 0.0 { 1 } else { 2 }
   is_straight = Int(edge.x != 0.0) + Int(edge.y != 0.0) + Int(edge.z != 0.0) == 1
   if is_straight and other.component(axis) == 0.0 and surfaces.normal.component(axis) == 0.0 {
@@ -84,9 +84,14 @@ inline fn straight_axis(shot: Shot, side: Side) -> vectors.Axis? {
   }
 }
 
+pub fn has_straight_side(shot: Shot) -> Bool {
+  (straight_axis(shot, false) else straight_axis(shot, true)) is not none
+}
+
 // Returns none if neither side is straight. If both are, the long one makes less work for a strip.
 pub inline fn Layout.of(shot: Shot, tile: Strips) -> Layout? {
-  (long_axis, short_axis) = (straight_axis(shot, tile.long), straight_axis(shot, tile.short))
+  (long_axis, short_axis) =
+    (straight_axis(shot, tile.long.is_rows), straight_axis(shot, tile.short.is_rows))
   axis = try (long_axis else short_axis)
   (straight_side, other_side) = if long_axis is none {
     (tile.short, tile.long)

@@ -51,24 +51,31 @@ pub inline fn sight(shot: Shot, at: Doubles, eye: F64, forward: F64) -> Doubles 
   if shot.lens.projection is :perspective(_) { doubles(k => at[k] - eye) } else { [forward; width] }
 }
 
-// Finds each spot's partner on the second surface.
-pub inline fn pair_up(shot: Shot, at: Spots) -> Pairs {
+// Returns the coordinates of each spot's partner on the second surface, and the reach to it.
+pub inline fn follow_sight(shot: Shot, at: Spots) -> ((Doubles, Doubles, Doubles), Doubles) {
   (eye, forward, normal) = (shot.view.eye, shot.view.forward, shot.surfaces.normal)
   x = sight(shot, at.x, eye.x, forward.x)
   y = sight(shot, at.y, eye.y, forward.y)
   z = sight(shot, at.z, eye.z, forward.z)
   reach = doubles(k => -at.gap[k] / (normal.x * x[k] + normal.y * y[k] + normal.z * z[k]))
+  second = (
+    doubles(k => at.x[k] + x[k] * reach[k]),
+    doubles(k => at.y[k] + y[k] * reach[k]),
+    doubles(k => at.z[k] + z[k] * reach[k]),
+  )
+
+  (second, reach)
+}
+
+pub inline fn Positions.of(x: Doubles, y: Doubles, z: Doubles) -> Positions {
+  Positions { x: floats(k => F32(x[k])), y: floats(k => F32(y[k])), z: floats(k => F32(z[k])) }
+}
+
+pub inline fn pair_up(shot: Shot, at: Spots) -> Pairs {
+  ((x, y, z), reach) = follow_sight(shot, at)
   Pairs {
-    first: Positions {
-      x: floats(k => F32(at.x[k])),
-      y: floats(k => F32(at.y[k])),
-      z: floats(k => F32(at.z[k])),
-    },
-    second: Positions {
-      x: floats(k => F32(at.x[k] + x[k] * reach[k])),
-      y: floats(k => F32(at.y[k] + y[k] * reach[k])),
-      z: floats(k => F32(at.z[k] + z[k] * reach[k])),
-    },
+    first: Positions.of(at.x, at.y, at.z),
+    second: Positions.of(x, y, z),
     first_in_front: mask_where(k => reach[k] > 0.0),
   }
 }
