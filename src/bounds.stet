@@ -5,6 +5,7 @@ import ./camera { Axis, Vector }
 import ./depth { Direction }
 import ./interval { Interval }
 import ./journey { Shot }
+import ./lanes { power_below }
 import ./span { Tile }
 
 // Rounding to an F32 moves a number by up to 2⁻²⁴ of its size. The extra thousandth covers the
@@ -198,12 +199,13 @@ inline fn Bounds.read(self, gauge: Gauge, patch: Patch, w_size: F64) -> Reading 
   change = patch.reach.times(per_sight)
   second = first.plus(change)
 
-  // These are the sizes of the last sums in the two rows of the matrix.
-  sums = first.join(second).size() + 2.0 * gauge.share.abs() * w_size
-  error = gauge.error_rates.dot(patch.coordinate_sizes)
-    + sums * f32_error
+  earlier = gauge.error_rates.dot(patch.coordinate_sizes)
     + gauge.largest_term * f64_error * (1.0 + patch.reach.size())
     + least_error * (1.0 + gauge.share.abs())
+
+  // Far from the eye, most of the error is in each row's last sum, so that's bounded more closely.
+  clip_size = first.join(second).size() + gauge.share.abs() * w_size + earlier
+  error = earlier + (power_below(clip_size) + gauge.share.abs() * power_below(w_size)) * f32_error
   Reading {
     first: first.widen(error),
     second: second.widen(error),

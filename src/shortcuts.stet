@@ -29,6 +29,12 @@ inline fn outcome_apart(change: F64, direction: Direction, is_first_in_front: Bo
   if is_first_drawn == is_first_in_front { :correct } else { :reversed }
 }
 
+// Whether each pair is either correct or tied, in every format that has this direction.
+pub inline fn is_in_order(depths: Reading, direction: Direction, is_first_in_front: Bool) -> Bool {
+  depths.change.clearance() > 0.0
+    and outcome_apart(depths.change.low, direction, is_first_in_front) is :correct
+}
+
 // Returns the one value that all these depths are rounded to, if there is one.
 inline fn only_value(encoding: Encoding, depths: Interval) -> F32? {
   low = lanes.round(encoding, lanes.clamp(F32(depths.low)))

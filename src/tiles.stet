@@ -125,6 +125,10 @@ inline fn Walk.prepare_interior(edit self, patch: Patch, asked: Question) -> Boo
     if not asked.needs(direction) { continue }
     depths = @bounds.depths(patch, direction) else return false
     if not strips.can_divide(@bounds.clip_w(patch), depths) { return false }
+    if shortcuts.is_in_order(depths, direction, patch.reach.low > 0.0) {
+      @tests.rule_out_reversals(direction)
+    }
+
     direction.each_format(format => {
       @tests.use_rounding(format, shortcuts.rounding(format.encoding, depths.both()))
     })

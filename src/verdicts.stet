@@ -39,6 +39,7 @@ pub data Rounding { scale: F32, offset: F32 }
 pub type Verdicts {
   pub readonly asked: Question = question.all_counts,
   roundings: [Rounding?; format_count] = [none; format_count],
+  may_reverse: [Bool; 2] = [true; 2],  // by direction
   nearest: F32 = F32.infinity(),
   in_view: Masks = blank,
   first_in_front: Masks = blank,
@@ -53,8 +54,13 @@ pub inline fn Verdicts.new() -> Verdicts { Verdicts {} }
 // Gets ready for another tile.
 pub inline fn Verdicts.start(edit self, asked: Question) {
   @asked = asked
+  @may_reverse = [true; 2]
   @nearest = F32.infinity()
   @roundings = [none; format_count]
+}
+
+pub inline fn Verdicts.rule_out_reversals(edit self, direction: Direction) {
+  @may_reverse[Int(direction)] = false
 }
 
 pub inline fn Verdicts.use_rounding(edit self, format: Format, rounding: Rounding?) {
@@ -100,9 +106,11 @@ pub simd fn Verdicts.test(edit self, batch: Batch, start: Int, count: Int) {
     depths = batch.depths[Int(direction)]
 
     // Rounding never swaps two depths. So unless it ties them, it leaves this order.
-    compare(edit @first_drawn[Int(direction)][start..start + count], depths, (first, second) => {
-      if direction is :standard { first < second } else { first > second }
-    })
+    if @may_reverse[Int(direction)] {
+      compare(edit @first_drawn[Int(direction)][start..start + count], depths, (first, second) => {
+        if direction is :standard { first < second } else { first > second }
+      })
+    }
 
     direction.each_format(format => {
       if not @asked.wants(format) { return }
@@ -135,10 +143,15 @@ pub simd fn Verdicts.add_to(self, edit found: Survey, slots: Int, size: Size) ->
     if not @asked.wants(format) { continue }
     (ties, drawn) = (@tied[index][..], @first_drawn[Int(format.direction)][..])
     tied = count_where(slots, slot => @in_view[slot] & ties[slot])
-    reversed = count_where(
-      slots,
-      slot => @in_view[slot] & (drawn[slot] ^ @first_in_front[slot]) & ~ties[slot],
-    )
+    reversed = if @may_reverse[Int(format.direction)] {
+      count_where(
+        slots,
+        slot => @in_view[slot] & (drawn[slot] ^ @first_in_front[slot]) & ~ties[slot],
+      )
+    } else {
+      0
+    }
+
     correct = in_view - tied - reversed
     found.tallies[index] =
       found.tallies[index].plus(Tally { correct, tied, reversed, out_of_view: size - in_view })
