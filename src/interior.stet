@@ -48,7 +48,7 @@ const origin = Positions { x: [0.0; width], y: [0.0; width], z: [0.0; width] }
 simd fn sweep(edit tests: Verdicts, shot: Shot, tile: Strips, stray: Stray) {
   is_quick = tile.long.is_rows and 5 <= tile.lines() <= partners.max_steps
   lines: [Spots; max_lines / width] = [shares(shot, tile.short, 0), shares(shot, tile.short, 1)]
-  rows = strips.matrix_rows(shot)
+  (rows, asked) = (strips.matrix_rows(shot), tests.asked)
   var firsts = [origin; batch_slots], seconds = [origin; batch_slots]
 
   // Short loops let the processor get on with the next slot while a division is pending.
@@ -75,7 +75,7 @@ simd fn sweep(edit tests: Verdicts, shot: Shot, tile: Strips, stray: Stray) {
     }
 
     for slot in 0..(to - from) * tile.lines() {
-      strips.divide(edit batch, slot, row => {
+      strips.divide(edit batch, asked, slot, row => {
         (vector.measure(rows[row], firsts[slot]), vector.measure(rows[row], seconds[slot]))
       })
     }

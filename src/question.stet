@@ -9,6 +9,7 @@ pub type Question {
 }
 
 pub const everything = Question { formats: 0xff, wants_points: true }
+pub const nothing = Question { formats: 0, wants_points: false }
 pub const all_counts = Question { formats: 0xff, wants_points: false }
 
 inline fn bit(format: Format) -> u8 { u8(1) << Int(format) }

@@ -4,9 +4,10 @@ import ./camera { Axis, Vector }
 import ./depth { each_direction }
 import ./journey { Shot }
 import ./lanes { Doubles, Floats, doubles, floats, middles, width }
+import ./question { Question }
 import ./span { Span, Tile }
 import ./vector
-import ./verdicts { Batch, Verdicts, batch_slots, slot_count }
+import ./verdicts { Verdicts, batch_slots, slot_count }
 
 // A tile's columns or its rows.
 pub data Side { span: Span, is_rows: Bool }
@@ -56,17 +57,14 @@ pub inline fn Strips.lines(self) -> Int { @short.span.size() }
 
 pub inline fn Strips.count(self) -> Int { @long.span.size().ceil_div(width) }
 
-// Has `fill` put the depths of a range of strips in a batch, and tests them, until all are done.
-pub inline fn Strips.in_batches(self, edit tests: Verdicts, fill: fn(Int, Int, edit Batch)) {
-  var batch = Batch(tests.asked)
+// Has `fill` put the depths of a range of strips in the batch, and tests them, until all are done.
+pub inline fn Strips.in_batches(self, edit tests: Verdicts, fill: fn(Int, Int, edit Verdicts)) {
   per_batch = batch_slots / @lines()
   for from in 0..@count() by per_batch {
     to = min(from + per_batch, @count())
-    fill(from, to, edit batch)
-    tests.test(batch, from * @lines(), (to - from) * @lines())
+    fill(from, to, edit tests)
+    tests.test(from * @lines(), (to - from) * @lines())
   }
-
-  tests.note_distance(lanes.least(batch.nearest))
 }
 
 // The rows that make clip w, and clip z in each direction.
@@ -79,21 +77,25 @@ pub inline fn can_divide(w: Reading, depths: Reading) -> Bool {
   w.both().low > 1e-10 and depths.both().low > 1e-10 and depths.both().high < 1.0
 }
 
-// Puts the depths of 16 pairs in a batch. `measure` applies one of `matrix_rows` to both points.
-pub inline fn divide(edit batch: Batch, slot: Int, measure: fn(Int) -> (Floats, Floats)) {
+// Puts the depths of 16 pairs in the batch. `measure` applies one of `matrix_rows` to both points.
+pub inline fn divide(
+  edit tests: Verdicts,
+  asked: Question,
+  slot: Int,
+  measure: fn(Int) -> (Floats, Floats),
+) {
   require 0 <= slot < batch_slots
 
   (first_w, second_w) = measure(0)
-  if batch.asked.wants_points {
-    batch.nearest =
-      floats(k => lanes.lesser(batch.nearest[k], lanes.lesser(first_w[k], second_w[k])))
+  if asked.wants_points {
+    tests.note_visible(floats(k => lanes.lesser(first_w[k], second_w[k])))
   }
 
   (per_first, per_second) = (floats(k => 1.0 / first_w[k]), floats(k => 1.0 / second_w[k]))
   each_direction(direction => {
-    if batch.asked.needs(direction) {
+    if asked.needs(direction) {
       (first_z, second_z) = measure(1 + Int(direction))
-      batch.put(
+      tests.put(
         slot,
         direction,
         floats(k => lanes.quotient(first_z[k], first_w[k], per_first[k])),

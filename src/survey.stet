@@ -4,10 +4,13 @@ import ./question { Question }
 import ./scene { Pair, Scene }
 import ./span { Span, Tile }
 import ./tally { Survey }
-import ./tiles
+import ./tiles { Surveyor }
 
 // A region with no more pairs than this isn't worth sharing between cores.
 const job_size = 1 << 20
+
+// Getting ready for a frame takes about as long as this many pairs do.
+const frame_cost = 1024
 
 // Some of one pair's samples, in some of the frames.
 pub data Region { frames: Span, rows: Span, columns: Span }
@@ -45,12 +48,12 @@ pub fn Region.halves(self) -> (Region, Region) {
 fn on_one_core(scene: Scene, pair: Pair, region: Region, asked: Question) -> Survey {
   tested claim result.answers(asked, region.size())
 
-  var found = Survey {}
+  var surveyor = Surveyor()
   for frame in region.frames.from..region.frames.to {
-    found = found.plus(tiles.survey(scene.shot(pair, frame), region.tile(), asked))
+    surveyor.add(scene.shot(pair, frame), region.tile(), asked)
   }
 
-  found
+  surveyor.found
 }
 
 pub fn of_region(
@@ -63,7 +66,10 @@ pub fn of_region(
   require grain >= 1
   tested claim result.answers(asked, region.size())
 
-  if region.size() <= grain { return on_one_core(scene, pair, region, asked) }
+  if region.size() + (region.frames.size() - 1) * frame_cost <= grain {
+    return on_one_core(scene, pair, region, asked)
+  }
+
   (first, second) = region.halves()
   halves = [first, second]
   found = parallel.filled_by(2, half => of_region(scene, pair, halves[half], asked, grain))

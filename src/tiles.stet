@@ -22,14 +22,13 @@ pub data Sizes {
   other: Int where it >= 1 = 256,
 }
 
-type Walk {
-  shot: read Shot,
-  bounds: read Bounds,
-  sizes: Sizes,
-  shortest: Grid,
-  found: Survey = Survey {},
-  tests: Verdicts = Verdicts(),
-}
+// Adds up the answers for any number of shots.
+pub type Surveyor { tests: Verdicts = Verdicts(), pub readonly found: Survey = Survey {} }
+
+pub inline fn Surveyor.new() -> Surveyor { Surveyor {} }
+
+// What stays the same while a shot is cut up.
+data Walk { shot: read Shot, bounds: read Bounds, sizes: Sizes, shortest: Grid }
 
 // Cuts a long span between two blocks of lanes.
 fn cut_span(span: Span) -> (Span, Span) {
@@ -66,7 +65,7 @@ fn cut(tile: Tile, doubt: Ramp, shortest: Grid) -> (Tile, Tile) {
 }
 
 // Counts the visible points if the bounds give their number, and none of them can be the nearest.
-inline fn Walk.settle_points(
+inline fn Surveyor.settle_points(
   edit self,
   edit open: Question,
   tile: Tile,
@@ -118,13 +117,13 @@ inline fn Walk.settle_direction(
 }
 
 // Returns false if the tile's depths are too extreme for the interior's pipeline.
-inline fn Walk.prepare_interior(edit self, patch: Patch, asked: Question) -> Bool {
-  if asked.wants_points and @shot.lens.projection is :orthographic(_) { return false }
+inline fn Surveyor.prepare_interior(edit self, walk: Walk, patch: Patch, asked: Question) -> Bool {
+  if asked.wants_points and walk.shot.lens.projection is :orthographic(_) { return false }
   @tests.start(asked)
   for direction in Direction.all {
     if not asked.needs(direction) { continue }
-    depths = @bounds.depths(patch, direction) else return false
-    if not strips.can_divide(@bounds.clip_w(patch), depths) { return false }
+    depths = walk.bounds.depths(patch, direction) else return false
+    if not strips.can_divide(walk.bounds.clip_w(patch), depths) { return false }
     if shortcuts.is_in_order(depths, direction, patch.reach.low > 0.0) {
       @tests.rule_out_reversals(direction)
     }
@@ -138,12 +137,19 @@ inline fn Walk.prepare_interior(edit self, patch: Patch, asked: Question) -> Boo
 }
 
 // Answers the question for a tile, and returns how many of its pairs are in view.
-simd fn Walk.cover(edit self, tile: Tile, asked: Question, is_known_in_view: Bool) -> Size {
-  patch = @bounds.patch(tile) else return @cover_doubtful(tile, asked, @bounds.facing_ramp())
+simd fn Surveyor.cover(
+  edit self,
+  walk: Walk,
+  tile: Tile,
+  asked: Question,
+  is_known_in_view: Bool,
+) -> Size {
+  patch = walk.bounds.patch(tile)
+    else return @cover_doubtful(walk, tile, asked, walk.bounds.facing_ramp())
   seen = if is_known_in_view {
-    Visibility { first: :all, second: :all, doubt: @bounds.distance_ramp() }
+    Visibility { first: :all, second: :all, doubt: walk.bounds.distance_ramp() }
   } else {
-    @bounds.visibility(patch)
+    walk.bounds.visibility(patch)
   }
 
   is_hidden = seen.first is :nothing or seen.second is :nothing
@@ -152,39 +158,39 @@ simd fn Walk.cover(edit self, tile: Tile, asked: Question, is_known_in_view: Boo
 
   var open = asked, settled: Settled = [none; format_count]
   if open.wants_points { @settle_points(edit open, tile, patch, seen) }
-  if is_hidden or @shot.surfaces.is_touching() {
+  if is_hidden or walk.shot.surfaces.is_touching() {
     // With no gap, a pair's points are the same. If none is in view, any outcome will do.
     for format in Format.all {
       if open.wants(format) { settle(edit settled, edit open, format, :tied) }
     }
   } else if is_order_known {
-    @settle_direction(edit settled, edit open, patch, :standard)
-    @settle_direction(edit settled, edit open, patch, :reverse_z)
+    walk.settle_direction(edit settled, edit open, patch, :standard)
+    walk.settle_direction(edit settled, edit open, patch, :reverse_z)
   }
 
   in_view = if open.is_answered() and (is_hidden or is_in_view) {
     if is_in_view { tile.size() } else { 0 }
   } else if not is_in_view {
-    @cover_doubtful(tile, open, seen.doubt)
+    @cover_doubtful(walk, tile, open, seen.doubt)
   } else if not is_order_known and open.wants_counts() {
-    @cover_doubtful(tile, open, @bounds.gap_ramp())
-  } else if tile.size() <= @sizes.in_view and Strips.of(tile) is some(leaf) {
-    if @prepare_interior(patch, open) {
+    @cover_doubtful(walk, tile, open, walk.bounds.gap_ramp())
+  } else if tile.size() <= walk.sizes.in_view and Strips.of(tile) is some(leaf) {
+    if @prepare_interior(walk, patch, open) {
       interior.add(
         edit @found,
         edit @tests,
-        @shot,
+        walk.shot,
         leaf,
-        @bounds.stray(patch),
+        walk.bounds.stray(patch),
         patch.reach.low > 0.0,
       )
       tile.size()
     } else {
-      vector.add(edit @found, edit @tests, @shot, tile, open)
+      vector.add(edit @found, edit @tests, walk.shot, tile, open)
     }
   } else {
-    (nearer, farther) = cut(tile, @bounds.distance_ramp(), @shortest)
-    @cover(nearer, open, true) + @cover(farther, open, true)
+    (nearer, farther) = cut(tile, walk.bounds.distance_ramp(), walk.shortest)
+    @cover(walk, nearer, open, true) + @cover(walk, farther, open, true)
   }
 
   for index, outcome in settled {
@@ -197,26 +203,35 @@ simd fn Walk.cover(edit self, tile: Tile, asked: Question, is_known_in_view: Boo
   in_view
 }
 
-fn Walk.cover_doubtful(edit self, tile: Tile, asked: Question, doubt: Ramp) -> Size {
-  if tile.size() <= @sizes.other {
-    return vector.add(edit @found, edit @tests, @shot, tile, asked)
+fn Surveyor.cover_doubtful(
+  edit self,
+  walk: Walk,
+  tile: Tile,
+  asked: Question,
+  doubt: Ramp,
+) -> Size {
+  if tile.size() <= walk.sizes.other {
+    return vector.add(edit @found, edit @tests, walk.shot, tile, asked)
   }
 
   (first, second) = cut(tile, doubt, Grid { columns: 1, rows: 1 })
-  @cover(first, asked, false) + @cover(second, asked, false)
+  @cover(walk, first, asked, false) + @cover(walk, second, asked, false)
 }
 
-pub fn survey(shot: Shot, tile: Tile, asked: Question, sizes: Sizes = Sizes {}) -> Survey {
-  tested claim result == plain.survey(shot, tile).only(asked)
-  tested claim result.answers(asked, tile.size())
-
-  if tile.size() > sizes.other and Bounds.of(shot, tile) is some(bounds) {
-    var walk = Walk { shot, bounds, sizes, shortest: interior.best_shape(shot) }
-    _ = walk.cover(tile, asked, false)
-    return walk.found
+pub fn Surveyor.add(edit self, shot: Shot, tile: Tile, asked: Question, sizes: Sizes = Sizes {}) {
+  // No survey finds a NaN, but a generated one may start with one, which equals nothing.
+  tested claim if not (old @found).nearest.is_nan() {
+    @found == (old @found).plus(plain.survey(shot, tile).only(asked))
   }
 
-  var found = Survey {}, tests = Verdicts()
-  _ = vector.add(edit found, edit tests, shot, tile, asked)
-  found
+  if tile.size() > sizes.other and Bounds.of(shot, tile) is some(bounds) {
+    _ = @cover(
+      Walk { shot, bounds, sizes, shortest: interior.best_shape(shot) },
+      tile,
+      asked,
+      false,
+    )
+  } else {
+    _ = vector.add(edit @found, edit @tests, shot, tile, asked)
+  }
 }

@@ -9,6 +9,12 @@ fn whole(shot: Shot) -> Tile {
   Tile { columns: Span.first(shot.grid.columns), rows: Span.first(shot.grid.rows) }
 }
 
+fn survey(shot: Shot, tile: Tile, asked: Question, sizes: Sizes) -> Survey {
+  var surveyor = Surveyor()
+  surveyor.add(shot, tile, asked, sizes)
+  surveyor.found
+}
+
 // With small sizes, a small grid is cut up as much as a large one would be.
 fn expect_agreement(shot: Shot, asked: Question, sizes: Sizes) {
   tile = whole(shot)

@@ -8,7 +8,7 @@ import ./plain { Stored, nothing_stored }
 import ./question { Question }
 import ./span { Span, Tile }
 import ./tally { Survey }
-import ./verdicts { Batch, Verdicts, batch_slots }
+import ./verdicts { Verdicts, batch_slots }
 
 // Points on the first surface, before they're rounded to F32s.
 pub data Spots { x: Doubles, y: Doubles, z: Doubles, gap: Doubles }
@@ -106,13 +106,14 @@ inline fn Points.depths(self, shot: Shot, direction: Direction) -> Floats {
   floats(k => lanes.clamp(clip_z[k] / @clip_w[k]))
 }
 
-// Lowers each lane of `nearest` to its point's distance, if that's visible. Returns how many are.
-inline fn note_visible(edit nearest: Floats, points: Points, live: Mask) -> Int {
+// Notes the distances of the points that are visible, and returns how many are.
+inline fn note_visible(edit tests: Verdicts, points: Points, live: Mask) -> Int {
   visible = points.in_view & live
-  for k in 0..width {
-    is_nearer = ((visible & (u16(1) << k)) != 0) & (points.distance[k] < nearest[k])
-    nearest[k] = if is_nearer { points.distance[k] } else { nearest[k] }
-  }
+  tests.note_visible(floats(k => if (visible & (u16(1) << k)) != 0 {
+    points.distance[k]
+  } else {
+    F32.infinity()
+  }))
 
   visible.count_ones()
 }
@@ -126,7 +127,7 @@ pub simd fn add(
   asked: Question,
 ) -> Size {
   tests.start(asked)
-  var batch = Batch(asked), in_view = 0
+  var in_view = 0
   for start in 0..tile.size() by batch_slots * width {
     size = min(tile.size() - start, batch_slots * width)
     slots = size.ceil_div(width)
@@ -136,19 +137,18 @@ pub simd fn add(
       live = lanes.live(size - slot * width)
       tests.describe(slot, slot + 1, live & first.in_view & second.in_view, pairs.first_in_front)
       if asked.wants_points {
-        found.visible_points += note_visible(edit batch.nearest, first, live)
-        found.visible_points += note_visible(edit batch.nearest, second, live)
+        found.visible_points += note_visible(edit tests, first, live)
+        found.visible_points += note_visible(edit tests, second, live)
       }
 
       each_direction(direction => {
         if asked.needs(direction) {
-          batch.put(slot, direction, first.depths(shot, direction), second.depths(shot, direction))
+          tests.put(slot, direction, first.depths(shot, direction), second.depths(shot, direction))
         }
       })
     }
 
-    tests.test(batch, 0, slots)
-    tests.note_distance(lanes.least(batch.nearest))
+    tests.test(0, slots)
     in_view += tests.add_to(edit found, slots, size)
   }
 

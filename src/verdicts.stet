@@ -16,37 +16,23 @@ const blank: Masks = [0; slot_count]
 // The depths are tested a batch at a time, so that each format has a short loop of its own.
 pub const batch_slots = 32
 
-pub type Batch {
-  // By direction, and then the first and the second point.
-  depths: [[[Floats; batch_slots]; 2]; 2] = [[[[0.0; width]; batch_slots]; 2]; 2],
-  pub nearest: Floats = [F32.infinity(); width],
-  pub readonly asked: Question,
-}
-
-pub inline fn Batch.new(asked: Question) -> Batch { Batch { asked } }
-
-// The depths have to be from 0 to 1.
-pub inline fn Batch.put(edit self, slot: Int, direction: Direction, first: Floats, second: Floats) {
-  require 0 <= slot < batch_slots
-
-  @depths[Int(direction)][0][slot] = first
-  @depths[Int(direction)][1][slot] = second
-}
-
 // Within some range of depths, `depth * scale + offset` rounds just as a format does.
 pub data Rounding { scale: F32, offset: F32 }
 
+// Scratch space for the depth tests of one tile at a time.
 pub type Verdicts {
-  pub readonly asked: Question = question.all_counts,
-  roundings: [Rounding?; format_count] = [none; format_count],
-  may_reverse: [Bool; 2] = [true; 2],  // by direction
-  nearest: F32 = F32.infinity(),
+  // The batch, by direction and then for the first and the second point.
+  depths: [[[Floats; batch_slots]; 2]; 2] = [[[[0.0; width]; batch_slots]; 2]; 2],
+  nearest: Floats = [0.0; width],
   in_view: Masks = blank,
   first_in_front: Masks = blank,
 
   // For each direction, the pairs whose first point would be drawn if no format rounded its depth.
   first_drawn: [Masks; 2] = [blank; 2],
   tied: [Masks; format_count] = [blank; format_count],
+  roundings: [Rounding?; format_count] = [none; format_count],
+  is_in_order: [Bool; 2] = [false; 2],  // by direction
+  pub readonly asked: Question = question.nothing,
 }
 
 pub inline fn Verdicts.new() -> Verdicts { Verdicts {} }
@@ -54,13 +40,27 @@ pub inline fn Verdicts.new() -> Verdicts { Verdicts {} }
 // Gets ready for another tile.
 pub inline fn Verdicts.start(edit self, asked: Question) {
   @asked = asked
-  @may_reverse = [true; 2]
-  @nearest = F32.infinity()
+  @is_in_order = [false; 2]
+  @nearest = [F32.infinity(); width]
   @roundings = [none; format_count]
 }
 
+// Puts depths in the batch. They have to be from 0 to 1.
+pub inline fn Verdicts.put(
+  edit self,
+  slot: Int,
+  direction: Direction,
+  first: Floats,
+  second: Floats,
+) {
+  require 0 <= slot < batch_slots
+
+  @depths[Int(direction)][0][slot] = first
+  @depths[Int(direction)][1][slot] = second
+}
+
 pub inline fn Verdicts.rule_out_reversals(edit self, direction: Direction) {
-  @may_reverse[Int(direction)] = false
+  @is_in_order[Int(direction)] = true
 }
 
 pub inline fn Verdicts.use_rounding(edit self, format: Format, rounding: Rounding?) {
@@ -81,8 +81,8 @@ pub inline fn Verdicts.describe(
   }
 }
 
-pub inline fn Verdicts.note_distance(edit self, distance: F32) {
-  @nearest = lanes.lesser(distance, @nearest)
+pub inline fn Verdicts.note_visible(edit self, distances: Floats) {
+  @nearest = lanes.floats(k => lanes.lesser(distances[k], @nearest[k]))
 }
 
 inline fn compare(
@@ -97,16 +97,16 @@ inline fn compare(
   }
 }
 
-// Tests the first `count` slots of a batch, and keeps their masks from slot `start` on.
-pub simd fn Verdicts.test(edit self, batch: Batch, start: Int, count: Int) {
+// Tests the first `count` slots of the batch, and keeps their masks from slot `start` on.
+pub simd fn Verdicts.test(edit self, start: Int, count: Int) {
   require 0 <= start, 0 <= count <= batch_slots, start + count <= slot_count
 
   each_direction(direction => {
     if not @asked.needs(direction) { return }
-    depths = batch.depths[Int(direction)]
+    depths = @depths[Int(direction)]
 
     // Rounding never swaps two depths. So unless it ties them, it leaves this order.
-    if @may_reverse[Int(direction)] {
+    if not @is_in_order[Int(direction)] {
       compare(edit @first_drawn[Int(direction)][start..start + count], depths, (first, second) => {
         if direction is :standard { first < second } else { first > second }
       })
@@ -143,7 +143,7 @@ pub simd fn Verdicts.add_to(self, edit found: Survey, slots: Int, size: Size) ->
     if not @asked.wants(format) { continue }
     (ties, drawn) = (@tied[index][..], @first_drawn[Int(format.direction)][..])
     tied = count_where(slots, slot => @in_view[slot] & ties[slot])
-    reversed = if @may_reverse[Int(format.direction)] {
+    reversed = if not @is_in_order[Int(format.direction)] {
       count_where(
         slots,
         slot => @in_view[slot] & (drawn[slot] ^ @first_in_front[slot]) & ~ties[slot],
@@ -157,6 +157,9 @@ pub simd fn Verdicts.add_to(self, edit found: Survey, slots: Int, size: Size) ->
       found.tallies[index].plus(Tally { correct, tied, reversed, out_of_view: size - in_view })
   }
 
-  found.nearest = lanes.lesser(@nearest, found.nearest)
+  if @asked.wants_points {
+    found.nearest = lanes.lesser(lanes.least(@nearest), found.nearest)
+  }
+
   in_view
 }
