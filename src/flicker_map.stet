@@ -97,7 +97,7 @@ fn Subject.example(self, within: Region, wanted: fn(Tally) -> Bool) -> Text {
 
 // With no frame, it shows the one in which the most pairs flicker, or else the most are in view.
 pub fn Subject.draw(self, chosen_frame: Int?) -> Text {
-  by_frame = parallel.filled_by(@scene.views.size, frame => @tally(@frame(frame)))
+  by_frame = parallel.filled_by(@scene.frames, frame => @tally(@frame(frame)))
   worst = by_frame.find_min_by(tally => (-tally.flickering(), -tally.in_view()))
     else panic("a scene has a frame")
   frame = chosen_frame else worst

@@ -57,7 +57,7 @@ fn check_index(option: Str, index: Int, count: Int) {
 }
 
 fn draw_maps(loaded: Scene, options: MapOptions) -> Text {
-  if options.frame is some(frame) { check_index("--frame", frame, loaded.views.size) }
+  if options.frame is some(frame) { check_index("--frame", frame, loaded.frames) }
   pairs: List<Pair> = if options.pair is some(name) {
     [loaded.pair_named(name)]
   } else {
@@ -73,7 +73,7 @@ fn trace_sample(loaded: Scene, options: TraceOptions) -> Text {
   pair = if options.pair is some(name) { loaded.pair_named(name) } else { loaded.pairs[0] }
   column = options.column else (loaded.grid.columns / 2)
   row = options.row else (loaded.grid.rows / 2)
-  check_index("--frame", options.frame, loaded.views.size)
+  check_index("--frame", options.frame, loaded.frames)
   check_index("--column", column, loaded.grid.columns)
   check_index("--row", row, loaded.grid.rows)
 

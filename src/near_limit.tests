@@ -20,7 +20,7 @@ test "a limit is found at any scale, and reads back as it's printed" (bits: u32)
 fn visibility(scene: Scene) -> List<Bool> {
   var seen = List<Bool>()
   for pair in scene.pairs {
-    for frame in 0..scene.views.size {
+    for frame in 0..scene.frames {
       shot = scene.shot(pair, frame)
       for index in 0..scene.grid.rows * scene.grid.columns {
         sample = shot.sample(index % scene.grid.columns, index / scene.grid.columns)

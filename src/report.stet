@@ -39,7 +39,7 @@ fn pair_table(found: Survey) -> Text {
 }
 
 pub fn text(scene: Scene, surveys: [Survey]) -> Text {
-  samples = scene.views.size * scene.grid.rows * scene.grid.columns
+  samples = scene.frames * scene.grid.rows * scene.grid.columns
   var sections = List<Text>()
   for index, pair in scene.pairs {
     limits = "near {scene.lens.near}, far {scene.lens.far}"

@@ -10,14 +10,17 @@ const smallest = 1e-15
 
 pub data Pair { name: Text, surfaces: Surfaces }
 
-// There's a view for each frame.
-pub data Scene { lens: Lens, grid: Grid, views: List<View>, pairs: List<Pair> }
-  where 1 <= views.size <= max_count
+// The eye isn't on its target in any frame.
+pub data Scene { lens: Lens, grid: Grid, path: List<Waypoint>, frames: Count, pairs: List<Pair> }
+  where path.size > 0
 
 pub data Mistake { message: Text }
 
+fn Scene.view(self, frame: Int) -> View? { camera.along_path(@path, frame, @frames).view() }
+
 pub fn Scene.shot(self, pair: Pair, frame: Int) -> Shot {
-  Shot(pair.surfaces, @grid, @views[frame], @lens)
+  view = @view(frame) else panic("every frame was checked when the scene was read")
+  Shot(pair.surfaces, @grid, view, @lens)
 }
 
 pub fn Scene.pair_named(self, name: Str) -> Pair {
@@ -182,10 +185,13 @@ pub fn parse(text: Str) -> Scene {
   if draft.path.is_empty() { fail Mistake { message: "the scene has no camera line" } }
   if draft.pairs.is_empty() { fail Mistake { message: "the scene has no pair line" } }
 
-  views = List.filled_by(sampling.frames, frame => {
-    camera.along_path(draft.path, frame, sampling.frames).view()
-      else fail Mistake { message: "the eye passes through its target in frame {frame}" }
-  })
+  Sampling { grid, frames } = sampling
+  scene = Scene { lens, grid, path: draft.path, frames, pairs: draft.pairs.values() }
+  for frame in 0..frames {
+    if scene.view(frame) is none {
+      fail Mistake { message: "the eye passes through its target in frame {frame}" }
+    }
+  }
 
-  Scene { lens, grid: sampling.grid, views, pairs: draft.pairs.values() }
+  scene
 }

@@ -18,7 +18,8 @@ test "a whole scene" {
   expect scene.lens
     == Lens { projection: :perspective(60.0), aspect: 16.0 / 9.0, near: 0.5, far: 100.0 }
   expect scene.grid == Grid { columns: 4, rows: 3 }
-  expect scene.views.map(view => view.eye.z) == [2.0, 5.0, 8.0]
+  expect List.filled_by(scene.frames, frame => scene.shot(scene.pairs[0], frame).view.eye.z)
+    == [2.0, 5.0, 8.0]
   expect scene.pairs.map(pair => (pair.name, pair.surfaces.end_gap)) == [("poster", 0.001)]
 }
 

@@ -16,10 +16,10 @@ const frame_cost = 1024
 pub data Region { frames: Span, rows: Span, columns: Span }
 
 pub fn Region.whole(scene: Scene) -> Region {
-  claim result.size() == scene.views.size * scene.grid.rows * scene.grid.columns
+  claim result.size() == scene.frames * scene.grid.rows * scene.grid.columns
 
   Region {
-    frames: Span.first(scene.views.size),
+    frames: Span.first(scene.frames),
     rows: Span.first(scene.grid.rows),
     columns: Span.first(scene.grid.columns),
   }
@@ -82,7 +82,7 @@ pub fn of_scene(scene: Scene, asked: Question) -> List<Survey> {
   // scene asks for.
   claim result.size == scene.pairs.size
   tested claim every found in result {
-    found.answers(asked, scene.views.size * scene.grid.rows * scene.grid.columns)
+    found.answers(asked, scene.frames * scene.grid.rows * scene.grid.columns)
   }
 
   region = Region.whole(scene)

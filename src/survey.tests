@@ -5,7 +5,7 @@ import ./scenes
 
 fn every_sample(scene: Scene, pair: Pair) -> List<Sample> {
   (columns, rows) = (scene.grid.columns, scene.grid.rows)
-  List.filled_by(scene.views.size * rows * columns, index => {
+  List.filled_by(scene.frames * rows * columns, index => {
     scene.shot(pair, index / (rows * columns)).sample(index % columns, index / columns % rows)
   })
 }
