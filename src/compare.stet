@@ -12,8 +12,8 @@ import ./vector
 
 // The plain version takes most of the time, so it only runs once. It takes turns with the SIMD
 // version, so that it can be timed alone and yet few of its depths have to be kept.
-const job_count = 8
-const job_blocks = 32
+const job_count = 16
+const job_blocks = 64
 
 // A pair of surfaces' samples, cut into regions that each fit a job.
 data Pieces { whole: Region, columns: Int, rows: Int, frames: Int }
