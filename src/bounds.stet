@@ -188,6 +188,11 @@ pub type Patch {
   pub readonly distance: Reading,
 }
 
+// Whether the same surface is in front all over the tile.
+pub inline fn Patch.is_order_known(self) -> Bool { @reach.clearance() > 0.0 }
+
+pub inline fn Patch.is_first_in_front(self) -> Bool { @reach.low > 0.0 }
+
 inline fn Bounds.read(self, gauge: Gauge, patch: Patch, w_size: F64) -> Reading {
   first = gauge.ramp.over(patch.window)
   per_sight = if @is_perspective {
@@ -258,6 +263,10 @@ inline fn Seen.given(self, margin: Interval) -> Seen {
 
 // If either surface is unsure, cutting the tile across `doubt` is likeliest to help.
 pub data Visibility { first: Seen, second: Seen, doubt: Ramp }
+
+pub inline fn Visibility.has_every_pair(self) -> Bool { @first is :all and @second is :all }
+
+pub inline fn Visibility.has_no_pair(self) -> Bool { @first is :nothing or @second is :nothing }
 
 pub inline fn Bounds.visibility(self, patch: Patch) -> Visibility {
   var first = Seen.all, second = Seen.all, doubt = @distance.ramp

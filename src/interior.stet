@@ -100,6 +100,8 @@ pub simd fn add(
   stray: Stray,
   is_first_in_front: Bool,
 ) {
+  claim found.adds(old found, old tests.asked, tile.size())
+
   if Layout.of(shot, tile) is some(layout) {
     layout.sweep(edit tests, shot, tile)
   } else {
@@ -111,6 +113,6 @@ pub simd fn add(
   last = (tile.count() - 1) * lines
   tests.describe(0, last, 0xffff, order)
   tests.describe(last, last + lines, lanes.live(length - (tile.count() - 1) * width), order)
-  if tests.asked.wants_points { found.visible_points += 2 * lines * length }
-  _ = tests.add_to(edit found, last + lines, lines * length)
+  if tests.asked.wants_points { found.visible_points += 2 * tile.size() }
+  _ = tests.add_to(edit found, last + lines, tile.size())
 }

@@ -1,10 +1,10 @@
 // Surveys a tile one pair at a time. The SIMD version has to agree with this.
 import ./camera { Lens }
 import ./depth { Format, each_format, format_count }
-import ./journey { Outcome, Sample, Shot, depth_test }
+import ./journey { Sample, Shot, depth_test }
 import ./lanes { width }
 import ./span { Tile }
-import ./tally { Survey }
+import ./tally { Survey, Tally }
 
 // What a buffer holds for 16 pairs: by format, then for the first or second point, then by pair.
 pub type Stored = [[[u32; width]; 2]; format_count]
@@ -36,11 +36,14 @@ inline fn note_points(edit found: Survey, sample: Sample, lens: Lens) {
   }
 }
 
-// How many pairs had each outcome, in each format.
+// How many pairs had each Outcome, in each format.
 type Counts = [[Int; 4]; format_count]
+
+spec fn total(counts: [Int; 4]) -> Int { counts[0] + counts[1] + counts[2] + counts[3] }
 
 inline fn record(edit counts: Counts, edit stored: Stored, index: Int, pair: Divided) {
   require 0 <= index < width
+  claim every format in 0..format_count { total(counts[format]) == total((old counts)[format]) + 1 }
 
   each_format(format => {
     first = format.encoding.store(pair.first[Int(format.direction)])
@@ -60,6 +63,10 @@ inline fn record(edit counts: Counts, edit stored: Stored, index: Int, pair: Div
 // Counts up to 16 of a tile's samples, from number `start` on, and stores their depths.
 pub fn carry(edit found: Survey, edit stored: Stored, shot: Shot, tile: Tile, start: Int) {
   require 0 <= start < tile.size()
+  claim every index in 0..format_count {
+    found.tallies[index].total()
+      == (old found).tallies[index].total() + min(tile.size() - start, width)
+  }
 
   // With the two halves of the work in separate loops, the processor can overlap several pairs.
   count = min(tile.size() - start, width)
@@ -80,18 +87,30 @@ pub fn carry(edit found: Survey, edit stored: Stored, shot: Shot, tile: Tile, st
   }
 
   var counts: Counts = [[0; 4]; format_count]
-  for index in 0..count { record(edit counts, edit stored, index, pairs[index]) }
+  for index in 0..count {
+    invariant every format in 0..format_count { total(counts[format]) == index }
+
+    record(edit counts, edit stored, index, pairs[index])
+  }
+
   for format in 0..format_count {
-    for outcome in Outcome.all {
-      found.tallies[format].record(outcome, counts[format][Int(outcome)])
-    }
+    [correct, tied, reversed, out_of_view] = counts[format]
+    found.tallies[format] =
+      found.tallies[format].plus(Tally { correct, tied, reversed, out_of_view })
   }
 }
 
 pub fn survey(shot: Shot, tile: Tile) -> Survey {
-  tested claim result.accounts_for(tile.size())
+  claim result.accounts_for(tile.size())
 
   var found = Survey {}, stored = nothing_stored
-  for start in 0..tile.size() by width { carry(edit found, edit stored, shot, tile, start) }
+  var start = 0
+  while start < tile.size() {
+    invariant 0 <= start <= tile.size() and found.accounts_for(start)
+
+    carry(edit found, edit stored, shot, tile, start)
+    start = min(start + width, tile.size())
+  }
+
   found
 }

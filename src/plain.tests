@@ -3,7 +3,6 @@ import ./scenes
 import ./shots { lens, poster, through }
 import ./span { Span }
 import ./surfaces { Grid }
-import ./tally { Tally }
 
 const grid = Grid { columns: 10, rows: 10 }
 

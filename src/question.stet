@@ -22,9 +22,15 @@ pub inline fn Question.wants(self, format: Format) -> Bool { (@formats & bit(for
 
 pub inline fn Question.wants_counts(self) -> Bool { @formats != 0 }
 
-pub inline fn Question.is_answered(self) -> Bool { not @wants_counts() and not @wants_points }
+pub inline fn Question.is_answered(self) -> Bool {
+  claim every format: Format { not (result and @wants(format)) }
+
+  not @wants_counts() and not @wants_points
+}
 
 pub inline fn Question.without(self, format: Format) -> Question {
+  claim every other: Format { result.wants(other) == (@wants(other) and other != format) }
+
   Question { ..self, formats: @formats & ~bit(format) }
 }
 

@@ -37,6 +37,8 @@ pub const max_lines = batch_slots
 
 // Returns none if the tile is too large.
 pub inline fn Strips.of(tile: Tile) -> Strips? {
+  claim if result is some(cut) { cut.size() == tile.size() }
+
   (columns, rows) =
     (Side { span: tile.columns, is_rows: false }, Side { span: tile.rows, is_rows: true })
   (long, short) = if tile.columns.size() >= tile.rows.size() {
@@ -52,6 +54,8 @@ pub inline fn Strips.of(tile: Tile) -> Strips? {
 
   Strips { long, short }
 }
+
+pub inline fn Strips.size(self) -> Size { @long.span.size() * @short.span.size() }
 
 pub inline fn Strips.lines(self) -> Int { @short.span.size() }
 

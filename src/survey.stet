@@ -46,10 +46,12 @@ pub fn Region.halves(self) -> (Region, Region) {
 }
 
 fn on_one_core(scene: Scene, pair: Pair, region: Region, asked: Question) -> Survey {
-  tested claim result.answers(asked, region.size())
+  claim result.answers(asked, region.size())
 
   var surveyor = Surveyor()
   for frame in region.frames.from..region.frames.to {
+    invariant surveyor.found.answers(asked, (frame - region.frames.from) * region.tile().size())
+
     surveyor.add(scene.shot(pair, frame), region.tile(), asked)
   }
 
@@ -64,7 +66,7 @@ pub fn of_region(
   grain: Int = job_size,
 ) -> Survey {
   require grain >= 1
-  tested claim result.answers(asked, region.size())
+  claim result.answers(asked, region.size())
 
   if region.size() + (region.frames.size() - 1) * frame_cost <= grain {
     return on_one_core(scene, pair, region, asked)
@@ -81,7 +83,7 @@ pub fn of_scene(scene: Scene, asked: Question) -> List<Survey> {
   // In every format that's asked for, the four counts add up to the number of samples that the
   // scene asks for.
   claim result.size == scene.pairs.size
-  tested claim every found in result {
+  claim every found in result {
     found.answers(asked, scene.frames * scene.grid.rows * scene.grid.columns)
   }
 

@@ -49,6 +49,15 @@ pub spec fn Survey.answers(self, asked: Question, pairs: Int) -> Bool {
   }
 }
 
+// Whether they add up to `pairs` more than `before` in every format that was asked for, and to no
+// more in the others.
+pub spec fn Survey.adds(self, before: Survey, asked: Question, pairs: Int) -> Bool {
+  every index in 0..format_count {
+    @tallies[index].total()
+      == before.tallies[index].total() + if asked.wants(Format.all[index]) { pairs } else { 0 }
+  }
+}
+
 // Leaves out what wasn't asked for.
 pub fn Survey.only(self, asked: Question) -> Survey {
   claim every index in 0..format_count {

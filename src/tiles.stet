@@ -1,12 +1,13 @@
 // Surveys a shot by cutting it into tiles. What a tile's bounds settle is counted at once, and only
 // the rest of the question is put to its halves, and in the end to its samples.
-import ./bounds { Bounds, Patch, Ramp, Seen, Visibility }
-import ./depth { Direction, Format, format_count }
+import ./bounds { Bounds, Patch, Ramp, Visibility }
+import ./depth { Direction, each_direction, each_format }
 import ./interior
-import ./journey { Outcome, Shot }
+import ./journey { Shot }
 import ./lanes { width }
 import ./plain
 import ./question { Question }
+import ./settlement { Settlement }
 import ./shortcuts
 import ./span { Span, Tile }
 import ./strips { Strips }
@@ -43,6 +44,7 @@ fn cut_span(span: Span) -> (Span, Span) {
 // no longer than in `shortest`, if it can. The half where `doubt` is lower comes first.
 fn cut(tile: Tile, doubt: Ramp, shortest: Grid) -> (Tile, Tile) {
   require tile.size() >= 2
+  claim result.0.size() + result.1.size() == tile.size()
 
   (columns, rows) = (tile.columns.size(), tile.rows.size())
   (across, along) = (doubt.per_column.abs() * F64(columns), doubt.per_row.abs() * F64(rows))
@@ -64,67 +66,55 @@ fn cut(tile: Tile, doubt: Ramp, shortest: Grid) -> (Tile, Tile) {
   }
 }
 
-// Counts the visible points if the bounds give their number, and none of them can be the nearest.
-inline fn Surveyor.settle_points(
-  edit self,
-  edit open: Question,
-  tile: Tile,
-  patch: Patch,
-  seen: Visibility,
-) {
+// Returns the number of visible points, if the bounds give it and none of them is below `nearest`.
+inline fn visible_points(tile: Tile, patch: Patch, seen: Visibility, nearest: F32) -> Size? {
   var visible = 0
   for (surface, distances) in [
     (seen.first, patch.distance.first),
     (seen.second, patch.distance.second),
   ] {
     if surface is :nothing { continue }
-    if surface is :unsure or distances.low < @found.nearest { return }
+    if surface is :unsure or distances.low < nearest { return none }
     visible += tile.size()
   }
 
-  @found.visible_points += visible
-  open = open.without_points()
+  visible
 }
 
-// For each format, the outcome of all the pairs in view, if that's been settled.
-type Settled = [Outcome?; format_count]
+inline fn Walk.settle_formats(self, patch: Patch, seen: Visibility, asked: Question) -> Settlement {
+  claim result.asked == asked
 
-inline fn settle(edit settled: Settled, edit open: Question, format: Format, outcome: Outcome?) {
-  if outcome is none { return }
-  settled[Int(format)] = outcome
-  open = open.without(format)
-}
+  var settled = Settlement(asked)
+  if seen.has_no_pair() or @shot.surfaces.is_touching() {
+    // With no gap, a pair's points are the same. If no pair is in view, any outcome will do.
+    each_format(format => settled.try_format(format, () => :tied))
+  } else if patch.is_order_known() {
+    each_direction(direction => {
+      if not asked.needs(direction) { return }
+      depths = @bounds.depths(patch, direction) else return
+      direction.each_format(format => {
+        settled.try_format(
+          format,
+          () => shortcuts.shared_outcome(format, depths, patch.is_first_in_front()),
+        )
+      })
+    })
+  }
 
-inline fn Walk.settle_direction(
-  self,
-  edit settled: Settled,
-  edit open: Question,
-  patch: Patch,
-  direction: Direction,
-) {
-  if not open.needs(direction) { return }
-  depths = @bounds.depths(patch, direction) else return
-  direction.each_format(format => {
-    if open.wants(format) {
-      settle(
-        edit settled,
-        edit open,
-        format,
-        shortcuts.shared_outcome(format, depths, patch.reach.low > 0.0),
-      )
-    }
-  })
+  settled
 }
 
 // Returns false if the tile's depths are too extreme for the interior's pipeline.
 inline fn Surveyor.prepare_interior(edit self, walk: Walk, patch: Patch, asked: Question) -> Bool {
+  claim if result { @tests.asked == asked }
+
   if asked.wants_points and walk.shot.lens.projection is :orthographic(_) { return false }
   @tests.start(asked)
   for direction in Direction.all {
     if not asked.needs(direction) { continue }
     depths = walk.bounds.depths(patch, direction) else return false
     if not strips.can_divide(walk.bounds.clip_w(patch), depths) { return false }
-    if shortcuts.is_in_order(depths, direction, patch.reach.low > 0.0) {
+    if shortcuts.is_in_order(depths, direction, patch.is_first_in_front()) {
       @tests.rule_out_reversals(direction)
     }
 
@@ -136,6 +126,36 @@ inline fn Surveyor.prepare_interior(edit self, walk: Walk, patch: Patch, asked: 
   true
 }
 
+// Puts a question to a tile's samples or to its halves.
+inline fn Surveyor.look_closer(
+  edit self,
+  walk: Walk,
+  tile: Tile,
+  patch: Patch,
+  seen: Visibility,
+  asked: Question,
+) -> Size {
+  claim @found.adds(old @found, asked, tile.size())
+
+  if not seen.has_every_pair() { return @cover_doubtful(walk, tile, asked, seen.doubt) }
+  if asked.wants_counts() and not patch.is_order_known() {
+    return @cover_doubtful(walk, tile, asked, walk.bounds.gap_ramp())
+  }
+
+  if tile.size() <= walk.sizes.in_view and Strips.of(tile) is some(leaf) {
+    if not @prepare_interior(walk, patch, asked) {
+      return vector.add(edit @found, edit @tests, walk.shot, tile, asked)
+    }
+
+    stray = walk.bounds.stray(patch)
+    interior.add(edit @found, edit @tests, walk.shot, leaf, stray, patch.is_first_in_front())
+    return tile.size()
+  }
+
+  (nearer, farther) = cut(tile, walk.bounds.distance_ramp(), walk.shortest)
+  @cover(walk, nearer, asked, true) + @cover(walk, farther, asked, true)
+}
+
 // Answers the question for a tile, and returns how many of its pairs are in view.
 simd fn Surveyor.cover(
   edit self,
@@ -144,6 +164,8 @@ simd fn Surveyor.cover(
   asked: Question,
   is_known_in_view: Bool,
 ) -> Size {
+  claim @found.adds(old @found, asked, tile.size())
+
   patch = walk.bounds.patch(tile)
     else return @cover_doubtful(walk, tile, asked, walk.bounds.facing_ramp())
   seen = if is_known_in_view {
@@ -152,54 +174,21 @@ simd fn Surveyor.cover(
     walk.bounds.visibility(patch)
   }
 
-  is_hidden = seen.first is :nothing or seen.second is :nothing
-  is_in_view = seen.first is :all and seen.second is :all
-  is_order_known = patch.reach.clearance() > 0.0
-
-  var open = asked, settled: Settled = [none; format_count]
-  if open.wants_points { @settle_points(edit open, tile, patch, seen) }
-  if is_hidden or walk.shot.surfaces.is_touching() {
-    // With no gap, a pair's points are the same. If none is in view, any outcome will do.
-    for format in Format.all {
-      if open.wants(format) { settle(edit settled, edit open, format, :tied) }
-    }
-  } else if is_order_known {
-    walk.settle_direction(edit settled, edit open, patch, :standard)
-    walk.settle_direction(edit settled, edit open, patch, :reverse_z)
+  var settled = walk.settle_formats(patch, seen, asked)
+  if asked.wants_points and visible_points(tile, patch, seen, @found.nearest) is some(count) {
+    @found.visible_points += count
+    settled.close_points()
   }
 
-  in_view = if open.is_answered() and (is_hidden or is_in_view) {
-    if is_in_view { tile.size() } else { 0 }
-  } else if not is_in_view {
-    @cover_doubtful(walk, tile, open, seen.doubt)
-  } else if not is_order_known and open.wants_counts() {
-    @cover_doubtful(walk, tile, open, walk.bounds.gap_ramp())
-  } else if tile.size() <= walk.sizes.in_view and Strips.of(tile) is some(leaf) {
-    if @prepare_interior(walk, patch, open) {
-      interior.add(
-        edit @found,
-        edit @tests,
-        walk.shot,
-        leaf,
-        walk.bounds.stray(patch),
-        patch.reach.low > 0.0,
-      )
-      tile.size()
-    } else {
-      vector.add(edit @found, edit @tests, walk.shot, tile, open)
-    }
+  in_view = if settled.open.is_answered() and seen.has_no_pair() {
+    0
+  } else if settled.open.is_answered() and seen.has_every_pair() {
+    tile.size()
   } else {
-    (nearer, farther) = cut(tile, walk.bounds.distance_ramp(), walk.shortest)
-    @cover(walk, nearer, open, true) + @cover(walk, farther, open, true)
+    @look_closer(walk, tile, patch, seen, settled.open)
   }
 
-  for index, outcome in settled {
-    if outcome is some(shared) {
-      @found.tallies[index].record(shared, in_view)
-      @found.tallies[index].record(:out_of_view, tile.size() - in_view)
-    }
-  }
-
+  settled.add_to(edit @found, in_view, tile.size())
   in_view
 }
 
@@ -210,6 +199,8 @@ fn Surveyor.cover_doubtful(
   asked: Question,
   doubt: Ramp,
 ) -> Size {
+  claim @found.adds(old @found, asked, tile.size())
+
   if tile.size() <= walk.sizes.other {
     return vector.add(edit @found, edit @tests, walk.shot, tile, asked)
   }
@@ -219,6 +210,8 @@ fn Surveyor.cover_doubtful(
 }
 
 pub fn Surveyor.add(edit self, shot: Shot, tile: Tile, asked: Question, sizes: Sizes = Sizes {}) {
+  claim @found.adds(old @found, asked, tile.size())
+
   // No survey finds a NaN, but a generated one may start with one, which equals nothing.
   tested claim if not (old @found).nearest.is_nan() {
     @found == (old @found).plus(plain.survey(shot, tile).only(asked))

@@ -126,9 +126,15 @@ pub simd fn add(
   tile: Tile,
   asked: Question,
 ) -> Size {
+  claim found.adds(old found, asked, tile.size())
+
   tests.start(asked)
-  var in_view = 0
-  for start in 0..tile.size() by batch_slots * width {
+  var in_view = 0, start = 0
+  while start < tile.size() {
+    invariant 0 <= start <= tile.size()
+      and tests.asked == asked
+      and found.adds(old found, asked, start)
+
     size = min(tile.size() - start, batch_slots * width)
     slots = size.ceil_div(width)
     for slot in 0..slots {
@@ -150,6 +156,7 @@ pub simd fn add(
 
     tests.test(0, slots)
     in_view += tests.add_to(edit found, slots, size)
+    start += size
   }
 
   in_view

@@ -137,9 +137,11 @@ inline fn count_where(slots: Int, mask: fn(Slot) -> Mask) -> Size {
 // correct. Returns how many are in view.
 pub simd fn Verdicts.add_to(self, edit found: Survey, slots: Int, size: Size) -> Size {
   require 0 <= slots <= slot_count
+  claim found.adds(old found, @asked, size)
 
   in_view = count_where(slots, slot => @in_view[slot])
-  for index, format in Format.all {
+  for index in 0..format_count {
+    format = Format.all[index]
     if not @asked.wants(format) { continue }
     (ties, drawn) = (@tied[index][..], @first_drawn[Int(format.direction)][..])
     tied = count_where(slots, slot => @in_view[slot] & ties[slot])
