@@ -46,13 +46,14 @@ const origin = Positions { x: [0.0; width], y: [0.0; width], z: [0.0; width] }
 
 // The pipeline for a surface at any angle.
 simd fn sweep(edit tests: Verdicts, shot: Shot, tile: Strips, stray: Stray) {
+  // Partners has to be set up for each strip, which only pays if that has several columns.
   is_quick = tile.long.is_rows and 5 <= tile.lines() <= partners.max_steps
   lines: [Spots; max_lines / width] = [shares(shot, tile.short, 0), shares(shot, tile.short, 1)]
   (rows, asked) = (strips.matrix_rows(shot), tests.asked)
   var firsts = [origin; batch_slots], seconds = [origin; batch_slots]
 
   // Short loops let the processor get on with the next slot while a division is pending.
-  tile.in_batches(edit tests, (from, to, edit batch) => {
+  tile.in_batches(edit tests, (from, to, edit scratch) => {
     for strip in from..to {
       (lane_shares, start) = (shares(shot, tile.long, strip), (strip - from) * tile.lines())
       if is_quick {
@@ -75,7 +76,7 @@ simd fn sweep(edit tests: Verdicts, shot: Shot, tile: Strips, stray: Stray) {
     }
 
     for slot in 0..(to - from) * tile.lines() {
-      strips.divide(edit batch, asked, slot, row => {
+      strips.divide(edit scratch, asked, slot, row => {
         (vector.measure(rows[row], firsts[slot]), vector.measure(rows[row], seconds[slot]))
       })
     }

@@ -195,13 +195,13 @@ inline fn Layout.sweep_straight_side(
   for block in 0..tile.lines().ceil_div(width) { others[block].fill(self, shot, block) }
 
   (rows, asked) = (strips.matrix_rows(shot), tests.asked)
-  tile.in_batches(edit tests, (from, to, edit batch) => {
+  tile.in_batches(edit tests, (from, to, edit scratch) => {
     for strip in from..to {
       var straight = Straight {}
       straight.fill(self, shot, strip, others[0].reach[0])
       for line in 0..tile.lines() {
         at = Crossing { line: line % width, is_straight_long: true, has_one_reach }
-        strips.divide(edit batch, asked, (strip - from) * tile.lines() + line, row => {
+        strips.divide(edit scratch, asked, (strip - from) * tile.lines() + line, row => {
           @measure(row, rows[row].offset, straight, others[line / width], at)
         })
       }
@@ -214,13 +214,13 @@ inline fn Layout.sweep_other_side(self, edit tests: Verdicts, shot: Shot, tile: 
   for block in 0..tile.lines().ceil_div(width) { straights[block].fill(self, shot, block, 0.0) }
 
   (rows, asked) = (strips.matrix_rows(shot), tests.asked)
-  tile.in_batches(edit tests, (from, to, edit batch) => {
+  tile.in_batches(edit tests, (from, to, edit scratch) => {
     for strip in from..to {
       var other = Other {}
       other.fill(self, shot, strip)
       for line in 0..tile.lines() {
         at = Crossing { line: line % width, is_straight_long: false, has_one_reach: false }
-        strips.divide(edit batch, asked, (strip - from) * tile.lines() + line, row => {
+        strips.divide(edit scratch, asked, (strip - from) * tile.lines() + line, row => {
           @measure(row, rows[row].offset, straights[line / width], other, at)
         })
       }

@@ -141,12 +141,15 @@ pub simd fn add(
       pairs = pair_up(shot, spots(shot, tile, start + slot * width))
       (first, second) = (project(shot, pairs.first), project(shot, pairs.second))
       live = lanes.live(size - slot * width)
-      tests.describe(slot, slot + 1, live & first.in_view & second.in_view, pairs.first_in_front)
+      seen = live & first.in_view & second.in_view
+      tests.describe(slot, slot + 1, seen, pairs.first_in_front)
       if asked.wants_points {
         found.visible_points += note_visible(edit tests, first, live)
         found.visible_points += note_visible(edit tests, second, live)
       }
 
+      // The slot then keeps its old depths, which aren't counted.
+      if seen == 0 { continue }
       each_direction(direction => {
         if asked.needs(direction) {
           tests.put(slot, direction, first.depths(shot, direction), second.depths(shot, direction))

@@ -68,3 +68,9 @@ test "a tile that needs more than one set of slots" {
   (columns, rows) = (Span.first(17), Span.first(242))
   expect survey(shot, columns, rows) == plain.survey(shot, Tile { columns, rows })
 }
+
+test "a row's part of the way along is a true quotient" (grid: Grid, row: u32) {
+  shot = shots.distant_poster(grid)
+  cell = F64(row % max_count) + 0.5
+  expect part_along(shot, cell) == cell / F64(grid.rows)
+}
