@@ -1,11 +1,10 @@
 // The SIMD pipeline for a tile that's wholly in view, with the same surface in front throughout. It
 // needs no clipping or clamping, and does once what a whole row or column shares.
-import arrays
 import masks
 import vectors { vec3 }
 import ./bounds { Stray }
 import ./journey { Shot }
-import ./lanes { doubles, width }
+import ./lanes { doubles, floats, width }
 import ./partners { Partners }
 import ./strips { Side, Strips, max_lines }
 import ./surfaces { Grid }
@@ -40,7 +39,11 @@ inline fn spots(strip: Spots, lines: Spots, line: masks.Lane16) -> Spots {
   }
 }
 
-const line_numbers: [F32; max_lines] = arrays.filled_by(line => F32(line))
+// Reading a line's number as a float is quicker than converting it.
+const line_numbers: [lanes.Floats; max_lines / width] = [
+  floats(k => F32(k)),
+  floats(k => F32(width + k)),
+]
 
 const origin = Positions { x: [0.0; width], y: [0.0; width], z: [0.0; width] }
 
@@ -62,7 +65,7 @@ simd fn sweep(edit tests: Verdicts, shot: Shot, tile: Strips, stray: Stray) {
         for line in 0..tile.lines() {
           at = spots(lane_shares, lines[line / width], line % width)
           firsts[start + line] = Positions.of(at.x, at.y, at.z)
-          seconds[start + line] = track.after(line_numbers[line], edit sure)
+          seconds[start + line] = track.after(line_numbers[line / width][line % width], edit sure)
         }
 
         if sure == 0xffff { continue }

@@ -2,9 +2,9 @@
 // and posters mostly have. One coordinate of a pair then changes along that straight edge, and the
 // others and the reach change only along the other edge. So each product in the camera's transform
 // is shared by a whole row or column, and only the sums are left for each pair.
-import arrays
 import masks { Lane16 }
 import vectors
+import ./camera
 import ./journey { Shot }
 import ./lanes { Doubles, Floats, doubles, floats, width }
 import ./strips { Side, Strips, max_lines }
@@ -14,17 +14,19 @@ import ./verdicts { Verdicts }
 // How one coordinate changes along a side, and its factors in the rows for w and for each clip z.
 data Coordinate { corner: F64, edge: F64, eye: F64, forward: F64, normal: F64, factors: [F32; 3] }
 
+inline fn factor(row: camera.Axis, axis: vectors.Axis) -> F32 {
+  vectors.vec3(row.x, row.y, row.z).component(axis)
+}
+
 inline fn Coordinate.of(shot: Shot, side: Side, axis: vectors.Axis) -> Coordinate {
+  rows = strips.matrix_rows(shot)
   Coordinate {
     corner: shot.surfaces.corner.component(axis),
     edge: side.edge(shot).component(axis),
     eye: shot.view.eye.component(axis),
     forward: shot.view.forward.component(axis),
     normal: shot.surfaces.normal.component(axis),
-    factors: arrays.map(
-      strips.matrix_rows(shot),
-      row => vectors.vec3(row.x, row.y, row.z).component(axis),
-    ),
+    factors: [factor(rows[0], axis), factor(rows[1], axis), factor(rows[2], axis)],
   }
 }
 
