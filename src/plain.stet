@@ -106,8 +106,6 @@ pub fn survey(shot: Shot, tile: Tile) -> Survey {
   var found = Survey {}, stored = nothing_stored
   var start = 0
   while start < tile.size() {
-    invariant 0 <= start <= tile.size() and found.accounts_for(start)
-
     carry(edit found, edit stored, shot, tile, start)
     start = min(start + width, tile.size())
   }

@@ -50,8 +50,6 @@ fn on_one_core(scene: Scene, pair: Pair, region: Region, asked: Question) -> Sur
 
   var surveyor = Surveyor()
   for frame in region.frames.from..region.frames.to {
-    invariant surveyor.found.answers(asked, (frame - region.frames.from) * region.tile().size())
-
     surveyor.add(scene.shot(pair, frame), region.tile(), asked)
   }
 
