@@ -6,6 +6,7 @@ SPEC.md is a short brief. These are the readings that were chosen.
 - **Which two points make a pair?** A sample on the first surface, and the point of the second surface that's on the same line of sight, since those two compete for a pixel. The second surface has no edges, like the wall behind a poster.
 - **Is a pair in view if only one of its points is?** No, since nothing competes. But that point still counts as visible when a near limit is suggested.
 - **What does a suggested near limit protect?** The samples, in the frames that were sampled. It leaves a margin, but knows nothing of what lies between them.
+- **Does every pair have to be carried through the pipeline?** Only `compare` does that. The other commands skip a tile's samples where bounds on the rounding leave only one outcome, and print the same counts.
 
 ## Rules that must always hold
 1. Each sampled pair is counted exactly once, as correct, tied, reversed or out of view.

@@ -23,7 +23,9 @@ When two surfaces get the same stored depth, a renderer can't tell which is in f
 
 The formats are `int16`, `int24`, `float16` and `float32`, where the near limit is 0 and the far limit 1. Each also comes with reverse Z, as in `float32-revz`, which swaps the two. A *reversed pair* is something else: one whose stored depths put the wrong surface in front.
 
-On four cores with AVX-512, `report` gets through about a billion pairs a second in all eight formats, some 16 times as many as the plain version. It works along rows, so give a long, thin grid its many samples as columns.
+On four cores with AVX-512, `report` gets through about nine billion of scenes/high-street.scene's pairs a second in all eight formats, in 2.5 MB. That's about a hundred times as many as the plain version. `bench/load.sh tmp/flicker` times the commands on your machine.
+
+Much of that speed comes from doing less. Each surface is cut into tiles, and bounds that allow for every rounding often show that a whole tile is out of view, or is all tied or all apart in some format. SIMD carries the pairs of the other tiles, for just the formats that are in doubt. The counts are the same as if every pair had been carried. Surfaces with an edge along x, y or z are the quickest, and one that's seen exactly edge on is the slowest, at about a billion pairs a second.
 
 ## A scene
 
@@ -44,7 +46,7 @@ Each sample is paired with the point of the second surface that's on the same li
 ## What's proved, and what's only tested
 
 Proved:
-- In every format, the four counts add up to the number of sampled pairs, in both the SIMD and the plain version and however the work is shared out. That each sample is visited, and lands under the right heading, is only tested.
+- In every format that a command asks for, the four counts add up to the number of sampled pairs, however the surfaces are cut into tiles and shared between cores. So do the plain version's for any one tile. The SIMD version takes a tile's correct and out-of-view pairs to be what's left of it, so that each sample is visited, and lands under the right heading, is only tested.
 - A visible point stays visible under any near limit that isn't beyond it, however the floats round. Finding the nearest visible point is only tested.
 - Given two stored depths and which surface is really in front, the plain depth test says "tied" just when they're equal, and "correct" just when the front one would be drawn.
 - A map's cell gets a mark just when its count of ties, or of reversals, isn't 0. Which samples go in which cell is only tested.
@@ -52,6 +54,7 @@ Proved:
 Checked each time `near` runs: the new limit isn't beyond the nearest point that was found, and a second pass with it finds as many visible points as the first.
 
 Only tested:
-- The SIMD and plain versions store the same depths and give the same counts. Their rounding is compared on every 32-bit float from 0 to 1, and the whole pipelines on generated scenes and on those in scenes/. `compare` does it for yours.
+- The SIMD and plain versions store the same depths and give the same counts. Their rounding is compared on every 32-bit float from 0 to 1, their division on every hard case, and the whole pipelines on generated scenes and on those in scenes/. `compare` does it for yours. It checks every stored depth of the general SIMD pipeline. The quicker ones for tiles that are wholly in view keep no depths, so it checks those by their counts.
+- A tile's bounds hold for each of its samples.
 - A depth is stored as its format's nearest value.
 - The geometry, the reading of scenes, and what's printed.
