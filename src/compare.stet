@@ -46,7 +46,7 @@ fn Pieces.at(self, index: Int) -> Region {
   }
 }
 
-data Matches { same: Int = 0, different: Int = 0 }
+pub data Matches { same: Int = 0, different: Int = 0 }
 
 // Compares the depths of the first `pairs` pairs.
 inline fn Matches.add(edit self, expected: Stored, found: Stored, pairs: Int) {
@@ -123,23 +123,35 @@ fn run_plain(scene: Scene, blocks: Int = job_blocks) -> PlainRun {
   run
 }
 
-fn milliseconds(time: Duration) -> Text { "{(time.float_seconds() * 1000.0).to_fixed(1)} ms" }
-
-pub data Comparison { text: Text, agrees: Bool }
+// What the two versions found. Each has a survey for each pair of surfaces.
+pub data Comparison {
+  plain_surveys: List<Survey>,
+  simd_surveys: List<Survey>,
+  depths: Matches,
+  plain_time: Duration,
+  simd_time: Duration,
+}
 
 pub fn run(scene: Scene) -> Comparison {
-  PlainRun { surveys: expected, matches, time } = run_plain(scene)
+  PlainRun { surveys, matches, time } = run_plain(scene)
   start = Clock.monotonic()
-  found = survey.of_scene(scene, question.everything)
-  vector_time = Clock.monotonic() - start
+  simd_surveys = survey.of_scene(scene, question.everything)
+  simd_time = Clock.monotonic() - start
+  Comparison { plain_surveys: surveys, simd_surveys, depths: matches, plain_time: time, simd_time }
+}
 
-  text = report.number_table([
-    ["plain time", milliseconds(time)],
-    ["SIMD time", milliseconds(vector_time)],
-    ["stored depths that agree", matches.same.with_commas()],
-    ["stored depths that differ", matches.different.with_commas()],
-    ["counts", if found == expected { "agree" } else { "differ" }],
+fn Comparison.has_same_counts(self) -> Bool { @simd_surveys == @plain_surveys }
+
+pub fn Comparison.agrees(self) -> Bool { @depths.different == 0 and @has_same_counts() }
+
+fn milliseconds(time: Duration) -> Text { "{(time.float_seconds() * 1000.0).to_fixed(1)} ms" }
+
+pub fn Comparison.table(self) -> Text {
+  report.number_table([
+    ["plain time", milliseconds(@plain_time)],
+    ["SIMD time", milliseconds(@simd_time)],
+    ["stored depths that agree", @depths.same.with_commas()],
+    ["stored depths that differ", @depths.different.with_commas()],
+    ["counts", if @has_same_counts() { "agree" } else { "differ" }],
   ])
-
-  Comparison { text, agrees: matches.different == 0 and found == expected }
 }

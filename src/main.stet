@@ -2,7 +2,7 @@
 import cli
 import io
 import system
-import ./compare
+import ./compare { Comparison }
 import ./depth { Format }
 import ./flicker_map { Subject }
 import ./near_limit
@@ -83,6 +83,10 @@ fn trace_sample(loaded: Scene, options: TraceOptions) -> Text {
 
 data Output { text: Text, exit_code: u8 = 0 }
 
+fn Output.of(comparison: Comparison) -> Output {
+  Output { text: comparison.table(), exit_code: if comparison.agrees() { 0 } else { 1 } }
+}
+
 fn run(options: Options) -> Output {
   match options.command {
     :report(file) => {
@@ -92,10 +96,7 @@ fn run(options: Options) -> Output {
     :map(file, chosen) => Output { text: draw_maps(load(file, options.near), chosen) }
     :trace(file, chosen) => Output { text: trace_sample(load(file, options.near), chosen) }
     :near(file) => Output { text: near_limit.text(load(file, options.near)) }
-    :compare(file) => {
-      comparison = compare.run(load(file, options.near))
-      Output { text: comparison.text, exit_code: if comparison.agrees { 0 } else { 1 } }
-    }
+    :compare(file) => Output.of(compare.run(load(file, options.near)))
   }
 }
 
@@ -104,6 +105,12 @@ fn complain(exit_code: u8, message: Str) -> u8 {
 }
 
 fn main() -> u8 {
+  // Unless its output is lost, `compare` exits with 1 if it found a difference, and else with 0.
+  claim every compare.run(_) returned found {
+    spec is_same = found.depths.different == 0 and found.simd_surveys == found.plain_surveys
+    result == 3 or result == if is_same { 0 } else { 1 }
+  }
+
   options = cli.read<Options>("flicker") catch e { return cli.report(e) }
   output = run(options) catch failure {
     return match failure {

@@ -62,6 +62,38 @@ test "compare looks at both points of each pair, in each format" with scenarios 
   })
 }
 
+// Returns the exit code of `compare` and its lines, if `damage` is done to what it finds.
+fn compare_with(damage: fn(edit Comparison)) -> (u8, List<Text>) {
+  var comparison = compare.run(scenes.parsed(scenes.poster))
+  damage(edit comparison)
+  output = Output.of(comparison)
+  (output.exit_code, output.text.lines().map(line => line.words().list().join(" ")))
+}
+
+test "compare fails for a single stored depth, though the counts agree" {
+  (exit_code, lines) = compare_with((edit found) => { found.depths.different = 1 })
+  expect exit_code == 1
+  expect lines.has("stored depths that differ 1") and lines.has("counts agree")
+}
+
+test "compare fails for any part of a survey, though the stored depths agree" {
+  (part, format) = (each(0..3), each(Format.all))
+  (exit_code, lines) = compare_with((edit comparison) => {
+    edit found = comparison.simd_surveys[0]
+    match part {
+      0 => found.visible_points += 1
+      1 => found.nearest = found.nearest.nextafter(0.0)
+      else => {
+        found.tallies[Int(format)].out_of_view -= 1
+        found.tallies[Int(format)].reversed += 1
+      }
+    }
+  })
+
+  expect exit_code == 1
+  expect lines.has("stored depths that differ 0") and lines.has("counts differ")
+}
+
 test "map" with scenarios {
   with_tool(() => {
     expect run_command("map poster") == printed("""
