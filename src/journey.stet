@@ -3,6 +3,7 @@
 import vectors { vec3 }
 import ./camera { Axis, Lens, Matrix, Vector, View }
 import ./depth { Direction, Format }
+import ./span { Tile }
 import ./surfaces { Grid, Row, Surfaces }
 
 // One pair of surfaces, as the camera sees it in one frame.
@@ -88,6 +89,10 @@ pub fn Sample.lead(self) -> F64 { @reach * @sight.length() }
 
 pub fn Shot.sample(self, column: Int, row: Int) -> Sample {
   @sample_in(@surfaces.row(@grid, row), column)
+}
+
+pub spec fn Shot.sample_of(self, tile: Tile, number: Size) -> Sample {
+  @sample(tile.column_of(number), tile.row_of(number))
 }
 
 pub inline fn Shot.sample_in(self, row: Row, column: Int) -> Sample {

@@ -13,12 +13,16 @@ pub type Words = [u32; width]
 pub type Mask = u16
 
 pub inline fn floats(lane: fn(masks.Lane16) -> F32) -> Floats {
+  claim every k in 0..width { identical(result[k], lane(k)) }
+
   var all = [F32(0); width]
   for k in 0..width { all[k] = lane(k) }
   all
 }
 
 pub inline fn doubles(lane: fn(masks.Lane16) -> F64) -> Doubles {
+  claim every k in 0..width { identical(result[k], lane(k)) }
+
   var all = [0.0; width]
   for k in 0..width { all[k] = lane(k) }
   all
@@ -116,14 +120,32 @@ inline fn half_bits(half: F32) -> u32 {
   if half < smallest_normal_half { subnormal } else { normal }
 }
 
+inline fn stored_bits(encoding: Encoding, depth: F32) -> u32 {
+  match encoding {
+    :int16 | :int24 => whole_bits(round(encoding, depth))
+    :float16 => half_bits(round(encoding, depth))
+    :float32 => depth.bits()
+  }
+}
+
+// The prover can't follow these tricks with a float's bits, so claims that need them suppose this.
+// test/every_depth.stet checks it, on every F32 from 0 to 1.
+pub spec fn stores_plainly() -> Bool {
+  every encoding: Encoding, depth: F32 {
+    stored_bits(encoding, clamp(depth)) == encoding.store(clamp(depth))
+  }
+}
+
 // Returns the bits that a buffer holds for clamped depths.
 pub inline fn store(encoding: Encoding, depths: Floats) -> Words {
+  claim every k in 0..width { result[k] == stored_bits(encoding, depths[k]) }
+
   var stored = [u32(0); width]
   match encoding {
-    :int16 => for k in 0..width { stored[k] = whole_bits(round(:int16, depths[k])) }
-    :int24 => for k in 0..width { stored[k] = whole_bits(round(:int24, depths[k])) }
-    :float16 => for k in 0..width { stored[k] = half_bits(round(:float16, depths[k])) }
-    :float32 => for k in 0..width { stored[k] = depths[k].bits() }
+    :int16 => for k in 0..width { stored[k] = stored_bits(:int16, depths[k]) }
+    :int24 => for k in 0..width { stored[k] = stored_bits(:int24, depths[k]) }
+    :float16 => for k in 0..width { stored[k] = stored_bits(:float16, depths[k]) }
+    :float32 => for k in 0..width { stored[k] = stored_bits(:float32, depths[k]) }
   }
 
   stored

@@ -32,6 +32,12 @@ pub data Tile { columns: Span, rows: Span }
 
 pub fn Tile.size(self) -> Size { @rows.size() * @columns.size() }
 
+pub spec fn Tile.column_of(self, number: Int) -> Int {
+  @columns.from + number % max(@columns.size(), 1)
+}
+
+pub spec fn Tile.row_of(self, number: Int) -> Int { @rows.from + number / max(@columns.size(), 1) }
+
 test "parts cover a span with no gap, overlap or empty part" (whole: Span, most: u8) {
   var next = whole.from
   for part in whole.parts(Int(most) + 1) {

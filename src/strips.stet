@@ -6,7 +6,6 @@ import ./journey { Shot }
 import ./lanes { Doubles, Floats, doubles, floats, middles, width }
 import ./question { Question }
 import ./span { Span, Tile }
-import ./vector
 import ./verdicts { Verdicts, batch_slots, slot_count }
 
 // A tile's columns or its rows.
@@ -21,12 +20,20 @@ pub inline fn Side.edge(self, shot: Shot) -> Vector {
   }
 }
 
+// Returns `cell / rows` to the last bit, in the way of `lanes.quotient`. Numbers this short never
+// have a quotient that's close to halfway between two F64s.
+inline fn part_along(shot: Shot, cell: F64) -> F64 {
+  rows = F64(shot.grid.rows)
+  rough = cell * (1.0 / rows)
+  (-rough).mul_add(rows, cell).mul_add(1.0 / rows, rough)
+}
+
 // Returns how far 16 columns or rows are from the corner. Lanes past the side's end repeat its
 // last.
 pub inline fn Side.steps(self, shot: Shot, block: Int) -> Doubles {
   (start, last) = (F64(@span.from + block * width), F64(@span.to) - 0.5)
   cells = doubles(k => if start + middles[k] < last { start + middles[k] } else { last })
-  if @is_rows { doubles(k => vector.part_along(shot, cells[k])) } else { cells }
+  if @is_rows { doubles(k => part_along(shot, cells[k])) } else { cells }
 }
 
 // The lanes run along the long side. Each place on the short side is a line, which takes a slot in

@@ -1,12 +1,15 @@
 // The SIMD pipeline, which carries 16 pairs side by side. It does the same float operations in the
 // same order as the plain one, so that their stored depths agree to the bit.
-import ./camera { Axis }
+import masks
+import vectors { vec3 }
+import ./camera { Axis, Vector }
 import ./depth { Direction, Format, each_direction }
-import ./journey { Shot }
+import ./journey { Journey, Sample, Shot }
 import ./lanes { Doubles, Floats, Mask, doubles, floats, mask_where, middles, width }
 import ./plain { Stored, nothing_stored }
 import ./question { Question }
-import ./span { Span, Tile }
+import ./span { Index, Span, Tile }
+import ./surfaces { Count, Row }
 import ./tally { Survey }
 import ./verdicts { Verdicts, batch_slots }
 
@@ -17,28 +20,53 @@ pub data Positions { x: Floats, y: Floats, z: Floats }
 
 pub data Pairs { first: Positions, second: Positions, first_in_front: Mask }
 
-// Returns `cell / rows` to the last bit, in the way of `lanes.quotient`. Numbers this short never
-// have a quotient that's close to halfway between two F64s.
-pub inline fn part_along(shot: Shot, cell: F64) -> F64 {
-  rows = F64(shot.grid.rows)
-  rough = cell * (1.0 / rows)
-  (-rough).mul_add(rows, cell).mul_add(1.0 / rows, rough)
+// The columns and rows of 16 samples.
+data Cells { columns: [i32; width], rows: [i32; width] }
+
+// Returns `lane / columns` by a product, since no vector instruction divides integers.
+inline fn rows_spanned(lane: masks.Lane16, columns: Count) -> i32 {
+  claim result == lane / columns by { cases lane }
+
+  (i32(lane) * (255 / i32(columns) + 1)) >> 8
 }
 
-// Returns a tile's samples from number `start` on. The lanes run on into the next row, so a narrow
+// Returns a tile's cells from number `start` on. The lanes run on into the next row, so a narrow
 // tile fills them too. Any past the tile's end are harmless, and the caller leaves them out.
-inline fn spots(shot: Shot, tile: Tile, start: Int) -> Spots {
+inline fn Cells.of(tile: Tile, start: Int) -> Cells {
+  require 0 <= start < tile.size()
+  claim every k in 0..width {
+    result.columns[k] == tile.column_of(start + k) and result.rows[k] == tile.row_of(start + k)
+  }
+
+  length = Count(tile.columns.size())
+  (column, row) = (tile.columns.from + start % length, Index(tile.rows.from + start / length))
+  var cells = Cells { columns: [0; width], rows: [0; width] }
+  for k in 0..width {
+    down = rows_spanned(k, length)
+    across = i32(column) + i32(k) - down * i32(length)
+    wraps = across >= i32(tile.columns.to)
+    cells.columns[k] = if wraps { across - i32(length) } else { across }
+    cells.rows[k] = i32(row) + down + if wraps { 1 } else { 0 }
+  }
+
+  cells
+}
+
+// Whether lane k has the plain pipeline's spot for a column of this row.
+spec fn Spots.holds(self, k: masks.Lane16, row: Row, column: i32) -> Bool {
+  identical(vec3(@x[k], @y[k], @z[k]), row.point(column)) and identical(@gap[k], row.gap)
+}
+
+inline fn spots(shot: Shot, cells: Cells) -> Spots {
+  claim every k in 0..width {
+    result.holds(k, shot.surfaces.row(shot.grid, cells.rows[k]), cells.columns[k])
+  }
+
   surfaces = shot.surfaces
   (corner, along) = (surfaces.corner, surfaces.along)
   step = surfaces.across.scale(1.0 / F64(shot.grid.columns))
-  length = F64(tile.columns.size())
-
-  // These are exact, since the middle of a cell is never close to the end of a row.
-  numbers = doubles(k => F64(start) + middles[k])
-  rows = doubles(k => (numbers[k] * (1.0 / length)).floor())
-  steps = doubles(k => numbers[k] - rows[k] * length + F64(tile.columns.from))
-
-  parts = doubles(k => part_along(shot, rows[k] + (F64(tile.rows.from) + 0.5)))
+  steps = doubles(k => F64(cells.columns[k]) + 0.5)
+  parts = doubles(k => (F64(cells.rows[k]) + 0.5) / F64(shot.grid.rows))
   Spots {
     x: doubles(k => corner.x + along.x * parts[k] + step.x * steps[k]),
     y: doubles(k => corner.y + along.y * parts[k] + step.y * steps[k]),
@@ -71,7 +99,20 @@ pub inline fn Positions.of(x: Doubles, y: Doubles, z: Doubles) -> Positions {
   Positions { x: floats(k => F32(x[k])), y: floats(k => F32(y[k])), z: floats(k => F32(z[k])) }
 }
 
+spec fn Positions.holds(self, k: masks.Lane16, point: Journey) -> Bool {
+  identical(vec3(@x[k], @y[k], @z[k]), point.world)
+}
+
 pub inline fn pair_up(shot: Shot, at: Spots) -> Pairs {
+  claim every k in 0..width, row: Row, column: i32 {
+    spec sample = shot.sample_in(row, column)
+    if at.holds(k, row, column) {
+      result.first.holds(k, sample.first)
+        and result.second.holds(k, sample.second)
+        and has_bit(result.first_in_front, k) == (sample.reach > 0.0)
+    }
+  }
+
   ((x, y, z), reach) = follow_sight(shot, at)
   Pairs {
     first: Positions.of(at.x, at.y, at.z),
@@ -87,7 +128,21 @@ pub inline fn measure(axis: Axis, at: Positions) -> Floats {
 // 16 points after the camera's transform. Clip z is left until a format needs it.
 type Points { at: Positions, distance: Floats, clip_w: Floats, in_view: Mask }
 
+// Whether lane k has what the plain pipeline makes of a point.
+spec fn Points.holds(self, k: masks.Lane16, shot: Shot, point: Journey) -> Bool {
+  identical(@distance[k], point.distance)
+    and has_bit(@in_view, k) == (point.place(shot.lens) is :in_view)
+    and every direction: Direction {
+      identical(@depths(shot, direction)[k], lanes.clamp(point.depth(direction)))
+    }
+}
+
 inline fn project(shot: Shot, at: Positions) -> Points {
+  claim every k in 0..width, point: Vector {
+    spec journey = Journey.of(point, shot.matrix, shot.lens)
+    if at.holds(k, journey) { result.holds(k, shot, journey) }
+  }
+
   distance = measure(shot.matrix.distance, at)
   (clip_x, clip_y) = (measure(shot.matrix.clip_x, at), measure(shot.matrix.clip_y, at))
   clip_w = if shot.lens.projection is :perspective(_) { distance } else { [F32(1); width] }
@@ -104,6 +159,28 @@ inline fn project(shot: Shot, at: Positions) -> Points {
 inline fn Points.depths(self, shot: Shot, direction: Direction) -> Floats {
   clip_z = measure(shot.matrix.depth_axis(direction), @at)
   floats(k => lanes.clamp(clip_z[k] / @clip_w[k]))
+}
+
+// 16 pairs after the camera's transform.
+data Block { first: Points, second: Points, first_in_front: Mask }
+
+spec fn Block.holds(self, k: masks.Lane16, shot: Shot, sample: Sample) -> Bool {
+  @first.holds(k, shot, sample.first)
+    and @second.holds(k, shot, sample.second)
+    and has_bit(@first_in_front, k) == (sample.reach > 0.0)
+}
+
+// Carries a tile's samples from number `start` on through the camera's transform.
+inline fn Block.of(shot: Shot, tile: Tile, start: Int) -> Block {
+  require 0 <= start < tile.size()
+  claim every k in 0..width { result.holds(k, shot, shot.sample_of(tile, start + k)) }
+
+  pairs = pair_up(shot, spots(shot, Cells.of(tile, start)))
+  Block {
+    first: project(shot, pairs.first),
+    second: project(shot, pairs.second),
+    first_in_front: pairs.first_in_front,
+  }
 }
 
 // Notes the distances of the points that are visible, and returns how many are.
@@ -138,11 +215,10 @@ pub simd fn add(
     size = min(tile.size() - start, batch_slots * width)
     slots = size.ceil_div(width)
     for slot in 0..slots {
-      pairs = pair_up(shot, spots(shot, tile, start + slot * width))
-      (first, second) = (project(shot, pairs.first), project(shot, pairs.second))
+      Block { first, second, first_in_front } = Block.of(shot, tile, start + slot * width)
       live = lanes.live(size - slot * width)
       seen = live & first.in_view & second.in_view
-      tests.describe(slot, slot + 1, seen, pairs.first_in_front)
+      tests.describe(slot, slot + 1, seen, first_in_front)
       if asked.wants_points {
         found.visible_points += note_visible(edit tests, first, live)
         found.visible_points += note_visible(edit tests, second, live)
@@ -168,17 +244,15 @@ pub simd fn add(
 // Returns the stored depths of 16 of a tile's samples, from number `start` on.
 pub inline fn stored_depths(shot: Shot, tile: Tile, start: Int) -> Stored {
   require 0 <= start < tile.size()
-  tested claim every k in 0..min(tile.size() - start, width), format: Format {
-    spec sample = shot.sample(
-      tile.columns.from + (start + k) % tile.columns.size(),
-      tile.rows.from + (start + k) / tile.columns.size(),
-    )
-    result[Int(format)][0][k] == sample.first.stored(format)
-      and result[Int(format)][1][k] == sample.second.stored(format)
+  claim if lanes.stores_plainly() {
+    every k in 0..min(tile.size() - start, width), format: Format {
+      spec sample = shot.sample_of(tile, start + k)
+      result[Int(format)][0][k] == sample.first.stored(format)
+        and result[Int(format)][1][k] == sample.second.stored(format)
+    }
   }
 
-  pairs = pair_up(shot, spots(shot, tile, start))
-  (first, second) = (project(shot, pairs.first), project(shot, pairs.second))
+  Block { first, second, .. } = Block.of(shot, tile, start)
   var stored = nothing_stored
   each_direction(direction => {
     (first_depths, second_depths) = (first.depths(shot, direction), second.depths(shot, direction))

@@ -36,6 +36,19 @@ test "generated scenes" (seed: u32, from: u8) {
   expect_agreement(scene.shot(scene.pairs[0], 0), Int(from) % scene.grid.columns)
 }
 
+test "any shot, even one with infinities and NaNs" (shot: Shot, tile: Tile, number: u64) {
+  if tile.size() == 0 { return }
+  (start, length) = (Int(number % u64(tile.size())), tile.columns.size())
+  stored = stored_depths(shot, tile, start)
+  for at in start..min(start + width, tile.size()) {
+    sample = shot.sample(tile.columns.from + at % length, tile.rows.from + at / length)
+    for format in Format.all {
+      expect stored[Int(format)][0][at - start] == sample.first.stored(format)
+      expect stored[Int(format)][1][at - start] == sample.second.stored(format)
+    }
+  }
+}
+
 test "rows that end before, at and after the end of a block" {
   expect_agreement(
     shots.distant_poster(Grid { columns: each(1, 7, 15, 16, 17, 31, 32, 33, 64, 65), rows: 3 }),
@@ -67,10 +80,4 @@ test "a tile that needs more than one set of slots" {
   shot = shots.distant_poster(Grid { columns: 17, rows: 242 })
   (columns, rows) = (Span.first(17), Span.first(242))
   expect survey(shot, columns, rows) == plain.survey(shot, Tile { columns, rows })
-}
-
-test "a row's part of the way along is a true quotient" (grid: Grid, row: u32) {
-  shot = shots.distant_poster(grid)
-  cell = F64(row % max_count) + 0.5
-  expect part_along(shot, cell) == cell / F64(grid.rows)
 }
