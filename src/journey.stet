@@ -38,7 +38,7 @@ pub data Journey {
   reverse_z: F32,
 }
 
-fn measure(axis: Axis, point: vectors.Vec3<F32>) -> F32 {
+pub fn measure(axis: Axis, point: vectors.Vec3<F32>) -> F32 {
   axis.x * point.x + axis.y * point.y + axis.z * point.z + axis.offset
 }
 
@@ -68,6 +68,11 @@ pub fn Journey.place(self, lens: Lens) -> Place {
   } else {
     :off_screen
   }
+}
+
+// Whether the point is either out of view, or no nearer than `limit`.
+pub spec fn Journey.is_spared(self, lens: Lens, limit: F32) -> Bool {
+  @place(lens) is not :in_view or limit <= @distance
 }
 
 pub fn Journey.clip_z(self, direction: Direction) -> F32 {
@@ -105,6 +110,17 @@ pub inline fn Shot.sample_in(self, row: Row, column: Int) -> Sample {
     point,
     sight,
     reach,
+  }
+}
+
+pub spec fn Sample.is_spared(self, lens: Lens, limit: F32) -> Bool {
+  @first.is_spared(lens, limit) and @second.is_spared(lens, limit)
+}
+
+// Whether no visible point of a tile is nearer than `limit`.
+pub spec fn Shot.is_spared(self, tile: Tile, limit: F32) -> Bool {
+  every row in tile.rows.from..tile.rows.to, column in tile.columns.from..tile.columns.to {
+    @sample(column, row).is_spared(@lens, limit)
   }
 }
 
