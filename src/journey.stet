@@ -119,8 +119,8 @@ pub spec fn Sample.is_spared(self, lens: Lens, limit: F32) -> Bool {
 
 // Whether no visible point of a tile is nearer than `limit`.
 pub spec fn Shot.is_spared(self, tile: Tile, limit: F32) -> Bool {
-  every row in tile.rows.from..tile.rows.to, column in tile.columns.from..tile.columns.to {
-    @sample(column, row).is_spared(@lens, limit)
+  every column: Int, row: Int {
+    if tile.has(column, row) { @sample(column, row).is_spared(@lens, limit) }
   }
 }
 

@@ -34,6 +34,7 @@ pub inline fn mask_where(holds: fn(masks.Lane16) -> Bool) -> Mask { masks.bitmas
 pub inline fn live(left: Int) -> Mask {
   require left > 0
   claim result.count_ones() == min(left, width)
+  claim every k in 0..width { has_bit(result, k) == (k < left) }
 
   if left >= width { u16.max_value() } else { (u16(1) << left) - 1 }
 }
@@ -46,6 +47,10 @@ pub inline fn lesser(a: F32, b: F32) -> F32 {
 }
 
 pub inline fn least(all: Floats) -> F32 {
+  claim if every k in 0..width { not all[k].is_nan() } {
+    every k in 0..width { result <= all[k] }
+  }
+
   var half = [F32(0); width / 2], least = F32.infinity()
   for k in 0..width / 2 { half[k] = lesser(all[k], all[k + width / 2]) }
   for value in half { least = lesser(value, least) }

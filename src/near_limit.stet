@@ -1,10 +1,14 @@
 // Suggests a near limit that's just short of the nearest visible point.
+part proofs/near_limit
+
 import ./camera { Lens, Vector, View }
 import ./depth { Format }
-import ./journey { Journey }
+import ./journey { Journey, Shot }
 import ./question
 import ./report
-import ./scene { Scene }
+import ./scene { Pair, Scene }
+import ./search
+import ./span { Index, Span, Tile }
 import ./survey
 import ./tally { Survey }
 
@@ -37,6 +41,29 @@ pub proof fn a_point_stays_visible(point: Vector, view: View, lens: Lens, limit:
   }
 }
 
+// Whether each of a sample's points that's in view in one shot is in view in the other.
+spec fn stays_visible(before: Shot, after: Shot, column: Index, row: Index) -> Bool {
+  (was, now) = (before.sample(column, row), after.sample(column, row))
+  (was.first.place(before.lens) is not :in_view or now.first.place(after.lens) is :in_view)
+    and (was.second.place(before.lens) is not :in_view or now.second.place(after.lens) is :in_view)
+}
+
+spec fn all_stay_visible(before: Shot, after: Shot) -> Bool {
+  every column in 0..before.grid.columns, row in 0..before.grid.rows {
+    stays_visible(before, after, column, row)
+  }
+}
+
+// Whether each sampled point that's visible is still visible with this near limit.
+spec fn hides_nothing(scene: Scene, limit: F32) -> Bool {
+  every pair in scene.pairs, frame in 0..scene.frames {
+    if scene.shot(pair, frame) returns before
+        and scene.with_near(limit).shot(pair, frame) returns after {
+      all_stay_visible(before, after)
+    }
+  }
+}
+
 fn survey_all(scene: Scene) -> Survey {
   var all = Survey {}
   for found in survey.of_scene(scene, question.everything) { all = all.plus(found) }
@@ -49,9 +76,17 @@ data Trial { limit: F32, before: Survey, after: Survey }
 type Advice = nothing_visible | no_room(nearest: F32) | tried(Trial)
 
 fn advise(scene: Scene) -> Advice {
-  before = survey_all(scene)
-  if before.visible_points == 0 { return :nothing_visible }
+  claim if result is :tried(trial) {
+    search.is_spared(scene, trial.before.nearest) and hides_nothing(scene, trial.limit)
+  }
+
+  surveyed = survey_all(scene)
+  if surveyed.visible_points == 0 { return :nothing_visible }
+
+  // The survey's nearest point rests on margins that are only tested, so it's taken as a guess.
+  before = Survey { ..surveyed, nearest: search.in_scene(scene, surveyed.nearest) }
   limit = raised_limit(scene.lens.near, before.nearest) else return :no_room(before.nearest)
+  proof a_scene_stays_visible(scene, before.nearest, limit)
 
   // Raising the limit can't bring a point into view, so an equal count means that none was lost.
   after = survey_all(scene.with_near(limit))
@@ -60,6 +95,9 @@ fn advise(scene: Scene) -> Advice {
 }
 
 fn flickering(found: Survey) -> Int { found.tallies.sum(tally => tally.flickering()) }
+
+// The one place where a limit is suggested.
+fn suggestion(limit: F32) -> Text { "Suggested near limit: {limit}" }
 
 fn Trial.text(self, near: F32) -> Text {
   var rows: List<List<Text>> = [["tied or reversed", "near {near}", "", "near {@limit}", ""]]
@@ -75,7 +113,7 @@ fn Trial.text(self, near: F32) -> Text {
   }
 
   conclusion = if flickering(@after) < flickering(@before) {
-    "Suggested near limit: {@limit}"
+    suggestion(@limit)
   } else {
     "Keep the near limit at {near}. Raising it doesn't reduce the flicker."
   }
@@ -91,6 +129,8 @@ fn Trial.text(self, near: F32) -> Text {
 }
 
 pub fn text(scene: Scene) -> Text {
+  claim before suggestion(limit) { hides_nothing(scene, limit) }
+
   near = scene.lens.near
   match advise(scene) {
     :nothing_visible => "No sample is visible, so there's no near limit to suggest.\n"

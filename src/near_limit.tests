@@ -16,6 +16,17 @@ test "a limit is found at any scale, and reads back as it's printed" (bits: u32)
   expect "{limit}".to_f32() == limit
 }
 
+test "every limit that could be suggested reads back the same, from an option or a scene" {
+  for exponent in -17..=15 {
+    for digits in 9..=100 {
+      limit = F32(F64.from_decimal(digits, exponent))
+      printed = suggestion(limit)
+      number = printed.trim_prefix("Suggested near limit: ")
+      expect number.to_f32() == limit and number.to_float().map(read => F32(read)) == limit
+    }
+  }
+}
+
 // Says of each point whether it's in view, by the plain pipeline and with no survey.
 fn visibility(scene: Scene) -> List<Bool> {
   var seen = List<Bool>()

@@ -9,6 +9,8 @@ pub fn Span.first(count: Index) -> Span { Span { from: 0, to: count } }
 
 pub fn Span.size(self) -> Index { @to - @from }
 
+pub spec fn Span.has(self, index: Int) -> Bool { @from <= index < @to }
+
 pub fn Span.halves(self) -> (Span, Span) {
   middle = @from + @size() / 2
   (Span { from: @from, to: middle }, Span { from: middle, to: @to })
@@ -32,11 +34,30 @@ pub data Tile { columns: Span, rows: Span }
 
 pub fn Tile.size(self) -> Size { @rows.size() * @columns.size() }
 
+pub spec fn Tile.has(self, column: Int, row: Int) -> Bool {
+  @columns.has(column) and @rows.has(row)
+}
+
+// Whether each of this tile's samples is in just one of the two parts, and they have no others.
+pub spec fn Tile.is_cut_into(self, first: Tile, second: Tile) -> Bool {
+  every column: Int, row: Int {
+    Int(first.has(column, row)) + Int(second.has(column, row)) == Int(@has(column, row))
+  }
+}
+
 pub spec fn Tile.column_of(self, number: Int) -> Int {
   @columns.from + number % max(@columns.size(), 1)
 }
 
 pub spec fn Tile.row_of(self, number: Int) -> Int { @rows.from + number / max(@columns.size(), 1) }
+
+pub spec fn Tile.number_of(self, column: Int, row: Int) -> Int {
+  claim if @has(column, row) {
+    0 <= result < @size() and @column_of(result) == column and @row_of(result) == row
+  }
+
+  (row - @rows.from) * @columns.size() + column - @columns.from
+}
 
 test "parts cover a span with no gap, overlap or empty part" (whole: Span, most: u8) {
   var next = whole.from

@@ -29,6 +29,10 @@ pub fn Region.size(self) -> Int { @frames.size() * (@rows.size() * @columns.size
 
 pub fn Region.tile(self) -> Tile { Tile { columns: @columns, rows: @rows } }
 
+pub fn Region.is_one_job(self, grain: Int = job_size) -> Bool {
+  @size() + (@frames.size() - 1) * frame_cost <= grain
+}
+
 // Cuts between frames if there are several, else between rows, and else between columns.
 pub fn Region.halves(self) -> (Region, Region) {
   claim result.0.size() + result.1.size() == @size()
@@ -66,9 +70,7 @@ pub fn of_region(
   require grain >= 1
   claim result.answers(asked, region.size())
 
-  if region.size() + (region.frames.size() - 1) * frame_cost <= grain {
-    return on_one_core(scene, pair, region, asked)
-  }
+  if region.is_one_job(grain) { return on_one_core(scene, pair, region, asked) }
 
   (first, second) = region.halves()
   halves = [first, second]

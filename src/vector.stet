@@ -183,16 +183,51 @@ inline fn Block.of(shot: Shot, tile: Tile, start: Int) -> Block {
   }
 }
 
+// A point that's out of view, or isn't in a live lane, is infinitely far.
+inline fn Points.visible_distances(self, live: Mask) -> Floats {
+  claim every k in 0..width {
+    if has_bit(live, k) and has_bit(@in_view, k) { identical(result[k], @distance[k]) }
+  }
+
+  visible = @in_view & live
+  floats(k => if (visible & (u16(1) << k)) != 0 { @distance[k] } else { F32.infinity() })
+}
+
 // Notes the distances of the points that are visible, and returns how many are.
 inline fn note_visible(edit tests: Verdicts, points: Points, live: Mask) -> Int {
-  visible = points.in_view & live
-  tests.note_visible(floats(k => if (visible & (u16(1) << k)) != 0 {
-    points.distance[k]
-  } else {
-    F32.infinity()
-  }))
+  tests.note_visible(points.visible_distances(live))
+  (points.in_view & live).count_ones()
+}
 
-  visible.count_ones()
+// Returns the least of `limit` and the distances of a tile's visible points.
+pub simd fn nearest(shot: Shot, tile: Tile, limit: F32) -> F32 {
+  proved require not limit.is_nan()
+  claim result <= limit and shot.is_spared(tile, result)
+
+  var least = limit, start = 0
+  while start < tile.size() {
+    invariant least <= limit and 0 <= start
+    invariant every done in 0..min(start, tile.size()) {
+      shot.sample_of(tile, done).is_spared(shot.lens, least)
+    }
+
+    (block, live) = (Block.of(shot, tile, start), lanes.live(tile.size() - start))
+    (first, second) = (block.first.visible_distances(live), block.second.visible_distances(live))
+    least = lanes.least(floats(k => lanes.lesser(first[k], lanes.lesser(second[k], least))))
+    prove every k in 0..min(width, tile.size() - start) {
+      shot.sample_of(tile, start + k).is_spared(shot.lens, least)
+    }
+
+    start += width
+  }
+
+  prove every column: Int, row: Int {
+    if tile.has(column, row) { shot.sample(column, row).is_spared(shot.lens, least) }
+  } by {
+    prove shot.sample_of(tile, tile.number_of(column, row)).is_spared(shot.lens, least)
+  }
+
+  least
 }
 
 // Adds a tile's answers to `found`, and returns how many of its pairs are in view.
