@@ -49,6 +49,9 @@ const origin = Positions { x: [0.0; width], y: [0.0; width], z: [0.0; width] }
 
 // The pipeline for a surface at any angle.
 simd fn sweep(edit tests: Verdicts, shot: Shot, tile: Strips, stray: Stray) {
+  proved require tests.is_empty()
+  claim tests.tested == tile.slots()
+
   // Partners has to be set up for each strip, which only pays if that has several columns.
   is_quick = tile.long.is_rows and 5 <= tile.lines() <= partners.max_steps
   lines: [Spots; max_lines / width] = [shares(shot, tile.short, 0), shares(shot, tile.short, 1)]
@@ -104,19 +107,16 @@ pub simd fn add(
   stray: Stray,
   is_first_in_front: Bool,
 ) {
+  proved require tests.is_empty()
   claim found.adds(old found, old tests.asked, tile.size())
 
+  tile.describe(edit tests, is_first_in_front)
   if Layout.of(shot, tile) is some(layout) {
     layout.sweep(edit tests, shot, tile)
   } else {
     sweep(edit tests, shot, tile, stray)
   }
 
-  (lines, length) = (tile.lines(), tile.long.span.size())
-  order: lanes.Mask = if is_first_in_front { 0xffff } else { 0 }
-  last = (tile.count() - 1) * lines
-  tests.describe(0, last, 0xffff, order)
-  tests.describe(last, last + lines, lanes.live(length - (tile.count() - 1) * width), order)
-  if tests.asked.wants_points { found.visible_points += 2 * tile.size() }
-  _ = tests.add_to(edit found, last + lines, tile.size())
+  in_view = tests.add_to(edit found, tile.slots())
+  if tests.asked.wants_points { found.visible_points += 2 * in_view }
 }

@@ -1,9 +1,8 @@
 // A tile that's cut into strips of 16 lanes, and the steps that the interior's pipelines share.
 import ./bounds { Reading }
 import ./camera { Axis, Vector }
-import ./depth { each_direction }
 import ./journey { Shot }
-import ./lanes { Doubles, Floats, doubles, floats, middles, width }
+import ./lanes { Doubles, Floats, Mask, doubles, floats, middles, width }
 import ./question { Question }
 import ./span { Span, Tile }
 import ./verdicts { Verdicts, batch_slots, slot_count }
@@ -68,6 +67,30 @@ pub inline fn Strips.lines(self) -> Int { @short.span.size() }
 
 pub inline fn Strips.count(self) -> Int { @long.span.size().ceil_div(width) }
 
+pub inline fn Strips.slots(self) -> Int { @count() * @lines() }
+
+// Tells `tests` which lanes have a pair. Only the last strip can have some that don't.
+pub inline fn Strips.describe(self, edit tests: Verdicts, is_first_in_front: Bool) {
+  require @lines() <= @slots() <= slot_count
+  claim tests.pair_count(@slots()) == @size()
+
+  order: Mask = if is_first_in_front { 0xffff } else { 0 }
+  last = @slots() - @lines()
+  for slot in 0..last {
+    invariant tests.pair_count(slot) == slot * width
+
+    tests.describe(slot, 0xffff, 0xffff, order)
+  }
+
+  left = @long.span.size() - (@count() - 1) * width
+  live = lanes.live(left)
+  for slot in last..@slots() {
+    invariant tests.pair_count(slot) == last * width + (slot - last) * left
+
+    tests.describe(slot, live, live, order)
+  }
+}
+
 // Has `fill` put the depths of a range of strips in the batch, and tests them, until all are done.
 pub inline fn Strips.in_batches(self, edit tests: Verdicts, fill: fn(Int, Int, edit Verdicts)) {
   per_batch = batch_slots / @lines()
@@ -96,6 +119,7 @@ pub inline fn divide(
   measure: fn(Int) -> (Floats, Floats),
 ) {
   require 0 <= slot < batch_slots
+  proved require slot == tests.filled and asked == tests.asked
 
   (first_w, second_w) = measure(0)
   if asked.wants_points {
@@ -103,15 +127,11 @@ pub inline fn divide(
   }
 
   (per_first, per_second) = (floats(k => 1.0 / first_w[k]), floats(k => 1.0 / second_w[k]))
-  each_direction(direction => {
-    if asked.needs(direction) {
-      (first_z, second_z) = measure(1 + Int(direction))
-      tests.put(
-        slot,
-        direction,
-        floats(k => lanes.quotient(first_z[k], first_w[k], per_first[k])),
-        floats(k => lanes.quotient(second_z[k], second_w[k], per_second[k])),
-      )
-    }
+  tests.put(slot, asked, direction => {
+    (first_z, second_z) = measure(1 + Int(direction))
+    (
+      floats(k => lanes.quotient(first_z[k], first_w[k], per_first[k])),
+      floats(k => lanes.quotient(second_z[k], second_w[k], per_second[k])),
+    )
   })
 }

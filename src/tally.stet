@@ -7,6 +7,15 @@ pub data Tally { correct: Size = 0, tied: Size = 0, reversed: Size = 0, out_of_v
 
 pub spec fn Tally.total(self) -> Int { @correct + @tied + @reversed + @out_of_view }
 
+pub spec fn Tally.count(self, outcome: Outcome) -> Int {
+  match outcome {
+    :correct => @correct
+    :tied => @tied
+    :reversed => @reversed
+    :out_of_view => @out_of_view
+  }
+}
+
 pub fn Tally.flickering(self) -> Int { @tied + @reversed }
 
 pub fn Tally.in_view(self) -> Int { @correct + @tied + @reversed }

@@ -106,7 +106,7 @@ inline fn Walk.settle_formats(self, patch: Patch, seen: Visibility, asked: Quest
 
 // Returns false if the tile's depths are too extreme for the interior's pipeline.
 inline fn Surveyor.prepare_interior(edit self, walk: Walk, patch: Patch, asked: Question) -> Bool {
-  claim if result { @tests.asked == asked }
+  claim if result { @tests.asked == asked and @tests.is_empty() }
 
   if asked.wants_points and walk.shot.lens.projection is :orthographic(_) { return false }
   @tests.start(asked)

@@ -193,6 +193,9 @@ inline fn Layout.sweep_straight_side(
   tile: Strips,
   has_one_reach: Bool,
 ) {
+  proved require tests.is_empty()
+  claim tests.tested == tile.slots()
+
   var others = [Other {}; line_blocks]
   for block in 0..tile.lines().ceil_div(width) { others[block].fill(self, shot, block) }
 
@@ -212,6 +215,9 @@ inline fn Layout.sweep_straight_side(
 }
 
 inline fn Layout.sweep_other_side(self, edit tests: Verdicts, shot: Shot, tile: Strips) {
+  proved require tests.is_empty()
+  claim tests.tested == tile.slots()
+
   var straights = [Straight {}; line_blocks]
   for block in 0..tile.lines().ceil_div(width) { straights[block].fill(self, shot, block, 0.0) }
 
@@ -231,6 +237,9 @@ inline fn Layout.sweep_other_side(self, edit tests: Verdicts, shot: Shot, tile: 
 }
 
 pub simd fn Layout.sweep(self, edit tests: Verdicts, shot: Shot, tile: Strips) {
+  proved require tests.is_empty()
+  claim tests.tested == tile.slots()
+
   if @has_one_reach {
     @sweep_straight_side(edit tests, shot, tile, true)
   } else if @straight_side == tile.long {

@@ -240,36 +240,39 @@ pub simd fn add(
 ) -> Size {
   claim found.adds(old found, asked, tile.size())
 
-  tests.start(asked)
   var in_view = 0, start = 0
   while start < tile.size() {
-    invariant 0 <= start <= tile.size()
-      and tests.asked == asked
-      and found.adds(old found, asked, start)
+    invariant 0 <= start <= tile.size() and found.adds(old found, asked, start)
 
+    tests.start(asked)
     size = min(tile.size() - start, batch_slots * width)
     slots = size.ceil_div(width)
     for slot in 0..slots {
+      invariant tests.filled == slot and tests.tested == 0 and tests.asked == asked
+      invariant tests.pair_count(slot) == min(slot * width, size)
+
       Block { first, second, first_in_front } = Block.of(shot, tile, start + slot * width)
       live = lanes.live(size - slot * width)
       seen = live & first.in_view & second.in_view
-      tests.describe(slot, slot + 1, seen, first_in_front)
+      tests.describe(slot, live, seen, first_in_front)
       if asked.wants_points {
         found.visible_points += note_visible(edit tests, first, live)
         found.visible_points += note_visible(edit tests, second, live)
       }
 
-      // The slot then keeps its old depths, which aren't counted.
-      if seen == 0 { continue }
-      each_direction(direction => {
-        if asked.needs(direction) {
-          tests.put(slot, direction, first.depths(shot, direction), second.depths(shot, direction))
-        }
-      })
+      if seen == 0 {
+        tests.skip()
+      } else {
+        tests.put(
+          slot,
+          asked,
+          direction => (first.depths(shot, direction), second.depths(shot, direction)),
+        )
+      }
     }
 
     tests.test(0, slots)
-    in_view += tests.add_to(edit found, slots, size)
+    in_view += tests.add_to(edit found, slots)
     start += size
   }
 

@@ -1,6 +1,9 @@
 // The depth tests of the SIMD pipeline. A test only saves a mask, and the masks are counted
 // afterwards, which takes far fewer instructions than counting each as it's made.
+part proofs/verdicts
+
 import ./depth { Direction, Format, each_direction, format_count }
+import ./journey { Outcome }
 import ./lanes { Floats, Mask, mask_where, width }
 import ./question { Question }
 import ./tally { Survey, Tally }
@@ -24,6 +27,7 @@ pub type Verdicts {
   // The batch, by direction and then for the first and the second point.
   depths: [[[Floats; batch_slots]; 2]; 2] = [[[[0.0; width]; batch_slots]; 2]; 2],
   nearest: Floats = [0.0; width],
+  pub readonly live: Masks = blank,  // the lanes that have a pair
   in_view: Masks = blank,
   first_in_front: Masks = blank,
 
@@ -33,30 +37,52 @@ pub type Verdicts {
   roundings: [Rounding?; format_count] = [none; format_count],
   is_in_order: [Bool; 2] = [false; 2],  // by direction
   pub readonly asked: Question = question.nothing,
+
+  // How many slots are in the batch, and how many were tested before it. With these it's proved
+  // that each slot is filled once and tested once, so that nothing stale is counted.
+  pub readonly filled: ProofOnly<Size> = proof_only(0),
+  pub readonly tested: ProofOnly<Size> = proof_only(0),
 }
 
 pub inline fn Verdicts.new() -> Verdicts { Verdicts {} }
 
+pub spec fn Verdicts.is_empty(self) -> Bool { @filled == 0 and @tested == 0 }
+
 // Gets ready for another tile.
 pub inline fn Verdicts.start(edit self, asked: Question) {
   @asked = asked
+  @filled = proof_only(0)
+  @tested = proof_only(0)
   @is_in_order = [false; 2]
   @nearest = [F32.infinity(); width]
   @roundings = [none; format_count]
 }
 
-// Puts depths in the batch. They have to be from 0 to 1.
+// Fills the batch's next slot with the first and second points' depths, which have to be from 0
+// to 1.
 pub inline fn Verdicts.put(
   edit self,
   slot: Int,
-  direction: Direction,
-  first: Floats,
-  second: Floats,
+  asked: Question,
+  depths: fn(Direction) -> (Floats, Floats),
 ) {
   require 0 <= slot < batch_slots
+  proved require slot == @filled and asked == @asked
 
-  @depths[Int(direction)][0][slot] = first
-  @depths[Int(direction)][1][slot] = second
+  @filled = proof_only(slot + 1)
+  each_direction(direction => {
+    if not asked.needs(direction) { return }
+    (first, second) = depths(direction)
+    @depths[Int(direction)][0][slot] = first
+    @depths[Int(direction)][1][slot] = second
+  })
+}
+
+// Leaves old depths in the batch's next slot. That's harmless if none of its pairs is in view.
+pub inline fn Verdicts.skip(edit self) {
+  proved require @tested + @filled < slot_count and @in_view[@tested + @filled] == 0
+
+  @filled = proof_only(@filled + 1)
 }
 
 pub inline fn Verdicts.rule_out_reversals(edit self, direction: Direction) {
@@ -69,16 +95,12 @@ pub inline fn Verdicts.use_rounding(edit self, format: Format, rounding: Roundin
 
 pub inline fn Verdicts.describe(
   edit self,
-  from: Int,
-  to: Int,
+  slot: Slot,
+  live: Mask,
   in_view: Mask,
   first_in_front: Mask,
 ) {
-  require 0 <= from <= to <= slot_count
-
-  for slot in from..to {
-    (@in_view[slot], @first_in_front[slot]) = (in_view, first_in_front)
-  }
+  (@live[slot], @in_view[slot], @first_in_front[slot]) = (live, in_view, first_in_front)
 }
 
 pub inline fn Verdicts.note_visible(edit self, distances: Floats) {
@@ -100,7 +122,11 @@ inline fn compare(
 // Tests the first `count` slots of the batch, and keeps their masks from slot `start` on.
 pub simd fn Verdicts.test(edit self, start: Int, count: Int) {
   require 0 <= start, 0 <= count <= batch_slots, start + count <= slot_count
+  proved require start == @tested and count == @filled
+  claim @tested == start + count and @filled == 0
 
+  @filled = proof_only(0)
+  @tested = proof_only(start + count)
   each_direction(direction => {
     if not @asked.needs(direction) { return }
     depths = @depths[Int(direction)]
@@ -125,43 +151,99 @@ pub simd fn Verdicts.test(edit self, start: Int, count: Int) {
   })
 }
 
+// Returns a slot's lanes that have this outcome.
+pub inline fn Verdicts.lanes_with(self, outcome: Outcome, format: Format, slot: Slot) -> Mask {
+  (seen, ties) = (@live[slot] & @in_view[slot], @tied[Int(format)][slot])
+  wrong: Mask = if @is_in_order[Int(format.direction)] {
+    0
+  } else {
+    @first_drawn[Int(format.direction)][slot] ^ @first_in_front[slot]
+  }
+
+  match outcome {
+    :correct => seen & ~ties & ~wrong
+    :tied => seen & ties
+    :reversed => seen & ~ties & wrong
+    :out_of_view => @live[slot] & ~@in_view[slot]
+  }
+}
+
+// A live lane has just one outcome, and any other lane has none.
+pub proof fn each_lane_has_one_outcome(tests: Verdicts, format: Format, slot: Slot) {
+  spec correct = tests.lanes_with(:correct, format, slot)
+  spec tied = tests.lanes_with(:tied, format, slot)
+  spec reversed = tests.lanes_with(:reversed, format, slot)
+  spec unseen = tests.lanes_with(:out_of_view, format, slot)
+  claim (correct | tied | reversed | unseen) == tests.live[slot]
+  claim correct.count_ones() + tied.count_ones() + reversed.count_ones() + unseen.count_ones()
+    == tests.live[slot].count_ones()
+}
+
+// How many lanes of the first `slots` slots are live.
+pub spec fn Verdicts.pair_count(self, slots: Int) -> Int {
+  range_list(0, slots)
+    .sum(slot => if 0 <= slot < slot_count { @live[slot].count_ones() } else { 0 })
+}
+
+// How many of them have this outcome.
+pub spec fn Verdicts.count(self, outcome: Outcome, format: Format, slots: Int) -> Int {
+  range_list(0, slots).sum(slot => {
+    if 0 <= slot < slot_count { @lanes_with(outcome, format, slot).count_ones() } else { 0 }
+  })
+}
+
 inline fn count_where(slots: Int, mask: fn(Slot) -> Mask) -> Size {
   require 0 <= slots <= slot_count
+  claim result == range_list(0, slots).sum(slot => mask(slot).count_ones())
 
   var count: u16 = 0
   for slot in 0..slots { count += u16(mask(slot).count_ones()) }
   count
 }
 
-// Counts the first `slots` slots, which hold `size` pairs. Those in view that don't flicker are
-// correct. Returns how many are in view.
-pub simd fn Verdicts.add_to(self, edit found: Survey, slots: Int, size: Size) -> Size {
+// It's quicker to take the correct pairs as what's left, and the claim says that's the same.
+inline fn Verdicts.tally(
+  self,
+  format: Format,
+  slots: Int,
+  pairs: Size,
+  out_of_view: Size,
+) -> Tally {
   require 0 <= slots <= slot_count
-  claim found.adds(old found, @asked, size)
+  proved require pairs == @pair_count(slots) and out_of_view == @count(:out_of_view, format, slots)
+  claim result.total() == pairs
+  claim every outcome: Outcome { result.count(outcome) == @count(outcome, format, slots) }
 
-  in_view = count_where(slots, slot => @in_view[slot])
+  proof outcomes_add_up(self, format, slots)
+  tied = count_where(slots, slot => @lanes_with(:tied, format, slot))
+  reversed = if @is_in_order[Int(format.direction)] {
+    0
+  } else {
+    count_where(slots, slot => @lanes_with(:reversed, format, slot))
+  }
+
+  prove tied == @count(:tied, format, slots)
+  prove reversed == @count(:reversed, format, slots)
+  Tally { correct: pairs - out_of_view - tied - reversed, tied, reversed, out_of_view }
+}
+
+// Counts the live lanes of the slots that were tested, and returns how many are in view.
+pub simd fn Verdicts.add_to(self, edit found: Survey, slots: Int) -> Size {
+  require 0 <= slots <= slot_count
+  proved require slots == @tested
+  claim found.adds(old found, @asked, @pair_count(slots))
+
+  pairs = count_where(slots, slot => @live[slot])
+  out_of_view = count_where(slots, slot => @live[slot] & ~@in_view[slot])
   for index in 0..format_count {
     format = Format.all[index]
     if not @asked.wants(format) { continue }
-    (ties, drawn) = (@tied[index][..], @first_drawn[Int(format.direction)][..])
-    tied = count_where(slots, slot => @in_view[slot] & ties[slot])
-    reversed = if not @is_in_order[Int(format.direction)] {
-      count_where(
-        slots,
-        slot => @in_view[slot] & (drawn[slot] ^ @first_in_front[slot]) & ~ties[slot],
-      )
-    } else {
-      0
-    }
-
-    correct = in_view - tied - reversed
-    found.tallies[index] =
-      found.tallies[index].plus(Tally { correct, tied, reversed, out_of_view: size - in_view })
+    found.tallies[index] = found.tallies[index].plus(@tally(format, slots, pairs, out_of_view))
   }
 
   if @asked.wants_points {
     found.nearest = lanes.lesser(lanes.least(@nearest), found.nearest)
   }
 
-  in_view
+  pairs - out_of_view
 }
