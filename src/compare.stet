@@ -7,7 +7,7 @@ import ./question
 import ./report
 import ./scene { Pair, Scene }
 import ./survey { Region }
-import ./tally { Survey }
+import ./tally { Matches, Survey }
 import ./vector
 
 // The plain version takes most of the time, so it only runs once. It takes turns with the SIMD
@@ -46,24 +46,19 @@ fn Pieces.at(self, index: Int) -> Region {
   }
 }
 
-pub data Matches { same: Int = 0, different: Int = 0 }
-
 // Compares the depths of the first `pairs` pairs.
-inline fn Matches.add(edit self, expected: Stored, found: Stored, pairs: Int) {
+inline fn match_depths(expected: Stored, found: Stored, pairs: Int) -> Matches {
   require pairs > 0
 
-  var same = 0, different = 0
+  var matches = Matches {}
   live = lanes.live(pairs)
   for format in 0..format_count {
     for point in 0..2 {
-      equal = mask_where(k => expected[format][point][k] == found[format][point][k])
-      same += (live & equal).count_ones()
-      different += (live & ~equal).count_ones()
+      matches.note(live, mask_where(k => expected[format][point][k] == found[format][point][k]))
     }
   }
 
-  @same += same
-  @different += different
+  matches
 }
 
 type Job { stored: List<Stored>, found: Survey = Survey {}, matches: Matches = Matches {} }
@@ -89,7 +84,8 @@ fn Job.run_plain(edit self, scene: Scene, pair: Pair, region: Region) {
 simd fn Job.check(edit self, scene: Scene, pair: Pair, region: Region) {
   each_block(scene, pair, region, (block, shot, start) => {
     tile = region.tile()
-    @matches.add(@stored[block], vector.stored_depths(shot, tile, start), tile.size() - start)
+    found = vector.stored_depths(shot, tile, start)
+    @matches = @matches.plus(match_depths(@stored[block], found, tile.size() - start))
   })
 }
 
@@ -115,11 +111,7 @@ fn run_plain(scene: Scene, blocks: Int = job_blocks) -> PlainRun {
     run.surveys.push(found)
   }
 
-  run.matches = Matches {
-    same: jobs.sum(job => job.matches.same),
-    different: jobs.sum(job => job.matches.different),
-  }
-
+  for job in jobs { run.matches = run.matches.plus(job.matches) }
   run
 }
 
@@ -127,7 +119,9 @@ fn run_plain(scene: Scene, blocks: Int = job_blocks) -> PlainRun {
 pub data Comparison {
   plain_surveys: List<Survey>,
   simd_surveys: List<Survey>,
-  depths: Matches,
+  report_surveys: List<Survey>,  // the very ones that `report` makes
+  depths: Matches,               // every pair's, by the general SIMD pipeline
+  report_depths: Matches,        // those that `report` tests, by whichever pipeline it uses
   plain_time: Duration,
   simd_time: Duration,
 }
@@ -137,12 +131,29 @@ pub fn run(scene: Scene) -> Comparison {
   start = Clock.monotonic()
   simd_surveys = survey.of_scene(scene, question.everything)
   simd_time = Clock.monotonic() - start
-  Comparison { plain_surveys: surveys, simd_surveys, depths: matches, plain_time: time, simd_time }
+
+  report_surveys = survey.of_scene(scene, question.all_counts, is_audited: true)
+  var report_depths = Matches {}
+  for found in report_surveys { report_depths = report_depths.plus(found.audited) }
+  Comparison {
+    plain_surveys: surveys,
+    simd_surveys,
+    report_surveys,
+    depths: matches,
+    report_depths,
+    plain_time: time,
+    simd_time,
+  }
 }
 
-fn Comparison.has_same_counts(self) -> Bool { @simd_surveys == @plain_surveys }
+fn Comparison.has_same_counts(self) -> Bool {
+  @simd_surveys == @plain_surveys
+    and @report_surveys.map(found => found.tallies) == @plain_surveys.map(found => found.tallies)
+}
 
-pub fn Comparison.agrees(self) -> Bool { @depths.different == 0 and @has_same_counts() }
+pub fn Comparison.agrees(self) -> Bool {
+  @depths.different == 0 and @report_depths.different == 0 and @has_same_counts()
+}
 
 fn milliseconds(time: Duration) -> Text { "{(time.float_seconds() * 1000.0).to_fixed(1)} ms" }
 
@@ -152,6 +163,8 @@ pub fn Comparison.table(self) -> Text {
     ["SIMD time", milliseconds(@simd_time)],
     ["stored depths that agree", @depths.same.with_commas()],
     ["stored depths that differ", @depths.different.with_commas()],
+    ["report's depths that agree", @report_depths.same.with_commas()],
+    ["report's depths that differ", @report_depths.different.with_commas()],
     ["counts", if @has_same_counts() { "agree" } else { "differ" }],
   ])
 }

@@ -1,12 +1,11 @@
 import ./scenes
 
 test "a difference is counted, unless it's past the last pair" {
-  var found = nothing_stored, matches = Matches {}
+  var found = nothing_stored
   found[0][0][1] = 1
   found[7][1][2] = 1
   found[3][1][3] = 1
-  matches.add(nothing_stored, found, 3)
-  expect matches == Matches { same: 46, different: 2 }
+  expect match_depths(nothing_stored, found, 3) == Matches { same: 46, different: 2 }
 }
 
 test "however small the jobs are, each sample is counted and compared once" (

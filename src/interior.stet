@@ -59,7 +59,7 @@ simd fn sweep(edit tests: Verdicts, shot: Shot, tile: Strips, stray: Stray) {
   var firsts = [origin; batch_slots], seconds = [origin; batch_slots]
 
   // Short loops let the processor get on with the next slot while a division is pending.
-  tile.in_batches(edit tests, (from, to, edit scratch) => {
+  tile.in_batches(edit tests, shot, (from, to, edit scratch) => {
     for strip in from..to {
       (lane_shares, start) = (shares(shot, tile.long, strip), (strip - from) * tile.lines())
       if is_quick {

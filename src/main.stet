@@ -107,7 +107,11 @@ fn complain(exit_code: u8, message: Str) -> u8 {
 fn main() -> u8 {
   // Unless its output is lost, `compare` exits with 1 if it found a difference, and else with 0.
   claim every compare.run(_) returned found {
-    spec is_same = found.depths.different == 0 and found.simd_surveys == found.plain_surveys
+    spec is_same = found.depths.different == 0
+      and found.report_depths.different == 0
+      and found.simd_surveys == found.plain_surveys
+      and found.report_surveys.map(each => each.tallies)
+        == found.plain_surveys.map(each => each.tallies)
     result == 3 or result == if is_same { 0 } else { 1 }
   }
 

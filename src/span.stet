@@ -45,6 +45,11 @@ pub spec fn Tile.is_cut_into(self, first: Tile, second: Tile) -> Bool {
   }
 }
 
+// Returns the column and the row of a sample.
+pub inline fn Tile.cell(self, number: Int) -> (Int, Int) {
+  (@columns.from + number % @columns.size(), @rows.from + number / @columns.size())
+}
+
 pub spec fn Tile.column_of(self, number: Int) -> Int {
   @columns.from + number % max(@columns.size(), 1)
 }

@@ -1,4 +1,6 @@
 // A tile that's cut into strips of 16 lanes, and the steps that the interior's pipelines share.
+import masks { Lane16 }
+import ./audit
 import ./bounds { Reading }
 import ./camera { Axis, Vector }
 import ./journey { Shot }
@@ -69,6 +71,13 @@ pub inline fn Strips.count(self) -> Int { @long.span.size().ceil_div(width) }
 
 pub inline fn Strips.slots(self) -> Int { @count() * @lines() }
 
+// Returns the column and the row of a slot's lane.
+inline fn Strips.cell(self, slot: Int, lane: Lane16) -> (Int, Int) {
+  (place, line) =
+    (@long.span.from + slot / @lines() * width + lane, @short.span.from + slot % @lines())
+  if @long.is_rows { (line, place) } else { (place, line) }
+}
+
 // Tells `tests` which lanes have a pair. Only the last strip can have some that don't.
 pub inline fn Strips.describe(self, edit tests: Verdicts, is_first_in_front: Bool) {
   require @lines() <= @slots() <= slot_count
@@ -92,12 +101,19 @@ pub inline fn Strips.describe(self, edit tests: Verdicts, is_first_in_front: Boo
 }
 
 // Has `fill` put the depths of a range of strips in the batch, and tests them, until all are done.
-pub inline fn Strips.in_batches(self, edit tests: Verdicts, fill: fn(Int, Int, edit Verdicts)) {
+pub inline fn Strips.in_batches(
+  self,
+  edit tests: Verdicts,
+  shot: Shot,
+  fill: fn(Int, Int, edit Verdicts),
+) {
   per_batch = batch_slots / @lines()
   for from in 0..@count() by per_batch {
     to = min(from + per_batch, @count())
     fill(from, to, edit tests)
-    tests.test(from * @lines(), (to - from) * @lines())
+    (start, count) = (from * @lines(), (to - from) * @lines())
+    tests.test(start, count)
+    audit.check_batch(edit tests, shot, start, count, (slot, k) => @cell(slot, k))
   }
 }
 

@@ -49,10 +49,16 @@ pub fn Region.halves(self) -> (Region, Region) {
   }
 }
 
-fn on_one_core(scene: Scene, pair: Pair, region: Region, asked: Question) -> Survey {
+fn on_one_core(
+  scene: Scene,
+  pair: Pair,
+  region: Region,
+  asked: Question,
+  is_audited: Bool,
+) -> Survey {
   claim result.answers(asked, region.size())
 
-  var surveyor = Surveyor()
+  var surveyor = Surveyor(is_audited)
   for frame in region.frames.from..region.frames.to {
     surveyor.add(scene.shot(pair, frame), region.tile(), asked)
   }
@@ -66,20 +72,23 @@ pub fn of_region(
   region: Region,
   asked: Question,
   grain: Int = job_size,
+  is_audited: Bool = false,
 ) -> Survey {
   require grain >= 1
   claim result.answers(asked, region.size())
 
-  if region.is_one_job(grain) { return on_one_core(scene, pair, region, asked) }
+  if region.is_one_job(grain) { return on_one_core(scene, pair, region, asked, is_audited) }
 
   (first, second) = region.halves()
   halves = [first, second]
-  found = parallel.filled_by(2, half => of_region(scene, pair, halves[half], asked, grain))
+  found =
+    parallel.filled_by(2, half => of_region(scene, pair, halves[half], asked, grain, is_audited))
   found[0].plus(found[1])
 }
 
-// Returns a survey for each pair of surfaces.
-pub fn of_scene(scene: Scene, asked: Question) -> List<Survey> {
+// Returns a survey for each pair of surfaces. An audited one is far slower, since it checks every
+// depth that it tests against the plain version's.
+pub fn of_scene(scene: Scene, asked: Question, is_audited: Bool = false) -> List<Survey> {
   // In every format that's asked for, the four counts add up to the number of samples that the
   // scene asks for.
   claim result.size == scene.pairs.size
@@ -88,5 +97,5 @@ pub fn of_scene(scene: Scene, asked: Question) -> List<Survey> {
   }
 
   region = Region.whole(scene)
-  parallel.map(scene.pairs, pair => of_region(scene, pair, region, asked))
+  parallel.map(scene.pairs, pair => of_region(scene, pair, region, asked, is_audited: is_audited))
 }

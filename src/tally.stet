@@ -1,6 +1,7 @@
 // Counts of what happened to a set of sampled pairs.
 import ./depth { Format, format_count }
 import ./journey { Outcome }
+import ./lanes { Mask }
 import ./question { Question }
 
 pub data Tally { correct: Size = 0, tied: Size = 0, reversed: Size = 0, out_of_view: Size = 0 }
@@ -38,12 +39,27 @@ pub fn Tally.plus(self, other: Tally) -> Tally {
   }
 }
 
+// How many stored depths were the same in the SIMD and plain versions, and how many weren't.
+pub data Matches { same: Size = 0, different: Size = 0 }
+
+pub inline fn Matches.note(edit self, compared: Mask, equal: Mask) {
+  @same += (compared & equal).count_ones()
+  @different += (compared & ~equal).count_ones()
+}
+
+pub fn Matches.plus(self, other: Matches) -> Matches {
+  Matches { same: @same + other.same, different: @different + other.different }
+}
+
 pub data Survey {
   tallies: [Tally; format_count] = [Tally {}; format_count],
 
   // These two cover each point that's in view, whether or not its partner is.
   visible_points: Size = 0,
   nearest: F32 = F32.infinity(),
+
+  // This stays empty unless the survey is audited.
+  audited: Matches = Matches {},
 }
 
 // Whether the four counts add up to `pairs`, in every format.
@@ -67,13 +83,18 @@ pub spec fn Survey.adds(self, before: Survey, asked: Question, pairs: Int) -> Bo
   }
 }
 
-// Leaves out what wasn't asked for.
+// Leaves out any audit, and what wasn't asked for.
 pub fn Survey.only(self, asked: Question) -> Survey {
   claim every index in 0..format_count {
     result.tallies[index] == if asked.wants(Format.all[index]) { @tallies[index] } else { Tally {} }
   }
 
-  var kept = if asked.wants_points { self } else { Survey { tallies: @tallies } }
+  var kept = if asked.wants_points {
+    Survey { ..self, audited: Matches {} }
+  } else {
+    Survey { tallies: @tallies }
+  }
+
   for index in 0..format_count {
     if not asked.wants(Format.all[index]) { kept.tallies[index] = Tally {} }
   }
@@ -94,5 +115,6 @@ pub fn Survey.plus(self, other: Survey) -> Survey {
     tallies,
     visible_points: @visible_points + other.visible_points,
     nearest: if other.nearest < @nearest { other.nearest } else { @nearest },
+    audited: @audited.plus(other.audited),
   }
 }

@@ -24,9 +24,11 @@ pub data Sizes {
 }
 
 // Adds up the answers for any number of shots.
-pub type Surveyor { tests: Verdicts = Verdicts(), pub readonly found: Survey = Survey {} }
+pub type Surveyor { tests: Verdicts, pub readonly found: Survey = Survey {} }
 
-pub inline fn Surveyor.new() -> Surveyor { Surveyor {} }
+pub inline fn Surveyor.new(is_audited: Bool = false) -> Surveyor {
+  Surveyor { tests: Verdicts(is_audited) }
+}
 
 // What stays the same while a shot is cut up.
 data Walk { shot: read Shot, bounds: read Bounds, sizes: Sizes, shortest: Grid }
@@ -214,7 +216,9 @@ pub fn Surveyor.add(edit self, shot: Shot, tile: Tile, asked: Question, sizes: S
 
   // No survey finds a NaN, but a generated one may start with one, which equals nothing.
   tested claim if not (old @found).nearest.is_nan() {
-    @found == (old @found).plus(plain.survey(shot, tile).only(asked))
+    spec expected = (old @found).plus(plain.survey(shot, tile).only(asked))
+    @found == Survey { ..expected, audited: @found.audited }
+      and @found.audited.different == expected.audited.different
   }
 
   if tile.size() > sizes.other and Bounds.of(shot, tile) is some(bounds) {

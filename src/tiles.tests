@@ -4,15 +4,18 @@ import ./scene { Scene }
 import ./scenes
 import ./shots
 import ./surfaces { Grid }
+import ./tally { Matches }
 
 fn whole(shot: Shot) -> Tile {
   Tile { columns: Span.first(shot.grid.columns), rows: Span.first(shot.grid.rows) }
 }
 
+// This also checks each depth that the survey tests.
 fn survey(shot: Shot, tile: Tile, asked: Question, sizes: Sizes) -> Survey {
-  var surveyor = Surveyor()
+  var surveyor = Surveyor(is_audited: true)
   surveyor.add(shot, tile, asked, sizes)
-  surveyor.found
+  expect surveyor.found.audited.different == 0
+  Survey { ..surveyor.found, audited: Matches {} }
 }
 
 // With small sizes, a small grid is cut up as much as a large one would be.
@@ -79,4 +82,12 @@ test "a straight edge along each axis, as either side, with the other upright or
     pair p corner 3.3 4.4 5.5 {edges} gap {each("5e-6", "9e-6 1e-6")}
     """)
   expect_agreement(scene.shot(scene.pairs[0], 0), question.all_counts, Sizes { other: 1 })
+}
+
+test "an audit sees both depths of every pair that the bounds leave open" {
+  // The gap is within the rounding error, so the bounds settle nothing.
+  shot = shots.distant_poster(each(Grid { columns: 40, rows: 17 }, Grid { columns: 17, rows: 40 }))
+  var surveyor = Surveyor(is_audited: true)
+  surveyor.add(shot, whole(shot), question.counts_in(:float32), Sizes { other: each(1, 1000) })
+  expect surveyor.found.audited == Matches { same: 2 * 40 * 17 }
 }

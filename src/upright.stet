@@ -200,7 +200,7 @@ inline fn Layout.sweep_straight_side(
   for block in 0..tile.lines().ceil_div(width) { others[block].fill(self, shot, block) }
 
   (rows, asked) = (strips.matrix_rows(shot), tests.asked)
-  tile.in_batches(edit tests, (from, to, edit scratch) => {
+  tile.in_batches(edit tests, shot, (from, to, edit scratch) => {
     for strip in from..to {
       var straight = Straight {}
       straight.fill(self, shot, strip, others[0].reach[0])
@@ -222,7 +222,7 @@ inline fn Layout.sweep_other_side(self, edit tests: Verdicts, shot: Shot, tile: 
   for block in 0..tile.lines().ceil_div(width) { straights[block].fill(self, shot, block, 0.0) }
 
   (rows, asked) = (strips.matrix_rows(shot), tests.asked)
-  tile.in_batches(edit tests, (from, to, edit scratch) => {
+  tile.in_batches(edit tests, shot, (from, to, edit scratch) => {
     for strip in from..to {
       var other = Other {}
       other.fill(self, shot, strip)

@@ -2,6 +2,7 @@
 // same order as the plain one, so that their stored depths agree to the bit.
 import masks
 import vectors { vec3 }
+import ./audit
 import ./camera { Axis, Vector }
 import ./depth { Direction, Format, each_direction }
 import ./journey { Journey, Sample, Shot }
@@ -272,6 +273,7 @@ pub simd fn add(
     }
 
     tests.test(0, slots)
+    audit.check_batch(edit tests, shot, 0, slots, (slot, k) => tile.cell(start + slot * width + k))
     in_view += tests.add_to(edit found, slots)
     start += size
   }

@@ -6,7 +6,7 @@ import ./depth { Direction, Format, each_direction, format_count }
 import ./journey { Outcome }
 import ./lanes { Floats, Mask, mask_where, width }
 import ./question { Question }
-import ./tally { Survey, Tally }
+import ./tally { Matches, Survey, Tally }
 
 // A slot holds the masks for 16 pairs.
 pub const slot_count = 256
@@ -22,13 +22,15 @@ pub const batch_slots = 32
 // Within some range of depths, `depth * scale + offset` rounds just as a format does.
 pub data Rounding { scale: F32, offset: F32 }
 
+inline fn Rounding.apply(self, depth: F32) -> F32 { depth.mul_add(@scale, @offset) }
+
 // Scratch space for the depth tests of one tile at a time.
 pub type Verdicts {
   // The batch, by direction and then for the first and the second point.
   depths: [[[Floats; batch_slots]; 2]; 2] = [[[[0.0; width]; batch_slots]; 2]; 2],
   nearest: Floats = [0.0; width],
   pub readonly live: Masks = blank,  // the lanes that have a pair
-  in_view: Masks = blank,
+  pub readonly in_view: Masks = blank,
   first_in_front: Masks = blank,
 
   // For each direction, the pairs whose first point would be drawn if no format rounded its depth.
@@ -37,6 +39,8 @@ pub type Verdicts {
   roundings: [Rounding?; format_count] = [none; format_count],
   is_in_order: [Bool; 2] = [false; 2],  // by direction
   pub readonly asked: Question = question.nothing,
+  pub readonly is_audited: Bool,
+  pub audited: Matches = Matches {},
 
   // How many slots are in the batch, and how many were tested before it. With these it's proved
   // that each slot is filled once and tested once, so that nothing stale is counted.
@@ -44,13 +48,14 @@ pub type Verdicts {
   pub readonly tested: ProofOnly<Size> = proof_only(0),
 }
 
-pub inline fn Verdicts.new() -> Verdicts { Verdicts {} }
+pub inline fn Verdicts.new(is_audited: Bool = false) -> Verdicts { Verdicts { is_audited } }
 
 pub spec fn Verdicts.is_empty(self) -> Bool { @filled == 0 and @tested == 0 }
 
 // Gets ready for another tile.
 pub inline fn Verdicts.start(edit self, asked: Question) {
   @asked = asked
+  @audited = Matches {}
   @filled = proof_only(0)
   @tested = proof_only(0)
   @is_in_order = [false; 2]
@@ -142,13 +147,21 @@ pub simd fn Verdicts.test(edit self, start: Int, count: Int) {
       if not @asked.wants(format) { return }
       (encoding, rounding) = (format.encoding, @roundings[Int(format)])
       edit tied = @tied[Int(format)][start..start + count]
-      if encoding is not :float32 and rounding is some(Rounding { scale, offset }) {
-        compare(edit tied, depths, (a, b) => a.mul_add(scale, offset) == b.mul_add(scale, offset))
+      if encoding is not :float32 and rounding is some(quick) {
+        compare(edit tied, depths, (a, b) => quick.apply(a) == quick.apply(b))
       } else {
         compare(edit tied, depths, (a, b) => lanes.round(encoding, a) == lanes.round(encoding, b))
       }
     })
   })
+}
+
+// Returns the bits of what `test` rounds a slot's first or second points to.
+pub inline fn Verdicts.stored(self, format: Format, point: Int, slot: Int) -> lanes.Words {
+  depths = @depths[Int(format.direction)][point][slot]
+  quick = @roundings[Int(format)] else return lanes.store(format.encoding, depths)
+  rounded = lanes.floats(k => (quick.apply(depths[k]) - quick.offset) / quick.scale)
+  lanes.store(format.encoding, rounded)
 }
 
 // Returns a slot's lanes that have this outcome.
@@ -245,5 +258,6 @@ pub simd fn Verdicts.add_to(self, edit found: Survey, slots: Int) -> Size {
     found.nearest = lanes.lesser(lanes.least(@nearest), found.nearest)
   }
 
+  if @is_audited { found.audited = found.audited.plus(@audited) }
   pairs - out_of_view
 }

@@ -11,4 +11,6 @@ sed 's/^samples.*/samples columns 3001 rows 7 frames 60/; s/near 0.05/near 2.5/'
 for scene in "$scenes"/*.scene orthographic.scene thin.scene wide.scene; do
   "$PROGRAM" compare "$scene" > out || { echo "$scene:"; cat out; exit 1; }
   grep -q '^stored depths that differ  *0$' out
+  grep -q "^report's depths that differ  *0$" out
+  grep -q "^report's depths that agree  *[1-9]" out
 done
