@@ -47,6 +47,8 @@ pub const int24_top = 16_777_215.0
 // Returns the bits that the buffer holds for a depth. In every encoding, a greater depth never
 // gets a smaller number, so a depth test can compare them as integers.
 pub inline fn Encoding.store(self, depth: F32) -> u32 {
+  claim never panics
+
   // Rounding can push a depth just outside 0 to 1, and a GPU clamps it too. -0 becomes 0.
   positive: F32 = if depth > 0.0 { depth } else { 0.0 }
   clamped: F32 = if positive < 1.0 { positive } else { 1.0 }

@@ -1,7 +1,8 @@
 // Surveys a tile one pair at a time. The SIMD version has to agree with this.
 import ./camera { Lens }
+import ./census { Heading }
 import ./depth { Format, each_format, format_count }
-import ./journey { Sample, Shot, depth_test }
+import ./journey { Outcome, Sample, Shot, depth_test }
 import ./lanes { width }
 import ./span { Tile }
 import ./tally { Survey, Tally }
@@ -20,12 +21,27 @@ data Divided {
 }
 
 inline fn Divided.of(sample: Sample, lens: Lens) -> Divided {
+  claim every format: Format { result.outcome(format) == sample.outcome(lens, format) }
+
   Divided {
     first: [sample.first.depth(:standard), sample.first.depth(:reverse_z)],
     second: [sample.second.depth(:standard), sample.second.depth(:reverse_z)],
     is_in_view: sample.is_in_view(lens),
     is_first_in_front: sample.reach > 0.0,
   }
+}
+
+spec fn Divided.outcome(self, format: Format) -> Outcome {
+  opaque
+
+  if not @is_in_view { return :out_of_view }
+  (first, second) = (@first[Int(format.direction)], @second[Int(format.direction)])
+  depth_test(
+    format.encoding.store(first),
+    format.encoding.store(second),
+    format.direction,
+    @is_first_in_front,
+  )
 }
 
 inline fn note_points(edit found: Survey, sample: Sample, lens: Lens) {
@@ -41,9 +57,17 @@ type Counts = [[Int; 4]; format_count]
 
 spec fn total(counts: [Int; 4]) -> Int { counts[0] + counts[1] + counts[2] + counts[3] }
 
+spec fn under(heading: Heading, counts: Counts) -> Int {
+  counts[Int(heading.format)][Int(heading.outcome)]
+}
+
 inline fn record(edit counts: Counts, edit stored: Stored, index: Int, pair: Divided) {
   require 0 <= index < width
   claim every format in 0..format_count { total(counts[format]) == total((old counts)[format]) + 1 }
+  claim every heading: Heading {
+    under(heading, counts)
+      == under(heading, old counts) + Int(pair.outcome(heading.format) == heading.outcome)
+  }
 
   each_format(format => {
     first = format.encoding.store(pair.first[Int(format.direction)])
@@ -68,6 +92,12 @@ pub fn carry(edit found: Survey, edit stored: Stored, shot: Shot, tile: Tile, st
       == (old found).tallies[index].total() + min(tile.size() - start, width)
   }
 
+  claim every heading: Heading {
+    found.count(heading) - (old found).count(heading)
+      == census.of_first(heading, shot, tile, min(start + width, tile.size()))
+        - census.of_first(heading, shot, tile, start)
+  }
+
   // With the two halves of the work in separate loops, the processor can overlap several pairs.
   count = min(tile.size() - start, width)
   var pairs = [Divided {}; width]
@@ -75,11 +105,20 @@ pub fn carry(edit found: Survey, edit stored: Stored, shot: Shot, tile: Tile, st
   var row_number = tile.rows.from + start / tile.columns.size()
   var row = shot.surfaces.row(shot.grid, row_number)
   for index in 0..count {
+    invariant identical(row, shot.surfaces.row(shot.grid, row_number))
+    invariant tile.columns.from <= column <= tile.columns.to
+    invariant tile.number_of(column, row_number) == start + index
+    invariant every done in 0..index, heading: Heading {
+      (pairs[done].outcome(heading.format) == heading.outcome)
+        == census.is_under(heading, shot, tile.column_of(start + done), tile.row_of(start + done))
+    }
+
     if column == tile.columns.to {
       (column, row_number) = (tile.columns.from, row_number + 1)
       row = shot.surfaces.row(shot.grid, row_number)
     }
 
+    prove tile.has(column, row_number) and tile.number_of(column, row_number) == start + index
     sample = shot.sample_in(row, column)
     note_points(edit found, sample, shot.lens)
     pairs[index] = Divided.of(sample, shot.lens)
@@ -89,6 +128,11 @@ pub fn carry(edit found: Survey, edit stored: Stored, shot: Shot, tile: Tile, st
   var counts: Counts = [[0; 4]; format_count]
   for index in 0..count {
     invariant every format in 0..format_count { total(counts[format]) == index }
+    invariant every heading: Heading {
+      under(heading, counts)
+        == census.of_first(heading, shot, tile, start + index)
+          - census.of_first(heading, shot, tile, start)
+    }
 
     record(edit counts, edit stored, index, pairs[index])
   }
@@ -102,10 +146,17 @@ pub fn carry(edit found: Survey, edit stored: Stored, shot: Shot, tile: Tile, st
 
 pub fn survey(shot: Shot, tile: Tile) -> Survey {
   claim result.accounts_for(tile.size())
+  claim every heading: Heading { result.count(heading) == census.of_tile(heading, shot, tile) } by {
+    census.by_number(heading, shot, tile)
+  }
 
   var found = Survey {}, stored = nothing_stored
   var start = 0
   while start < tile.size() {
+    invariant every heading: Heading {
+      found.count(heading) == census.of_first(heading, shot, tile, start)
+    }
+
     carry(edit found, edit stored, shot, tile, start)
     start = min(start + width, tile.size())
   }

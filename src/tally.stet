@@ -1,4 +1,5 @@
 // Counts of what happened to a set of sampled pairs.
+import ./census { Heading }
 import ./depth { Format, format_count }
 import ./journey { Outcome }
 import ./lanes { Mask }
@@ -60,6 +61,10 @@ pub data Survey {
 
   // This stays empty unless the survey is audited.
   audited: Matches = Matches {},
+}
+
+pub spec fn Survey.count(self, heading: Heading) -> Int {
+  @tallies[Int(heading.format)].count(heading.outcome)
 }
 
 // Whether the four counts add up to `pairs`, in every format.
