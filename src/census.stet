@@ -33,7 +33,12 @@ pub spec fn of_tile(heading: Heading, shot: Shot, tile: Tile) -> Int {
   of_rows(heading, shot, tile.columns, tile.rows.from, tile.rows.to)
 }
 
-// How many of its first `count` samples do.
+// What's in view is the same in every format, so any one will do.
+pub const unseen = Heading { format: :int16, outcome: :out_of_view }
+
+pub spec fn in_view(shot: Shot, tile: Tile) -> Int { tile.size() - of_tile(unseen, shot, tile) }
+
+// How many of a tile's first `count` samples do.
 pub spec fn of_first(heading: Heading, shot: Shot, tile: Tile, count: Int) -> Int {
   if count <= 0 { return 0 }
   of_first(heading, shot, tile, count - 1)

@@ -141,6 +141,20 @@ pub spec fn stores_plainly() -> Bool {
   }
 }
 
+// The same script checks this: `round` ties just the depths that a buffer does, and a buffer never
+// swaps two.
+pub spec fn compares_plainly() -> Bool {
+  every encoding: Encoding, first: F32, second: F32 {
+    compares_alike(encoding, clamp(first), clamp(second))
+  }
+}
+
+pub spec fn compares_alike(encoding: Encoding, a: F32, b: F32) -> Bool {
+  (round(encoding, a) == round(encoding, b)) == (encoding.store(a) == encoding.store(b))
+    and (a > b or encoding.store(a) <= encoding.store(b))
+    and (a < b or encoding.store(a) >= encoding.store(b))
+}
+
 // Returns the bits that a buffer holds for clamped depths.
 pub inline fn store(encoding: Encoding, depths: Floats) -> Words {
   claim every k in 0..width { result[k] == stored_bits(encoding, depths[k]) }

@@ -1,9 +1,10 @@
 // Counts of what happened to a set of sampled pairs.
 import ./census { Heading }
 import ./depth { Format, format_count }
-import ./journey { Outcome }
+import ./journey { Outcome, Shot }
 import ./lanes { Mask }
 import ./question { Question }
+import ./span { Tile }
 
 pub data Tally { correct: Size = 0, tied: Size = 0, reversed: Size = 0, out_of_view: Size = 0 }
 
@@ -85,6 +86,22 @@ pub spec fn Survey.adds(self, before: Survey, asked: Question, pairs: Int) -> Bo
   every index in 0..format_count {
     @tallies[index].total()
       == before.tallies[index].total() + if asked.wants(Format.all[index]) { pairs } else { 0 }
+  }
+}
+
+// Whether each of a tile's samples has been added to `before` once, under its own outcome, in just
+// the formats that were asked for.
+pub spec fn Survey.adds_census(
+  self,
+  before: Survey,
+  asked: Question,
+  shot: Shot,
+  tile: Tile,
+) -> Bool {
+  every heading: Heading {
+    @count(heading)
+      == before.count(heading)
+        + if asked.wants(heading.format) { census.of_tile(heading, shot, tile) } else { 0 }
   }
 }
 

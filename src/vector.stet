@@ -1,9 +1,12 @@
 // The SIMD pipeline, which carries 16 pairs side by side. It does the same float operations in the
 // same order as the plain one, so that their stored depths agree to the bit.
+part proofs/vector
+
 import masks
 import vectors { vec3 }
 import ./audit
 import ./camera { Axis, Vector }
+import ./census { Heading }
 import ./depth { Direction, Format, each_direction }
 import ./journey { Journey, Sample, Shot }
 import ./lanes { Doubles, Floats, Mask, doubles, floats, mask_where, middles, width }
@@ -12,7 +15,7 @@ import ./question { Question }
 import ./span { Index, Span, Tile }
 import ./surfaces { Count, Row }
 import ./tally { Survey }
-import ./verdicts { Verdicts, batch_slots }
+import ./verdicts { Slot, Verdicts, batch_slots }
 
 // Points on the first surface, before they're rounded to F32s.
 pub data Spots { x: Doubles, y: Doubles, z: Doubles, gap: Doubles }
@@ -231,6 +234,55 @@ pub simd fn nearest(shot: Shot, tile: Tile, limit: F32) -> F32 {
   least
 }
 
+// Whether a slot of the batch that begins with sample `start` has the samples that belong there.
+spec fn is_loaded(tests: Verdicts, slot: Slot, shot: Shot, tile: Tile, start: Size) -> Bool {
+  every k in 0..width {
+    spec number = start + slot * width + k
+    has_bit(tests.live[slot], k) == (number < tile.size())
+      and (number >= tile.size() or tests.holds(slot, k, shot.sample_of(tile, number), shot.lens))
+  }
+}
+
+// Returns how many of the slot's points are visible, if that's asked.
+inline fn load(
+  edit tests: Verdicts,
+  slot: Slot,
+  shot: Shot,
+  tile: Tile,
+  start: Size,
+  asked: Question,
+) -> Int {
+  proved require tests.filled == slot
+    and tests.tested == 0
+    and tests.asked == asked
+    and slot < batch_slots
+  claim tests.filled == slot + 1 and is_loaded(tests, slot, shot, tile, start)
+  claim tests.pair_count(slot + 1)
+    == (old tests).pair_count(slot) + min(tile.size() - start - slot * width, width)
+  claim every earlier in 0..slot {
+    if is_loaded(old tests, earlier, shot, tile, start) {
+      is_loaded(tests, earlier, shot, tile, start)
+    }
+  }
+
+  Block { first, second, first_in_front } = Block.of(shot, tile, start + slot * width)
+  live = lanes.live(tile.size() - start - slot * width)
+  seen = live & first.in_view & second.in_view
+  tests.describe(slot, live, seen, first_in_front)
+  if seen == 0 {
+    tests.skip()
+  } else {
+    tests.put(
+      slot,
+      asked,
+      direction => (first.depths(shot, direction), second.depths(shot, direction)),
+    )
+  }
+
+  if not asked.wants_points { return 0 }
+  note_visible(edit tests, first, live) + note_visible(edit tests, second, live)
+}
+
 // Adds a tile's answers to `found`, and returns how many of its pairs are in view.
 pub simd fn add(
   edit found: Survey,
@@ -240,10 +292,25 @@ pub simd fn add(
   asked: Question,
 ) -> Size {
   claim found.adds(old found, asked, tile.size())
+  claim if lanes.compares_plainly() {
+    found.adds_census(old found, asked, shot, tile) and result == census.in_view(shot, tile)
+  }
 
   var in_view = 0, start = 0
   while start < tile.size() {
     invariant 0 <= start <= tile.size() and found.adds(old found, asked, start)
+    invariant if lanes.compares_plainly() {
+      in_view == start - census.of_first(census.unseen, shot, tile, start)
+        and every heading: Heading {
+          found.count(heading)
+            == (old found).count(heading)
+              + if asked.wants(heading.format) {
+                census.of_first(heading, shot, tile, start)
+              } else {
+                0
+              }
+        }
+    }
 
     tests.start(asked)
     size = min(tile.size() - start, batch_slots * width)
@@ -251,31 +318,31 @@ pub simd fn add(
     for slot in 0..slots {
       invariant tests.filled == slot and tests.tested == 0 and tests.asked == asked
       invariant tests.pair_count(slot) == min(slot * width, size)
+      invariant every done in 0..slot { is_loaded(tests, done, shot, tile, start) }
 
-      Block { first, second, first_in_front } = Block.of(shot, tile, start + slot * width)
-      live = lanes.live(size - slot * width)
-      seen = live & first.in_view & second.in_view
-      tests.describe(slot, live, seen, first_in_front)
-      if asked.wants_points {
-        found.visible_points += note_visible(edit tests, first, live)
-        found.visible_points += note_visible(edit tests, second, live)
-      }
-
-      if seen == 0 {
-        tests.skip()
-      } else {
-        tests.put(
-          slot,
-          asked,
-          direction => (first.depths(shot, direction), second.depths(shot, direction)),
-        )
-      }
+      found.visible_points += load(edit tests, slot, shot, tile, start, asked)
     }
 
     tests.test(0, slots)
     audit.check_batch(edit tests, shot, 0, slots, (slot, k) => tile.cell(start + slot * width + k))
+    prove every heading: Heading {
+      if lanes.compares_plainly() and (asked.wants(heading.format) or heading == census.unseen) {
+        tests.count(heading.outcome, heading.format, slots)
+          == census.of_first(heading, shot, tile, start + size)
+            - census.of_first(heading, shot, tile, start)
+      }
+    } by {
+      a_batch_is_counted(tests, slots, heading, shot, tile, start)
+    }
+
     in_view += tests.add_to(edit found, slots)
     start += size
+  }
+
+  prove every heading: Heading {
+    census.of_first(heading, shot, tile, tile.size()) == census.of_tile(heading, shot, tile)
+  } by {
+    census.by_number(heading, shot, tile)
   }
 
   in_view

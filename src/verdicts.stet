@@ -2,8 +2,11 @@
 // afterwards, which takes far fewer instructions than counting each as it's made.
 part proofs/verdicts
 
+import masks { Lane16 }
+import ./camera { Lens }
+import ./census { Heading }
 import ./depth { Direction, Format, each_direction, format_count }
-import ./journey { Outcome }
+import ./journey { Outcome, Sample }
 import ./lanes { Floats, Mask, mask_where, width }
 import ./question { Question }
 import ./tally { Matches, Survey, Tally }
@@ -51,6 +54,43 @@ pub type Verdicts {
 pub inline fn Verdicts.new(is_audited: Bool = false) -> Verdicts { Verdicts { is_audited } }
 
 pub spec fn Verdicts.is_empty(self) -> Bool { @filled == 0 and @tested == 0 }
+
+pub spec fn Verdicts.has_no_shortcuts(self) -> Bool {
+  every format: Format {
+    @roundings[Int(format)] is none and not @is_in_order[Int(format.direction)]
+  }
+}
+
+// Whether a lane of the first batch has all that's needed of this sample.
+pub spec fn Verdicts.holds(self, slot: Int, k: Lane16, sample: Sample, lens: Lens) -> Bool {
+  if not (0 <= slot < batch_slots) { return false }
+  if not sample.is_in_view(lens) { return not has_bit(@in_view[slot], k) }
+  has_bit(@in_view[slot], k)
+    and has_bit(@first_in_front[slot], k) == (sample.reach > 0.0)
+    and every direction: Direction {
+      not @asked.needs(direction)
+        or identical(
+          @depths[Int(direction)][0][slot][k],
+          lanes.clamp(sample.first.depth(direction)),
+        )
+          and identical(
+            @depths[Int(direction)][1][slot][k],
+            lanes.clamp(sample.second.depth(direction)),
+          )
+    }
+}
+
+// Whether the masks for a lane of the first batch say how its depths compare.
+pub spec fn Verdicts.has_compared(self, slot: Int, k: Lane16, format: Format) -> Bool {
+  if not (0 <= slot < batch_slots) { return false }
+  (encoding, direction) = (format.encoding, format.direction)
+  (first, second) = (@depths[Int(direction)][0][slot][k], @depths[Int(direction)][1][slot][k])
+  not @is_in_order[Int(direction)]
+    and has_bit(@tied[Int(format)][slot], k)
+      == (lanes.round(encoding, first) == lanes.round(encoding, second))
+    and has_bit(@first_drawn[Int(direction)][slot], k)
+      == if direction is :standard { first < second } else { first > second }
+}
 
 // Gets ready for another tile.
 pub inline fn Verdicts.start(edit self, asked: Question) {
@@ -113,14 +153,17 @@ pub inline fn Verdicts.note_visible(edit self, distances: Floats) {
 }
 
 inline fn compare(
-  edit masks: [Mask],
+  edit results: [Mask],
   depths: [[Floats; batch_slots]; 2],
   holds: fn(F32, F32) -> Bool,
 ) {
-  require masks.size <= batch_slots
+  require results.size <= batch_slots
+  claim every slot in 0..results.size, k in 0..width {
+    has_bit(results[slot], k) == holds(depths[0][slot][k], depths[1][slot][k])
+  }
 
-  for slot in 0..masks.size {
-    masks[slot] = mask_where(k => holds(depths[0][slot][k], depths[1][slot][k]))
+  for slot in 0..results.size {
+    results[slot] = mask_where(k => holds(depths[0][slot][k], depths[1][slot][k]))
   }
 }
 
@@ -129,6 +172,11 @@ pub simd fn Verdicts.test(edit self, start: Int, count: Int) {
   require 0 <= start, 0 <= count <= batch_slots, start + count <= slot_count
   proved require start == @tested and count == @filled
   claim @tested == start + count and @filled == 0
+  claim if start == 0 and @has_no_shortcuts() {
+    every slot in 0..count, k in 0..width, format: Format {
+      if @asked.wants(format) { @has_compared(slot, k, format) }
+    }
+  }
 
   @filled = proof_only(0)
   @tested = proof_only(start + count)
@@ -245,6 +293,16 @@ pub simd fn Verdicts.add_to(self, edit found: Survey, slots: Int) -> Size {
   require 0 <= slots <= slot_count
   proved require slots == @tested
   claim found.adds(old found, @asked, @pair_count(slots))
+  claim result == @pair_count(slots) - @count(:out_of_view, :int16, slots)
+  claim every heading: Heading {
+    found.count(heading)
+      == (old found).count(heading)
+        + if @asked.wants(heading.format) {
+          @count(heading.outcome, heading.format, slots)
+        } else {
+          0
+        }
+  }
 
   pairs = count_where(slots, slot => @live[slot])
   out_of_view = count_where(slots, slot => @live[slot] & ~@in_view[slot])

@@ -11,6 +11,8 @@ inline fn rounded_form(encoding: Encoding, stored: u32) -> F32 {
 }
 
 simd fn differences(encoding: Encoding, start: Int) -> Int {
+  // If each depth is stored no lower than the F32 before it, no two are ever swapped.
+  var previous = encoding.store(F32.from_bits(u32(max(start - 1, 0))))
   var found = 0, depths = [F32(0); width], clamped = [F32(0); width]
   for at in start..start + batch by width {
     for k in 0..width { depths[k] = F32.from_bits(u32.wrap(at) +% u32(k)) }
@@ -20,6 +22,8 @@ simd fn differences(encoding: Encoding, start: Int) -> Int {
     for k in 0..width {
       expected = encoding.store(depths[k])
       found += Int(stored[k] != expected or rounded[k] != rounded_form(encoding, expected))
+      found += Int(expected < previous)
+      previous = expected
     }
   }
 

@@ -13,3 +13,29 @@ proof fn outcomes_add_up(tests: Verdicts, format: Format, slots: Int) {
     each_lane_has_one_outcome(tests, format, slots - 1)
   }
 }
+
+// A lane that holds a sample gets the plain depth test's outcome.
+pub proof fn a_lane_gets_its_outcome(
+  tests: Verdicts,
+  slot: Slot,
+  k: Lane16,
+  heading: Heading,
+  sample: Sample,
+  lens: Lens,
+) {
+  spec format = heading.format
+
+  require lanes.compares_plainly(), has_bit(tests.live[slot], k), tests.holds(slot, k, sample, lens)
+  require heading.outcome is :out_of_view
+    or (tests.asked.wants(format) and tests.has_compared(slot, k, format))
+
+  claim has_bit(tests.lanes_with(heading.outcome, format, slot), k)
+    == (sample.outcome(lens, format) == heading.outcome)
+
+  spec first = sample.first.depth(format.direction)
+  spec second = sample.second.depth(format.direction)
+  prove lanes.compares_alike(format.encoding, lanes.clamp(first), lanes.clamp(second))
+  prove format.encoding.store(lanes.clamp(first)) == sample.first.stored(format)
+  prove format.encoding.store(lanes.clamp(second)) == sample.second.stored(format)
+  prove if tests.asked.wants(format) { tests.asked.needs(format.direction) }
+}
