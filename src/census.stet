@@ -44,3 +44,18 @@ pub spec fn of_first(heading: Heading, shot: Shot, tile: Tile, count: Int) -> In
   of_first(heading, shot, tile, count - 1)
     + Int(is_under(heading, shot, tile.column_of(count - 1), tile.row_of(count - 1)))
 }
+
+pub spec fn is_all_in_view(shot: Shot, tile: Tile) -> Bool {
+  every column: Int, row: Int {
+    not (tile.has(column, row) and is_under(unseen, shot, column, row))
+  }
+}
+
+// Whether each of a tile's samples is either out of view, or under this heading.
+pub spec fn is_shared(heading: Heading, shot: Shot, tile: Tile) -> Bool {
+  every column: Int, row: Int {
+    if tile.has(column, row) {
+      is_under(unseen, shot, column, row) or is_under(heading, shot, column, row)
+    }
+  }
+}

@@ -1,4 +1,5 @@
 // The part of a question that a tile's bounds have answered, and the part that's still open.
+import ./census { Heading }
 import ./depth { Format, format_count }
 import ./journey { Outcome }
 import ./question { Question }
@@ -9,7 +10,7 @@ pub type Settlement {
   pub readonly open: Question,
 
   // For each format that's settled, the outcome of all the pairs in view.
-  outcomes: [Outcome?; format_count] = [none; format_count],
+  pub readonly outcomes: [Outcome?; format_count] = [none; format_count],
 }
   // A format that was asked for is either open or settled, so it's never counted twice.
   claim every index in 0..format_count {
@@ -36,6 +37,16 @@ pub inline fn Settlement.add_to(self, edit found: Survey, in_view: Size, size: S
       == (old found).tallies[index].total()
         + if @asked.wants(Format.all[index]) and not @open.wants(Format.all[index]) {
           size
+        } else {
+          0
+        }
+  }
+
+  claim every heading: Heading {
+    found.count(heading)
+      == (old found).count(heading)
+        + if @outcomes[Int(heading.format)] is some(outcome) {
+          census.share(heading, outcome, size, size - in_view)
         } else {
           0
         }

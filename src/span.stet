@@ -11,6 +11,14 @@ pub fn Span.size(self) -> Index { @to - @from }
 
 pub spec fn Span.has(self, index: Int) -> Bool { @from <= index < @to }
 
+pub spec fn Span.contains(self, part: Span) -> Bool { @from <= part.from and part.to <= @to }
+
+// Whether two spans make up this one, in either order, with no gap or overlap.
+pub spec fn Span.is_cut_into(self, a: Span, b: Span) -> Bool {
+  (a.from == @from and a.to == b.from and b.to == @to)
+    or (b.from == @from and b.to == a.from and a.to == @to)
+}
+
 pub fn Span.halves(self) -> (Span, Span) {
   middle = @from + @size() / 2
   (Span { from: @from, to: middle }, Span { from: middle, to: @to })
@@ -38,11 +46,17 @@ pub spec fn Tile.has(self, column: Int, row: Int) -> Bool {
   @columns.has(column) and @rows.has(row)
 }
 
-// Whether each of this tile's samples is in just one of the two parts, and they have no others.
 pub spec fn Tile.is_cut_into(self, first: Tile, second: Tile) -> Bool {
-  every column: Int, row: Int {
-    Int(first.has(column, row)) + Int(second.has(column, row)) == Int(@has(column, row))
-  }
+  (first.rows == @rows
+      and second.rows == @rows
+      and @columns.is_cut_into(first.columns, second.columns))
+    or (first.columns == @columns
+      and second.columns == @columns
+      and @rows.is_cut_into(first.rows, second.rows))
+}
+
+pub spec fn Tile.contains(self, part: Tile) -> Bool {
+  @columns.contains(part.columns) and @rows.contains(part.rows)
 }
 
 // Returns the column and the row of a sample.

@@ -1,9 +1,12 @@
 // Surveys a shot by cutting it into tiles. What a tile's bounds settle is counted at once, and only
 // the rest of the question is put to its halves, and in the end to its samples.
+part premises, proofs/tiles
+
 import ./bounds { Bounds, Patch, Ramp, Visibility }
-import ./depth { Direction, each_direction, each_format }
+import ./census { Heading }
+import ./depth { Direction, Format, each_direction, each_format }
 import ./interior
-import ./journey { Shot }
+import ./journey { Outcome, Sample, Shot }
 import ./lanes { width }
 import ./plain
 import ./question { Question }
@@ -47,6 +50,7 @@ fn cut_span(span: Span) -> (Span, Span) {
 fn cut(tile: Tile, doubt: Ramp, shortest: Grid) -> (Tile, Tile) {
   require tile.size() >= 2
   claim result.0.size() + result.1.size() == tile.size()
+  claim tile.is_cut_into(result.0, result.1)
 
   (columns, rows) = (tile.columns.size(), tile.rows.size())
   (across, along) = (doubt.per_column.abs() * F64(columns), doubt.per_row.abs() * F64(rows))
@@ -83,8 +87,27 @@ inline fn visible_points(tile: Tile, patch: Patch, seen: Visibility, nearest: F3
   visible
 }
 
+spec fn is_settled_as(
+  outcome: Outcome,
+  format: Format,
+  shot: Shot,
+  bounds: Bounds,
+  patch: Patch,
+  seen: Visibility,
+) -> Bool {
+  if seen.has_no_pair() or shot.surfaces.is_touching() { return outcome is :tied }
+  patch.is_order_known()
+    and bounds.depths(patch, format.direction) is some(depths)
+    and shortcuts.shared_outcome(format, depths, patch.is_first_in_front()) == outcome
+}
+
 inline fn Walk.settle_formats(self, patch: Patch, seen: Visibility, asked: Question) -> Settlement {
   claim result.asked == asked
+  claim every format: Format {
+    if result.outcomes[Int(format)] is some(outcome) {
+      is_settled_as(outcome, format, @shot, @bounds, patch, seen)
+    }
+  }
 
   var settled = Settlement(asked)
   if seen.has_no_pair() or @shot.surfaces.is_touching() {
@@ -106,16 +129,28 @@ inline fn Walk.settle_formats(self, patch: Patch, seen: Visibility, asked: Quest
   settled
 }
 
-// Returns false if the tile's depths are too extreme for the interior's pipeline.
-inline fn Surveyor.prepare_interior(edit self, walk: Walk, patch: Patch, asked: Question) -> Bool {
-  claim if result { @tests.asked == asked and @tests.is_empty() }
+// Answers the question by the interior's pipelines, or returns false if the tile's depths are too
+// extreme for them.
+inline fn Surveyor.sweep(
+  edit self,
+  shot: Shot,
+  bounds: Bounds,
+  leaf: Strips,
+  patch: Patch,
+  asked: Question,
+) -> Bool {
+  claim if result {
+    @found.adds(old @found, asked, leaf.size())
+  } else {
+    identical(@found, old @found)
+  }
 
-  if asked.wants_points and walk.shot.lens.projection is :orthographic(_) { return false }
+  if asked.wants_points and shot.lens.projection is :orthographic(_) { return false }
   @tests.start(asked)
   for direction in Direction.all {
     if not asked.needs(direction) { continue }
-    depths = walk.bounds.depths(patch, direction) else return false
-    if not strips.can_divide(walk.bounds.clip_w(patch), depths) { return false }
+    depths = bounds.depths(patch, direction) else return false
+    if not strips.can_divide(bounds.clip_w(patch), depths) { return false }
     if shortcuts.is_in_order(depths, direction, patch.is_first_in_front()) {
       @tests.rule_out_reversals(direction)
     }
@@ -125,6 +160,7 @@ inline fn Surveyor.prepare_interior(edit self, walk: Walk, patch: Patch, asked: 
     })
   }
 
+  interior.add(edit @found, edit @tests, shot, leaf, bounds.stray(patch), patch.is_first_in_front())
   true
 }
 
@@ -137,7 +173,13 @@ inline fn Surveyor.look_closer(
   seen: Visibility,
   asked: Question,
 ) -> Size {
+  proved require walk.bounds.patch(tile) is some(own) and identical(own, patch)
   claim @found.adds(old @found, asked, tile.size())
+  claim if premises_hold_within(walk.shot, walk.bounds, tile)
+      and (census.is_all_in_view(walk.shot, tile) or not seen.has_every_pair()) {
+    @found.adds_census(old @found, asked, walk.shot, tile)
+      and result == census.in_view(walk.shot, tile)
+  }
 
   if not seen.has_every_pair() { return @cover_doubtful(walk, tile, asked, seen.doubt) }
   if asked.wants_counts() and not patch.is_order_known() {
@@ -145,16 +187,13 @@ inline fn Surveyor.look_closer(
   }
 
   if tile.size() <= walk.sizes.in_view and Strips.of(tile) is some(leaf) {
-    if not @prepare_interior(walk, patch, asked) {
-      return vector.add(edit @found, edit @tests, walk.shot, tile, asked)
-    }
-
-    stray = walk.bounds.stray(patch)
-    interior.add(edit @found, edit @tests, walk.shot, leaf, stray, patch.is_first_in_front())
-    return tile.size()
+    proof census.all_in_view(walk.shot, tile)
+    if @sweep(walk.shot, walk.bounds, leaf, patch, asked) { return tile.size() }
+    return vector.add(edit @found, edit @tests, walk.shot, tile, asked)
   }
 
   (nearer, farther) = cut(tile, walk.bounds.distance_ramp(), walk.shortest)
+  proof census.by_parts(walk.shot, tile, nearer, farther)
   @cover(walk, nearer, asked, true) + @cover(walk, farther, asked, true)
 }
 
@@ -167,6 +206,11 @@ simd fn Surveyor.cover(
   is_known_in_view: Bool,
 ) -> Size {
   claim @found.adds(old @found, asked, tile.size())
+  claim if premises_hold_within(walk.shot, walk.bounds, tile)
+      and (census.is_all_in_view(walk.shot, tile) or not is_known_in_view) {
+    @found.adds_census(old @found, asked, walk.shot, tile)
+      and result == census.in_view(walk.shot, tile)
+  }
 
   patch = walk.bounds.patch(tile)
     else return @cover_doubtful(walk, tile, asked, walk.bounds.facing_ramp())
@@ -190,6 +234,31 @@ simd fn Surveyor.cover(
     @look_closer(walk, tile, patch, seen, settled.open)
   }
 
+  proof census.all_in_view(walk.shot, tile)
+  proof visibility_is_true(walk.shot, walk.bounds, tile, patch)
+  prove every heading: Heading {
+    if bounds_hold(walk.shot, walk.bounds, tile)
+        and settled.outcomes[Int(heading.format)] is some(outcome) {
+      census.of_tile(heading, walk.shot, tile) == census.share(
+        heading,
+        outcome,
+        tile.size(),
+        census.of_tile(census.unseen, walk.shot, tile),
+      )
+    }
+  } by {
+    spec common = settled.outcomes[Int(heading.format)] else :tied
+    a_settled_outcome_is_true(
+      Heading { ..heading, outcome: common },
+      walk.shot,
+      walk.bounds,
+      tile,
+      patch,
+      seen,
+    )
+    census.all_alike(heading, common, walk.shot, tile)
+  }
+
   settled.add_to(edit @found, in_view, tile.size())
   in_view
 }
@@ -202,17 +271,23 @@ fn Surveyor.cover_doubtful(
   doubt: Ramp,
 ) -> Size {
   claim @found.adds(old @found, asked, tile.size())
+  claim if premises_hold_within(walk.shot, walk.bounds, tile) {
+    @found.adds_census(old @found, asked, walk.shot, tile)
+      and result == census.in_view(walk.shot, tile)
+  }
 
   if tile.size() <= walk.sizes.other {
     return vector.add(edit @found, edit @tests, walk.shot, tile, asked)
   }
 
   (first, second) = cut(tile, doubt, Grid { columns: 1, rows: 1 })
+  proof census.by_parts(walk.shot, tile, first, second)
   @cover(walk, first, asked, false) + @cover(walk, second, asked, false)
 }
 
 pub fn Surveyor.add(edit self, shot: Shot, tile: Tile, asked: Question, sizes: Sizes = Sizes {}) {
   claim @found.adds(old @found, asked, tile.size())
+  claim if premises_hold(shot) { @found.adds_census(old @found, asked, shot, tile) }
 
   // No survey finds a NaN, but a generated one may start with one, which equals nothing.
   tested claim if not (old @found).nearest.is_nan() {

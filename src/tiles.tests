@@ -91,3 +91,28 @@ test "an audit sees both depths of every pair that the bounds leave open" {
   surveyor.add(shot, whole(shot), question.counts_in(:float32), Sizes { other: each(1, 1000) })
   expect surveyor.found.audited == Matches { same: 2 * 40 * 17 }
 }
+
+test "what the proof supposes of the bounds is true of any part of a shot" (
+  seed: u32,
+  picks: [u8; 4],
+) {
+  scene = if seed % 2 == 0 {
+    scenes.generated(seed, max_columns: 12)
+  } else {
+    scenes.street(seed, max_side: 6)
+  }
+
+  shot = scene.shot(scene.pairs[0], 0)
+  bounds = Bounds.of(shot, whole(shot)) else return
+  part = Tile {
+    columns: part_of(shot.grid.columns, picks[0], picks[1]),
+    rows: part_of(shot.grid.rows, picks[2], picks[3]),
+  }
+
+  claim bounds_hold(shot, bounds, part)
+}
+
+fn part_of(count: Int, skipped: Int, more: Int) -> Span {
+  from = skipped % count
+  Span { from, to: from + 1 + more % (count - from) }
+}
