@@ -68,6 +68,8 @@ spec fn premises_hold_within(shot: Shot, bounds: Bounds, whole: Tile) -> Bool {
 }
 
 pub spec fn premises_hold(shot: Shot) -> Bool {
+  opaque
+
   lanes.compares_plainly() and every whole: Tile {
     if Bounds.of(shot, whole) is some(bounds) { premises_hold_within(shot, bounds, whole) }
   }

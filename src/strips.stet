@@ -6,8 +6,8 @@ import ./camera { Axis, Vector }
 import ./journey { Shot }
 import ./lanes { Doubles, Floats, Mask, doubles, floats, middles, width }
 import ./question { Question }
-import ./span { Span, Tile }
-import ./verdicts { Verdicts, batch_slots, slot_count }
+import ./span { Index, Span, Tile }
+import ./verdicts { Slot, Verdicts, batch_slots, slot_count }
 
 // A tile's columns or its rows.
 pub data Side { span: Span, is_rows: Bool }
@@ -78,10 +78,46 @@ inline fn Strips.cell(self, slot: Int, lane: Lane16) -> (Int, Int) {
   if @long.is_rows { (line, place) } else { (place, line) }
 }
 
+// Whether a slot's lane is one of the tile's samples, and not past the end of the long side.
+spec fn Strips.is_live(self, slot: Int, lane: Int) -> Bool {
+  0 <= slot < @slots() and 0 <= lane < width and slot / @lines() * width + lane < @long.span.size()
+}
+
+// The live lanes and the tile's samples match one to one.
+pub proof fn each_sample_has_one_lane(
+  tile: Tile,
+  cut: Strips,
+  column: Index,
+  row: Index,
+  slot: Slot,
+  lane: Lane16,
+) {
+  spec place = if cut.long.is_rows { row - tile.rows.from } else { column - tile.columns.from }
+  spec line = if cut.long.is_rows { column - tile.columns.from } else { row - tile.rows.from }
+  spec own = place / width * cut.lines() + line
+
+  require Strips.of(tile) == cut
+
+  claim if tile.has(column, row) {
+    cut.is_live(own, place % width) and cut.cell(own, place % width) == (column, row)
+  }
+
+  claim if cut.is_live(slot, lane) and cut.cell(slot, lane) == (column, row) {
+    tile.has(column, row) and slot == own and lane == place % width
+  }
+
+  prove if tile.has(column, row) {
+    own / cut.lines() == place / width and own % cut.lines() == line
+  }
+}
+
 // Tells `tests` which lanes have a pair. Only the last strip can have some that don't.
 pub inline fn Strips.describe(self, edit tests: Verdicts, is_first_in_front: Bool) {
   require @lines() <= @slots() <= slot_count
   claim tests.pair_count(@slots()) == @size()
+  claim every slot in 0..@slots(), lane in 0..width {
+    has_bit(tests.live[slot], lane) == @is_live(slot, lane)
+  }
 
   order: Mask = if is_first_in_front { 0xffff } else { 0 }
   last = @slots() - @lines()

@@ -1,8 +1,11 @@
 // Spreads the samples of a scene over the processor's cores, and adds up what they find.
+part proofs/survey
+
 import parallel
+import ./census { Heading }
 import ./question { Question }
 import ./scene { Pair, Scene }
-import ./span { Span, Tile }
+import ./span { Index, Span, Tile }
 import ./tally { Survey }
 import ./tiles { Surveyor }
 
@@ -33,9 +36,19 @@ pub fn Region.is_one_job(self, grain: Int = job_size) -> Bool {
   @size() + (@frames.size() - 1) * frame_cost <= grain
 }
 
+pub spec fn Region.is_cut_into(self, first: Region, second: Region) -> Bool {
+  (first.tile() == @tile()
+      and second.tile() == @tile()
+      and @frames.is_cut_into(first.frames, second.frames))
+    or (first.frames == @frames
+      and second.frames == @frames
+      and @tile().is_cut_into(first.tile(), second.tile()))
+}
+
 // Cuts between frames if there are several, else between rows, and else between columns.
 pub fn Region.halves(self) -> (Region, Region) {
   claim result.0.size() + result.1.size() == @size()
+  claim @is_cut_into(result.0, result.1)
 
   if @frames.size() > 1 {
     (early, late) = @frames.halves()
@@ -49,6 +62,57 @@ pub fn Region.halves(self) -> (Region, Region) {
   }
 }
 
+// A frame has no shot if the eye is on its target, but such a scene is refused when it's read.
+spec fn census_of_frame(
+  heading: Heading,
+  scene: Scene,
+  pair: Pair,
+  tile: Tile,
+  frame: Index,
+) -> Int {
+  if not (scene.shot(pair, frame) returns _) { return 0 }
+  census.of_tile(heading, scene.shot(pair, frame), tile)
+}
+
+// How many of a tile's samples belong under a heading, in the frames from `from` up to `to`.
+spec fn census_of(
+  heading: Heading,
+  scene: Scene,
+  pair: Pair,
+  tile: Tile,
+  from: Index,
+  to: Index,
+) -> Int {
+  if to <= from { return 0 }
+  census_of(heading, scene, pair, tile, from, to - 1)
+    + census_of_frame(heading, scene, pair, tile, to - 1)
+}
+
+// Whether each of a region's samples is counted once, under its own outcome, in just the formats
+// that were asked for.
+pub spec fn is_census(
+  found: Survey,
+  scene: Scene,
+  pair: Pair,
+  region: Region,
+  asked: Question,
+) -> Bool {
+  every heading: Heading {
+    found.count(heading)
+      == if asked.wants(heading.format) {
+        census_of(heading, scene, pair, region.tile(), region.frames.from, region.frames.to)
+      } else {
+        0
+      }
+  }
+}
+
+pub spec fn premises_hold(scene: Scene, pair: Pair) -> Bool {
+  every frame in 0..scene.frames {
+    if scene.shot(pair, frame) returns shot { tiles.premises_hold(shot) }
+  }
+}
+
 fn on_one_core(
   scene: Scene,
   pair: Pair,
@@ -57,9 +121,15 @@ fn on_one_core(
   is_audited: Bool,
 ) -> Survey {
   claim result.answers(asked, region.size())
+  claim if premises_hold(scene, pair) { is_census(result, scene, pair, region, asked) }
 
   var surveyor = Surveyor(is_audited)
   for frame in region.frames.from..region.frames.to {
+    invariant if premises_hold(scene, pair) {
+      spec done = Region { ..region, frames: Span { from: region.frames.from, to: frame } }
+      is_census(surveyor.found, scene, pair, done, asked)
+    }
+
     surveyor.add(scene.shot(pair, frame), region.tile(), asked)
   }
 
@@ -76,6 +146,7 @@ pub fn of_region(
 ) -> Survey {
   require grain >= 1
   claim result.answers(asked, region.size())
+  claim if premises_hold(scene, pair) { is_census(result, scene, pair, region, asked) }
 
   if region.is_one_job(grain) { return on_one_core(scene, pair, region, asked, is_audited) }
 
@@ -83,6 +154,15 @@ pub fn of_region(
   halves = [first, second]
   found =
     parallel.filled_by(2, half => of_region(scene, pair, halves[half], asked, grain, is_audited))
+
+  // These two steps save the prover a long search.
+  prove found[0].answers(asked, first.size()) and found[1].answers(asked, second.size())
+  prove if premises_hold(scene, pair) {
+    is_census(found[0], scene, pair, first, asked)
+      and is_census(found[1], scene, pair, second, asked)
+  }
+
+  proof by_parts(scene, pair, region, first, second)
   found[0].plus(found[1])
 }
 
@@ -94,6 +174,12 @@ pub fn of_scene(scene: Scene, asked: Question, is_audited: Bool = false) -> List
   claim result.size == scene.pairs.size
   claim every found in result {
     found.answers(asked, scene.frames * scene.grid.rows * scene.grid.columns)
+  }
+
+  claim every index, pair in scene.pairs {
+    if premises_hold(scene, pair) {
+      is_census(result[index], scene, pair, Region.whole(scene), asked)
+    }
   }
 
   region = Region.whole(scene)

@@ -131,6 +131,10 @@ pub fn Survey.plus(self, other: Survey) -> Survey {
     result.tallies[index].total() == @tallies[index].total() + other.tallies[index].total()
   }
 
+  claim every heading: Heading {
+    result.count(heading) == @count(heading) + other.count(heading)
+  }
+
   var tallies = @tallies
   for index in 0..format_count { tallies[index] = @tallies[index].plus(other.tallies[index]) }
   Survey {
