@@ -54,3 +54,51 @@ test "a shared outcome is that of the depth test" (
   expect shared_outcome(format, depths, is_first_in_front)
     == journey.depth_test(stored_first, stored_second, format.direction, is_first_in_front)
 }
+
+// Returns a quotient that's rounded to `depth`, `part` / 128 of the way to the edge of those that
+// are.
+fn quotient_near(depth: F32, part: i8) -> F64 {
+  neighbor = depth.nextafter(if part < 0 { -1.0 } else { 2.0 })
+  F64(depth) + (F64(neighbor) - F64(depth)) * F64(part).abs() / 256.01
+}
+
+test "a shared outcome is right for any two quotients within the bounds" (
+  format: Format,
+  position: u32,
+  apart: i8,
+  parts: [i8; 2],
+  slacks: [u8; 3],
+  is_first_in_front: Bool,
+) {
+  encoding = format.encoding
+  first = quotient_near(near_halfway(encoding, position, apart % 2), parts[0])
+  second =
+    quotient_near(near_halfway(encoding, position +% u32.wrap(apart / 32), apart % 3), parts[1])
+  rooms = slacks.map(slack => first * [0.0, 1e-9, 1e-7, 1e-5, 1e-3, 0.6][slack % 6])
+  depths = Reading {
+    first: Interval.at(first).widen(rooms[0].abs()),
+    second: Interval.at(second).widen(rooms[1].abs()),
+    change: Interval.at(second - first).widen(rooms[2].abs()),
+  }
+
+  (stored_first, stored_second) = (encoding.store(F32(first)), encoding.store(F32(second)))
+  outcome = journey.depth_test(stored_first, stored_second, format.direction, is_first_in_front)
+  expect (shared_outcome(format, depths, is_first_in_front) else outcome) == outcome
+  expect not (outcome is :reversed and is_in_order(depths, format.direction, is_first_in_front))
+}
+
+test "rounding twice can tie two quotients that are more than a step apart" {
+  // Most of int16's values near 1 take 256 F32s, but this one takes 257.
+  (low, high) = (F32.from_bits(0x3f7e_ff7f), F32.from_bits(0x3f7f_007f))
+  (first, second) = (quotient_near(low, -127), quotient_near(high, 127))
+  expect Encoding.int16.store(F32(first)) == Encoding.int16.store(F32(second))
+  expect second - first > 1.003 / int16_top
+
+  depths = Reading {
+    first: Interval.at(first),
+    second: Interval.at(second),
+    change: Interval.at(second - first),
+  }
+
+  expect shared_outcome(:int16, depths, true) == :tied
+}
