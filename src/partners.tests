@@ -1,3 +1,4 @@
+import random
 import ./bounds { Bounds }
 import ./scenes
 import ./shots
@@ -48,4 +49,23 @@ test "a coordinate that's almost halfway between two F32s isn't sure" {
   start = doubles(k => halfway + F64(k - 8) * 1e-15 - steps * step)
   (below, above) = Track(start, [step; 16], 3.5, 1e-14).after(F32(steps))
   expect below == [F32(3.0); 16] and above == [F32(3.0).nextafter(4.0); 16]
+}
+
+test "a track has room for its stray and its own rounding, whatever its step" (seed: u32) {
+  var rng = random.new(seed)
+  (steps, stray) = (F64(max_steps - 1 - rng.below(3)), [0.0, 1e-13, 1e-9][rng.below(3)])
+  (low, high) = (F32(3.0), F32(3.0).nextafter(4.0))
+  var step = [0.0; 16]
+  for edit lane in step { lane = (rng.float() - 0.5) / 32.0 }
+
+  // Each line ends just near enough to halfway for the coordinate to be on either side.
+  ends = doubles(k => (F64(low) + F64(high)) / 2.0 + if k % 2 == 0 { stray } else { -stray })
+  track = Track(doubles(k => ends[k] - steps * step[k]), step, 3.5, stray)
+  expect track.after(F32(steps)) == ([low; 16], [high; 16])
+}
+
+test "a step can cross from one end of a coordinate's range to the other" {
+  (start, end) = (-3.9, F32(3.9).nextafter(4.0))
+  track = Track([start; 16], [F64(end) - start; 16], F64(end), 0.0)
+  expect track.after(1.0) == ([end; 16], [end; 16])
 }

@@ -1,0 +1,54 @@
+// Compares audited surveys with plain ones, on real vector instructions and with tiles of every
+// size.
+import parallel
+import random
+import /src/depth { Format }
+import /src/plain
+import /src/question
+import /src/span { Span, Tile }
+import /src/surfaces { Grid }
+import /src/tiles { Sizes, Surveyor }
+import ./awkward
+
+const shot_count = 20_000
+
+// Returns how many depths were audited, or none if anything differs.
+fn count_audited(seed: Int) -> Int? {
+  var rng = random.new(seed), audited = 0
+  grid = Grid { columns: 1 + rng.below(100), rows: 1 + rng.below(100) }
+  (shot, tile) = (
+    awkward.shot(edit rng, grid),
+    Tile { columns: Span.first(grid.columns), rows: Span.first(grid.rows) },
+  )
+  expected = plain.survey(shot, tile)
+  for asked in [
+    question.everything,
+    question.all_counts,
+    question.counts_in(Format.all[seed % 8]),
+  ] {
+    for sizes in [Sizes {}, Sizes { in_view: 1 + rng.below(500), other: 1 + rng.below(40) }] {
+      var surveyor = Surveyor(is_audited: true)
+      surveyor.add(shot, tile, asked, sizes)
+      found = surveyor.found
+      if found.only(asked) != expected.only(asked) or found.audited.different > 0 { return none }
+      audited += found.audited.same
+    }
+  }
+
+  audited
+}
+
+fn main() -> u8 {
+  var audited = 0
+  for seed, result in parallel.filled_by(shot_count, count_audited) {
+    count = result else {
+      Console.print("with seed {seed}, the two versions differ")
+      return 1
+    }
+
+    audited += count
+  }
+
+  Console.print("{audited} depths agree")
+  if audited > 1000 * shot_count { 0 } else { 1 }
+}
