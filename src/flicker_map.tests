@@ -36,3 +36,24 @@ test "a mark is where its samples are, and the example is one of them" (seed: u3
 
   if first_tie is some(place) { expect subject.draw(0).contains(place) }
 }
+
+test "in a grid that's larger than the map, a single row of ties marks just its own line" {
+  // The surfaces cross in the middle of this row, and are far apart in all the others.
+  row = each(0, 1, 2, 24, 47)
+  start_gap = -(F64(row) + 0.5) / 64.0
+  scene = scenes.parsed("""
+    lens fov 90 aspect 1 near 1 far 100
+    samples columns 37 rows 48 frames 1
+    camera eye 0 0 4 target 0 0 0
+    pair p corner -1 -1 0 across 2 0 0 along 0 2 0 gap {start_gap} {start_gap + 0.75}
+    """)
+  subject = Subject { scene, pair: scene.pairs[0], format: :int24 }
+  drawn = subject.surface(subject.frame(0))
+  clean = ".".repeat(map_width)
+  expect drawn.lines()[1..].reversed().join("\n")
+    == List
+      .filled_by(map_height, line => {
+        "|{if line == row / 3 { "+".repeat(map_width) } else { clean }}|  |{clean}|"
+      })
+      .join("\n")
+}

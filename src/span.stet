@@ -31,6 +31,13 @@ pub fn Span.chunk(self, index: Size, length: Size) -> Span {
 
 // Cuts the span into `most` nearly equal parts, or into single items if it has fewer than that.
 pub fn Span.parts(self, most: Count) -> List<Span> {
+  claim (result.size == 0) == (@size() == 0)
+  claim if result.size > 0 {
+    result[0].from == @from and result[result.size - 1].to == @to
+  }
+
+  claim every part in 1..result.size { result[part].from == result[part - 1].to }
+
   count = min(most, @size())
   List.filled_by(count, part => {
     Span { from: @from + part * @size() / count, to: @from + (part + 1) * @size() / count }
