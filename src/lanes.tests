@@ -17,3 +17,13 @@ test "halfway between two stored values" (encoding: Encoding, position: u32) {
   halfway = (encoding.value(stored) + encoding.value(stored + 1)) / 2.0
   expect_agreement_around(encoding, F32(halfway).bits())
 }
+
+test "what the proofs suppose of rounding, just as they word it" (
+  encoding: Encoding,
+  bits: u32,
+  apart: u16,
+) {
+  low = bits % F32(1.0).bits()
+  (a, b) = (F32.from_bits(low), clamp(F32.from_bits(low + apart)))
+  claim compares_alike(encoding, a, b) and compares_alike(encoding, b, a)
+}

@@ -285,16 +285,9 @@ fn Surveyor.cover_doubtful(
   @cover(walk, first, asked, false) + @cover(walk, second, asked, false)
 }
 
-pub fn Surveyor.add(edit self, shot: Shot, tile: Tile, asked: Question, sizes: Sizes = Sizes {}) {
+inline fn Surveyor.walk(edit self, shot: Shot, tile: Tile, asked: Question, sizes: Sizes) {
   claim @found.adds(old @found, asked, tile.size())
   claim if premises_hold(shot) { @found.adds_census(old @found, asked, shot, tile) }
-
-  // No survey finds a NaN, but a generated one may start with one, which equals nothing.
-  tested claim if not (old @found).nearest.is_nan() {
-    spec expected = (old @found).plus(plain.survey(shot, tile).only(asked))
-    @found == Survey { ..expected, audited: @found.audited }
-      and @found.audited.different == expected.audited.different
-  }
 
   if tile.size() > sizes.other and Bounds.of(shot, tile) is some(bounds) {
     _ = @cover(
@@ -306,4 +299,16 @@ pub fn Surveyor.add(edit self, shot: Shot, tile: Tile, asked: Question, sizes: S
   } else {
     _ = vector.add(edit @found, edit @tests, shot, tile, asked)
   }
+}
+
+// This claim supposes nothing. It's apart from the proved ones, which would use up the tests' time.
+pub fn Surveyor.add(edit self, shot: Shot, tile: Tile, asked: Question, sizes: Sizes = Sizes {}) {
+  // No survey finds a NaN, but a generated one may start with one, which equals nothing.
+  tested claim if not (old @found).nearest.is_nan() {
+    spec expected = (old @found).plus(plain.survey(shot, tile).only(asked))
+    @found == Survey { ..expected, audited: @found.audited }
+      and @found.audited.different == expected.audited.different
+  }
+
+  @walk(shot, tile, asked, sizes)
 }
