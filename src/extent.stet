@@ -114,16 +114,12 @@ spec fn is_between(value: F64, a: F64, b: F64) -> Bool { a <= value <= b or b <=
 proof fn product_is_between(ends: Extent<F64>, a: F64, factor: F64) {
   claim if is_finite(ends) and ends.low <= a <= ends.high and factor.is_finite() {
     is_between(a * factor, ends.low * factor, ends.high * factor)
-  } by {
-    cases factor >= 0.0
   }
 }
 
 proof fn quotient_is_between(ends: Extent<F64>, a: F64, bottom: F64) {
   claim if is_finite(ends) and ends.low <= a <= ends.high and bottom.is_finite() and bottom != 0.0 {
     is_between(a / bottom, ends.low / bottom, ends.high / bottom)
-  } by {
-    cases bottom > 0.0
   }
 }
 
@@ -133,7 +129,5 @@ proof fn inverse_is_between(ends: Extent<F64>, b: F64, top: F64) {
       and (ends.low > 0.0 or ends.high < 0.0)
       and top.is_finite() {
     is_between(top / b, top / ends.low, top / ends.high)
-  } by {
-    cases top >= 0.0
   }
 }

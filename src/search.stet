@@ -51,7 +51,6 @@ fn in_region(scene: Scene, pair: Pair, region: Region, limit: F32) -> F32 {
   if region.is_one_job() {
     var least = limit
     for frame in region.frames.from..region.frames.to {
-      invariant least <= limit
       invariant every done in region.frames.from..frame {
         scene.shot(pair, done).is_spared(region.tile(), least)
       }
@@ -80,7 +79,6 @@ pub fn in_scene(scene: Scene, limit: F32) -> F32 {
   region = Region.whole(scene)
   var least = limit
   for index, pair in scene.pairs {
-    invariant least <= limit
     invariant every done in scene.pairs[..index] { is_region_spared(scene, done, region, least) }
 
     least = in_region(scene, pair, region, least)

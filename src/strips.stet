@@ -105,10 +105,6 @@ pub proof fn each_sample_has_one_lane(
   claim if cut.is_live(slot, lane) and cut.cell(slot, lane) == (column, row) {
     tile.has(column, row) and slot == own and lane == place % width
   }
-
-  prove if tile.has(column, row) {
-    own / cut.lines() == place / width and own % cut.lines() == line
-  }
 }
 
 // Tells `tests` which lanes have a pair. Only the last strip can have some that don't.
@@ -121,11 +117,7 @@ pub inline fn Strips.describe(self, edit tests: Verdicts, is_first_in_front: Boo
 
   order: Mask = if is_first_in_front { 0xffff } else { 0 }
   last = @slots() - @lines()
-  for slot in 0..last {
-    invariant tests.pair_count(slot) == slot * width
-
-    tests.describe(slot, 0xffff, 0xffff, order)
-  }
+  for slot in 0..last { tests.describe(slot, 0xffff, 0xffff, order) }
 
   left = @long.span.size() - (@count() - 1) * width
   live = lanes.live(left)

@@ -155,12 +155,8 @@ pub fn of_region(
   found =
     parallel.filled_by(2, half => of_region(scene, pair, halves[half], asked, grain, is_audited))
 
-  // These two steps save the prover a long search.
+  // This step saves the prover a long search.
   prove found[0].answers(asked, first.size()) and found[1].answers(asked, second.size())
-  prove if premises_hold(scene, pair) {
-    is_census(found[0], scene, pair, first, asked)
-      and is_census(found[1], scene, pair, second, asked)
-  }
 
   proof by_parts(scene, pair, region, first, second)
   found[0].plus(found[1])

@@ -29,7 +29,7 @@ data Cells { columns: [i32; width], rows: [i32; width] }
 
 // Returns `lane / columns` by a product, since no vector instruction divides integers.
 inline fn rows_spanned(lane: masks.Lane16, columns: Count) -> i32 {
-  claim result == lane / columns by { cases lane }
+  claim result == lane / columns
 
   (i32(lane) * (255 / i32(columns) + 1)) >> 8
 }
@@ -316,7 +316,6 @@ pub simd fn add(
     size = min(tile.size() - start, batch_slots * width)
     slots = size.ceil_div(width)
     for slot in 0..slots {
-      invariant tests.filled == slot and tests.tested == 0 and tests.asked == asked
       invariant tests.pair_count(slot) == min(slot * width, size)
       invariant every done in 0..slot { is_loaded(tests, done, shot, tile, start) }
 

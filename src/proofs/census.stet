@@ -20,8 +20,6 @@ proof fn by_number_up_to(heading: Heading, shot: Shot, tile: Tile, rows: Int, co
       + of_row(heading, shot, left, left + columns, row)
 
   if columns > 0 {
-    spec last = rows * tile.columns.size() + columns - 1
-    prove tile.column_of(last) == left + columns - 1 and tile.row_of(last) == row
     by_number_up_to(heading, shot, tile, rows, columns - 1)
   } else if rows > 0 {
     by_number_up_to(heading, shot, tile, rows - 1, tile.columns.size())
@@ -87,7 +85,6 @@ pub proof fn all_alike(heading: Heading, outcome: Outcome, shot: Shot, tile: Til
   }
 
   by_number(unseen, shot, tile)
-  by_number(heading, shot, tile)
   shared_up_to(heading, Heading { ..heading, outcome }, shot, tile, tile.size())
 }
 

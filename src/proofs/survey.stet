@@ -11,44 +11,8 @@ proof fn by_parts(scene: Scene, pair: Pair, region: Region, first: Region, secon
     total(heading, scene, pair, region)
       == total(heading, scene, pair, first) + total(heading, scene, pair, second)
   } by {
-    by_frames(
-      heading,
-      scene,
-      pair,
-      region.tile(),
-      region.frames.from,
-      first.frames.to,
-      region.frames.to,
-    )
-    by_frames(
-      heading,
-      scene,
-      pair,
-      region.tile(),
-      region.frames.from,
-      second.frames.to,
-      region.frames.to,
-    )
     by_tiles(heading, scene, pair, region.tile(), first.tile(), second.tile(), region.frames)
   }
-}
-
-proof fn by_frames(
-  heading: Heading,
-  scene: Scene,
-  pair: Pair,
-  tile: Tile,
-  from: Index,
-  middle: Index,
-  to: Index,
-) {
-  claim if from <= middle <= to {
-    census_of(heading, scene, pair, tile, from, to)
-      == census_of(heading, scene, pair, tile, from, middle)
-        + census_of(heading, scene, pair, tile, middle, to)
-  }
-
-  if middle < to { by_frames(heading, scene, pair, tile, from, middle, to - 1) }
 }
 
 proof fn by_tiles(

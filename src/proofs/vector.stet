@@ -27,7 +27,6 @@ proof fn a_batch_is_counted(
       has_bit(mask, k)
         == census.is_under(heading, shot, tile.column_of(from + k), tile.row_of(from + k))
     } by {
-      prove is_loaded(tests, slots - 1, shot, tile, start)
       verdicts.a_lane_gets_its_outcome(
         tests,
         slots - 1,
@@ -57,6 +56,4 @@ spec fn bits_below(mask: Mask, end: Int) -> Int {
   if end <= 0 { 0 } else { bits_below(mask, end - 1) + Int(has_bit(mask, end - 1)) }
 }
 
-proof fn all_bits_are_counted(mask: Mask) {
-  claim bits_below(mask, width) == mask.count_ones() by { unfold bits_below(mask, width) 17 }
-}
+proof fn all_bits_are_counted(mask: Mask) { claim bits_below(mask, width) == mask.count_ones() }
