@@ -45,16 +45,35 @@ Each sample is paired with the point of the second surface that's on the same li
 
 ## What's proved, and what's only tested
 
+### Each pair is counted once
 Proved:
-- In every format that a command asks for, the four counts add up to the number of sampled pairs, however the surfaces are cut into tiles and shared between cores. So do the plain version's for any one tile. The SIMD version takes a tile's correct and out-of-view pairs to be what's left of it, so that each sample is visited, and lands under the right heading, is only tested.
-- A visible point stays visible under any near limit that isn't beyond it, however the floats round. Finding the nearest visible point is only tested.
+- In every format that a command asks for, the four counts add up to the number of sampled pairs, however the surfaces are cut into tiles and shared between cores.
+- Each sample that SIMD carries has one lane. That's filled once, tested once and counted under just one heading.
+- For any one tile, each of the plain version's counts is the number of samples that have that outcome.
+- So is each of the SIMD version's for a whole scene, if three things about floats are true. src/premises.stet states them.
+
+Those three are only tested:
+1. The SIMD rounding ties and orders depths as the plain one does. That's tried on every 32-bit float from 0 to 1.
+2. What a tile's bounds say is true of each of its samples. Their margins are worked out by hand. They're tried on 20 million awkward samples, and on the widest tie of every stored value, or in `float32` every 101st.
+3. The quicker pipelines, for tiles that are wholly in view, give each sample the plain version's outcome. That's tried on 20,000 generated shots and on the scenes in scenes/.
+
+### SIMD and plain store the same depths
+It's proved that the general SIMD pipeline gets the plain version's 32-bit depths to the bit. So it stores the same values if the two round alike, which is tried on every 32-bit float from 0 to 1.
+
+The quicker pipelines' stored depths are only tested, one by one on those same shots and scenes. So is their division, on every hard case.
+
+`compare` checks both for your scene. "Stored depths" are those of every pair in every format, by the general pipeline. "Report's depths" are all those that `report` tests for a pair in view, read from its own code as that runs. A tile that's counted at once has none, and is checked by the counts. It's proved that `compare` exits with 1 if it finds a difference and else with 0, unless its output is lost. That it finds one is tested, and slow/planted_bugs.sh tries it on builds with a bug in each pipeline.
+
+### A suggested near limit hides nothing
+It's proved that every sampled point that's visible, on any surface and in any frame, is still visible with the limit that `near` suggests, however the floats round. No visible point is nearer than the distance that it finds, either. Neither proof supposes any of the three things above. One step is checked on every run instead: that rounding 90% of that distance down doesn't give more than the distance.
+
+It's only tested that some point is really that near, and that the printed limit reads back as the same number. So is the count of visible points, which each run also checks is the same with the new limit.
+
+### The rest
+Proved:
 - Given two stored depths and which surface is really in front, the plain depth test says "tied" just when they're equal, and "correct" just when the front one would be drawn.
 - A map's cell gets a mark just when its count of ties, or of reversals, isn't 0. Which samples go in which cell is only tested.
 
-Checked each time `near` runs: the new limit isn't beyond the nearest point that was found, and a second pass with it finds as many visible points as the first.
-
 Only tested:
-- The SIMD and plain versions store the same depths and give the same counts. Their rounding is compared on every 32-bit float from 0 to 1, their division on every hard case, and the whole pipelines on generated scenes and on those in scenes/. `compare` does it for yours. It checks every stored depth of the general SIMD pipeline. The quicker ones for tiles that are wholly in view keep no depths, so it checks those by their counts.
-- A tile's bounds hold for each of its samples.
 - A depth is stored as its format's nearest value.
 - The geometry, the reading of scenes, and what's printed.
