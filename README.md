@@ -48,7 +48,7 @@ Each sample is paired with the point of the second surface that's on the same li
 ### Each pair is counted once
 Proved:
 - In every format that a command asks for, the four counts add up to the number of sampled pairs, however the surfaces are cut into tiles and shared between cores.
-- Each sample that SIMD carries has one lane. That's filled once, tested once and counted under just one heading.
+- Each sample that SIMD carries has one lane, which is tested once and counted under just one heading. No lane in view is left unfilled. In the quicker pipelines, it's only tested that a lane is filled with its own sample's depths.
 - For any one tile, each of the plain version's counts is the number of samples that have that outcome.
 - So is each of the SIMD version's for a whole scene, if three things about floats are true. src/premises.stet states them.
 
