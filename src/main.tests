@@ -1,5 +1,5 @@
 // These tests run the real main on a simulated machine.
-import server/scenarios { CommandResult, run_command }
+import server/scenarios { CommandResult, run_command, write_file }
 import ./scenes
 
 fn with_tool(steps: fn()) {
@@ -125,6 +125,21 @@ test "map" with scenarios {
     expect run_command("map poster --frame 2") == refused("--frame must be from 0 to 1")
     expect run_command("map poster --pair x")
       == refused("no pair is named 'x' (the scene has poster)")
+  })
+}
+
+// Returns the options on a map's line that begins with `label`.
+fn trace_options(map: Str, label: Str) -> Text? {
+  line = try map.lines().first_where(line => line.starts_with(label))
+  line.trim_prefix(label).trim()
+}
+
+test "a tie that's only there with --near traces as a tie" with scenarios {
+  with_tool(() => {
+    write_file("tuned", scenes.poster.replace("near 0.01", "near 1.8"))
+    map = run_command("map tuned --near 0.01").stdout
+    options = trace_options(map, "Trace a tie:") else panic("the low limit makes ties")
+    expect run_command("trace tuned {options}").stdout.contains("Result: tied")
   })
 }
 
