@@ -143,6 +143,27 @@ test "a tie that's only there with --near traces as a tie" with scenarios {
   })
 }
 
+test "whatever a map's options are, its examples trace as it says" (
+  seed: u32,
+  format: Format,
+  has_near: Bool,
+) with scenarios {
+  text = scenes.generated_text(seed, max_columns: 6)
+  scene = scenes.parsed(text)
+  near = if has_near { " --near {scene.lens.near / 64.0}" } else { "" }
+  with_tool(() => {
+    write_file("drawn", text)
+    for pair in scene.pairs {
+      map = run_command("map drawn --pair {pair.name} --format {format.label}{near}").stdout
+      for (label, result) in [("Trace a tie:", "tied"), ("Trace a reversal:", "reversed")] {
+        options = trace_options(map, label) else continue
+        traced = run_command("trace drawn {options}").stdout
+        expect traced.starts_with("{pair.name}, ") and traced.contains("\nResult: {result},")
+      }
+    }
+  })
+}
+
 test "trace" with scenarios {
   with_tool(() => {
     expect run_command("trace poster --frame 1 --format int16") == printed("""

@@ -20,7 +20,7 @@ fn any_vector(edit rng: random.Rng, size: F64, center: F64) -> Text {
 }
 
 // Random numbers would seldom put a surface in view, or make it flicker. These do both often.
-pub fn generated(seed: u32, max_columns: Int = 40) -> Scene {
+pub fn generated_text(seed: u32, max_columns: Int = 40) -> Text {
   var rng = random.new(seed)
   size = F64(10.0).powi(rng.below(6) - 2)
   center = size * [0.0, 3.0, 1e3, 1e4][rng.below(4)]
@@ -46,7 +46,11 @@ pub fn generated(seed: u32, max_columns: Int = 40) -> Scene {
     text.add(" gap {gap} {gap * [1.0, 1.0, -2.0][rng.below(3)]}\n")
   }
 
-  parsed(text)
+  text
+}
+
+pub fn generated(seed: u32, max_columns: Int = 40) -> Scene {
+  parsed(generated_text(seed, max_columns))
 }
 
 // Writes a vector whose coordinates are `sizes`, starting from the axis `first`.
