@@ -46,8 +46,8 @@ fn reversals(cells: [Tally]) -> Text {
   cells.map(cell => shade(cell.reversed, cell.in_view()).symbol).join("")
 }
 
-// What one map is about.
-pub data Subject { scene: read Scene, pair: read Pair, format: Format }
+// What one map is about. `near_option` is the --near that the scene's limit came from, if any.
+pub data Subject { scene: read Scene, pair: read Pair, format: Format, near_option: F32? = none }
 
 fn Subject.tally(self, region: Region) -> Tally {
   survey.of_region(@scene, @pair, region, question.counts_in(@format)).tally(@format)
@@ -92,7 +92,8 @@ fn Subject.example(self, within: Region, wanted: fn(Tally) -> Bool) -> Text {
   }
 
   place = "--frame {region.frames.from} --column {region.columns.from} --row {region.rows.from}"
-  "--pair {@pair.name} {place} --format {@format.label}"
+  near = if @near_option is some(limit) { " --near {limit}" } else { "" }
+  "--pair {@pair.name} {place} --format {@format.label}{near}"
 }
 
 // With no frame, it shows the one in which the most pairs flicker, or else the most are in view.

@@ -56,7 +56,7 @@ fn check_index(option: Str, index: Int, count: Int) {
   }
 }
 
-fn draw_maps(loaded: Scene, options: MapOptions) -> Text {
+fn draw_maps(loaded: Scene, options: MapOptions, near_option: F32?) -> Text {
   if options.frame is some(frame) { check_index("--frame", frame, loaded.frames) }
   pairs: List<Pair> = if options.pair is some(name) {
     [loaded.pair_named(name)]
@@ -64,8 +64,10 @@ fn draw_maps(loaded: Scene, options: MapOptions) -> Text {
     loaded.pairs
   }
 
-  maps =
-    pairs.map(pair => Subject { scene: loaded, pair, format: options.format }.draw(options.frame))
+  maps = pairs.map(pair => {
+    Subject { scene: loaded, pair, format: options.format, near_option }.draw(options.frame)
+  })
+
   "{maps.join("\n")}\n{flicker_map.legend}\n"
 }
 
@@ -93,7 +95,7 @@ fn run(options: Options) -> Output {
       loaded = load(file, options.near)
       Output { text: report.text(loaded, survey.of_scene(loaded, question.all_counts)) }
     }
-    :map(file, chosen) => Output { text: draw_maps(load(file, options.near), chosen) }
+    :map(file, chosen) => Output { text: draw_maps(load(file, options.near), chosen, options.near) }
     :trace(file, chosen) => Output { text: trace_sample(load(file, options.near), chosen) }
     :near(file) => Output { text: near_limit.text(load(file, options.near)) }
     :compare(file) => Output.of(compare.run(load(file, options.near)))
