@@ -8,6 +8,11 @@ test "the limit is a round number a little short of the nearest point" {
   expect raised_limit(each(F32(1.8), F32(2.0)), 2.0) is none
 }
 
+test "90% that already has two digits isn't rounded further down" {
+  expect raised_limit(0.01, 7.0) == 6.3
+  expect raised_limit(8.0, 9.0) == 8.1
+}
+
 test "a limit is found at any scale, and reads back as it's printed" (bits: u32) {
   (low, high) = (F32(1e-14).bits(), F32(1e15).bits())
   nearest = F32.from_bits(low + bits % (high - low))
