@@ -13,6 +13,40 @@ test "90% that already has two digits isn't rounded further down" {
   expect raised_limit(8.0, 9.0) == 8.1
 }
 
+// Whether digits × 10^exponent is at most 90% of `nearest`. Whole numbers leave nothing to
+// rounding.
+fn is_within_margin(digits: Int, exponent: Int, nearest: F32) -> Bool {
+  bits = Int(nearest.bits())
+  (fraction, twos) = (bits % (1 << 23) + (1 << 23), (bits >> 23) - 150)
+  var limit = i128(10 * digits), room = i128(9 * fraction)
+  for _ in 0..exponent.abs() {
+    if exponent > 0 { limit *= 10 } else { room *= 10 }
+  }
+
+  for _ in 0..twos.abs() {
+    if twos > 0 { room *= 2 } else { limit *= 2 }
+  }
+
+  limit <= room
+}
+
+test "the limit is the greatest with two digits that's within 90%, wherever that changes" {
+  exponent = each(-15..=13)
+  for digits in 10..=99 {
+    (limit, below) = if digits == 10 {
+      (F64.from_decimal(10, exponent), F64.from_decimal(99, exponent - 1))
+    } else {
+      (F64.from_decimal(digits, exponent), F64.from_decimal(digits - 1, exponent))
+    }
+
+    edge = F32(limit / 0.9)
+    for nearest in [edge.nextafter(0.0), edge, edge.nextafter(F32.infinity())] {
+      expected = if is_within_margin(digits, exponent, nearest) { limit } else { below }
+      expect raised_limit(1e-15, nearest) == F32(expected)
+    }
+  }
+}
+
 test "a limit is found at any scale, and reads back as it's printed" (bits: u32) {
   (low, high) = (F32(1e-14).bits(), F32(1e15).bits())
   nearest = F32.from_bits(low + bits % (high - low))
