@@ -13,12 +13,15 @@ import ./survey
 import ./tally { Survey }
 
 // The surfaces may come a little nearer between samples and between frames.
-const margin = 0.9
+const tenths_kept = 9.0
 
-// Rounds down to two significant digits, so that the limit is easy to type.
-fn round_down(distance: F64) -> F32 {
-  exponent = (distance.log10().floor().to_int() else panic("a visible distance is positive")) - 1
-  digits = (distance / F64(10.0).powi(exponent)).floor().to_int() else panic("it has two digits")
+// Takes the margin off, and rounds down to two significant digits, so that the limit is easy to
+// type. The product is exact, and the rest is done in decimal, since 6.3 / 0.1 is below 63 in
+// floats.
+fn short_of(distance: F32) -> F32 {
+  tenths = (F64(distance) * tenths_kept).decimal_digits() else panic("a visible distance is finite")
+  var digits = tenths.0, exponent = tenths.1 - 1
+  while digits >= 100 { (digits, exponent) = (digits / 10, exponent + 1) }
   F32(F64.from_decimal(digits, exponent))
 }
 
@@ -26,7 +29,7 @@ fn round_down(distance: F64) -> F32 {
 fn raised_limit(near: F32, nearest: F32) -> F32? {
   claim if result is some(limit) { near < limit <= nearest }
 
-  limit = round_down(F64(nearest) * margin)
+  limit = short_of(nearest)
   if not (limit <= nearest) { panic("rounding down went up") }
   if limit > near { limit } else { none }
 }
