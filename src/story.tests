@@ -13,6 +13,12 @@ test "a step is as long as the textbook says" {
   expect step_length(flat, flat.sample(0, 0).first, :int16_revz).is_near(999.0 / 65_535.0, 1e-9)
 }
 
+test "the last step of a buffer ends at the far limit" {
+  // float16's last two values stand for 20.07 and 1000 here.
+  shot = through(Lens { ..lens, near: 0.01 }, poster(1.0, vec3(0.0, 0.0, 160.0)))
+  expect roughly(step_length(shot, shot.sample(0, 0).first, :float16)) == "980"
+}
+
 test "the ideal depth is close to the one that's worked out in F32" {
   format = each(Format.all)
   shot = through(
