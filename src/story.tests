@@ -19,6 +19,35 @@ test "the last step of a buffer ends at the far limit" {
   expect roughly(step_length(shot, shot.sample(0, 0).first, :float16)) == "980"
 }
 
+// Searches between the limits for the distance whose ideal depth is this stored value.
+fn distance_of(stored: u32, shot: Shot, format: Format) -> F64 {
+  var low = F64(shot.lens.near), high = F64(shot.lens.far)
+  for _ in 0..80 {
+    middle = (low + high) / 2.0
+    depth = ideal_depth(shot, shot.view.eye + shot.view.forward.scale(middle), format)
+    is_short = (depth < format.encoding.value(stored)) == (format.direction is :standard)
+    if is_short { low = middle } else { high = middle }
+  }
+
+  low
+}
+
+test "a step is the distance between two values that the buffer can hold" (
+  format: Format,
+  place: u8,
+) {
+  projection = each(lens.projection, :orthographic(4.0))
+  near = each(F32(0.001), F32(1.0), F32(500.0))
+  distance = F64(near) * (1000.0 / F64(near)).pow(F64(place) / 255.0)
+  shot = through(Lens { ..lens, projection, near }, poster(1.0, vec3(0.0, 0.0, distance)))
+
+  point = shot.sample(0, 0).first
+  stored = point.stored(format)
+  neighbor = if format.encoding.value(stored) == 1.0 { stored - 1 } else { stored + 1 }
+  expected = (distance_of(neighbor, shot, format) - distance_of(stored, shot, format)).abs()
+  expect (step_length(shot, point, format) - expected).abs() <= expected * 1e-5 + 1e-12
+}
+
 test "the ideal depth is close to the one that's worked out in F32" {
   format = each(Format.all)
   shot = through(
