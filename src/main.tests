@@ -192,7 +192,7 @@ test "trace" with scenarios {
       5. Rounding to int16
         stored bits                                0xfff9          0xfff9
         which stand for                    0.999908445869  0.999908445869
-        distance to the next value                   15.3            15.3
+        distance to the next value                   17.4            17.4
 
       Result: tied, since the depth test can't tell the surfaces apart.
       """)

@@ -1,6 +1,6 @@
 // Tells one sample's journey step by step, with its two points side by side.
-import ./camera { Vector }
-import ./depth { Format }
+import ./camera { Lens, Vector }
+import ./depth { Direction, Format }
 import ./journey { Journey, Outcome, Place, Sample, Shot }
 import ./report
 
@@ -44,17 +44,25 @@ fn ideal_depth(shot: Shot, point: Vector, format: Format) -> F64 {
   }
 }
 
-// Returns about how much distance lies between the point's stored depth and the next.
-fn step_length(shot: Shot, point: Journey, format: Format) -> F64 {
-  (scale, offset) = shot.lens.depth_mapping(format.direction)
-  slope = if shot.lens.projection is :perspective(_) {
-    offset / F64(point.distance).powi(2)
-  } else {
-    scale
-  }
+// Returns the distance that has this depth in perspective. Its reciprocal changes evenly with the
+// depth, from one limit's to the other's.
+fn perspective_distance(lens: Lens, direction: Direction, depth: F64) -> F64 {
+  (at_0, at_1) = if direction is :standard { (lens.near, lens.far) } else { (lens.far, lens.near) }
+  1.0 / ((1.0 - depth) / F64(at_0) + depth / F64(at_1))
+}
 
-  stored = point.stored(format)
-  (format.encoding.value(stored + 1) - format.encoding.value(stored)) / slope.abs()
+// Returns how much distance lies between the point's stored depth and the next. Nothing is stored
+// above 1, so there it's the one before.
+fn step_length(shot: Shot, point: Journey, format: Format) -> F64 {
+  (encoding, direction) = (format.encoding, format.direction)
+  lower = min(point.stored(format), encoding.store(1.0) - 1)
+  (low, high) = (encoding.value(lower), encoding.value(lower + 1))
+  (scale, offset) = shot.lens.depth_mapping(direction)
+  if shot.lens.projection is :orthographic(_) { return (high - low) / scale.abs() }
+
+  // This is the difference of the two distances, which may be too close together to subtract.
+  (high - low) / offset.abs() * perspective_distance(shot.lens, direction, low)
+    * perspective_distance(shot.lens, direction, high)
 }
 
 fn both(label: Str, sample: Sample, cell: fn(Journey) -> Text) -> List<Text> {
