@@ -67,6 +67,16 @@ test "the story says what's really in front" {
   expect tell(poster(gap, eye), 0, 0, :int24).lines()[1] == line
 }
 
+test "a surface that's behind the camera isn't called nearer" {
+  expect tell(poster(-7.0, vec3(0.0, 0.0, 4.0)), 0, 0, :int24).lines()[1]
+    == "The second surface is behind the camera here."
+}
+
+test "a line of sight that lies in the second surface isn't said to miss it" {
+  expect tell(poster(0.0, vec3(4.0, 0.0, 0.0)), 0, 0, :int24).lines()[1]
+    == "The surfaces touch here, and are seen edge on."
+}
+
 test "a pair that's out of view stops at clipping" {
   expect tell(poster(2.0, vec3(0.0, 0.0, 999.0)), 0, 0, :int24).ends_with(
     "beyond far\n\nResult: out of view, since the two points don't compete for a pixel.\n"
