@@ -1,5 +1,6 @@
 import vectors { vec3 }
 import ./camera { Lens }
+import ./scenes
 import ./shots { lens, poster, through }
 
 expect [0.0, 0.012345, -987_654.0, 9.996].map(roughly) == ["0", "0.0123", "-988000", "10"]
@@ -75,6 +76,24 @@ test "a surface that's behind the camera isn't called nearer" {
 test "a line of sight that lies in the second surface isn't said to miss it" {
   expect tell(poster(0.0, vec3(4.0, 0.0, 0.0)), 0, 0, :int24).lines()[1]
     == "The surfaces touch here, and are seen edge on."
+}
+
+test "what the story says is in front is true of any sample" (seed: u32) {
+  scene = if seed % 2 == 0 { scenes.generated(seed) } else { scenes.street(seed) }
+  shot = scene.shot(scene.pairs[0], 0)
+  for row in 0..scene.grid.rows {
+    sample = shot.sample(0, row)
+    (said, gap) = (truth(sample), shot.surfaces.row(shot.grid, row).gap)
+    (first, second) = (sample.first.distance, sample.second.distance)
+    expect said.contains("touch") == (gap == 0.0)
+    if said.contains("never meets") { expect shot.surfaces.normal.dot(sample.sight) == 0.0 }
+    if said.starts_with("The first surface is behind") { expect first < 0.0 }
+    if said.starts_with("The second surface is behind") { expect second < 0.0 }
+    if said.contains("nearer") {
+      expect first >= 0.0 and second >= 0.0
+      expect said.starts_with("The first") == (gap * shot.surfaces.normal.dot(sample.sight) < 0.0)
+    }
+  }
 }
 
 test "a pair that's out of view stops at clipping" {
