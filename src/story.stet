@@ -109,8 +109,11 @@ fn steps_to_storage(shot: Shot, sample: Sample, format: Format) -> List<List<Tex
 }
 
 fn truth(sample: Sample) -> Text {
+  if sample.reach.is_nan() { return "The surfaces touch here, and are seen edge on." }
   if not sample.reach.is_finite() { return "The line of sight never meets the second surface." }
   if sample.reach == 0.0 { return "The surfaces touch here." }
+  if sample.first.distance < 0.0 { return "The first surface is behind the camera here." }
+  if sample.second.distance < 0.0 { return "The second surface is behind the camera here." }
   front = if sample.reach > 0.0 { "first" } else { "second" }
   "The {front} surface is really {roughly(sample.lead().abs())} nearer along the line of sight."
 }
