@@ -23,6 +23,15 @@ test "frames are spread evenly over the legs of the path" {
   expect along_path(path[..1], each(0..3), 3) == path[0]
 }
 
+test "a camera that flies right over its target has +x to its right there" {
+  path = [vec3(0.7, 5.0, 0.1), vec3(-1.4, 5.0, -0.2)].map(eye => Waypoint {
+    eye,
+    target: vec3(0.0, 0.0, 0.0),
+  })
+
+  expect along_path(path, 1, 4).view()?.right == vec3(1.0, 0.0, 0.0)
+}
+
 fn along_z(z: F32, offset: F32) -> Axis { Axis { x: 0.0, y: 0.0, z, offset } }
 
 test "the limits map to 0 and 1, or to 1 and 0 with reverse Z" {

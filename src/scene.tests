@@ -56,6 +56,12 @@ test "each mistake is named, with its line" {
   expect mistake_in(valid.replace(good, bad)) == message
 }
 
+test "an eye that passes through its target is refused, though floats can't hold its stops" {
+  text =
+    valid.replace("frames 3", "frames 4").replace("0 0 2 ", "0 0 0.7 ").replace("0 0 8", "0 0 -1.4")
+  expect mistake_in(text) == "the eye passes through its target in frame 1"
+}
+
 test "every kind of line is needed" {
   kind = each("lens", "samples", "camera", "pair")
   expect mistake_in(valid.replace("\n{kind}", "\n#")) == "the scene has no {kind} line"
