@@ -32,6 +32,42 @@ test "a camera that flies right over its target has +x to its right there" {
   expect along_path(path, 1, 4).view()?.right == vec3(1.0, 0.0, 0.0)
 }
 
+// A point that moves evenly, in thousandths as a scene might give them.
+data Motion { start: [i16; 3], per_frame: [i8; 3] }
+
+fn Motion.at(self, frame: Int) -> Vector {
+  [x, y, z] = List.filled_by(3, axis => F64(Int(@start[axis]) + Int(@per_frame[axis]) * frame))
+    else panic("it has three")
+  vec3(x, y, z)
+}
+
+test "a frame's view is the one that exact numbers give" (
+  target: Motion,
+  drift: [i8; 3],
+  earlier: u8,
+  later: u8,
+) {
+  // In frame `earlier`, the eye is on its target or a thousandth from it along each axis.
+  offset = [each(i16(0), i16(1)), each(i16(0), i16(-1)), each(i16(0), i16(1))]
+  apart = Motion { start: offset, per_frame: drift }
+  last = Int(earlier) + Int(later)
+  path = [0, last].map(frame => {
+    (from, to) = (target.at(frame) + apart.at(frame - Int(earlier)), target.at(frame))
+    Waypoint {
+      eye: vec3(from.x / 1000.0, from.y / 1000.0, from.z / 1000.0),
+      target: vec3(to.x / 1000.0, to.y / 1000.0, to.z / 1000.0),
+    }
+  })
+
+  found = along_path(path, earlier, last + 1).view()
+  exact = Waypoint { eye: apart.at(0), target: vec3(0.0, 0.0, 0.0) }.view()
+  expect (found is none) == (exact is none)
+  if found is some(view) and exact is some(expected) {
+    expect (view.forward - expected.forward).length() < 1e-9
+    expect (view.right - expected.right).length() < 1e-9
+  }
+}
+
 fn along_z(z: F32, offset: F32) -> Axis { Axis { x: 0.0, y: 0.0, z, offset } }
 
 test "the limits map to 0 and 1, or to 1 and 0 with reverse Z" {
