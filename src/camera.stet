@@ -83,6 +83,13 @@ pub fn View.matrix(self, lens: Lens) -> Matrix {
   }
 }
 
+// Reading four stops and mixing them moves an eye from its target by less than this share of them.
+const path_error = 2e-15
+
+fn snap(value: F64, to: F64, within: F64) -> F64 {
+  if (value - to).abs() <= within { to } else { value }
+}
+
 // Returns the camera in one frame. The first frame is at the first waypoint and the last at the
 // last, and each leg between two waypoints is a straight line that takes the same time.
 pub fn along_path(path: [Waypoint], frame: Int, frames: Int) -> Waypoint {
@@ -94,5 +101,16 @@ pub fn along_path(path: [Waypoint], frame: Int, frames: Int) -> Waypoint {
   if rest == 0 { return path[leg] }
   (from, to) = (path[leg], path[leg + 1])
   part = F64(rest) / F64(frames - 1)
-  Waypoint { eye: from.eye.mix(to.eye, part), target: from.target.mix(to.target, part) }
+  (eye, target) = (from.eye.mix(to.eye, part), from.target.mix(to.target, part))
+
+  // If only rounding parts the eye and the target along an axis, it mustn't turn the camera.
+  error = (from.eye.abs() + to.eye.abs() + from.target.abs() + to.target.abs()).scale(path_error)
+  Waypoint {
+    eye,
+    target: vec3(
+      snap(target.x, eye.x, error.x),
+      snap(target.y, eye.y, error.y),
+      snap(target.z, eye.z, error.z),
+    ),
+  }
 }
