@@ -47,3 +47,19 @@ test "asking for less gives the same answers" (seed: u32, asked: Question) {
   expect of_scene(scene, asked)
     == of_scene(scene, question.everything).map(found => found.only(asked))
 }
+
+test "the most samples that a scene may have can be counted" {
+  // A million columns by a million rows are all tied, which each frame's bounds show at once.
+  text = scenes.poster
+    .replace("columns 4 rows 2 frames 2", "columns 1e6 rows 1e6 frames {each(1000, 80_000)}")
+    .replace("eye 0 0 2", "eye 0 0 50")
+    .replace("gap 0.01", "gap 0")
+  large = scene.parse(text) catch e {
+    expect text.contains("frames 80000") and e.message.starts_with("the scene has too many samples")
+    return
+  }
+
+  whole = Region.whole(large)
+  found = of_region(large, large.pairs[0], whole, question.all_counts, grain: Int.max_value())
+  expect found.tally(:int24).tied == whole.size()
+}
