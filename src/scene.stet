@@ -1,6 +1,7 @@
 // Reads a scene file. README.md describes its lines.
 import vectors { vec3 }
 import ./camera { Lens, Projection, Vector, View, Waypoint }
+import ./depth { format_count }
 import ./journey { Shot }
 import ./surfaces { Count, Grid, Surfaces, max_count }
 
@@ -8,11 +9,19 @@ import ./surfaces { Count, Grid, Surfaces, max_count }
 const largest = 1e15
 const smallest = 1e-15
 
+// The largest count is `compare`'s, of both points' depths in every format, and it has to be a
+// Size.
+const max_samples = Size.largest() / (2 * format_count)
+
+fn can_count(grid: Grid, frames: Count, pairs: Size) -> Bool {
+  pairs <= max_samples / grid.columns / grid.rows / frames
+}
+
 pub data Pair { name: Text, surfaces: Surfaces }
 
 // The eye isn't on its target in any frame.
 pub data Scene { lens: Lens, grid: Grid, path: List<Waypoint>, frames: Count, pairs: List<Pair> }
-  where path.size > 0
+  where path.size > 0, can_count(grid, frames, pairs.size)
 
 pub data Mistake { message: Text }
 
