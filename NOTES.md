@@ -24,4 +24,4 @@ SPEC.md is a short brief. These are the readings that were chosen.
 - A camera that looks straight up or down has +x to its right. A scene is refused if the eye is on its target at a stop or in a frame. Between stops, a difference along an axis counts as none if it's within 2e-15 of the stops' coordinates, since rounding can leave that much. With one frame, the camera is at the first stop.
 - The suggested near limit is 90% of the distance to the nearest visible point, rounded down to two digits. It's never lower than the present limit, and is only suggested if it lowers the flicker of all the formats added together. One format may get a little worse, which the table shows.
 - A map's worst frame is the earliest with the most ties and reversals, and among those the most pairs in view.
-- A scene's numbers can't be beyond ±1e15, and a lens's must be at least 1e-15, so that their products fit in a 32-bit float. Columns, rows and frames stop at a million each, so that their product fits in 64 bits.
+- A scene's numbers can't be beyond ±1e15, and a lens's must be at least 1e-15, so that their products fit in a 32-bit float. Columns, rows and frames stop at a million each, so that their product fits in 64 bits. That product times the number of pairs stops at 2⁵², so that every count fits.

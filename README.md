@@ -37,7 +37,7 @@ Much of that speed comes from doing less. Each surface is cut into tiles, and bo
     pair poster corner -3 0.5 0 across 6 0 0 along 0 4 0 gap 0.02
 
 - **lens:** `fov` is the vertical angle in degrees. For an orthographic camera, give the picture's `height` in its place. `aspect` is 16:9 if it's left out.
-- **samples:** each pair of surfaces gets this grid of samples in each frame. Each count can be up to a million.
+- **samples:** each pair of surfaces gets this grid of samples in each frame. Each count can be up to a million, and the whole scene can have up to 2⁵² samples.
 - **camera:** one line for each stop on the path. The camera goes straight from each to the next, and each leg takes the same time. Up is +y.
 - **pair:** one line for each pair of surfaces. The first is a parallelogram, whose edges `across` (columns) and `along` (rows) start at `corner`. The second is a plane that's `gap` behind it, as you see it with `across` to the right and `along` up. With two numbers, as in `gap 0.004 0`, the gap changes from one end of `along` to the other. A negative gap is in front.
 

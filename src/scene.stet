@@ -195,7 +195,13 @@ pub fn parse(text: Str) -> Scene {
   if draft.pairs.is_empty() { fail Mistake { message: "the scene has no pair line" } }
 
   Sampling { grid, frames } = sampling
-  scene = Scene { lens, grid, path: draft.path, frames, pairs: draft.pairs.values() }
+  pairs = draft.pairs.values()
+  if not can_count(grid, frames, pairs.size) {
+    rule = "columns × rows × frames × pairs can't be above {max_samples.with_commas()}"
+    fail Mistake { message: "the scene has too many samples: {rule}" }
+  }
+
+  scene = Scene { lens, grid, path: draft.path, frames, pairs }
   for frame in 0..frames {
     if scene.view(frame) is none {
       fail Mistake { message: "the eye passes through its target in frame {frame}" }

@@ -67,6 +67,14 @@ test "every kind of line is needed" {
   expect mistake_in(valid.replace("\n{kind}", "\n#")) == "the scene has no {kind} line"
 }
 
+test "the samples of all the pairs together stop at 2⁵²" {
+  most = valid.replace("columns 4 rows 3 frames 3", "columns 524288 rows 524288 frames 16384")
+  expect mistake_in(most) == "none"
+  another = "{most}\n{valid.lines()[6].replace("poster", "other")}"
+  expect mistake_in(each(most.replace("16384", "16385"), another))
+    == "the scene has too many samples: columns × rows × frames × pairs can't be above 4,503,599,627,370,496"
+}
+
 test "two pairs can't share a name" {
   expect mistake_in("{valid}\n{valid.lines()[6]}") == "line 8: there's already a pair poster"
 }
