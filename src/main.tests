@@ -43,6 +43,34 @@ test "--near replaces the scene's limit" with scenarios {
   })
 }
 
+test "every command treats --near as it would the scene's own limit" with scenarios {
+  command = each("report", "map", "trace", "near", "compare")
+  with_tool(() => {
+    write_file("tuned", scenes.poster.replace("near 0.01", "near 3"))
+    given = run_command("{command} poster --near 3").stdout
+    expect given == run_command("{command} tuned").stdout
+    expect given != run_command("{command} poster").stdout
+  })
+}
+
+test "each of a scene's pairs is shown as it would be alone" with scenarios {
+  sign = "pair sign corner -1 -1 0.5 across 2 0 0 along 0 2 0 gap 3"
+  with_tool(() => {
+    write_file("both", "{scenes.poster}\n{sign}")
+    write_file("sign", "{scenes.poster.cut_text("pair poster").0}{sign}")
+    expect run_command("report both").stdout
+      == "{run_command("report poster").stdout}\n{run_command("report sign").stdout}"
+    expect run_command("map both").stdout
+      == run_command("map poster").stdout.trim_suffix("{flicker_map.legend}\n")
+        + run_command("map sign").stdout
+    for command in ["map", "trace"] {
+      expect run_command("{command} both --pair sign") == run_command("{command} sign")
+    }
+
+    expect run_command("trace both") == run_command("trace poster")
+  })
+}
+
 test "a scene that can't be used" with scenarios {
   with_tool(() => {
     expect run_command("report x") == refused("\"x\": no such file or folder")

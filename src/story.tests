@@ -59,6 +59,20 @@ test "the ideal depth is close to the one that's worked out in F32" {
   expect ideal_depth(shot, sample.point, format).is_near(sample.first.depth(format.direction), 1e-6)
 }
 
+test "a journey with reverse Z that was worked out by hand" {
+  shot = through(Lens { ..lens, far: 5.0 }, poster(2.0, vec3(0.0, 0.0, 2.0)))
+  lines = tell(shot, 0, 0, :float16_revz).lines().map(line => line.words().list().join(" "))
+  expect lines.has(
+    each(
+      "clip z 0.75 0.25",
+      "depth = z / w 0.375000000000 0.062500000000",
+      "depth with no rounding 0.375000000000 0.062500000000",
+      "stored bits 0x3600 0x2c00",
+      "which stand for 0.375000000000 0.062500000000",
+    )
+  )
+}
+
 test "the story says what's really in front" {
   (gap, eye, line) = each(
     (0.5, vec3(0.0, 0.0, -4.0), "The second surface is really 0.5 nearer along the line of sight."),
