@@ -12,6 +12,35 @@ test "a timeline that's shorter than the path keeps a single reversal" {
   expect timeline(by_frame).ends_with("\nreversed  |{".".repeat(63)}:|")
 }
 
+test "any one frame's tie or reversal marks its own place on the timeline" (length: u8, at: u16) {
+  // Each place has the same number of frames.
+  per_place = 1 + Int(length) % 4
+  frame = Int(at) % (per_place * timeline_width)
+  is_tie = each(true, false)
+  var by_frame = List.filled(per_place * timeline_width, Tally { correct: 100 })
+  by_frame[frame].record(if is_tie { :tied } else { :reversed })
+
+  clean = ".".repeat(timeline_width)
+  marked = "{clean[..frame / per_place]}:{clean[frame / per_place + 1..]}"
+  (tied, reversed) = if is_tie { (marked, clean) } else { (clean, marked) }
+  expect timeline(by_frame).ends_with("\ntied      |{tied}|\nreversed  |{reversed}|")
+}
+
+test "the frame that's drawn flickers most, then has the most in view, then is earliest" {
+  for seed in 0..300 {
+    scene = scenes.generated(u32(seed), max_columns: 9)
+    subject = Subject { scene, pair: scene.pairs[0], format: :float32_revz }
+    var worst = 0, most = (0, 0)
+    for frame in 0..scene.frames {
+      tally = subject.tally(subject.frame(frame))
+      counts = (tally.tied + tally.reversed, tally.correct + tally.tied + tally.reversed)
+      if counts > most { (worst, most) = (frame, counts) }
+    }
+
+    expect subject.draw(none).contains("\nFrame {worst} has ")
+  }
+}
+
 test "a mark is where its samples are, and the example is one of them" (seed: u32, format: Format) {
   // With no more columns than the map has, each character is one sample.
   scene = scenes.generated(seed, max_columns: 9)
@@ -56,4 +85,20 @@ test "in a grid that's larger than the map, a single row of ties marks just its 
         "|{if line == row / 3 { "+".repeat(map_width) } else { clean }}|  |{clean}|"
       })
       .join("\n")
+}
+
+test "a cell of several columns has a mark just when one of them does" (seed: u32, format: Format) {
+  scene = scenes.generated(seed, max_columns: 120)
+  subject = Subject { scene, pair: scene.pairs[0], format }
+  shot = scene.shot(scene.pairs[0], 0)
+  drawn = subject.surface(subject.frame(0))
+  panels = drawn.lines()[scene.grid.rows].split('|').list()
+  for place, columns in Span.first(scene.grid.columns).parts(map_width) {
+    outcomes = List.filled_by(columns.size(), index => {
+      shot.sample(columns.from + index, 0).outcome(scene.lens, format)
+    })
+
+    expect (panels[1][place] is ' ' | '.') == (not outcomes.has(:tied))
+    expect (panels[3][place] is ' ' | '.') == (not outcomes.has(:reversed))
+  }
 }

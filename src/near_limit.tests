@@ -1,4 +1,5 @@
 import ./scenes
+import ./tally { Tally }
 
 test "the limit is a round number a little short of the nearest point" {
   expect raised_limit(0.01, 2.0) == 1.8
@@ -100,4 +101,17 @@ test "a point whose partner is out of view is protected too" {
 test "a limit that wouldn't help isn't suggested" {
   expect text(scenes.parsed(scenes.poster.replace("gap 0.01", "gap 0")))
     .ends_with("Keep the near limit at 0.01. Raising it doesn't reduce the flicker.\n")
+}
+
+test "a limit is suggested just when it lowers the ties and reversals of all the formats together" (
+  before: (u8, u8),
+  after: (u8, u8),
+  formats: (Format, Format),
+) {
+  var was = Survey {}, now = Survey {}
+  was.tallies[Int(formats.0)] = Tally { tied: before.0, reversed: before.1 }
+  now.tallies[Int(formats.1)] = Tally { tied: after.0, reversed: after.1 }
+  expect Trial { limit: 2.0, before: was, after: now }.text(1.0)
+      .contains("Suggested near limit: 2\n")
+    == (Int(after.0) + after.1 < Int(before.0) + before.1)
 }
