@@ -114,7 +114,12 @@ fn main() -> u8 {
       and found.simd_surveys == found.plain_surveys
       and found.report_surveys.map(each => each.tallies)
         == found.plain_surveys.map(each => each.tallies)
-    result == 3 or result == if is_same { 0 } else { 1 }
+    result
+      == if io.with_stdout returned _ {
+        if is_same { 0 } else { 1 }
+      } else {
+        3
+      }
   }
 
   options = cli.read<Options>("flicker") catch e { return cli.report(e) }
