@@ -19,7 +19,7 @@ When two surfaces get the same stored depth, a renderer can't tell which is in f
 | `near` | A better near limit, with the flicker before and after |
 | `compare` | The SIMD and plain versions' times, and whether every stored depth agrees |
 
-`--near` tries another near limit with any command, and `flicker map --help` and the like list the other options. The exit code is 1 if `compare` finds a difference, 2 for a mistake in the scene or the options, and 3 if output was lost.
+`--near` tries another near limit with any command, and `flicker map --help` and the like list the other options. The exit code is 1 if `compare` finds a difference, 2 for a mistake in the scene or the options, and 3 if a command's output was lost.
 
 The formats are `int16`, `int24`, `float16` and `float32`, where the near limit is 0 and the far limit 1. Each also comes with reverse Z, as in `float32-revz`, which swaps the two. A *reversed pair* is something else: one whose stored depths put the wrong surface in front.
 
@@ -67,12 +67,12 @@ The quicker pipelines' stored depths are only tested, one by one on those same s
 ### A suggested near limit hides nothing
 It's proved that every sampled point that's visible, on any surface and in any frame, is still visible with the limit that `near` suggests, however the floats round. No visible point is nearer than the distance that it finds, either. Neither proof supposes any of the three things above. One step is checked on every run instead: that rounding 90% of that distance down doesn't give more than the distance.
 
-It's only tested that some point is really that near, and that the printed limit reads back as the same number. So is the count of visible points, which each run also checks is the same with the new limit.
+It's only tested that some point is really that near, that the limit is the greatest with two digits within 90% of it, and that the printed limit reads back as the same number. So is the count of visible points, and with it "No sample is visible". Each run also checks that the count is the same with the new limit.
 
 ### The rest
 Proved:
 - Given two stored depths and which surface is really in front, the plain depth test says "tied" just when they're equal, and "correct" just when the front one would be drawn.
-- A map's cell gets a mark just when its count of ties, or of reversals, isn't 0. Which samples go in which cell is only tested.
+- A map's cell gets a mark just when its count of ties, or of reversals, isn't 0. Which samples and frames go in which cell is only tested.
 
 Only tested:
 - A depth is stored as its format's nearest value.
