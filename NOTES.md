@@ -1,28 +1,30 @@
 # Notes
 
 ## Open questions
-SPEC.md is a short brief. These are the readings that were chosen.
-
-- **Which two points make a pair?** A sample on the first surface, and the point of the second surface that's on the same line of sight, since those two compete for a pixel. The second surface has no edges, like the wall behind a poster.
-- **Is a pair in view if only one of its points is?** No, since nothing competes. But that point still counts as visible when a near limit is suggested.
-- **What does a suggested near limit protect?** The samples, in the frames that were sampled. It leaves a margin, but knows nothing of what lies between them. With 4 columns, rows and frames, street.scene is told 3.1, though a finer grid sees a point at 3.01. The alternative is to protect whole surfaces along the whole path, which would give lower limits.
-- **Do surfaces that touch compete when they're seen exactly edge on?** No: they cover no pixel, so the pair is out of view. The alternative is tied, as it is from the slightest angle.
-- **Does every pair have to be carried through the pipeline?** Only `compare` does that. The other commands skip a tile's samples where bounds on the rounding leave only one outcome, and print the same counts.
+None.
 
 ## Rules that must always hold
 1. Each sampled pair is counted exactly once, as correct, tied, reversed or out of view.
-2. A suggested near limit never hides a sample that I could see before.
+2. A suggested near limit never hides a sampled point that I could see before, on either surface.
 3. The SIMD and plain versions store the same depths.
 4. A pair is only called correct if the depth test would draw the surface that's really in front.
 5. A depth is stored as the nearest value that its format has.
 6. A map never shows a place as clean if a sample there is tied or reversed.
+7. A suggested near limit never cuts away a part of a first surface that I could see in one of the scene's frames, however few columns and rows I ask for.
+8. What's out of view never lowers the suggested near limit.
 
 ## Other rules
+- A pair is a sample on the first surface, and the second surface's point on the same line of sight. The second surface has no edges.
+- A pair with only one point in view is out of view, though a suggested near limit still protects that point.
+- Only `compare` has to carry every pair through the pipeline. The other commands may skip samples whose outcome is certain, and print the same counts.
 - A point is in view if its distance ahead is from near to far and it's inside the picture, edges included. That's judged on the distance and not on clip z, so it's the same in every format. A depth that rounding pushes outside 0 to 1 is clamped.
 - A depth that's halfway between two stored values goes to the even one. `float16` keeps its subnormal values.
-- Surfaces that touch exactly are tied, unless they're seen exactly edge on. A surface is seen from both sides, and no pair of surfaces hides another.
+- Surfaces that touch exactly are tied, but out of view if they're seen exactly edge on. A surface is seen from both sides, and no pair of surfaces hides another.
 - A pair is out of view if its line of sight never meets the second surface.
 - A camera that looks straight up or down has +x to its right. A scene is refused if the eye is on its target at a stop or in a frame. Between stops, a difference along an axis counts as none if it's within 2e-15 of the stops' coordinates, since rounding can leave that much. With one frame, the camera is at the first stop.
+- The nearest visible point is the nearer of the nearest visible sampled point, on either surface, and the nearest point in view on any first surface in any frame. For that, the whole parallelogram counts, with its edges, even if it's seen edge on or none of its own samples is in view. Its distance comes from the true geometry, and is then rounded to the nearest 32-bit float. A surface that only grazes the border of the view, to within rounding, may count or not.
+- Where the present near limit cuts a first surface inside the picture, the nearest visible point is at that limit, and `near` says to keep it.
+- `near` counts only sampled points as "visible points", and suggests nothing if there's none, even if part of a surface is in view.
 - The suggested near limit is 90% of the distance to the nearest visible point, rounded down to two digits. It's never lower than the present limit, and is only suggested if it lowers the flicker of all the formats added together. One format may get a little worse, which the table shows.
 - A map's worst frame is the earliest with the most ties and reversals, and among those the most pairs in view.
 - A map's options for tracing repeat any `--near` that it was given.
