@@ -12,7 +12,7 @@ pub type Projection =
 pub data Lens { projection: Projection, aspect: F64, near: F32, far: F32 }
 
 // Returns the factors that turn a view's x and y into clip x and y.
-fn Lens.zoom(self) -> (F64, F64) {
+pub fn Lens.zoom(self) -> (F64, F64) {
   vertical = match @projection {
     :perspective(fov) => 1.0 / (fov.to_radians() / 2.0).tan()
     :orthographic(height) => 2.0 / height

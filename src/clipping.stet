@@ -1,0 +1,99 @@
+// Cuts a first surface down to the part that's in view, to find how near it comes. This is the true
+// geometry, with no samples and no F32 pipeline. It works in Wide, because a surface can be so much
+// larger than its distance that F64s would lose the whole answer in cutting it.
+import ./camera { Lens, Vector }
+import ./journey { Shot }
+import ./wide { Wide }
+
+// A point's clip x, its clip y and its distance ahead.
+type Vertex = [Wide; 3]
+const ahead = 2
+
+// The near limit comes last, so that no later cut's rounding can move a vertex off it.
+table Border | axis: Int | is_lower: Bool {
+  left       | 0         | true
+  right      | 0         | false
+  bottom     | 1         | true
+  top        | 1         | false
+  far        | ahead     | false
+  near       | ahead     | true
+}
+
+// Where the border is on its axis, at the vertex's distance.
+fn Border.position(self, vertex: Vertex, lens: Lens) -> Wide {
+  clip_w = if lens.projection is :perspective(_) { vertex[ahead] } else { Wide(1.0) }
+  match self {
+    :left | :bottom => clip_w.negate()
+    :right | :top => clip_w
+    :far => Wide(F64(lens.far))
+    :near => Wide(F64(lens.near))
+  }
+}
+
+// How far inside the border a vertex is, which is negative if it's outside.
+fn Border.clearance(self, vertex: Vertex, lens: Lens) -> Wide {
+  above = vertex[@axis].minus(@position(vertex, lens))
+  if @is_lower { above } else { above.negate() }
+}
+
+fn Border.admits(self, vertex: Vertex, lens: Lens) -> Bool {
+  @clearance(vertex, lens).rounded >= 0.0
+}
+
+// Where an edge meets the border. Just one of its ends has to be inside.
+fn Border.crossing(self, from: Vertex, to: Vertex, lens: Lens) -> Vertex {
+  start = @clearance(from, lens)
+  part = start.over(start.minus(@clearance(to, lens)))
+  var vertex = from
+  for axis in 0..3 {
+    vertex[axis] = from[axis].plus(to[axis].minus(from[axis]).times(part))
+  }
+
+  // In a very narrow view, rounding could otherwise put it beyond the opposite border.
+  vertex[@axis] = @position(vertex, lens)
+  vertex
+}
+
+// Removes the part of a convex polygon that's outside the border.
+fn Border.cut(self, edit polygon: List<Vertex>, lens: Lens) {
+  if polygon.all(vertex => @admits(vertex, lens)) { return }
+
+  var kept = List<Vertex>()
+  for index, from in polygon {
+    to = polygon[(index + 1) % polygon.size]
+    is_inside = @admits(from, lens)
+    if is_inside { kept.push(from) }
+    if is_inside != @admits(to, lens) { kept.push(@crossing(from, to, lens)) }
+  }
+
+  polygon = kept
+}
+
+fn dot(a: Vector, b: Vector) -> Wide {
+  Wide(a.x).times(Wide(b.x)).plus(Wide(a.y).times(Wide(b.y))).plus(Wide(a.z).times(Wide(b.z)))
+}
+
+// How far each corner of the first surface is from the eye in one direction, going around its edge.
+fn offsets(shot: Shot, direction: Vector) -> [Wide; 4] {
+  corner = dot(shot.surfaces.corner, direction).minus(dot(shot.view.eye, direction))
+  (across, along) = (dot(shot.surfaces.across, direction), dot(shot.surfaces.along, direction))
+  [corner, corner.plus(across), corner.plus(across).plus(along), corner.plus(along)]
+}
+
+fn corners(shot: Shot) -> List<Vertex> {
+  (zoom_x, zoom_y) = shot.lens.zoom()
+  (x, y) = (offsets(shot, shot.view.right), offsets(shot, shot.view.up))
+  distance = offsets(shot, shot.view.forward)
+  List.filled_by(4, k => [x[k].times(Wide(zoom_x)), y[k].times(Wide(zoom_y)), distance[k]])
+}
+
+// How far ahead the first surface's nearest point in view is, or infinity if it has none.
+pub fn nearest(shot: Shot) -> F32 {
+  claim not result.is_nan()
+
+  var polygon = corners(shot)
+  for border in Border.all { border.cut(edit polygon, shot.lens) }
+  least = polygon.map(vertex => F32(vertex[ahead].rounded)).min() else return F32.infinity()
+  if least.is_nan() { panic("a scene's numbers are too small to overflow") }
+  least
+}
