@@ -1,9 +1,16 @@
 // Cuts a first surface down to the part that's in view, to find how near it comes. This is the true
 // geometry, with no samples and no F32 pipeline. It works in Wide, because a surface can be so much
 // larger than its distance that F64s would lose the whole answer in cutting it.
+import parallel
 import ./camera { Lens, Vector }
 import ./journey { Shot }
+import ./lanes
+import ./scene { Scene }
+import ./span { Span }
 import ./wide { Wide }
+
+// Cutting no more surfaces than this isn't worth sharing between cores.
+const job_size = 1024
 
 // A point's clip x, its clip y and its distance ahead.
 type Vertex = [Wide; 3]
@@ -95,5 +102,29 @@ pub fn nearest(shot: Shot) -> F32 {
   for border in Border.all { border.cut(edit polygon, shot.lens) }
   least = polygon.map(vertex => F32(vertex[ahead].rounded)).min() else return F32.infinity()
   if least.is_nan() { panic("a scene's numbers are too small to overflow") }
+  least
+}
+
+// The same for all of a scene's first surfaces, in some of its frames.
+pub fn nearest_in(scene: Scene, frames: Span) -> F32 {
+  claim not result.is_nan()
+  claim every pair in scene.pairs, frame in frames.from..frames.to {
+    result <= nearest(scene.shot(pair, frame))
+  }
+
+  if frames.size() > 1 and frames.size() * scene.pairs.size > job_size {
+    (early, late) = frames.halves()
+    halves = [early, late]
+    found = parallel.filled_by(2, half => nearest_in(scene, halves[half]))
+    return lanes.lesser(found[0], found[1])
+  }
+
+  var least = F32.infinity()
+  for pair in scene.pairs {
+    for frame in frames.from..frames.to {
+      least = lanes.lesser(nearest(scene.shot(pair, frame)), least)
+    }
+  }
+
   least
 }

@@ -2,8 +2,10 @@
 part proofs/near_limit
 
 import ./camera { Lens, Vector, View }
+import ./clipping
 import ./depth { Format }
 import ./journey { Journey, Shot }
+import ./lanes
 import ./question
 import ./report
 import ./scene { Pair, Scene }
@@ -12,7 +14,7 @@ import ./span { Index, Span, Tile }
 import ./survey
 import ./tally { Survey }
 
-// The surfaces may come a little nearer between samples and between frames.
+// A surface may come a little nearer between frames, and a second surface between its samples.
 const tenths_kept = 9.0
 
 // Takes the margin off, and rounds down to two significant digits, so that the limit is easy to
@@ -87,7 +89,8 @@ fn advise(scene: Scene) -> Advice {
   if surveyed.visible_points == 0 { return :nothing_visible }
 
   // The survey's nearest point rests on margins that are only tested, so it's taken as a guess.
-  before = Survey { ..surveyed, nearest: search.in_scene(scene, surveyed.nearest) }
+  guess = lanes.lesser(surveyed.nearest, clipping.nearest_in(scene, Span.first(scene.frames)))
+  before = Survey { ..surveyed, nearest: search.in_scene(scene, guess) }
   limit = raised_limit(scene.lens.near, before.nearest) else return :no_room(before.nearest)
   proof a_scene_stays_visible(scene, before.nearest, limit)
 

@@ -93,6 +93,52 @@ test "a suggested limit hides no point that was visible" (seed: u32) {
   }
 }
 
+// The distances of those of a first surface's points that are well inside the picture, on a mesh
+// that includes its edges and has nothing to do with the scene's grid.
+fn mesh_distances(shot: Shot) -> List<F64> {
+  (zoom_x, zoom_y) = shot.lens.zoom()
+  var distances = List<F64>()
+  for index in 0..81 {
+    point = shot.surfaces.corner
+      - shot.view.eye
+      + shot.surfaces.across.scale(F64(index % 9) / 8.0)
+      + shot.surfaces.along.scale(F64(index / 9) / 8.0)
+    distance = point.dot(shot.view.forward)
+    border = 0.999999 * if shot.lens.projection is :perspective(_) { distance } else { 1.0 }
+    (x, y) = (point.dot(shot.view.right) * zoom_x, point.dot(shot.view.up) * zoom_y)
+    if x.abs() < border and y.abs() < border { distances.push(distance) }
+  }
+
+  distances
+}
+
+test "a suggested limit cuts away no part of a first surface that was visible" (seed: u32) {
+  scene = if seed % 2 == 0 {
+    scenes.generated(seed, max_columns: 2)
+  } else {
+    scenes.street(seed, max_side: 2)
+  }
+
+  :tried(trial) = advise(scene) else return
+  for pair in scene.pairs {
+    for frame in 0..scene.frames {
+      for distance in mesh_distances(scene.shot(pair, frame)) {
+        expect distance < F64(scene.lens.near) or distance > F64(trial.limit)
+      }
+    }
+  }
+}
+
+test "a nearer surface that's out of view doesn't change the answer" {
+  opening = each("fov 90", "height 4")
+  alone = scenes.poster.replace("frames 2", "frames 1").replace("fov 90", opening)
+
+  // These are to each side, behind the camera and within the near limit.
+  corner = each("3 0 1", "-4 0 1", "0 3 1", "0 -4 1", "0 0 3", "-0.001 -0.001 1.995")
+  both = "{alone}\npair unseen corner {corner} across 1 0 0 along 0 1 0 gap 0.001"
+  expect text(scenes.parsed(both)) == text(scenes.parsed(alone))
+}
+
 test "a point whose partner is out of view is protected too" {
   lonely = "pair lonely corner -0.1 -0.1 1.5 across 0.2 0 0 along 0 0.2 0 gap 5000"
   expect text(scenes.parsed("{scenes.poster}\n{lonely}")).ends_with("Suggested near limit: 0.45\n")
