@@ -29,10 +29,10 @@ fn short_of(distance: F32) -> F32 {
 
 // Returns none if there's no room to raise the limit.
 fn raised_limit(near: F32, nearest: F32) -> F32? {
-  claim if result is some(limit) { near < limit <= nearest }
+  claim if result is some(limit) { near < limit < nearest }
 
   limit = short_of(nearest)
-  if not (limit <= nearest) { panic("rounding down went up") }
+  if not (limit < nearest) { panic("rounding down went up") }
   if limit > near { limit } else { none }
 }
 
@@ -69,6 +69,16 @@ spec fn hides_nothing(scene: Scene, limit: F32) -> Bool {
   }
 }
 
+// Whether this near limit is short of all that's in view of each first surface. It can't be equal,
+// since the distance may have been rounded up.
+spec fn cuts_nothing(scene: Scene, limit: F32) -> Bool {
+  every pair in scene.pairs, frame in 0..scene.frames {
+    if scene.shot(pair, frame) returns shot and clipping.nearest(shot) returns distance {
+      limit < distance
+    }
+  }
+}
+
 fn survey_all(scene: Scene) -> Survey {
   var all = Survey {}
   for found in survey.of_scene(scene, question.everything) { all = all.plus(found) }
@@ -82,7 +92,9 @@ type Advice = nothing_visible | no_room(nearest: F32) | tried(Trial)
 
 fn advise(scene: Scene) -> Advice {
   claim if result is :tried(trial) {
-    search.is_spared(scene, trial.before.nearest) and hides_nothing(scene, trial.limit)
+    search.is_spared(scene, trial.before.nearest)
+      and hides_nothing(scene, trial.limit)
+      and cuts_nothing(scene, trial.limit)
   }
 
   surveyed = survey_all(scene)
@@ -135,7 +147,7 @@ fn Trial.text(self, near: F32) -> Text {
 }
 
 pub fn text(scene: Scene) -> Text {
-  claim before suggestion(limit) { hides_nothing(scene, limit) }
+  claim before suggestion(limit) { hides_nothing(scene, limit) and cuts_nothing(scene, limit) }
 
   near = scene.lens.near
   match advise(scene) {

@@ -74,7 +74,7 @@ pub spec fn is_spared(scene: Scene, limit: F32) -> Bool {
 
 pub fn in_scene(scene: Scene, limit: F32) -> F32 {
   require not limit.is_nan()
-  claim is_spared(scene, result)
+  claim result <= limit and is_spared(scene, result)
 
   region = Region.whole(scene)
   var least = limit
