@@ -21,6 +21,8 @@ When two surfaces get the same stored depth, a renderer can't tell which is in f
 
 `--near` tries another near limit with any command, and `flicker map --help` and the like list the other options. The exit code is 1 if `compare` finds a difference, 2 for a mistake in the scene or the options, and 3 if a command's output was lost.
 
+`near` suggests about 90% of the distance to the nearest visible point. That protects all that's in view of each first surface, however few columns and rows you ask for, and every visible sampled point of the second. **Two things stay unprotected: the camera's places between frames, and the second surface between its samples.**
+
 The formats are `int16`, `int24`, `float16` and `float32`, where the near limit is 0 and the far limit 1. Each also comes with reverse Z, as in `float32-revz`, which swaps the two. A *reversed pair* is something else: one whose stored depths put the wrong surface in front.
 
 On four cores with AVX-512, `report` gets through about nine billion of scenes/high-street.scene's pairs a second in all eight formats, in 2.5 MB. That's about a hundred times as many as the plain version. `bench/load.sh tmp/flicker` times the commands on your machine.
@@ -64,10 +66,16 @@ The quicker pipelines' stored depths are only tested, one by one on those same s
 
 `compare` checks both for your scene. "Stored depths" are those of every pair in every format, by the general pipeline. "Report's depths" are all those that `report` tests for a pair in view, read from its own code as that runs. A tile that's counted at once has none, and is checked by the counts. It's proved that `compare` exits with 1 if it finds a difference and else with 0, unless its output is lost. That it finds one is tested, and slow/planted_bugs.sh tries it on builds with a bug in each pipeline.
 
-### A suggested near limit hides nothing
-It's proved that every sampled point that's visible, on any surface and in any frame, is still visible with the limit that `near` suggests, however the floats round. No visible point is nearer than the distance that it finds, either. Neither proof supposes any of the three things above. One step is checked on every run instead: that rounding 90% of that distance down doesn't give more than the distance.
+### A suggested near limit hides no sample, and cuts no first surface
+Proved, without supposing any of the three things above:
+- Every sampled point that's visible, on any surface and in any frame, is still visible with the limit that `near` suggests, however the floats round. No such point is nearer than the distance that it finds, either.
+- The limit is less than the distance that's found for each whole first surface, in each frame. Finding that distance is only tested.
 
-It's only tested that some point is really that near, that the limit is the greatest with two digits within 90% of it, and that the printed limit reads back as the same number. So is the count of visible points, and with it "No sample is visible". Each run also checks that the count is the same with the new limit.
+One step is checked on every run instead: that rounding 90% of the distance down gives less than the distance.
+
+A first surface's distance comes from cutting it down to the part in view. That matches exact arithmetic on 20,000 awkward shots, which is also the test that what's out of view never lowers the limit. The cutting keeps about 32 digits, so the last printed digits can be off if a surface is over about 10²² times as large as its distance.
+
+It's also only tested that some point is really as near as `near` says, that the limit is the greatest with two digits within 90% of it, and that the printed limit reads back as the same number. So is the count of visible points, and with it "No sample is visible". Each run also checks that the count is the same with the new limit.
 
 ### The rest
 Proved:

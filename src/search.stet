@@ -1,6 +1,6 @@
-// A search for the nearest visible point that's proved to miss none. It uses nothing from bounds or
-// interior. Each function returns the least of `limit` and the distances of its visible points, and
-// is quick if that's nearly `limit`.
+// A search for the nearest visible sampled point that's proved to miss none. It uses nothing from
+// bounds or interior. Each function returns the least of `limit` and the distances of its visible
+// points, and is quick if that's nearly `limit`.
 import parallel
 import ./journey { Shot }
 import ./lanes
