@@ -4,14 +4,16 @@
 None.
 
 ## Rules that must always hold
-1. Each sampled pair is counted exactly once, as correct, tied, reversed or out of view.
+1. Each sampled pair is counted exactly once, as correct, tied, reversed or out of view, with any bias.
 2. A suggested near limit never hides a sampled point that I could see before, on either surface.
-3. The SIMD and plain versions store the same depths.
+3. The SIMD and plain versions store the same depths, with any bias.
 4. A pair is only called correct if the depth test would draw the surface that's really in front.
-5. A depth is stored as the nearest value that its format has.
+5. A depth is rounded to the nearest value that its format has, and only a bias moves it from there.
 6. A map never shows a place as clean if a sample there is tied or reversed.
 7. A suggested near limit never cuts away a part of a first surface that I could see in one of the scene's frames, however few columns and rows I ask for.
 8. What's out of view never lowers the suggested near limit.
+9. If I write a printed least bias on its pair's line, `report` shows no tie or reversal for that pair in that format, and no bias nearer to 0 does that. "none" means that no bias does.
+10. A bias never changes what's in view.
 
 ## Other rules
 - A pair is a sample on the first surface, and the second surface's point on the same line of sight. The second surface has no edges.
@@ -19,7 +21,11 @@ None.
 - Only `compare` has to carry every pair through the pipeline. The other commands may skip samples whose outcome is certain, and print the same counts.
 - A point is in view if its distance ahead is from near to far and it's inside the picture, edges included. That's judged on the distance and not on clip z, so it's the same in every format. A depth that rounding pushes outside 0 to 1 is clamped.
 - A depth that's halfway between two stored values goes to the even one. `float16` keeps its subnormal values.
-- Surfaces that touch exactly are tied, but out of view if they're seen exactly edge on. A surface is seen from both sides, and no pair of surfaces hides another.
+- A bias moves the first surface's rounded depth by that many stored values toward the camera, or away if it's negative, and stops at 0 and at 1. Subnormal values count. The second surface never moves.
+- A bias is read as the scene's other numbers are, to the nearest 64-bit float, so `1e3` and `2.0` are whole. It's printed without commas, and only shows in a heading or a trace if it isn't 0.
+- Where surfaces touch exactly, the first counts as in front from either side, so with no bias they're tied. That includes a row where a changing gap is 0. It's judged in 64-bit floats, so it's just where a trace says "The surfaces touch here". They're out of view if they're seen exactly edge on.
+- A shift stops where the biased depth does, at the near or the far limit.
+- A surface is seen from both sides, and no pair of surfaces hides another.
 - A pair is out of view if its line of sight never meets the second surface.
 - A camera that looks straight up or down has +x to its right. A scene is refused if the eye is on its target at a stop or in a frame. Between stops, a difference along an axis counts as none if it's within 2e-15 of the stops' coordinates, since rounding can leave that much. With one frame, the camera is at the first stop.
 - The nearest visible point is the nearer of the nearest visible sampled point, on either surface, and the nearest point in view on any first surface in any frame. For that, the whole parallelogram counts, with its edges, even if it's seen edge on or none of its own samples is in view. Its distance comes from the true geometry, and is then rounded to the nearest 32-bit float. A surface that only grazes the border of the view, to within rounding, may count or not.
