@@ -75,3 +75,24 @@ pub fn Encoding.value(self, stored: u32) -> F64 {
     :float32 => F32.from_bits(stored)
   }
 }
+
+// Returns the bits for a depth of 1. Each number from 0 up to these stands for one stored value.
+pub inline fn Encoding.top(self) -> u32 {
+  match self {
+    :int16 => 0xffff
+    :int24 => 0xff_ffff
+    :float16 => 0x3c00
+    :float32 => 0x3f80_0000
+  }
+}
+
+// How many stored values a depth is moved toward the camera.
+pub const max_bias = 2_000_000_000
+pub type Bias = Int where -max_bias <= it <= max_bias
+
+// Moves stored bits by a bias, and stops at the depths 0 and 1.
+pub inline fn Format.biased(self, stored: u32, bias: Bias) -> u32 {
+  if bias == 0 { return stored }
+  moved = if @direction is :standard { Int(stored) - bias } else { Int(stored) + bias }
+  u32(moved.clamp(0, @encoding.top()))
+}

@@ -27,3 +27,27 @@ test "a depth is stored as the nearest value of its format" (encoding: Encoding,
 test "rounding never swaps two depths" (encoding: Encoding, a: F32, b: F32) {
   if a <= b { expect encoding.store(a) <= encoding.store(b) }
 }
+
+test "the top is what a depth of 1 is stored as" {
+  encoding = each(Encoding.all)
+  expect encoding.top() == encoding.store(1.0)
+}
+
+test "a bias moves a depth toward the camera, and a negative one away" {
+  expect (Format.int16.biased(100, 3), Format.int16.biased(100, -3)) == (97, 103)
+  expect (Format.int16_revz.biased(100, 3), Format.int16_revz.biased(100, -3)) == (103, 97)
+}
+
+test "a bias stops at the near and far limits" {
+  format = each(Format.all)
+  (encoding, near) = (format.encoding, if format.direction is :standard { 0.0 } else { 1.0 })
+  stored = encoding.store(each(F32(0.0), F32(0.3), F32(1.0)))
+  expect encoding.value(format.biased(stored, max_bias)) == near
+  expect encoding.value(format.biased(stored, -max_bias)) == 1.0 - near
+}
+
+test "a bias counts subnormal values" {
+  (half, single) = (Encoding.float16, Encoding.float32)
+  expect half.value(Format.float16.biased(half.store(F32(2).powi(-14)), 1023)) == F64(2).powi(-24)
+  expect single.value(Format.float32_revz.biased(0, 1)) == F64(2).powi(-149)
+}

@@ -1,7 +1,7 @@
 // Vectors of 16 numbers, and the rounding of 16 depths at once. There are no branches, so that each
 // loop becomes vector instructions.
 import masks
-import ./depth { Encoding, int16_top, int24_top }
+import ./depth { Bias, Encoding, Format, int16_top, int24_top }
 
 pub const width = 16
 
@@ -168,4 +168,24 @@ pub inline fn store(encoding: Encoding, depths: Floats) -> Words {
   }
 
   stored
+}
+
+// Moves 16 stored depths by a bias. Each goes no farther than it has room to, so 32 bits will do.
+pub inline fn biased(format: Format, stored: Words, bias: Bias) -> Words {
+  claim every k in 0..width { result[k] == format.biased(stored[k], bias) }
+
+  if bias == 0 { return stored }
+  (top, steps) = (format.encoding.top(), u32(bias.abs()))
+  (down, up) = if (bias > 0) == (format.direction is :standard) {
+    (steps, u32(0))
+  } else {
+    (u32(0), steps)
+  }
+
+  var moved = [u32(0); width]
+  for k in 0..width {
+    moved[k] = min(min(max(stored[k], down) - down, top) + up, top)
+  }
+
+  moved
 }

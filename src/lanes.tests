@@ -27,3 +27,11 @@ test "what the proofs suppose of rounding, just as they word it" (
   (a, b) = (F32.from_bits(low), clamp(F32.from_bits(low + apart)))
   claim compares_alike(encoding, a, b) and compares_alike(encoding, b, a)
 }
+
+test "a bias moves each lane as it does a single depth" (
+  format: Format,
+  stored: Words,
+  bias: Bias,
+) {
+  expect biased(format, stored, bias)[..] == stored.map(bits => format.biased(bits, bias))
+}
