@@ -52,7 +52,9 @@ simd fn check_slot(
       if not tests.asked.wants(format) and format.encoding is not :float32 { return }
       for point in 0..2 {
         (found, depths) = (tests.stored(format, point, slot), expected[Int(direction)][point])
-        matches.note(in_view, mask_where(k => found[k] == format.encoding.store(depths[k])))
+        bias = if point == 0 { shot.bias } else { 0 }
+        equal = mask_where(k => found[k] == format.biased(format.encoding.store(depths[k]), bias))
+        matches.note(in_view, equal)
       }
     })
   })

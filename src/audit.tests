@@ -13,7 +13,7 @@ fn audit_with(
 ) -> Matches {
   shot = shots.distant_poster(Grid { columns: width, rows: 1 })
   var tests = Verdicts(is_audited: true)
-  tests.start(asked)
+  tests.start(asked, shot.bias)
   tests.use_rounding(:int16, rounding)
   tests.describe(0, 0xffff, in_view, 0)
   tests.put(0, asked, direction => {
@@ -47,4 +47,18 @@ test "a quick rounding that's too coarse is found" {
   coarse = Rounding { scale: 255.0, offset: lanes.two_to_23 }
   expect audit_with(question.all_counts, 0xffff, coarse, (edit _, _) => {})
     == Matches { same: 224, different: 32 }
+}
+
+test "a bias that was left out is found" {
+  shot = shots.biased(1, shots.distant_poster(Grid { columns: 1, rows: 1 }))
+  sample = shot.sample(0, 0)
+  var tests = Verdicts(is_audited: true)
+  tests.start(question.all_counts, 0)
+  tests.describe(0, 1, 1, 0)
+  tests.put(0, question.all_counts, direction => {
+    ([sample.first.depth(direction); width], [sample.second.depth(direction); width])
+  })
+
+  check_batch(edit tests, shot, 0, 1, (_, _) => (0, 0))
+  expect tests.audited == Matches { same: 8, different: 8 }
 }

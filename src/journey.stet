@@ -2,7 +2,7 @@
 // F32, as a GPU does.
 import vectors { vec3 }
 import ./camera { Axis, Lens, Matrix, Vector, View }
-import ./depth { Direction, Format }
+import ./depth { Bias, Direction, Format }
 import ./span { Tile }
 import ./surfaces { Grid, Row, Surfaces }
 
@@ -13,10 +13,11 @@ pub type Shot {
   pub readonly view: View,
   pub readonly lens: Lens,
   pub readonly matrix: Matrix,
+  pub readonly bias: Bias,
 }
 
-pub fn Shot.new(surfaces: Surfaces, grid: Grid, view: View, lens: Lens) -> Shot {
-  Shot { surfaces, grid, view, lens, matrix: view.matrix(lens) }
+pub fn Shot.new(surfaces: Surfaces, grid: Grid, view: View, lens: Lens, bias: Bias = 0) -> Shot {
+  Shot { surfaces, grid, view, lens, matrix: view.matrix(lens), bias }
 }
 
 // The row of the matrix that makes clip w from any finite point.
@@ -86,8 +87,23 @@ pub fn Journey.stored(self, format: Format) -> u32 {
 }
 
 // Two points that compete for a pixel, one on each surface. The first is really at `point`, and
-// the second is `reach` times `sight` beyond it. So the first is in front if `reach` is positive.
-pub data Sample { first: Journey, second: Journey, point: Vector, sight: Vector, reach: F64 }
+// the second is `reach` times `sight` beyond it. The bias is the first point's.
+pub data Sample {
+  first: Journey,
+  second: Journey,
+  point: Vector,
+  sight: Vector,
+  reach: F64,
+  bias: Bias,
+}
+
+// Where the surfaces touch, the first counts as in front. The reach is then 0, or -0.
+pub inline fn Sample.is_first_in_front(self) -> Bool { @reach >= 0.0 }
+
+// Returns what the depth test compares: the first point's bits after the bias, and the second's.
+pub fn Sample.stored(self, format: Format) -> (u32, u32) {
+  (format.biased(@first.stored(format), @bias), @second.stored(format))
+}
 
 // Returns how much nearer the first point really is, along the line of sight.
 pub fn Sample.lead(self) -> F64 { @reach * @sight.length() }
@@ -110,6 +126,7 @@ pub inline fn Shot.sample_in(self, row: Row, column: Int) -> Sample {
     point,
     sight,
     reach,
+    bias: @bias,
   }
 }
 
@@ -157,6 +174,6 @@ pub fn Sample.is_in_view(self, lens: Lens) -> Bool {
 
 pub fn Sample.outcome(self, lens: Lens, format: Format) -> Outcome {
   if not @is_in_view(lens) { return :out_of_view }
-  (first, second) = (@first.stored(format), @second.stored(format))
-  depth_test(first, second, format.direction, @reach > 0.0)
+  (first, second) = @stored(format)
+  depth_test(first, second, format.direction, @is_first_in_front())
 }

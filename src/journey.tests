@@ -1,4 +1,4 @@
-import ./shots { distant_poster, lens, poster, through }
+import ./shots { biased, distant_poster, lens, poster, through }
 
 fn outcome(shot: Shot, format: Format) -> Outcome { shot.sample(0, 0).outcome(shot.lens, format) }
 
@@ -34,6 +34,20 @@ test "a wide gap is correct from either side, and no gap is tied" {
   (format, eye) = (each(Format.all), on_axis(each(4.0, -4.0)))
   expect outcome(poster(0.5, eye), format) == :correct
   expect outcome(poster(0.0, eye), format) == :tied
+}
+
+test "where surfaces touch, the first counts as in front from either side" {
+  (format, shot) = (each(Format.all), poster(each(0.0, -0.0), on_axis(each(4.0, -4.0))))
+  expect outcome(biased(1, shot), format) == :correct
+  expect outcome(biased(-1, shot), format) == :reversed
+}
+
+test "a bias can draw a surface over one that's really in front of it" {
+  (format, shot) = (each(Format.all), poster(0.5, on_axis(-4.0)))
+  (first, second) = shot.sample(0, 0).stored(format)
+  apart = (Int(first) - Int(second)).abs()
+  expect [-1, 0, 1].map(more => outcome(biased(apart + more, shot), format))
+    == [:correct, :tied, :reversed]
 }
 
 test "a pair is out of view if either point is" {

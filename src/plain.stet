@@ -1,7 +1,7 @@
 // Surveys a tile one pair at a time. The SIMD version has to agree with this.
 import ./camera { Lens }
 import ./census { Heading }
-import ./depth { Format, each_format, format_count }
+import ./depth { Bias, Format, each_format, format_count }
 import ./journey { Outcome, Sample, Shot, depth_test }
 import ./lanes { width }
 import ./span { Tile }
@@ -21,23 +21,25 @@ data Divided {
 }
 
 inline fn Divided.of(sample: Sample, lens: Lens) -> Divided {
-  claim every format: Format { result.outcome(format) == sample.outcome(lens, format) }
+  claim every format: Format {
+    result.outcome(format, sample.bias) == sample.outcome(lens, format)
+  }
 
   Divided {
     first: [sample.first.depth(:standard), sample.first.depth(:reverse_z)],
     second: [sample.second.depth(:standard), sample.second.depth(:reverse_z)],
     is_in_view: sample.is_in_view(lens),
-    is_first_in_front: sample.reach > 0.0,
+    is_first_in_front: sample.is_first_in_front(),
   }
 }
 
-spec fn Divided.outcome(self, format: Format) -> Outcome {
+spec fn Divided.outcome(self, format: Format, bias: Bias) -> Outcome {
   opaque
 
   if not @is_in_view { return :out_of_view }
   (first, second) = (@first[Int(format.direction)], @second[Int(format.direction)])
   depth_test(
-    format.encoding.store(first),
+    format.biased(format.encoding.store(first), bias),
     format.encoding.store(second),
     format.direction,
     @is_first_in_front,
@@ -61,16 +63,16 @@ spec fn under(heading: Heading, counts: Counts) -> Int {
   counts[Int(heading.format)][Int(heading.outcome)]
 }
 
-inline fn record(edit counts: Counts, edit stored: Stored, index: Int, pair: Divided) {
+inline fn record(edit counts: Counts, edit stored: Stored, index: Int, pair: Divided, bias: Bias) {
   require 0 <= index < width
   claim every format in 0..format_count { total(counts[format]) == total((old counts)[format]) + 1 }
   claim every heading: Heading {
     under(heading, counts)
-      == under(heading, old counts) + Int(pair.outcome(heading.format) == heading.outcome)
+      == under(heading, old counts) + Int(pair.outcome(heading.format, bias) == heading.outcome)
   }
 
   each_format(format => {
-    first = format.encoding.store(pair.first[Int(format.direction)])
+    first = format.biased(format.encoding.store(pair.first[Int(format.direction)]), bias)
     second = format.encoding.store(pair.second[Int(format.direction)])
     stored[Int(format)][0][index] = first
     stored[Int(format)][1][index] = second
@@ -109,7 +111,7 @@ pub fn carry(edit found: Survey, edit stored: Stored, shot: Shot, tile: Tile, st
     invariant tile.columns.from <= column <= tile.columns.to
     invariant tile.number_of(column, row_number) == start + index
     invariant every done in 0..index, heading: Heading {
-      (pairs[done].outcome(heading.format) == heading.outcome)
+      (pairs[done].outcome(heading.format, shot.bias) == heading.outcome)
         == census.is_under(heading, shot, tile.column_of(start + done), tile.row_of(start + done))
     }
 
@@ -134,7 +136,7 @@ pub fn carry(edit found: Survey, edit stored: Stored, shot: Shot, tile: Tile, st
           - census.of_first(heading, shot, tile, start)
     }
 
-    record(edit counts, edit stored, index, pairs[index])
+    record(edit counts, edit stored, index, pairs[index], shot.bias)
   }
 
   for format in 0..format_count {

@@ -14,6 +14,7 @@ spec fn is_bounded(
   outcome = sample.outcome(shot.lens, format)
   if outcome is :out_of_view { return not seen.has_every_pair() }
   if seen.has_no_pair() { return false }
+  if shot.bias != 0 { return true }
   if shot.surfaces.is_touching() { return outcome is :tied }
   if not patch.is_order_known() { return true }
   depths = bounds.depths(patch, format.direction) else return true

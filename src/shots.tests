@@ -1,6 +1,7 @@
 // Shots for the tests of several modules.
 import vectors { vec3 }
 import ./camera { Lens, Vector, Waypoint }
+import ./depth { Bias }
 import ./journey { Shot }
 import ./surfaces { Grid, Surfaces }
 
@@ -27,4 +28,10 @@ pub fn distant_poster(grid: Grid) -> Shot {
   Shot(surfaces, grid, view, lens)
 }
 
-pub fn through(other: Lens, shot: Shot) -> Shot { Shot(shot.surfaces, shot.grid, shot.view, other) }
+pub fn through(other: Lens, shot: Shot) -> Shot {
+  Shot(shot.surfaces, shot.grid, shot.view, other, shot.bias)
+}
+
+pub fn biased(bias: Bias, shot: Shot) -> Shot {
+  Shot(shot.surfaces, shot.grid, shot.view, shot.lens, bias)
+}

@@ -95,6 +95,7 @@ spec fn is_settled_as(
   patch: Patch,
   seen: Visibility,
 ) -> Bool {
+  if shot.bias != 0 and not seen.has_no_pair() { return false }
   if seen.has_no_pair() or shot.surfaces.is_touching() { return outcome is :tied }
   patch.is_order_known()
     and bounds.depths(patch, format.direction) is some(depths)
@@ -110,6 +111,9 @@ inline fn Walk.settle_formats(self, patch: Patch, seen: Visibility, asked: Quest
   }
 
   var settled = Settlement(asked)
+
+  // The shortcuts know nothing of a bias.
+  if @shot.bias != 0 and not seen.has_no_pair() { return settled }
   if seen.has_no_pair() or @shot.surfaces.is_touching() {
     // With no gap, a pair's points are the same. If no pair is in view, any outcome will do.
     each_format(format => settled.try_format(format, () => :tied))
@@ -146,11 +150,12 @@ inline fn Surveyor.sweep(
   }
 
   if asked.wants_points and shot.lens.projection is :orthographic(_) { return false }
-  @tests.start(asked)
+  @tests.start(asked, shot.bias)
   for direction in Direction.all {
     if not asked.needs(direction) { continue }
     depths = bounds.depths(patch, direction) else return false
     if not strips.can_divide(bounds.clip_w(patch), depths) { return false }
+    if shot.bias != 0 { continue }
     if shortcuts.is_in_order(depths, direction, patch.is_first_in_front()) {
       @tests.rule_out_reversals(direction)
     }

@@ -39,6 +39,17 @@ test "generated streets" (seed: u32, asked: Question, size: u8) {
   expect_scene_agreement(scenes.street(seed, max_side: 12), asked, size)
 }
 
+test "generated scenes and streets with a bias" (
+  seed: u32,
+  asked: Question,
+  size: u8,
+  large: depth.Bias,
+) {
+  scene = if seed % 2 == 0 { scenes.generated(seed) } else { scenes.street(seed, max_side: 12) }
+  shot = shots.biased(if size % 3 == 0 { large } else { large % 4 }, scene.shot(scene.pairs[0], 0))
+  expect_agreement(shot, asked, Sizes { in_view: 1 + size, other: 1 + size % 8 })
+}
+
 test "edge on, from behind, on the limits and with the eye in the surface" {
   eye = each(
     vec3(3.0, 0.0, 0.0),

@@ -113,7 +113,7 @@ pub inline fn pair_up(shot: Shot, at: Spots) -> Pairs {
     if at.holds(k, row, column) {
       result.first.holds(k, sample.first)
         and result.second.holds(k, sample.second)
-        and has_bit(result.first_in_front, k) == (sample.reach > 0.0)
+        and has_bit(result.first_in_front, k) == sample.is_first_in_front()
     }
   }
 
@@ -121,7 +121,7 @@ pub inline fn pair_up(shot: Shot, at: Spots) -> Pairs {
   Pairs {
     first: Positions.of(at.x, at.y, at.z),
     second: Positions.of(x, y, z),
-    first_in_front: mask_where(k => reach[k] > 0.0),
+    first_in_front: mask_where(k => reach[k] >= 0.0),
   }
 }
 
@@ -171,7 +171,7 @@ data Block { first: Points, second: Points, first_in_front: Mask }
 spec fn Block.holds(self, k: masks.Lane16, shot: Shot, sample: Sample) -> Bool {
   @first.holds(k, shot, sample.first)
     and @second.holds(k, shot, sample.second)
-    and has_bit(@first_in_front, k) == (sample.reach > 0.0)
+    and has_bit(@first_in_front, k) == sample.is_first_in_front()
 }
 
 // Carries a tile's samples from number `start` on through the camera's transform.
@@ -312,7 +312,7 @@ pub simd fn add(
         }
     }
 
-    tests.start(asked)
+    tests.start(asked, shot.bias)
     size = min(tile.size() - start, batch_slots * width)
     slots = size.ceil_div(width)
     for slot in 0..slots {
@@ -353,8 +353,7 @@ pub inline fn stored_depths(shot: Shot, tile: Tile, start: Int) -> Stored {
   claim if lanes.stores_plainly() {
     every k in 0..min(tile.size() - start, width), format: Format {
       spec sample = shot.sample_of(tile, start + k)
-      result[Int(format)][0][k] == sample.first.stored(format)
-        and result[Int(format)][1][k] == sample.second.stored(format)
+      (result[Int(format)][0][k], result[Int(format)][1][k]) == sample.stored(format)
     }
   }
 
@@ -363,7 +362,8 @@ pub inline fn stored_depths(shot: Shot, tile: Tile, start: Int) -> Stored {
   each_direction(direction => {
     (first_depths, second_depths) = (first.depths(shot, direction), second.depths(shot, direction))
     direction.each_format(format => {
-      stored[Int(format)][0] = lanes.store(format.encoding, first_depths)
+      stored[Int(format)][0] =
+        lanes.biased(format, lanes.store(format.encoding, first_depths), shot.bias)
       stored[Int(format)][1] = lanes.store(format.encoding, second_depths)
     })
   })

@@ -43,7 +43,8 @@ test "any shot, even one with infinities and NaNs" (shot: Shot, tile: Tile, numb
   for at in start..min(start + width, tile.size()) {
     sample = shot.sample(tile.columns.from + at % length, tile.rows.from + at / length)
     for format in Format.all {
-      expect stored[Int(format)][0][at - start] == sample.first.stored(format)
+      expect stored[Int(format)][0][at - start]
+        == format.biased(sample.first.stored(format), shot.bias)
       expect stored[Int(format)][1][at - start] == sample.second.stored(format)
     }
   }

@@ -5,7 +5,7 @@ part proofs/verdicts
 import masks { Lane16 }
 import ./camera { Lens }
 import ./census { Heading }
-import ./depth { Direction, Format, each_direction, format_count }
+import ./depth { Bias, Direction, Format, each_direction, each_format, format_count }
 import ./journey { Outcome, Sample }
 import ./lanes { Floats, Mask, mask_where, width }
 import ./question { Question }
@@ -37,11 +37,13 @@ pub type Verdicts {
   first_in_front: Masks = blank,
 
   // For each direction, the pairs whose first point would be drawn if no format rounded its depth.
-  first_drawn: [Masks; 2] = [blank; 2],
+  // With a bias, each format has its own. `order_of` says which is where.
+  first_drawn: [Masks; format_count] = [blank; format_count],
   tied: [Masks; format_count] = [blank; format_count],
   roundings: [Rounding?; format_count] = [none; format_count],
   is_in_order: [Bool; 2] = [false; 2],  // by direction
   pub readonly asked: Question = question.nothing,
+  pub readonly bias: Bias = 0,
   pub readonly is_audited: Bool,
   pub audited: Matches = Matches {},
 
@@ -52,6 +54,10 @@ pub type Verdicts {
 }
 
 pub inline fn Verdicts.new(is_audited: Bool = false) -> Verdicts { Verdicts { is_audited } }
+
+inline fn Verdicts.order_of(self, format: Format) -> Int {
+  if @bias == 0 { Int(format.direction) } else { Int(format) }
+}
 
 pub spec fn Verdicts.is_empty(self) -> Bool { @filled == 0 and @tested == 0 }
 
@@ -66,7 +72,7 @@ pub spec fn Verdicts.holds(self, slot: Int, k: Lane16, sample: Sample, lens: Len
   if not (0 <= slot < batch_slots) { return false }
   if not sample.is_in_view(lens) { return not has_bit(@in_view[slot], k) }
   has_bit(@in_view[slot], k)
-    and has_bit(@first_in_front[slot], k) == (sample.reach > 0.0)
+    and has_bit(@first_in_front[slot], k) == sample.is_first_in_front()
     and every direction: Direction {
       not @asked.needs(direction)
         or identical(
@@ -93,8 +99,9 @@ pub spec fn Verdicts.has_compared(self, slot: Int, k: Lane16, format: Format) ->
 }
 
 // Gets ready for another tile.
-pub inline fn Verdicts.start(edit self, asked: Question) {
+pub inline fn Verdicts.start(edit self, asked: Question, bias: Bias) {
   @asked = asked
+  @bias = bias
   @audited = Matches {}
   @filled = proof_only(0)
   @tested = proof_only(0)
@@ -167,6 +174,22 @@ inline fn compare(
   }
 }
 
+// A bias counts in stored values and can swap two depths, so this compares their bits.
+simd fn Verdicts.compare_biased(edit self, start: Int, count: Int) {
+  require 0 <= start, 0 <= count <= batch_slots, start + count <= slot_count
+
+  each_format(format => {
+    if not @asked.wants(format) { return }
+    for slot in 0..count {
+      (first, second) = (@stored(format, 0, slot), @stored(format, 1, slot))
+      @tied[Int(format)][start + slot] = mask_where(k => first[k] == second[k])
+      @first_drawn[Int(format)][start + slot] = mask_where(k => {
+        if format.direction is :standard { first[k] < second[k] } else { first[k] > second[k] }
+      })
+    }
+  })
+}
+
 // Tests the first `count` slots of the batch, and keeps their masks from slot `start` on.
 pub simd fn Verdicts.test(edit self, start: Int, count: Int) {
   require 0 <= start, 0 <= count <= batch_slots, start + count <= slot_count
@@ -180,6 +203,7 @@ pub simd fn Verdicts.test(edit self, start: Int, count: Int) {
 
   @filled = proof_only(0)
   @tested = proof_only(start + count)
+  if @bias != 0 { return @compare_biased(start, count) }
   each_direction(direction => {
     if not @asked.needs(direction) { return }
     depths = @depths[Int(direction)]
@@ -205,11 +229,16 @@ pub simd fn Verdicts.test(edit self, start: Int, count: Int) {
 }
 
 // Returns the bits of what `test` rounds a slot's first or second points to.
-pub inline fn Verdicts.stored(self, format: Format, point: Int, slot: Int) -> lanes.Words {
+inline fn Verdicts.rounded(self, format: Format, point: Int, slot: Int) -> lanes.Words {
   depths = @depths[Int(format.direction)][point][slot]
   quick = @roundings[Int(format)] else return lanes.store(format.encoding, depths)
   rounded = lanes.floats(k => (quick.apply(depths[k]) - quick.offset) / quick.scale)
   lanes.store(format.encoding, rounded)
+}
+
+// Returns the same after the bias, which only the first points have.
+pub inline fn Verdicts.stored(self, format: Format, point: Int, slot: Int) -> lanes.Words {
+  lanes.biased(format, @rounded(format, point, slot), if point == 0 { @bias } else { 0 })
 }
 
 // Returns a slot's lanes that have this outcome.
@@ -218,7 +247,7 @@ pub inline fn Verdicts.lanes_with(self, outcome: Outcome, format: Format, slot: 
   wrong: Mask = if @is_in_order[Int(format.direction)] {
     0
   } else {
-    @first_drawn[Int(format.direction)][slot] ^ @first_in_front[slot]
+    @first_drawn[@order_of(format)][slot] ^ @first_in_front[slot]
   }
 
   match outcome {

@@ -2,7 +2,8 @@
 // size.
 import parallel
 import random
-import /src/depth { Format }
+import /src/depth { Bias, Format, max_bias }
+import /src/journey { Shot }
 import /src/plain
 import /src/question
 import /src/span { Span, Tile }
@@ -10,16 +11,18 @@ import /src/surfaces { Grid }
 import /src/tiles { Sizes, Surveyor }
 import ./awkward
 
-const shot_count = 20_000
+const unbiased_count = 20_000
+const shot_count = unbiased_count + 5000
+const biases: [Bias; 11] = [1, -1, 2, -2, 5, -40, 3000, -70_000, 20_000_000, max_bias, -max_bias]
 
 // Returns how many depths were audited, or none if anything differs.
 fn count_audited(seed: Int) -> Int? {
   var rng = random.new(seed), audited = 0
   grid = Grid { columns: 1 + rng.below(100), rows: 1 + rng.below(100) }
-  (shot, tile) = (
-    awkward.shot(edit rng, grid),
-    Tile { columns: Span.first(grid.columns), rows: Span.first(grid.rows) },
-  )
+  drawn = awkward.shot(edit rng, grid)
+  bias = if seed < unbiased_count { 0 } else { biases[seed % biases.size] }
+  shot = Shot(drawn.surfaces, grid, drawn.view, drawn.lens, bias)
+  tile = Tile { columns: Span.first(grid.columns), rows: Span.first(grid.rows) }
   expected = plain.survey(shot, tile)
   for asked in [
     question.everything,
