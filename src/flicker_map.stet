@@ -2,6 +2,7 @@
 import parallel
 import ./depth { Format }
 import ./question
+import ./report
 import ./scene { Pair, Scene }
 import ./span { Span }
 import ./survey { Region }
@@ -105,7 +106,7 @@ pub fn Subject.draw(self, chosen_frame: Int?) -> Text {
   (tally, region) = (by_frame[frame], @frame(frame))
   counts = "{tally.tied.with_commas()} tied and {tally.reversed.with_commas()} reversed"
   var text = """
-    {@pair.name} in {@format.label}
+    {@pair.name} in {@format.label}{report.bias_note(@pair)}
 
     {timeline(by_frame)}
 

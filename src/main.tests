@@ -466,3 +466,161 @@ test "near suggests nothing without a visible sample, even if a surface is in vi
       == printed("No sample is visible, so there's no near limit to suggest.")
   })
 }
+
+const backing_away = """
+  lens fov 60 aspect 1.78 near 0.01 far 1000
+  samples columns 8 rows 8 frames 9
+  camera eye 1 1.7 4 target 0 2 0
+  camera eye 6 1.7 40 target 0 2 0
+  camera eye 9 3 160 target 0 2 0
+  """
+
+test "report and map use each pair's own bias" with scenarios {
+  with_tool(() => {
+    write_file(
+      "a.scene",
+      """
+        {backing_away}
+        pair poster corner -3 0.5 0 across 6 0 0 along 0 4 0 gap 0.02 bias 1
+        pair decal corner -1 1 0 across 2 0 0 along 0 2 0 gap 0 bias 1
+        pair sunk corner -1 1 0 across 2 0 0 along 0 2 0 gap 0 bias -1
+        pair plain corner -3 0.5 0 across 6 0 0 along 0 4 0 gap 0.02 bias 0
+        """,
+    )
+    expect run_command("report a.scene") == printed("""
+      poster: 576 sampled, near 0.01, far 1000, bias 1
+      format        correct  tied  reversed  out of view  flicker
+      int16             574     0         0            2       0%
+      int24             559    14         1            2     2.6%
+      float16           574     0         0            2       0%
+      float32           559    14         1            2     2.6%
+      int16-revz        574     0         0            2       0%
+      int24-revz        574     0         0            2       0%
+      float16-revz      574     0         0            2       0%
+      float32-revz      574     0         0            2       0%
+
+      decal: 576 sampled, near 0.01, far 1000, bias 1
+      format        correct  tied  reversed  out of view  flicker
+      int16             576     0         0            0       0%
+      int24             576     0         0            0       0%
+      float16           576     0         0            0       0%
+      float32           576     0         0            0       0%
+      int16-revz        576     0         0            0       0%
+      int24-revz        576     0         0            0       0%
+      float16-revz      576     0         0            0       0%
+      float32-revz      576     0         0            0       0%
+
+      sunk: 576 sampled, near 0.01, far 1000, bias -1
+      format        correct  tied  reversed  out of view  flicker
+      int16               0     0       576            0     100%
+      int24               0     0       576            0     100%
+      float16             0   320       256            0     100%
+      float32             0     0       576            0     100%
+      int16-revz          0     0       576            0     100%
+      int24-revz          0     0       576            0     100%
+      float16-revz        0     0       576            0     100%
+      float32-revz        0     0       576            0     100%
+
+      plain: 576 sampled, near 0.01, far 1000
+      format        correct  tied  reversed  out of view  flicker
+      int16              54   520         0            2    90.6%
+      int24             395   164        15            2    31.2%
+      float16             1   573         0            2    99.8%
+      float32           395   164        15            2    31.2%
+      int16-revz         54   520         0            2    90.6%
+      int24-revz        422   152         0            2    26.5%
+      float16-revz      393   181         0            2    31.5%
+      float32-revz      574     0         0            2       0%
+      """)
+    map = run_command("map a.scene --pair sunk").stdout
+    expect map.starts_with("sunk in int24, bias -1\n") and map.contains("reversed  |#########|")
+  })
+}
+
+test "a bias stops at the near and far limits" with scenarios {
+  with_tool(() => {
+    write_file(
+      "a.scene",
+      """
+        lens height 4 near 1 far 9
+        samples columns 2 rows 2 frames 1
+        camera eye 0 0 0 target 0 0 -1
+        pair at-near corner -1 -1 -1 across 2 0 0 along 0 2 0 gap 0 bias 2000000000
+        pair at-far corner -1 -1 -9 across 2 0 0 along 0 2 0 gap 0 bias -2000000000
+        pair middle corner -1 -1 -4 across 2 0 0 along 0 2 0 gap -1 bias 2000000000
+        """,
+    )
+    expect run_command("report a.scene") == printed("""
+      at-near: 4 sampled, near 1, far 9, bias 2000000000
+      format        correct  tied  reversed  out of view  flicker
+      int16               0     4         0            0     100%
+      int24               0     4         0            0     100%
+      float16             0     4         0            0     100%
+      float32             0     4         0            0     100%
+      int16-revz          0     4         0            0     100%
+      int24-revz          0     4         0            0     100%
+      float16-revz        0     4         0            0     100%
+      float32-revz        0     4         0            0     100%
+
+      at-far: 4 sampled, near 1, far 9, bias -2000000000
+      format        correct  tied  reversed  out of view  flicker
+      int16               0     4         0            0     100%
+      int24               0     4         0            0     100%
+      float16             0     4         0            0     100%
+      float32             0     4         0            0     100%
+      int16-revz          0     4         0            0     100%
+      int24-revz          0     4         0            0     100%
+      float16-revz        0     4         0            0     100%
+      float32-revz        0     4         0            0     100%
+
+      middle: 4 sampled, near 1, far 9, bias 2000000000
+      format        correct  tied  reversed  out of view  flicker
+      int16               0     0         4            0     100%
+      int24               0     0         4            0     100%
+      float16             0     0         4            0     100%
+      float32             0     0         4            0     100%
+      int16-revz          0     0         4            0     100%
+      int24-revz          0     0         4            0     100%
+      float16-revz        0     0         4            0     100%
+      float32-revz        0     0         4            0     100%
+      """)
+  })
+}
+
+test "near counts the flicker that's left after a bias" with scenarios {
+  with_tool(() => {
+    write_file(
+      "a.scene",
+      """
+        {backing_away}
+        pair poster corner -3 0.5 0 across 6 0 0 along 0 4 0 gap 0.02
+        pair decal corner -1 1 0 across 2 0 0 along 0 2 0 gap 0 bias 1
+        """,
+    )
+    expect run_command("near a.scene") == printed("""
+      The nearest visible point is 3.2994635 ahead of the camera.
+      With near 2.9, all 2,300 visible points stay visible.
+
+      tied or reversed  near 0.01         near 2.9
+      int16                   520  45.2%       140  12.2%
+      int24                   179  15.6%         0     0%
+      float16                 573  49.8%       437  38.0%
+      float32                 179  15.6%         0     0%
+      int16-revz              520  45.2%       139  12.1%
+      int24-revz              152  13.2%         0     0%
+      float16-revz            181  15.7%       186  16.2%
+      float32-revz              0     0%         0     0%
+
+      Suggested near limit: 2.9
+      """)
+  })
+}
+
+test "a bias has to be whole" with scenarios {
+  with_tool(() => {
+    pair = "pair poster corner -3 0.5 0 across 6 0 0 along 0 4 0 gap 0.02 bias 1.5"
+    write_file("a.scene", "{backing_away}\n{pair}")
+    expect run_command("report a.scene")
+      == refused("line 6: bias must be a whole number from -2000000000 to 2000000000")
+  })
+}

@@ -1,7 +1,7 @@
 // The table of counts for each pair of surfaces and each depth format.
 import unicode
 import ./depth { Format }
-import ./scene { Scene }
+import ./scene { Pair, Scene }
 import ./tally { Survey, Tally }
 
 // Returns the share of the pairs in view that are tied or reversed. It's only 0% if none are, and
@@ -38,13 +38,21 @@ fn pair_table(found: Survey) -> Text {
   number_table(rows)
 }
 
-pub fn text(scene: Scene, surveys: [Survey]) -> Text {
+// Returns what a pair's heading ends with.
+pub fn bias_note(pair: Pair) -> Text {
+  if pair.bias == 0 { "" } else { ", bias {pair.bias}" }
+}
+
+pub fn heading(scene: Scene, pair: Pair) -> Text {
   samples = scene.frames * scene.grid.rows * scene.grid.columns
+  limits = "near {scene.lens.near}, far {scene.lens.far}"
+  "{pair.name}: {samples.with_commas()} sampled, {limits}{bias_note(pair)}"
+}
+
+pub fn text(scene: Scene, surveys: [Survey]) -> Text {
   var sections = List<Text>()
   for index, pair in scene.pairs {
-    limits = "near {scene.lens.near}, far {scene.lens.far}"
-    heading = "{pair.name}: {samples.with_commas()} sampled, {limits}"
-    sections.push("{heading}\n{pair_table(surveys[index])}")
+    sections.push("{heading(scene, pair)}\n{pair_table(surveys[index])}")
   }
 
   sections.join("\n")

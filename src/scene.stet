@@ -1,7 +1,7 @@
 // Reads a scene file. README.md describes its lines.
 import vectors { vec3 }
 import ./camera { Lens, Projection, Vector, View, Waypoint }
-import ./depth { format_count }
+import ./depth { Bias, format_count, max_bias }
 import ./journey { Shot }
 import ./surfaces { Count, Grid, Surfaces, max_count }
 
@@ -17,7 +17,7 @@ fn can_count(grid: Grid, frames: Count, pairs: Size) -> Bool {
   pairs <= max_samples / grid.columns / grid.rows / frames
 }
 
-pub data Pair { name: Text, surfaces: Surfaces }
+pub data Pair { name: Text, surfaces: Surfaces, bias: Bias }
 
 // The eye isn't on its target in any frame.
 pub data Scene { lens: Lens, grid: Grid, path: List<Waypoint>, frames: Count, pairs: List<Pair> }
@@ -29,7 +29,7 @@ fn Scene.view(self, frame: Int) -> View? { camera.along_path(@path, frame, @fram
 
 pub fn Scene.shot(self, pair: Pair, frame: Int) -> Shot {
   view = @view(frame) else panic("every frame was checked when the scene was read")
-  Shot(pair.surfaces, @grid, view, @lens)
+  Shot(pair.surfaces, @grid, view, @lens, pair.bias)
 }
 
 pub fn Scene.pair_named(self, name: Str) -> Pair {
@@ -103,6 +103,19 @@ fn Fields.count(self, name: Str) -> Count {
   fail Mistake { message: "{name} must be a whole number from 1 to {max_count.with_commas()}" }
 }
 
+// Even a number that's too large for any other field is told this rule.
+fn Fields.bias(self) -> Bias {
+  words = @values.get("bias") else return 0
+  [word] = words else fail Mistake { message: "bias takes one number" }
+  if word.to_float() is some(number)
+      and number == number.floor()
+      and number.to_int(-max_bias, max_bias) is some(bias) {
+    return bias
+  }
+
+  fail Mistake { message: "bias must be a whole number from {-max_bias} to {max_bias}" }
+}
+
 fn read_lens(words: [Str]) -> Lens {
   fields = Fields.read(words, ["fov", "height", "aspect", "near", "far"])
   projection: Projection = match (fields.values.has("fov"), fields.values.has("height")) {
@@ -142,7 +155,7 @@ fn read_pair(words: [Str]) -> Pair {
     fail Mistake { message: "a pair's name is letters, digits, _ and -, and can't start with -" }
   }
 
-  fields = Fields.read(words[1..], ["corner", "across", "along", "gap"])
+  fields = Fields.read(words[1..], ["corner", "across", "along", "gap", "bias"])
   (start_gap, end_gap) = match fields.numbers("gap") {
     [gap] => (gap, gap)
     [start, end] => (start, end)
@@ -152,7 +165,7 @@ fn read_pair(words: [Str]) -> Pair {
   (across, along) = (fields.vector("across"), fields.vector("along"))
   surfaces = Surfaces.of(fields.vector("corner"), across, along, start_gap, end_gap)
     else fail Mistake { message: "across and along span no area" }
-  Pair { name, surfaces }
+  Pair { name, surfaces, bias: fields.bias() }
 }
 
 // What the lines so far have said.

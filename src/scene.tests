@@ -29,6 +29,24 @@ test "an orthographic lens, and a gap that changes" {
   expect (scene.pairs[0].surfaces.start_gap, scene.pairs[0].surfaces.end_gap) == (0.1, -0.2)
 }
 
+test "a bias is 0 unless it's given" {
+  (given, bias) = each(
+    ("", 0),
+    ("bias -0", 0),
+    ("bias 3", 3),
+    ("bias 2e9", 2_000_000_000),
+    ("bias -2000000000", -2_000_000_000),
+  )
+  scene = parse("{valid} {given}")
+  expect scene.shot(scene.pairs[0], 0).bias == bias
+}
+
+test "any other bias is told the rule" {
+  number = each("1.5", "-0.001", "2000000001", "-2000000001", "1e16", "1e999", "1,200")
+  expect mistake_in("{valid} bias {number}")
+    == "line 7: bias must be a whole number from -2000000000 to 2000000000"
+}
+
 test "each mistake is named, with its line" {
   (good, bad, message) = each(
     ("fov 60", "", "line 3: give either fov (perspective) or height (orthographic)"),
@@ -49,6 +67,8 @@ test "each mistake is named, with its line" {
     ("eye 0 0 2", "eye 0 0 -8", "the eye passes through its target in frame 1"),
     ("along 0 2 0", "along 4 0 0", "line 7: across and along span no area"),
     ("gap 1e-3", "gap", "line 7: gap takes one or two numbers"),
+    ("1e-3", "1e-3 bias", "line 7: bias takes one number"),
+    ("1e-3", "1e-3 bias 1 2", "line 7: bias takes one number"),
     ("poster", "a/b", "line 7: a pair's name is letters, digits, _ and -, and can't start with -"),
     ("samples", "lens", "line 4: there's already a lens line"),
     ("samples", "grid", "line 4: expected lens, samples, camera or pair, but found 'grid'"),
