@@ -624,3 +624,48 @@ test "a bias has to be whole" with scenarios {
       == refused("line 6: bias must be a whole number from -2000000000 to 2000000000")
   })
 }
+
+test "a trace shows the bias as a step of its own" with scenarios {
+  with_tool(() => {
+    write_file(
+      "a.scene",
+      """
+        {backing_away}
+        pair poster corner -3 0.5 0 across 6 0 0 along 0 4 0 gap 0.02 bias 3
+        """,
+    )
+    expect run_command("trace a.scene --frame 5 --column 0 --row 0") == printed("""
+      poster, frame 5, column 0, row 0
+      The eye is at 6.75 2.025 70, with near 0.01 and far 1000.
+      The first surface is really 0.0202 nearer along the line of sight.
+
+                                            first surface  second surface
+      1. World position, in 32-bit floats
+        x                                          -2.625      -2.6276786
+        y                                            0.75       0.7496357
+        z                                               0           -0.02
+      2. Camera transform
+        clip x                                 -2.5424953      -2.5432215
+        clip y                                 -2.1649084      -2.1655269
+        clip z                                    70.5678        70.58797
+        clip w                                  70.577095        70.59727
+      3. Clipping
+        distance ahead                          70.577095        70.59727
+        place                                     in view         in view
+      4. Perspective division
+        screen x = x / w                      -0.03602437     -0.03602436
+        screen y = y / w                     -0.030674377    -0.030674372
+        depth = z / w                      0.999868333340  0.999868273735
+        depth with no rounding             0.999868309665  0.999868350136
+      5. Rounding to int24
+        stored bits                              0xfff75e        0xfff75d
+        which stand for                    0.999868333332  0.999868273727
+        distance to the next value                 0.0297          0.0297
+      6. Bias of 3
+        stored bits                              0xfff75b        0xfff75d
+        which stand for                    0.999868154518  0.999868273727
+
+      Result: correct, since the depth test draws the surface that's in front.
+      """)
+  })
+}

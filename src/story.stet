@@ -69,6 +69,14 @@ fn both(label: Str, sample: Sample, cell: fn(Journey) -> Text) -> List<Text> {
   ["  {label}", cell(sample.first), cell(sample.second)]
 }
 
+fn stored_rows(format: Format, first: u32, second: u32) -> List<List<Text>> {
+  encoding = format.encoding
+  [
+    ["  stored bits", "0x{first.hex(4)}", "0x{second.hex(4)}"],
+    ["  which stand for", precisely(encoding.value(first)), precisely(encoding.value(second))],
+  ]
+}
+
 fn steps_to_clipping(shot: Shot, sample: Sample, format: Format) -> List<List<Text>> {
   [
     ["", "first surface", "second surface"],
@@ -91,21 +99,25 @@ fn steps_to_storage(shot: Shot, sample: Sample, format: Format) -> List<List<Tex
   ideal = [sample.point, sample.point + sample.sight.scale(sample.reach)].map(
     point => precisely(ideal_depth(shot, point, format))
   )
-  [
+  var steps: List<List<Text>> = [
     ["4. Perspective division"],
     both("screen x = x / w", sample, point => "{point.clip_x / point.clip_w}"),
     both("screen y = y / w", sample, point => "{point.clip_y / point.clip_w}"),
     both("depth = z / w", sample, point => precisely(point.depth(format.direction))),
     ["  depth with no rounding", ideal[0], ideal[1]],
     ["5. Rounding to {format.label}"],
-    both("stored bits", sample, point => "0x{point.stored(format).hex(4)}"),
-    both(
-      "which stand for",
-      sample,
-      point => precisely(format.encoding.value(point.stored(format))),
-    ),
-    both("distance to the next value", sample, point => roughly(step_length(shot, point, format))),
   ]
+  steps.append(stored_rows(format, sample.first.stored(format), sample.second.stored(format)))
+  steps.push(
+    both("distance to the next value", sample, point => roughly(step_length(shot, point, format)))
+  )
+  if sample.bias != 0 {
+    (first, second) = sample.stored(format)
+    steps.push(["6. Bias of {sample.bias}"])
+    steps.append(stored_rows(format, first, second))
+  }
+
+  steps
 }
 
 fn truth(sample: Sample) -> Text {

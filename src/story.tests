@@ -1,7 +1,7 @@
 import vectors { vec3 }
 import ./camera { Lens }
 import ./scenes
-import ./shots { lens, poster, through }
+import ./shots { biased, lens, poster, through }
 
 expect [0.0, 0.012345, -987_654.0, 9.996].map(roughly) == ["0", "0.0123", "-988000", "10"]
 expect [0.5, 1.25e-8].map(precisely) == ["0.500000000000", "0.00000001250000000"]
@@ -114,4 +114,10 @@ test "a pair that's out of view stops at clipping" {
   expect tell(poster(2.0, vec3(0.0, 0.0, 999.0)), 0, 0, :int24).ends_with(
     "beyond far\n\nResult: out of view, since the two points don't compete for a pixel.\n"
   )
+}
+
+test "a bias is only told of a pair that's in view, and has no commas" {
+  (seen, unseen) = (poster(2.0, vec3(0.0, 0.0, 9.0)), poster(2.0, vec3(0.0, 0.0, 999.0)))
+  expect tell(biased(-1200, seen), 0, 0, :int24).lines().has("6. Bias of -1200")
+  expect tell(biased(-1200, unseen), 0, 0, :int24) == tell(unseen, 0, 0, :int24)
 }
