@@ -14,7 +14,7 @@ import ./vector
 const leaf_size = 256
 
 // Cuts the side that's longer in the world, since that's what makes an outline wide.
-fn halves(shot: Shot, tile: Tile) -> (Tile, Tile) {
+pub fn halves(shot: Shot, tile: Tile) -> (Tile, Tile) {
   claim tile.is_cut_into(result.0, result.1)
 
   across = shot.surfaces.across.length() * F64(tile.columns.size() - 1) / F64(shot.grid.columns)

@@ -7,7 +7,7 @@ import vectors { vec3 }
 import ./audit
 import ./camera { Axis, Vector }
 import ./census { Heading }
-import ./depth { Direction, Format, each_direction }
+import ./depth { Bias, Direction, Format, each_direction }
 import ./journey { Journey, Sample, Shot }
 import ./lanes { Doubles, Floats, Mask, doubles, floats, mask_where, middles, width }
 import ./plain { Stored, nothing_stored }
@@ -347,6 +347,21 @@ pub simd fn add(
   in_view
 }
 
+inline fn Block.stored(self, shot: Shot, bias: Bias) -> Stored {
+  var stored = nothing_stored
+  each_direction(direction => {
+    (first_depths, second_depths) =
+      (@first.depths(shot, direction), @second.depths(shot, direction))
+    direction.each_format(format => {
+      stored[Int(format)][0] =
+        lanes.biased(format, lanes.store(format.encoding, first_depths), bias)
+      stored[Int(format)][1] = lanes.store(format.encoding, second_depths)
+    })
+  })
+
+  stored
+}
+
 // Returns the stored depths of 16 of a tile's samples, from number `start` on.
 pub inline fn stored_depths(shot: Shot, tile: Tile, start: Int) -> Stored {
   require 0 <= start < tile.size()
@@ -357,16 +372,19 @@ pub inline fn stored_depths(shot: Shot, tile: Tile, start: Int) -> Stored {
     }
   }
 
-  Block { first, second, .. } = Block.of(shot, tile, start)
-  var stored = nothing_stored
-  each_direction(direction => {
-    (first_depths, second_depths) = (first.depths(shot, direction), second.depths(shot, direction))
-    direction.each_format(format => {
-      stored[Int(format)][0] =
-        lanes.biased(format, lanes.store(format.encoding, first_depths), shot.bias)
-      stored[Int(format)][1] = lanes.store(format.encoding, second_depths)
-    })
-  })
+  Block.of(shot, tile, start).stored(shot, shot.bias)
+}
 
-  stored
+// 16 of a tile's samples, as they're stored before any bias. Lanes past its end aren't in view.
+pub data Unbiased { stored: Stored, in_view: Mask, first_in_front: Mask }
+
+pub inline fn Unbiased.of(shot: Shot, tile: Tile, start: Int) -> Unbiased {
+  require 0 <= start < tile.size()
+
+  block = Block.of(shot, tile, start)
+  Unbiased {
+    stored: block.stored(shot, 0),
+    in_view: lanes.live(tile.size() - start) & block.first.in_view & block.second.in_view,
+    first_in_front: block.first_in_front,
+  }
 }
