@@ -1,10 +1,12 @@
 // Reads the command line and the scene file, and prints what the command makes of them.
 import cli
 import io
+import parallel
 import system
 import ./compare { Comparison }
 import ./depth { Format }
 import ./flicker_map { Subject }
+import ./least_bias
 import ./near_limit
 import ./question
 import ./report
@@ -23,6 +25,7 @@ type Command =
   | map(scene: cli.File, MapOptions)  // draw where the ties and reversals are
   | trace(scene: cli.File, TraceOptions)  // print one sample's journey, step by step
   | near(scene: cli.File)  // suggest a better near limit
+  | bias(scene: cli.File, BiasOptions)  // find the least depth bias that cures each pair
   | compare(scene: cli.File)  // time the SIMD and plain versions, and compare their stored depths
 
 data MapOptions {
@@ -39,9 +42,14 @@ data TraceOptions {
   row: Int?,                // the sample's row, counting from 0 (the middle by default)
 }
 
+data BiasOptions {
+  pair: Text?,  // show only this pair
+}
+
 Options is cli.Cli { command as "COMMAND" }
 MapOptions is cli.Cli { format as "--format", pair as "--pair NAME" }
 TraceOptions is cli.Cli { format as "--format", pair as "--pair NAME" }
+BiasOptions is cli.Cli { pair as "--pair NAME" }
 
 fn load(file: cli.File, near: F32?) -> Scene {
   loaded = scene.parse(io.read_text(file.path()))
@@ -56,15 +64,13 @@ fn check_index(option: Str, index: Int, count: Int) {
   }
 }
 
+fn chosen_pairs(loaded: Scene, pair_option: Text?) -> List<Pair> {
+  if pair_option is some(name) { [loaded.pair_named(name)] } else { loaded.pairs }
+}
+
 fn draw_maps(loaded: Scene, options: MapOptions, near_option: F32?) -> Text {
   if options.frame is some(frame) { check_index("--frame", frame, loaded.frames) }
-  pairs: List<Pair> = if options.pair is some(name) {
-    [loaded.pair_named(name)]
-  } else {
-    loaded.pairs
-  }
-
-  maps = pairs.map(pair => {
+  maps = chosen_pairs(loaded, options.pair).map(pair => {
     Subject { scene: loaded, pair, format: options.format, near_option }.draw(options.frame)
   })
 
@@ -83,6 +89,10 @@ fn trace_sample(loaded: Scene, options: TraceOptions) -> Text {
   "{pair.name}, frame {options.frame}, column {column}, row {row}\n{steps}"
 }
 
+fn find_biases(loaded: Scene, options: BiasOptions) -> Text {
+  parallel.map(chosen_pairs(loaded, options.pair), pair => least_bias.text(loaded, pair)).join("\n")
+}
+
 data Output { text: Text, exit_code: u8 = 0 }
 
 fn Output.of(comparison: Comparison) -> Output {
@@ -98,6 +108,7 @@ fn run(options: Options) -> Output {
     :map(file, chosen) => Output { text: draw_maps(load(file, options.near), chosen, options.near) }
     :trace(file, chosen) => Output { text: trace_sample(load(file, options.near), chosen) }
     :near(file) => Output { text: near_limit.text(load(file, options.near)) }
+    :bias(file, chosen) => Output { text: find_biases(load(file, options.near), chosen) }
     :compare(file) => Output.of(compare.run(load(file, options.near)))
   }
 }

@@ -18,7 +18,7 @@ table verdict(outcome: Outcome) -> Str {
   :out_of_view => "the two points don't compete for a pixel"
 }
 
-fn roughly(number: F64) -> Text {
+pub fn roughly(number: F64) -> Text {
   if number == 0.0 or not number.is_finite() { return "{number}" }
   exponent = (number.abs().log10().floor().to_int() else panic("it's finite")) - 2
   digits = (number / F64(10.0).powi(exponent)).round().to_int() else return "{number}"
@@ -51,18 +51,23 @@ fn perspective_distance(lens: Lens, direction: Direction, depth: F64) -> F64 {
   1.0 / ((1.0 - depth) / F64(at_0) + depth / F64(at_1))
 }
 
+// Returns how far apart the distances are that two stored values stand for.
+pub fn distance_between(lens: Lens, format: Format, one: u32, other: u32) -> F64 {
+  (encoding, direction) = (format.encoding, format.direction)
+  (low, high) = (encoding.value(min(one, other)), encoding.value(max(one, other)))
+  (scale, offset) = lens.depth_mapping(direction)
+  if lens.projection is :orthographic(_) { return (high - low) / scale.abs() }
+
+  // This is the difference of the two distances, which may be too close together to subtract.
+  (high - low) / offset.abs() * perspective_distance(lens, direction, low)
+    * perspective_distance(lens, direction, high)
+}
+
 // Returns how much distance lies between the point's stored depth and the next. Nothing is stored
 // above 1, so there it's the one before.
 fn step_length(shot: Shot, point: Journey, format: Format) -> F64 {
-  (encoding, direction) = (format.encoding, format.direction)
-  lower = min(point.stored(format), encoding.store(1.0) - 1)
-  (low, high) = (encoding.value(lower), encoding.value(lower + 1))
-  (scale, offset) = shot.lens.depth_mapping(direction)
-  if shot.lens.projection is :orthographic(_) { return (high - low) / scale.abs() }
-
-  // This is the difference of the two distances, which may be too close together to subtract.
-  (high - low) / offset.abs() * perspective_distance(shot.lens, direction, low)
-    * perspective_distance(shot.lens, direction, high)
+  lower = min(point.stored(format), format.encoding.top() - 1)
+  distance_between(shot.lens, format, lower, lower + 1)
 }
 
 fn both(label: Str, sample: Sample, cell: fn(Journey) -> Text) -> List<Text> {
