@@ -1,8 +1,9 @@
 // Finds the biases that cure a pair of surfaces in every frame. It carries each sample that may be
 // in view through the general SIMD pipeline, and uses nothing from bounds or interior.
+import masks { Lane16 }
 import parallel
 import ./cure { Cure }
-import ./depth { each_format, format_count }
+import ./depth { Format, each_format, format_count }
 import ./journey { Shot }
 import ./lanes { width }
 import ./outline
@@ -25,29 +26,42 @@ inline fn both(first: Cures, second: Cures) -> Cures {
   cures
 }
 
-inline fn in_block(block: Unbiased) -> Cures {
-  var cures = no_pairs
-  each_format(format => {
-    [first, second] = block.stored[Int(format)]
-    var all = Cure {}
-    for k in 0..width {
-      own = Cure.of(format, first[k], second[k], (block.first_in_front & (u16(1) << k)) != 0)
-      all = all.plus(if (block.in_view & (u16(1) << k)) != 0 { own } else { Cure {} })
-    }
+// A Cure for each lane, so that the lanes are only joined once for a whole tile.
+data LaneCures {
+  low: [Int; width] = [Cure {}.low; width],
+  high: [Int; width] = [Cure {}.high; width],
+  farthest: [Int; width] = [Cure {}.farthest; width],
+}
 
-    cures[Int(format)] = all
-  })
+inline fn LaneCures.at(self, k: Lane16) -> Cure {
+  Cure { low: @low[k], high: @high[k], farthest: @farthest[k] }
+}
 
-  cures
+inline fn LaneCures.add(edit self, block: Unbiased, format: Format) {
+  [first, second] = block.stored[Int(format)]
+  for k in 0..width {
+    own = Cure.of(format, first[k], second[k], (block.first_in_front & (u16(1) << k)) != 0)
+    sum = @at(k).plus(if (block.in_view & (u16(1) << k)) != 0 { own } else { Cure {} })
+    (@low[k], @high[k], @farthest[k]) = (sum.low, sum.high, sum.farthest)
+  }
+}
+
+inline fn LaneCures.joined(self) -> Cure {
+  var all = Cure {}
+  for k in 0..width { all = all.plus(@at(k)) }
+  all
 }
 
 simd fn in_leaf(shot: Shot, tile: Tile) -> Cures {
-  var cures = no_pairs, start = 0
+  var found = [LaneCures {}; format_count], start = 0
   while start < tile.size() {
-    cures = both(cures, in_block(Unbiased.of(shot, tile, start)))
+    block = Unbiased.of(shot, tile, start)
+    each_format(format => found[Int(format)].add(block, format))
     start += width
   }
 
+  var cures = no_pairs
+  for index in 0..format_count { cures[index] = found[index].joined() }
   cures
 }
 

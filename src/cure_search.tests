@@ -1,4 +1,4 @@
-import ./depth { Bias, Format }
+import ./depth { Bias }
 import ./scenes
 
 fn one_at_a_time(shot: Shot) -> Cures {
