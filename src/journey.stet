@@ -3,7 +3,7 @@
 import vectors { vec3 }
 import ./camera { Axis, Lens, Matrix, Vector, View }
 import ./depth { Bias, Direction, Format }
-import ./span { Tile }
+import ./span { Index, Tile }
 import ./surfaces { Grid, Row, Surfaces }
 
 // One pair of surfaces, as the camera sees it in one frame.
@@ -176,4 +176,20 @@ pub fn Sample.outcome(self, lens: Lens, format: Format) -> Outcome {
   if not @is_in_view(lens) { return :out_of_view }
   (first, second) = @stored(format)
   depth_test(first, second, format.direction, @is_first_in_front())
+}
+
+// A bias changes neither point's journey, nor what's in view, nor which surface is in front.
+pub proof fn a_bias_moves_no_point(
+  shot: Shot,
+  bias: Bias,
+  column: Index,
+  row: Index,
+  format: Format,
+) {
+  spec without = Shot(shot.surfaces, shot.grid, shot.view, shot.lens).sample(column, row)
+  spec biased = Shot(shot.surfaces, shot.grid, shot.view, shot.lens, bias).sample(column, row)
+  claim identical(biased, Sample { ..without, bias })
+  claim biased.is_first_in_front() == without.is_first_in_front()
+  claim (biased.outcome(shot.lens, format) is :out_of_view)
+    == (without.outcome(shot.lens, format) is :out_of_view)
 }

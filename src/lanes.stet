@@ -125,7 +125,7 @@ inline fn half_bits(half: F32) -> u32 {
   if half < smallest_normal_half { subnormal } else { normal }
 }
 
-inline fn stored_bits(encoding: Encoding, depth: F32) -> u32 {
+pub inline fn stored_bits(encoding: Encoding, depth: F32) -> u32 {
   match encoding {
     :int16 | :int24 => whole_bits(round(encoding, depth))
     :float16 => half_bits(round(encoding, depth))
@@ -153,6 +153,11 @@ pub spec fn compares_alike(encoding: Encoding, a: F32, b: F32) -> Bool {
   (round(encoding, a) == round(encoding, b)) == (encoding.store(a) == encoding.store(b))
     and (a > b or encoding.store(a) <= encoding.store(b))
     and (a < b or encoding.store(a) >= encoding.store(b))
+}
+
+// What the depth tests suppose. With a bias they compare the stored bits themselves.
+pub spec fn tests_plainly(bias: Bias) -> Bool {
+  if bias == 0 { compares_plainly() } else { stores_plainly() }
 }
 
 // Returns the bits that a buffer holds for clamped depths.

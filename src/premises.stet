@@ -61,7 +61,7 @@ spec fn interior_holds(shot: Shot, bounds: Bounds, tile: Tile) -> Bool {
 }
 
 spec fn premises_hold_within(shot: Shot, bounds: Bounds, whole: Tile) -> Bool {
-  lanes.compares_plainly() and every tile: Tile {
+  lanes.tests_plainly(shot.bias) and every tile: Tile {
     if whole.contains(tile) {
       bounds_hold(shot, bounds, tile) and interior_holds(shot, bounds, tile)
     }
@@ -71,7 +71,7 @@ spec fn premises_hold_within(shot: Shot, bounds: Bounds, whole: Tile) -> Bool {
 pub spec fn premises_hold(shot: Shot) -> Bool {
   opaque
 
-  lanes.compares_plainly() and every whole: Tile {
+  lanes.tests_plainly(shot.bias) and every whole: Tile {
     if Bounds.of(shot, whole) is some(bounds) { premises_hold_within(shot, bounds, whole) }
   }
 }

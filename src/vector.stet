@@ -292,14 +292,14 @@ pub simd fn add(
   asked: Question,
 ) -> Size {
   claim found.adds(old found, asked, tile.size())
-  claim if lanes.compares_plainly() {
+  claim if lanes.tests_plainly(shot.bias) {
     found.adds_census(old found, asked, shot, tile) and result == census.in_view(shot, tile)
   }
 
   var in_view = 0, start = 0
   while start < tile.size() {
     invariant 0 <= start <= tile.size() and found.adds(old found, asked, start)
-    invariant if lanes.compares_plainly() {
+    invariant if lanes.tests_plainly(shot.bias) {
       in_view == start - census.of_first(census.unseen, shot, tile, start)
         and every heading: Heading {
           found.count(heading)
@@ -325,7 +325,8 @@ pub simd fn add(
     tests.test(0, slots)
     audit.check_batch(edit tests, shot, 0, slots, (slot, k) => tile.cell(start + slot * width + k))
     prove every heading: Heading {
-      if lanes.compares_plainly() and (asked.wants(heading.format) or heading == census.unseen) {
+      if lanes.tests_plainly(shot.bias)
+          and (asked.wants(heading.format) or heading == census.unseen) {
         tests.count(heading.outcome, heading.format, slots)
           == census.of_first(heading, shot, tile, start + size)
             - census.of_first(heading, shot, tile, start)

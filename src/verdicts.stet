@@ -91,11 +91,22 @@ pub spec fn Verdicts.has_compared(self, slot: Int, k: Lane16, format: Format) ->
   if not (0 <= slot < batch_slots) { return false }
   (encoding, direction) = (format.encoding, format.direction)
   (first, second) = (@depths[Int(direction)][0][slot][k], @depths[Int(direction)][1][slot][k])
-  not @is_in_order[Int(direction)]
-    and has_bit(@tied[Int(format)][slot], k)
+  if @is_in_order[Int(direction)] { return false }
+  if @bias != 0 { return @has_compared_bits(slot, k, format) }
+  has_bit(@tied[Int(format)][slot], k)
       == (lanes.round(encoding, first) == lanes.round(encoding, second))
     and has_bit(@first_drawn[Int(direction)][slot], k)
       == if direction is :standard { first < second } else { first > second }
+}
+
+spec fn Verdicts.has_compared_bits(self, slot: Int, k: Lane16, format: Format) -> Bool {
+  if not (0 <= slot < batch_slots) { return false }
+  depths = @depths[Int(format.direction)]
+  first = format.biased(lanes.stored_bits(format.encoding, depths[0][slot][k]), @bias)
+  second = lanes.stored_bits(format.encoding, depths[1][slot][k])
+  has_bit(@tied[Int(format)][slot], k) == (first == second)
+    and has_bit(@first_drawn[Int(format)][slot], k)
+      == if format.direction is :standard { first < second } else { first > second }
 }
 
 // Gets ready for another tile.
@@ -177,10 +188,26 @@ inline fn compare(
 // A bias counts in stored values and can swap two depths, so this compares their bits.
 simd fn Verdicts.compare_biased(edit self, start: Int, count: Int) {
   require 0 <= start, 0 <= count <= batch_slots, start + count <= slot_count
+  claim if start == 0 and @has_no_shortcuts() {
+    every slot in 0..count, k in 0..width, format: Format {
+      if @asked.wants(format) { @has_compared_bits(slot, k, format) }
+    }
+  }
 
   each_format(format => {
     if not @asked.wants(format) { return }
+    spec earlier = self
     for slot in 0..count {
+      invariant every other in 0..format_count {
+        other == Int(format)
+          or (identical(@tied[other], earlier.tied[other])
+            and identical(@first_drawn[other], earlier.first_drawn[other]))
+      }
+
+      invariant if start == 0 and @has_no_shortcuts() {
+        every done in 0..slot, k in 0..width { @has_compared_bits(done, k, format) }
+      }
+
       (first, second) = (@stored(format, 0, slot), @stored(format, 1, slot))
       @tied[Int(format)][start + slot] = mask_where(k => first[k] == second[k])
       @first_drawn[Int(format)][start + slot] = mask_where(k => {

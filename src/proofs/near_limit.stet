@@ -4,8 +4,11 @@ part of near_limit
 proof fn a_shot_stays_visible(before: Shot, after: Shot, nearest: F32) {
   spec whole = Tile { columns: Span.first(before.grid.columns), rows: Span.first(before.grid.rows) }
 
-  require identical(before, Shot(before.surfaces, before.grid, before.view, before.lens))
-  require identical(after, Shot(before.surfaces, before.grid, before.view, after.lens))
+  require identical(
+    before,
+    Shot(before.surfaces, before.grid, before.view, before.lens, before.bias),
+  )
+  require identical(after, Shot(before.surfaces, before.grid, before.view, after.lens, before.bias))
   require identical(after.lens, Lens { ..before.lens, near: after.lens.near })
   require before.is_spared(whole, nearest), after.lens.near <= nearest
 

@@ -9,7 +9,7 @@ proof fn a_batch_is_counted(
   tile: Tile,
   start: Size,
 ) {
-  require lanes.compares_plainly(), 0 <= slots <= batch_slots
+  require lanes.tests_plainly(shot.bias), tests.bias == shot.bias, 0 <= slots <= batch_slots
   require start <= tile.size(), start + (slots - 1) * width < tile.size()
   require every slot in 0..slots { is_loaded(tests, slot, shot, tile, start) }
   require heading.outcome is :out_of_view

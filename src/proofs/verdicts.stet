@@ -25,7 +25,10 @@ pub proof fn a_lane_gets_its_outcome(
 ) {
   spec format = heading.format
 
-  require lanes.compares_plainly(), has_bit(tests.live[slot], k), tests.holds(slot, k, sample, lens)
+  require lanes.tests_plainly(tests.bias),
+    has_bit(tests.live[slot], k),
+    tests.holds(slot, k, sample, lens)
+  require sample.bias == tests.bias
   require heading.outcome is :out_of_view
     or (tests.asked.wants(format) and tests.has_compared(slot, k, format))
 
@@ -34,7 +37,8 @@ pub proof fn a_lane_gets_its_outcome(
 
   spec first = sample.first.depth(format.direction)
   spec second = sample.second.depth(format.direction)
-  prove lanes.compares_alike(format.encoding, lanes.clamp(first), lanes.clamp(second))
+  prove tests.bias != 0
+    or lanes.compares_alike(format.encoding, lanes.clamp(first), lanes.clamp(second))
   prove format.encoding.store(lanes.clamp(first)) == sample.first.stored(format)
   prove format.encoding.store(lanes.clamp(second)) == sample.second.stored(format)
   prove if tests.asked.wants(format) { tests.asked.needs(format.direction) }
