@@ -1,15 +1,18 @@
 // Finds the biases that cure a pair of surfaces in every frame. It carries each sample that may be
 // in view through the general SIMD pipeline, and uses nothing from bounds or interior.
+part proofs/cure_search
+
 import masks { Lane16 }
 import parallel
 import ./cure { Cure }
-import ./depth { Format, each_format, format_count }
+import ./depth { Bias, Format, each_format, format_count }
 import ./journey { Shot }
 import ./lanes { width }
 import ./outline
 import ./scene { Pair, Scene }
 import ./search
-import ./span { Tile }
+import ./span { Span, Tile }
+import ./surfaces { max_count }
 import ./survey { Region }
 import ./vector { Unbiased }
 
@@ -20,7 +23,37 @@ pub type Cures = [Cure; format_count]
 
 const no_pairs: Cures = [Cure {}; format_count]
 
+// A bias that might be written on a pair's line, and the format that it's tried in.
+pub data Trial { format: Format, bias: Bias }
+
+pub spec fn allows(cures: Cures, trial: Trial) -> Bool { cures[Int(trial.format)].has(trial.bias) }
+
+spec fn is_sample_cured(shot: Shot, column: Int, row: Int, trial: Trial) -> Bool {
+  opaque
+
+  0 <= column <= max_count
+    and 0 <= row <= max_count
+    and shot.sample(column, row).is_cured(shot.lens, trial.format, trial.bias)
+}
+
+spec fn is_tile_cured(shot: Shot, tile: Tile, trial: Trial) -> Bool {
+  every column: Int, row: Int {
+    if tile.has(column, row) { is_sample_cured(shot, column, row, trial) }
+  }
+}
+
+// Whether a tile's first `count` samples are cured.
+spec fn is_run_cured(shot: Shot, tile: Tile, count: Int, trial: Trial) -> Bool {
+  every number in 0..min(count, tile.size()) {
+    is_sample_cured(shot, tile.column_of(number), tile.row_of(number), trial)
+  }
+}
+
 inline fn both(first: Cures, second: Cures) -> Cures {
+  claim every trial: Trial {
+    allows(result, trial) == (allows(first, trial) and allows(second, trial))
+  }
+
   var cures = no_pairs
   for index in 0..format_count { cures[index] = first[index].plus(second[index]) }
   cures
@@ -37,25 +70,65 @@ inline fn LaneCures.at(self, k: Lane16) -> Cure {
   Cure { low: @low[k], high: @high[k], farthest: @farthest[k] }
 }
 
-inline fn LaneCures.add(edit self, block: Unbiased, format: Format) {
+spec fn LaneCures.has(self, bias: Bias) -> Bool {
+  every k in 0..width { @at(k).has(bias) }
+}
+
+inline fn in_lane(block: Unbiased, format: Format, k: Lane16) -> Cure {
   [first, second] = block.stored[Int(format)]
+  own = Cure.of(format, first[k], second[k], (block.first_in_front & (u16(1) << k)) != 0)
+  if (block.in_view & (u16(1) << k)) != 0 { own } else { Cure {} }
+}
+
+spec fn is_block_cured(block: Unbiased, trial: Trial) -> Bool {
+  every k in 0..width { in_lane(block, trial.format, k).has(trial.bias) }
+}
+
+inline fn LaneCures.add(edit self, block: Unbiased, format: Format) {
+  claim every bias: Bias {
+    @has(bias) == ((old self).has(bias) and is_block_cured(block, Trial { format, bias }))
+  }
+
   for k in 0..width {
-    own = Cure.of(format, first[k], second[k], (block.first_in_front & (u16(1) << k)) != 0)
-    sum = @at(k).plus(if (block.in_view & (u16(1) << k)) != 0 { own } else { Cure {} })
+    sum = @at(k).plus(in_lane(block, format, k))
     (@low[k], @high[k], @farthest[k]) = (sum.low, sum.high, sum.farthest)
   }
 }
 
 inline fn LaneCures.joined(self) -> Cure {
+  claim every bias: Bias { result.has(bias) == @has(bias) }
+
   var all = Cure {}
   for k in 0..width { all = all.plus(@at(k)) }
   all
 }
 
 simd fn in_leaf(shot: Shot, tile: Tile) -> Cures {
+  claim every trial: Trial {
+    if lanes.stores_in_range() { allows(result, trial) == is_tile_cured(shot, tile, trial) }
+  } by {
+    by_number(shot, tile, trial)
+  }
+
   var found = [LaneCures {}; format_count], start = 0
   while start < tile.size() {
+    invariant 0 <= start
+    invariant every trial: Trial {
+      if lanes.stores_in_range() {
+        found[Int(trial.format)].has(trial.bias) == is_run_cured(shot, tile, start, trial)
+      }
+    }
+
     block = Unbiased.of(shot, tile, start)
+    prove every trial: Trial {
+      if lanes.stores_in_range() {
+        is_run_cured(shot, tile, start + width, trial)
+          == (is_run_cured(shot, tile, start, trial) and is_block_cured(block, trial))
+      }
+    } by {
+      by_block(block, shot, tile, start, trial)
+    }
+
     each_format(format => found[Int(format)].add(block, format))
     start += width
   }
@@ -65,17 +138,48 @@ simd fn in_leaf(shot: Shot, tile: Tile) -> Cures {
   cures
 }
 
+// Whether the outline shows that no point is visible. It may miss that.
+fn is_out_of_view(shot: Shot, tile: Tile) -> Bool {
+  claim every trial: Trial {
+    if result { is_tile_cured(shot, tile, trial) }
+  }
+
+  shot.lens.far.is_finite() and outline.is_spared(shot, tile, F32.infinity())
+}
+
 fn in_tile(shot: Shot, tile: Tile, leaf: Int = leaf_size) -> Cures {
-  if outline.is_spared(shot, tile, F32.infinity()) { return no_pairs }
+  claim every trial: Trial {
+    if lanes.stores_in_range() { allows(result, trial) == is_tile_cured(shot, tile, trial) }
+  }
+
+  if is_out_of_view(shot, tile) { return no_pairs }
   if tile.size() <= leaf { return in_leaf(shot, tile) }
   (first, second) = search.halves(shot, tile)
   both(in_tile(shot, first, leaf), in_tile(shot, second, leaf))
 }
 
+// Whether none of a region's samples would be tied or reversed.
+pub spec fn is_cured(scene: Scene, pair: Pair, region: Region, trial: Trial) -> Bool {
+  every frame in region.frames.from..region.frames.to {
+    if scene.shot(pair, frame) returns shot { is_tile_cured(shot, region.tile(), trial) }
+  }
+}
+
 pub fn in_region(scene: Scene, pair: Pair, region: Region) -> Cures {
+  claim every trial: Trial {
+    if lanes.stores_in_range() {
+      allows(result, trial) == is_cured(scene, pair, region, trial)
+    }
+  }
+
   if region.is_one_job() {
     var cures = no_pairs
     for frame in region.frames.from..region.frames.to {
+      invariant every trial: Trial {
+        spec done = Region { ..region, frames: Span { from: region.frames.from, to: frame } }
+        if lanes.stores_in_range() { allows(cures, trial) == is_cured(scene, pair, done, trial) }
+      }
+
       cures = both(cures, in_tile(scene.shot(pair, frame), region.tile()))
     }
 

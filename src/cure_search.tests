@@ -1,4 +1,3 @@
-import ./depth { Bias }
 import ./scenes
 
 fn one_at_a_time(shot: Shot) -> Cures {

@@ -193,3 +193,8 @@ pub proof fn a_bias_moves_no_point(
   claim (biased.outcome(shot.lens, format) is :out_of_view)
     == (without.outcome(shot.lens, format) is :out_of_view)
 }
+
+// Whether the pair would be neither tied nor reversed, with this bias in place of its own.
+pub spec fn Sample.is_cured(self, lens: Lens, format: Format, bias: Bias) -> Bool {
+  Sample { ..self, bias }.outcome(lens, format) is :correct | :out_of_view
+}

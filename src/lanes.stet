@@ -141,6 +141,12 @@ pub spec fn stores_plainly() -> Bool {
   }
 }
 
+// It also checks that no depth is stored above the bits for 1.
+pub spec fn stores_in_range() -> Bool {
+  stores_plainly()
+    and every encoding: Encoding, depth: F32 { encoding.store(clamp(depth)) <= encoding.top() }
+}
+
 // The same script checks this: `round` ties just the depths that a buffer does, and a buffer never
 // swaps two.
 pub spec fn compares_plainly() -> Bool {

@@ -1,8 +1,9 @@
 // The table of the least bias that cures a pair of surfaces in each format, and what it costs.
 import ./camera { Lens }
 import ./cure { Cure }
-import ./cure_search
+import ./cure_search { Trial }
 import ./depth { Bias, Format }
+import ./lanes
 import ./question
 import ./report
 import ./scene { Pair, Scene }
@@ -23,7 +24,24 @@ fn row(lens: Lens, format: Format, tally: Tally, found: Cure) -> List<Text> {
   [format.label, flicker, "{least}", story.roughly(shift(lens, format, found, least))]
 }
 
+spec fn is_cure(bias: Bias, scene: Scene, pair: Pair, format: Format) -> Bool {
+  cure_search.is_cured(scene, pair, Region.whole(scene), Trial { format, bias })
+}
+
+// Whether the answer cures the pair and no other bias that's as near to 0 does, or it's none and no
+// bias does.
+spec fn is_least(answer: Bias?, scene: Scene, pair: Pair, format: Format) -> Bool {
+  least = answer else return every bias: Bias { not is_cure(bias, scene, pair, format) }
+  is_cure(least, scene, pair, format) and every bias: Bias {
+    if is_cure(bias, scene, pair, format) { bias == least or bias.abs() > least.abs() }
+  }
+}
+
 pub fn text(scene: Scene, pair: Pair) -> Text {
+  claim before row(_, format, _, found) {
+    if lanes.stores_in_range() { is_least(found.least(), scene, pair, format) }
+  }
+
   whole = Region.whole(scene)
   present = survey.of_region(scene, pair, whole, question.all_counts)
   cures = cure_search.in_region(scene, pair, whole)

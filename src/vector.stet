@@ -5,7 +5,7 @@ part proofs/vector
 import masks
 import vectors { vec3 }
 import ./audit
-import ./camera { Axis, Vector }
+import ./camera { Axis, Lens, Vector }
 import ./census { Heading }
 import ./depth { Bias, Direction, Format, each_direction }
 import ./journey { Journey, Sample, Shot }
@@ -349,6 +349,13 @@ pub simd fn add(
 }
 
 inline fn Block.stored(self, shot: Shot, bias: Bias) -> Stored {
+  claim every k in 0..width, sample: Sample, format: Format {
+    if lanes.stores_plainly() and @holds(k, shot, sample) {
+      result[Int(format)][0][k] == format.biased(sample.first.stored(format), bias)
+        and result[Int(format)][1][k] == sample.second.stored(format)
+    }
+  }
+
   var stored = nothing_stored
   each_direction(direction => {
     (first_depths, second_depths) =
@@ -379,8 +386,24 @@ pub inline fn stored_depths(shot: Shot, tile: Tile, start: Int) -> Stored {
 // 16 of a tile's samples, as they're stored before any bias. Lanes past its end aren't in view.
 pub data Unbiased { stored: Stored, in_view: Mask, first_in_front: Mask }
 
+pub spec fn Unbiased.holds(self, k: masks.Lane16, sample: Sample, lens: Lens) -> Bool {
+  has_bit(@in_view, k) == sample.is_in_view(lens)
+    and has_bit(@first_in_front, k) == sample.is_first_in_front()
+    and every format: Format {
+      @stored[Int(format)][0][k] == sample.first.stored(format)
+        and @stored[Int(format)][1][k] == sample.second.stored(format)
+    }
+}
+
 pub inline fn Unbiased.of(shot: Shot, tile: Tile, start: Int) -> Unbiased {
   require 0 <= start < tile.size()
+  claim if lanes.stores_plainly() {
+    every k in 0..min(tile.size() - start, width) {
+      result.holds(k, shot.sample_of(tile, start + k), shot.lens)
+    }
+  }
+
+  claim every k in min(tile.size() - start, width)..width { not has_bit(result.in_view, k) }
 
   block = Block.of(shot, tile, start)
   Unbiased {

@@ -22,7 +22,7 @@ simd fn differences(encoding: Encoding, start: Int) -> Int {
     for k in 0..width {
       expected = encoding.store(depths[k])
       found += Int(stored[k] != expected or rounded[k] != rounded_form(encoding, expected))
-      found += Int(expected < previous)
+      found += Int(expected < previous or expected > encoding.top())
       previous = expected
     }
   }
