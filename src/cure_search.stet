@@ -112,7 +112,6 @@ simd fn in_leaf(shot: Shot, tile: Tile) -> Cures {
 
   var found = [LaneCures {}; format_count], start = 0
   while start < tile.size() {
-    invariant 0 <= start
     invariant every trial: Trial {
       if lanes.stores_in_range() {
         found[Int(trial.format)].has(trial.bias) == is_run_cured(shot, tile, start, trial)

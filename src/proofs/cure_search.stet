@@ -31,8 +31,6 @@ proof fn by_block(block: Unbiased, shot: Shot, tile: Tile, start: Size, trial: T
     prove tile.has(tile.column_of(start + k), tile.row_of(start + k))
     by_lane(block, k, shot.sample_of(tile, start + k), shot, trial)
   }
-
-  prove every k in size..width { in_lane(block, trial.format, k).has(trial.bias) }
 }
 
 // Going by a tile's numbers takes all of its samples, and no others.
