@@ -136,7 +136,12 @@ pub fn carry(edit found: Survey, edit stored: Stored, shot: Shot, tile: Tile, st
           - census.of_first(heading, shot, tile, start)
     }
 
-    record(edit counts, edit stored, index, pairs[index], shot.bias)
+    // The first call is compiled without the bias's steps, which would slow every scene.
+    if shot.bias == 0 {
+      record(edit counts, edit stored, index, pairs[index], 0)
+    } else {
+      record(edit counts, edit stored, index, pairs[index], shot.bias)
+    }
   }
 
   for format in 0..format_count {

@@ -27,7 +27,8 @@ pub data Rounding { scale: F32, offset: F32 }
 
 inline fn Rounding.apply(self, depth: F32) -> F32 { depth.mul_add(@scale, @offset) }
 
-// Scratch space for the depth tests of one tile at a time.
+// Scratch space for the depth tests of one tile at a time. A map makes one for each frame, so the
+// large arrays are filled with zeros, which is quicker than copying `blank`.
 pub type Verdicts {
   // The batch, by direction and then for the first and the second point.
   depths: [[[Floats; batch_slots]; 2]; 2] = [[[[0.0; width]; batch_slots]; 2]; 2],
@@ -38,8 +39,8 @@ pub type Verdicts {
 
   // For each direction, the pairs whose first point would be drawn if no format rounded its depth.
   // With a bias, each format has its own. `order_of` says which is where.
-  first_drawn: [Masks; format_count] = [blank; format_count],
-  tied: [Masks; format_count] = [blank; format_count],
+  first_drawn: [Masks; format_count] = [[0; slot_count]; format_count],
+  tied: [Masks; format_count] = [[0; slot_count]; format_count],
   roundings: [Rounding?; format_count] = [none; format_count],
   is_in_order: [Bool; 2] = [false; 2],  // by direction
   pub readonly asked: Question = question.nothing,
