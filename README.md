@@ -9,6 +9,7 @@ When two surfaces get the same stored depth, a renderer can't tell which is in f
     tmp/flicker trace scenes/street.scene --frame 63 --column 1 --row 0
     tmp/flicker near scenes/street.scene
     tmp/flicker report scenes/street.scene --near 2.7
+    tmp/flicker bias scenes/street.scene
     tmp/flicker compare scenes/far-from-origin.scene
 
 | Command | What it prints |
@@ -17,6 +18,7 @@ When two surfaces get the same stored depth, a renderer can't tell which is in f
 | `map` | Where the ties and reversals are, along the camera's path and over each surface in its worst frame, and the options that trace one of each |
 | `trace` | One sample's journey, step by step |
 | `near` | A better near limit, with the flicker before and after |
+| `bias` | The least depth bias that cures each pair in each format, and what it costs |
 | `compare` | The SIMD and plain versions' times, and whether every stored depth agrees |
 
 `--near` tries another near limit with any command, and `flicker map --help` and the like list the other options. The exit code is 1 if `compare` finds a difference, 2 for a mistake in the scene or the options, and 3 if a command's output was lost.
@@ -28,6 +30,8 @@ The formats are `int16`, `int24`, `float16` and `float32`, where the near limit 
 On four cores with AVX-512, `report` gets through about nine billion of scenes/high-street.scene's pairs a second in all eight formats, in 2.5 MB. That's about a hundred times as many as the plain version. `bench/load.sh tmp/flicker` times the commands on your machine.
 
 Much of that speed comes from doing less. Each surface is cut into tiles, and bounds that allow for every rounding often show that a whole tile is out of view, or is all tied or all apart in some format. SIMD carries the pairs of the other tiles, for just the formats that are in doubt. The counts are the same as if every pair had been carried. Surfaces with an edge along x, y or z are the quickest, and one that's seen exactly edge on is the slowest, at about a billion pairs a second.
+
+With a bias, only tiles that are out of view are skipped. If each of the high street's pairs has one, `report` takes about 25 ms, and `bias` about 70 ms.
 
 ## A scene
 
@@ -41,26 +45,50 @@ Much of that speed comes from doing less. Each surface is cut into tiles, and bo
 - **lens:** `fov` is the vertical angle in degrees. For an orthographic camera, give the picture's `height` in its place. `aspect` is 16:9 if it's left out.
 - **samples:** each pair of surfaces gets this grid of samples in each frame. Each count can be up to a million, and the whole scene can have up to 2⁵² samples.
 - **camera:** one line for each stop on the path. The camera goes straight from each to the next, and each leg takes the same time. Up is +y.
-- **pair:** one line for each pair of surfaces. The first is a parallelogram, whose edges `across` (columns) and `along` (rows) start at `corner`. The second is a plane that's `gap` behind it, as you see it with `across` to the right and `along` up. With two numbers, as in `gap 0.004 0`, the gap changes from one end of `along` to the other. A negative gap is in front.
+- **pair:** one line for each pair of surfaces. The first is a parallelogram, whose edges `across` (columns) and `along` (rows) start at `corner`. The second is a plane that's `gap` behind it, as you see it with `across` to the right and `along` up. With two numbers, as in `gap 0.004 0`, the gap changes from one end of `along` to the other. A negative gap is in front. The line may also have a `bias`, as below.
 
 Each sample is paired with the point of the second surface that's on the same line of sight. Which is really in front is worked out in 64-bit floats. Both points then go through one 32-bit view-projection matrix, as vertices do. A real GPU also interpolates across triangles and may fuse multiplies with adds, so its last bits can differ.
+
+## Curing a pair with a depth bias
+
+The high street's `flat-poster` touches its wall, so no near limit can part the two. The suggested one only takes int24's flicker from 26.6% to 23.3%. The usual cure is a depth bias, or polygon offset. Ask how much is enough:
+
+    tmp/flicker bias scenes/high-street.scene --pair flat-poster
+
+    flat-poster: 7,864,320 sampled, near 0.05, far 1000
+    format        flicker  least bias       shift
+    int16            100%           1        4.25
+    int24            100%           1      0.0172
+    ...
+
+Then write that on the pair's line:
+
+    pair flat-poster corner 4 1 0 across 2 0 0 along 0 3 0 gap 0 bias 1
+
+The poster is now clean in every format. The whole street's flicker in int24 is 3.4%, and under 0.1% with the suggested near limit.
+
+A bias is a whole number from -2000000000 to 2000000000, and 0 if it's left out. After the first surface's depth is rounded, it moves that many of the format's stored values toward the camera, or away if the bias is negative. It stops at 0 and at 1. The second surface never moves, and a bias changes neither what's in view nor which surface is really in front, so it can cause reversals. Where the surfaces touch exactly, the first counts as in front. Every command uses the biased depths. **A bias that grows with a surface's slope, as a GPU's can, isn't modeled.**
+
+- **flicker** is `report`'s, with the scene's present bias.
+- **least bias** is the one nearest to 0 that makes every sampled pair in view correct, in every frame. It would replace the present one. It's "none" if no bias does that, as can happen when a pair is seen from both sides, and "-" if no pair is in view.
+- **shift** is the cost: how far that bias moves the first surface's farthest stored value, among the pairs in view. In int16, the poster would show through things 4.25 in front of it.
 
 ## What's proved, and what's only tested
 
 ### Each pair is counted once
-Proved:
+Proved, with any bias:
 - In every format that a command asks for, the four counts add up to the number of sampled pairs, however the surfaces are cut into tiles and shared between cores.
 - Each sample that SIMD carries has one lane, which is tested once and counted under just one heading. No lane in view is left unfilled. In the quicker pipelines, it's only tested that a lane is filled with its own sample's depths.
 - For any one tile, each of the plain version's counts is the number of samples that have that outcome.
 - So is each of the SIMD version's for a whole scene, if three things about floats are true. src/premises.stet states them.
 
 Those three are only tested:
-1. The SIMD rounding ties and orders depths as the plain one does. That's tried on every 32-bit float from 0 to 1.
+1. The SIMD rounding ties and orders depths as the plain one does, and for a bias, gives the same bits. That's tried on every 32-bit float from 0 to 1.
 2. What a tile's bounds say is true of each of its samples. Their margins are worked out by hand. They're tried on 20 million awkward samples, and on the widest tie of every stored value, or in `float32` every 101st.
-3. The quicker pipelines, for tiles that are wholly in view, give each sample the plain version's outcome. That's tried on 20,000 generated shots and on the scenes in scenes/.
+3. The quicker pipelines, for tiles that are wholly in view, give each sample the plain version's outcome. That's tried on 25,000 generated shots, 5,000 of them with a bias, and on the scenes in scenes/.
 
 ### SIMD and plain store the same depths
-It's proved that the general SIMD pipeline gets the plain version's 32-bit depths to the bit. So it stores the same values if the two round alike, which is tried on every 32-bit float from 0 to 1.
+It's proved that the general SIMD pipeline gets the plain version's 32-bit depths to the bit. So it stores the same values, with any bias, if the two round alike, which is tried on every 32-bit float from 0 to 1.
 
 The quicker pipelines' stored depths are only tested, one by one on those same shots and scenes. So is their division, on every hard case.
 
@@ -77,11 +105,21 @@ A first surface's distance comes from cutting it down to the part in view. That 
 
 It's also only tested that some point is really as near as `near` says, that the limit is the greatest with two digits within 90% of it, and that the printed limit reads back as the same number. So is the count of visible points, and with it "No sample is visible". Each run also checks that the count is the same with the new limit.
 
+### A least bias cures its pair, and none nearer to 0 does
+Proved, for each pair and format:
+- With the least bias that's found, the plain depth test ties or reverses no sampled pair, in any frame. With any bias nearer to 0, it does.
+- If none is found, every bias leaves a tie or a reversal.
+
+That supposes that the SIMD rounding gives the plain one's bits, and never more than those for 1. Both are tried on every 32-bit float from 0 to 1.
+
+The shift, the rows of "-" and the printing are only tested. test/cures.sh writes each bias that's printed for scenes/ on its pair's line, and checks the report.
+
 ### The rest
 Proved:
+- A bias changes neither which points and pairs are in view, nor which surface is really in front.
 - Given two stored depths and which surface is really in front, the plain depth test says "tied" just when they're equal, and "correct" just when the front one would be drawn.
 - A map's cell gets a mark just when its count of ties, or of reversals, isn't 0. Which samples and frames go in which cell is only tested.
 
 Only tested:
-- A depth is stored as its format's nearest value.
+- A depth is rounded to its format's nearest value, and a bias moves it as described above.
 - The geometry, the reading of scenes, and what's printed.
