@@ -85,8 +85,31 @@ fn survey_all(scene: Scene) -> Survey {
   all
 }
 
-// A raised limit, and what the whole scene looks like before and after.
+// How far ahead the nearest visible point is. The survey's rests on margins that are only tested,
+// so it's taken as a guess.
+fn nearest_visible(scene: Scene, surveyed: Survey) -> F32 {
+  claim search.is_spared(scene, result)
+  claim every limit: F32 {
+    if limit < result { cuts_nothing(scene, limit) }
+  }
+
+  guess = lanes.lesser(surveyed.nearest, clipping.nearest_in(scene, Span.first(scene.frames)))
+  search.in_scene(scene, guess)
+}
+
+fn flickering(found: Survey) -> Int { found.tallies.sum(tally => tally.flickering()) }
+
+// A raised limit, and what a scene looks like before and after.
 data Trial { limit: F32, before: Survey, after: Survey }
+
+fn Trial.of(scene: Scene, before: Survey, limit: F32) -> Trial {
+  // Raising the limit can't bring a point into view, so an equal count means that none was lost.
+  after = survey_all(scene.with_near(limit))
+  if after.visible_points != before.visible_points { panic("the new near limit hides a sample") }
+  Trial { limit, before, after }
+}
+
+fn Trial.helps(self) -> Bool { flickering(@after) < flickering(@before) }
 
 type Advice = nothing_visible | no_room(nearest: F32) | tried(Trial)
 
@@ -100,19 +123,11 @@ fn advise(scene: Scene) -> Advice {
   surveyed = survey_all(scene)
   if surveyed.visible_points == 0 { return :nothing_visible }
 
-  // The survey's nearest point rests on margins that are only tested, so it's taken as a guess.
-  guess = lanes.lesser(surveyed.nearest, clipping.nearest_in(scene, Span.first(scene.frames)))
-  before = Survey { ..surveyed, nearest: search.in_scene(scene, guess) }
+  before = Survey { ..surveyed, nearest: nearest_visible(scene, surveyed) }
   limit = raised_limit(scene.lens.near, before.nearest) else return :no_room(before.nearest)
   proof a_scene_stays_visible(scene, before.nearest, limit)
-
-  // Raising the limit can't bring a point into view, so an equal count means that none was lost.
-  after = survey_all(scene.with_near(limit))
-  if after.visible_points != before.visible_points { panic("the new near limit hides a sample") }
-  :tried(Trial { limit, before, after })
+  :tried(Trial.of(scene, before, limit))
 }
-
-fn flickering(found: Survey) -> Int { found.tallies.sum(tally => tally.flickering()) }
 
 // The one place where a limit is suggested.
 fn suggestion(limit: F32) -> Text { "Suggested near limit: {limit}" }
@@ -130,7 +145,7 @@ fn Trial.text(self, near: F32) -> Text {
     ])
   }
 
-  conclusion = if flickering(@after) < flickering(@before) {
+  conclusion = if @helps() {
     suggestion(@limit)
   } else {
     "Keep the near limit at {near}. Raising it doesn't reduce the flicker."
