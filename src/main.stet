@@ -24,7 +24,7 @@ type Command =
   | report(scene: cli.File)  // count the correct, tied and reversed pairs in each depth format
   | map(scene: cli.File, MapOptions)  // draw where the ties and reversals are
   | trace(scene: cli.File, TraceOptions)  // print one sample's journey, step by step
-  | near(scene: cli.File)  // suggest a better near limit
+  | near(scene: cli.File, NearOptions)  // suggest a better near limit
   | bias(scene: cli.File, BiasOptions)  // find the least depth bias that cures each pair
   | compare(scene: cli.File)  // time the SIMD and plain versions, and compare their stored depths
 
@@ -42,6 +42,10 @@ data TraceOptions {
   row: Int?,                // the sample's row, counting from 0 (the middle by default)
 }
 
+data NearOptions {
+  pair: Text?,  // answer for this pair, without hiding the others
+}
+
 data BiasOptions {
   pair: Text?,  // show only this pair
 }
@@ -49,6 +53,7 @@ data BiasOptions {
 Options is cli.Cli { command as "COMMAND" }
 MapOptions is cli.Cli { format as "--format", pair as "--pair NAME" }
 TraceOptions is cli.Cli { format as "--format", pair as "--pair NAME" }
+NearOptions is cli.Cli { pair as "--pair NAME" }
 BiasOptions is cli.Cli { pair as "--pair NAME" }
 
 fn load(file: cli.File, near: F32?) -> Scene {
@@ -89,6 +94,11 @@ fn trace_sample(loaded: Scene, options: TraceOptions) -> Text {
   "{pair.name}, frame {options.frame}, column {column}, row {row}\n{steps}"
 }
 
+fn suggest_limit(loaded: Scene, options: NearOptions) -> Text {
+  name = options.pair else return near_limit.text(loaded)
+  near_limit.text(loaded, loaded.pair_named(name))
+}
+
 fn find_biases(loaded: Scene, options: BiasOptions) -> Text {
   parallel.map(chosen_pairs(loaded, options.pair), pair => least_bias.text(loaded, pair)).join("\n")
 }
@@ -107,7 +117,7 @@ fn run(options: Options) -> Output {
     }
     :map(file, chosen) => Output { text: draw_maps(load(file, options.near), chosen, options.near) }
     :trace(file, chosen) => Output { text: trace_sample(load(file, options.near), chosen) }
-    :near(file) => Output { text: near_limit.text(load(file, options.near)) }
+    :near(file, chosen) => Output { text: suggest_limit(load(file, options.near), chosen) }
     :bias(file, chosen) => Output { text: find_biases(load(file, options.near), chosen) }
     :compare(file) => Output.of(compare.run(load(file, options.near)))
   }

@@ -111,9 +111,14 @@ fn Trial.of(scene: Scene, before: Survey, limit: F32) -> Trial {
 
 fn Trial.helps(self) -> Bool { flickering(@after) < flickering(@before) }
 
-type Advice = nothing_visible | no_room(nearest: F32) | tried(Trial)
+type Advice =
+  | nothing_visible
+  | no_room(nearest: F32)
+  | tried(Trial)
+  | held_back(trial: Trial, obstacle: F32)  // by another pair, which comes this near
 
 fn advise(scene: Scene) -> Advice {
+  claim result is not :held_back(_, _)
   claim if result is :tried(trial) {
     search.is_spared(scene, trial.before.nearest)
       and hides_nothing(scene, trial.limit)
@@ -129,10 +134,24 @@ fn advise(scene: Scene) -> Advice {
   :tried(Trial.of(scene, before, limit))
 }
 
+// Answers as if the pair were alone, unless that would suggest a limit that hides part of another.
+fn advise_pair(scene: Scene, pair: Pair) -> Advice {
+  alone = Scene { ..scene, pairs: [pair] }
+  advice = advise(alone)
+  :tried(own) = advice else return advice
+  if not own.helps() { return advice }
+
+  nearest = nearest_visible(scene, survey_all(scene))
+  if own.limit < nearest { return advice }
+
+  limit = raised_limit(scene.lens.near, nearest) else return :no_room(nearest)
+  :held_back(Trial.of(alone, own.before, limit), nearest)
+}
+
 // The one place where a limit is suggested.
 fn suggestion(limit: F32) -> Text { "Suggested near limit: {limit}" }
 
-fn Trial.text(self, near: F32) -> Text {
+fn Trial.text(self, near: F32, remark: Str = "") -> Text {
   var rows: List<List<Text>> = [["tied or reversed", "near {near}", "", "near {@limit}", ""]]
   for format in Format.all {
     (before, after) = (@before.tally(format), @after.tally(format))
@@ -154,20 +173,24 @@ fn Trial.text(self, near: F32) -> Text {
   """
     The nearest visible point is {@before.nearest} ahead of the camera.
     With near {@limit}, all {@after.visible_points.with_commas()} visible points stay visible.
-
+    {remark}
     {report.number_table(rows)}
     {conclusion}
 
     """
 }
 
-pub fn text(scene: Scene) -> Text {
+pub fn text(scene: Scene, only: Pair? = none) -> Text {
   claim before suggestion(limit) { hides_nothing(scene, limit) and cuts_nothing(scene, limit) }
 
   near = scene.lens.near
-  match advise(scene) {
+  advice = if only is some(pair) { advise_pair(scene, pair) } else { advise(scene) }
+  match advice {
     :nothing_visible => "No sample is visible, so there's no near limit to suggest.\n"
     :no_room(nearest) => "Keep the near limit at {near}. A visible point is only {nearest} ahead.\n"
     :tried(trial) => trial.text(near)
+    :held_back(trial, obstacle) => {
+      trial.text(near, "The limit is held back by another pair, which is only {obstacle} ahead.\n")
+    }
   }
 }

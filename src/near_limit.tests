@@ -161,3 +161,52 @@ test "a limit is suggested just when it lowers the ties and reversals of all the
       .contains("Suggested near limit: 2\n")
     == (Int(after.0) + after.1 < Int(before.0) + before.1)
 }
+
+// A wall that's 100 ahead, so that its own limit is 90.
+const wall = """
+  lens fov 90 aspect 1 near 0.01 far 1000
+  samples columns 2 rows 2 frames 1
+  camera eye 0 0 0 target 0 0 -1
+  pair wall corner -1 -1 -100 across 2 0 0 along 0 2 0 gap 0.01
+  """
+
+fn with_sign(distance: F64, gap: F64 = 0.01) -> Text {
+  "{wall}\npair sign corner -0.001 -0.001 {-distance} across 0.002 0 0 along 0 0.002 0 gap {gap}"
+}
+
+fn for_first_pair(written: Str) -> Text {
+  scene = scenes.parsed(written)
+  text(scene, scene.pairs[0])
+}
+
+test "a pair keeps its own limit if that's short of the others, however narrowly" {
+  answer = for_first_pair(with_sign(each(200.0, 100.0, 95.0, 90.00001)))
+  expect answer == text(scenes.parsed(wall)) and answer.ends_with("Suggested near limit: 90\n")
+}
+
+test "a pair's limit is held back as soon as it reaches another" {
+  expect for_first_pair(with_sign(90.0)).ends_with("Suggested near limit: 81\n")
+  expect for_first_pair(with_sign(89.99999)).ends_with("Suggested near limit: 80\n")
+}
+
+test "another pair's second surface holds a limit back" {
+  expect for_first_pair(with_sign(200.0, gap: -195.0)).ends_with("Suggested near limit: 4.5\n")
+}
+
+test "another pair's first surface holds a limit back, though none of its samples is in view" {
+  edge = "pair edge corner 1 -1 -5 across 100 0 0 along 0 2 0 gap 0.01"
+  both = scenes.parsed("{wall}\n{edge}")
+  expect text(both, both.pairs[1]).starts_with("No sample is visible")
+  expect text(both, both.pairs[0]).ends_with("Suggested near limit: 4.5\n")
+}
+
+test "a limit that's held back too far to help isn't suggested" {
+  answer = for_first_pair(with_sign(0.013).replace("gap 0.01\n", "gap 0.00001\n"))
+  expect answer.contains("\nThe limit is held back by another pair, which is only 0.013 ahead.\n")
+  expect answer.ends_with("Keep the near limit at 0.01. Raising it doesn't reduce the flicker.\n")
+}
+
+test "a limit that isn't suggested hides nothing, so it isn't held back" {
+  expect for_first_pair(with_sign(5.0).replace("gap 0.01", "gap 0"))
+    == text(scenes.parsed(wall.replace("gap 0.01", "gap 0")))
+}
