@@ -112,6 +112,16 @@ fn mesh_distances(shot: Shot) -> List<F64> {
   distances
 }
 
+fn expect_whole_surfaces(scene: Scene, limit: F32) {
+  for pair in scene.pairs {
+    for frame in 0..scene.frames {
+      for distance in mesh_distances(scene.shot(pair, frame)) {
+        expect distance < F64(scene.lens.near) or distance > F64(limit)
+      }
+    }
+  }
+}
+
 test "a suggested limit cuts away no part of a first surface that was visible" (seed: u32) {
   scene = if seed % 2 == 0 {
     scenes.generated(seed, max_columns: 2)
@@ -120,13 +130,7 @@ test "a suggested limit cuts away no part of a first surface that was visible" (
   }
 
   :tried(trial) = advise(scene) else return
-  for pair in scene.pairs {
-    for frame in 0..scene.frames {
-      for distance in mesh_distances(scene.shot(pair, frame)) {
-        expect distance < F64(scene.lens.near) or distance > F64(trial.limit)
-      }
-    }
-  }
+  expect_whole_surfaces(scene, trial.limit)
 }
 
 test "a nearer surface that's out of view doesn't change the answer" {
@@ -209,4 +213,22 @@ test "a limit that's held back too far to help isn't suggested" {
 test "a limit that isn't suggested hides nothing, so it isn't held back" {
   expect for_first_pair(with_sign(5.0).replace("gap 0.01", "gap 0"))
     == text(scenes.parsed(wall.replace("gap 0.01", "gap 0")))
+}
+
+test "a limit that's suggested for one pair hides no part of any pair" {
+  var own = 0, held_back = 0
+  for seed in 0..600 {
+    scene = scenes.generated(u32(seed), max_columns: 4)
+    for pair in scene.pairs {
+      answer = text(scene, pair)
+      (_, some(number)) = answer.cut_text("Suggested near limit: ") else continue
+      limit = number.trim().to_f32() else panic("a limit is a number")
+      expect scene.lens.near < limit
+      expect visibility(scene.with_near(limit)) == visibility(scene)
+      expect_whole_surfaces(scene, limit)
+      if answer.contains("held back") { held_back += 1 } else { own += 1 }
+    }
+  }
+
+  expect own >= 100 and held_back >= 10
 }

@@ -13,6 +13,7 @@ try_size() {
 
   "$PROGRAM" map large.scene > out
   "$PROGRAM" near large.scene > out
+  "$PROGRAM" near large.scene --pair poster > out
   "$PROGRAM" bias large.scene > out
   "$PROGRAM" trace large.scene --column $(($1 - 1)) --row $(($2 - 1)) --frame $(($3 - 1)) > out
   "$PROGRAM" compare large.scene > out
