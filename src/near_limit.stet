@@ -136,15 +136,29 @@ fn advise(scene: Scene) -> Advice {
 
 // Answers as if the pair were alone, unless that would suggest a limit that hides part of another.
 fn advise_pair(scene: Scene, pair: Pair) -> Advice {
+  claim if result is :tried(trial) and trial.helps() {
+    hides_nothing(scene, trial.limit) and cuts_nothing(scene, trial.limit)
+  }
+
+  claim if result is :held_back(trial, obstacle) {
+    search.is_spared(scene, obstacle)
+      and hides_nothing(scene, trial.limit)
+      and cuts_nothing(scene, trial.limit)
+  }
+
   alone = Scene { ..scene, pairs: [pair] }
   advice = advise(alone)
   :tried(own) = advice else return advice
   if not own.helps() { return advice }
 
   nearest = nearest_visible(scene, survey_all(scene))
-  if own.limit < nearest { return advice }
+  if own.limit < nearest {
+    proof a_scene_stays_visible(scene, nearest, own.limit)
+    return advice
+  }
 
   limit = raised_limit(scene.lens.near, nearest) else return :no_room(nearest)
+  proof a_scene_stays_visible(scene, nearest, limit)
   :held_back(Trial.of(alone, own.before, limit), nearest)
 }
 
