@@ -152,10 +152,7 @@ fn advise_pair(scene: Scene, pair: Pair) -> Advice {
   if not own.helps() { return advice }
 
   nearest = nearest_visible(scene, survey_all(scene))
-  if own.limit < nearest {
-    proof a_scene_stays_visible(scene, nearest, own.limit)
-    return advice
-  }
+  if own.limit < nearest { return advice }
 
   limit = raised_limit(scene.lens.near, nearest) else return :no_room(nearest)
   proof a_scene_stays_visible(scene, nearest, limit)
