@@ -8,6 +8,7 @@ When two surfaces get the same stored depth, a renderer can't tell which is in f
     tmp/flicker map scenes/street.scene --pair paint --format int16
     tmp/flicker trace scenes/street.scene --frame 63 --column 1 --row 0
     tmp/flicker near scenes/street.scene
+    tmp/flicker near scenes/street.scene --pair paint
     tmp/flicker report scenes/street.scene --near 2.7
     tmp/flicker bias scenes/street.scene
     tmp/flicker compare scenes/far-from-origin.scene
@@ -17,7 +18,7 @@ When two surfaces get the same stored depth, a renderer can't tell which is in f
 | `report` | How many pairs are correct, tied, reversed and out of view, in each format. "Flicker" is the share of those in view that are tied or reversed. |
 | `map` | Where the ties and reversals are, along the camera's path and over each surface in its worst frame, and the options that trace one of each |
 | `trace` | One sample's journey, step by step |
-| `near` | A better near limit, with the flicker before and after |
+| `near` | A better near limit, with the flicker before and after, for the whole scene or for one `--pair` |
 | `bias` | The least depth bias that cures each pair in each format, and what it costs |
 | `compare` | The SIMD and plain versions' times, and whether every stored depth agrees |
 
@@ -48,6 +49,30 @@ With a bias, only tiles that are out of view are skipped. If each of the high st
 - **pair:** one line for each pair of surfaces. The first is a parallelogram, whose edges `across` (columns) and `along` (rows) start at `corner`. The second is a plane that's `gap` behind it, as you see it with `across` to the right and `along` up. With two numbers, as in `gap 0.004 0`, the gap changes from one end of `along` to the other. A negative gap is in front. The line may also have a `bias`, as below.
 
 Each sample is paired with the point of the second surface that's on the same line of sight. Which is really in front is worked out in 64-bit floats. Both points then go through one 32-bit view-projection matrix, as vertices do. A real GPU also interpolates across triangles and may fuse multiplies with adds, so its last bits can differ.
+
+## A near limit for one pair
+
+`near` adds all of a scene's pairs together, so one that no limit cures can drown out the rest. To see whether a new limit helps the pair that you're working on, name it:
+
+    tmp/flicker near scenes/high-street.scene --pair sign
+
+    The nearest visible point is 3.2799828 ahead of the camera.
+    With near 2.9, all 12,811,761 visible points stay visible.
+
+    tied or reversed  near 0.05          near 2.9
+    int16             6,015,529  93.9%  2,486,218  38.8%
+    int24             1,055,679  16.5%     19,343   0.3%
+    ...
+
+The nearest point, the visible points and the table are that pair's, and the limit is suggested only if it lowers that pair's flicker.
+
+A scene has just one near limit, so **a suggestion still never hides another pair.** The high street's `poster` alone would get 4.7, which cuts the paint on the road. So `near` tries the whole scene's limit for it instead, and says why:
+
+    The nearest visible point is 5.272317 ahead of the camera.
+    With near 2.6, all 15,728,640 visible points stay visible.
+    The limit is held back by another pair, which is only 2.9584801 ahead.
+
+If the other pair leaves no room, `near` says to keep the present limit, and gives that pair's distance. A pair's own limit stands whenever it's short of the others, even by less than the usual 10%, as the sign's does.
 
 ## Curing a pair with a depth bias
 
@@ -96,14 +121,17 @@ The quicker pipelines' stored depths are only tested, one by one on those same s
 
 ### A suggested near limit hides no sample, and cuts no first surface
 Proved, without supposing any of the three things above:
-- Every sampled point that's visible, on any surface and in any frame, is still visible with the limit that `near` suggests, however the floats round. No such point is nearer than the distance that it finds, either.
+- Every sampled point that's visible, on any surface and in any frame, is still visible with the limit that `near` suggests, however the floats round. Without `--pair`, no such point is nearer than the distance that it finds, either.
 - The limit is less than the distance that's found for each whole first surface, in each frame. Finding that distance is only tested.
+- With `--pair`, a suggested limit still does both for all of the scene's pairs.
 
 One step is checked on every run instead: that rounding 90% of the distance down gives less than the distance.
 
 A first surface's distance comes from cutting it down to the part in view. That matches exact arithmetic on 20,000 awkward shots, which is also the test that what's out of view never lowers the limit. The cutting keeps about 32 digits, so the last printed digits can be off if a surface is over about 10²² times as large as its distance.
 
 It's also only tested that some point is really as near as `near` says, that the limit is the greatest with two digits within 90% of it, and that the printed limit reads back as the same number. So is the count of visible points, and with it "No sample is visible". Each run also checks that the count is the same with the new limit.
+
+With `--pair`, it's only tested that the numbers are that pair's, and that its limit is held back only when it reaches another pair. test/near_pairs.sh checks the table against `report`, with both limits, for each pair in scenes/.
 
 ### A least bias cures its pair, and none nearer to 0 does
 Proved, for each pair and format:
