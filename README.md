@@ -100,54 +100,57 @@ A bias is a whole number from -2000000000 to 2000000000, and 0 if it's left out.
 
 ## What's proved, and what's only tested
 
-### Each pair is counted once
-Proved, with any bias:
-- In every format that a command asks for, the four counts add up to the number of sampled pairs, however the surfaces are cut into tiles and shared between cores.
-- Each sample that SIMD carries has one lane, which is tested once and counted under just one heading. No lane in view is left unfilled. In the quicker pipelines, it's only tested that a lane is filled with its own sample's depths.
-- For any one tile, each of the plain version's counts is the number of samples that have that outcome.
-- So is each of the SIMD version's for a whole scene, if three things about floats are true. src/premises.stet states them.
+The proofs take the plain version's word for where a sample is, whether it's in view, which surface is really in front, and what depth is stored. **All of that is only tested,** including the rounding to a format's nearest value and the move that a bias makes. So are the reading of scenes and the printing of answers. A mistake that both versions share passes `compare` too, and REVIEWS.md has one, for surfaces that are seen edge on.
 
-Those three are only tested:
-1. The SIMD rounding ties and orders depths as the plain one does, and for a bias, gives the same bits. That's tried on every 32-bit float from 0 to 1.
-2. What a tile's bounds say is true of each of its samples. Their margins are worked out by hand. They're tried on 20 million awkward samples, and on the widest tie of every stored value, or in `float32` every 101st.
-3. The quicker pipelines, for tiles that are wholly in view, give each sample the plain version's outcome. That's tried on 25,000 generated shots, 5,000 of them with a bias, and on the scenes in scenes/.
+The SIMD version has three ways to count a tile of samples, and less is proved of the last two:
+- The *general pipeline* can carry any sample.
+- The *quicker pipelines* carry tiles that are wholly in view.
+- A *shortcut* counts a whole tile from its bounds, and carries no samples.
+
+### Each pair is counted once
+Proved, with any bias: in every format, the four counts add up to the number of sampled pairs, however the work is cut up and shared between cores. No sample that SIMD carries is missed or counted twice.
+
+That each pair is counted under the *right* outcome is proved for the plain version, on any one tile. For the SIMD version it's proved for a whole scene, but **only by supposing that the shortcuts and the quicker pipelines are right**, and they usually do most of the work. In all, the proof supposes three things, which src/premises.stet states and which are only tested:
+1. SIMD rounds a depth as the plain version does. That's tried on every 32-bit float from 0 to 1.
+2. What a shortcut says of a tile is true of each of its samples. Its margins for rounding are worked out by hand. They're tried on 20 million awkward samples, and on the widest tie of every stored value, or in `float32` every 101st.
+3. The quicker pipelines give each sample the plain version's outcome. That's tried on 25,000 generated views of a pair, 5,000 of them with a bias, and on the scenes in scenes/.
 
 ### SIMD and plain store the same depths
-It's proved that the general SIMD pipeline gets the plain version's 32-bit depths to the bit. So it stores the same values, with any bias, if the two round alike, which is tried on every 32-bit float from 0 to 1.
+Proved: the general pipeline stores the same depths as the plain version, with any bias, if the two round alike (1 above).
 
-The quicker pipelines' stored depths are only tested, one by one on those same shots and scenes. So is their division, on every hard case.
+For the quicker pipelines that's only tested, depth by depth, on those same views and scenes. Their division is also tried on every hard case.
 
-`compare` checks both for your scene. "Stored depths" are those of every pair in every format, by the general pipeline. "Report's depths" are all those that `report` tests for a pair in view, read from its own code as that runs. A tile that's counted at once has none, and is checked by the counts. It's proved that `compare` exits with 1 if it finds a difference and else with 0, unless its output is lost. That it finds one is tested, and slow/planted_bugs.sh tries it on builds with a bug in each pipeline.
+`compare` checks both for your scene. Its "stored depths" are every pair's, in every format, by the general pipeline. Its "report's depths" are the ones that `report` works out for pairs in view. A shortcut works out none, so it's checked by the counts.
+
+It's proved that `compare` exits with 1 if it finds a difference and else with 0, unless its output is lost. That it does find a difference is only tested: slow/planted_bugs.sh tries it on builds with a bug in each pipeline.
 
 ### A suggested near limit hides no sample, and cuts no first surface
-Proved, without supposing any of the three things above:
-- Every sampled point that's visible, on any surface and in any frame, is still visible with the limit that `near` suggests, however the floats round. Without `--pair`, no such point is nearer than the distance that it finds, either.
-- The limit is less than the distance that's found for each whole first surface, in each frame. Finding that distance is only tested.
-- With `--pair`, a suggested limit still does both for all of the scene's pairs.
+Proved, for every pair and frame, even with `--pair`, and without supposing any of the three things above:
+- Every sampled point that's visible, on either surface, is still visible with the suggested limit, however the floats round.
+- The suggested limit is less than the distance that's found for each whole first surface. **Finding that distance is only tested.**
 
 One step is checked on every run instead: that rounding 90% of the distance down gives less than the distance.
 
-A first surface's distance comes from cutting it down to the part in view. That matches exact arithmetic on 20,000 awkward shots, which is also the test that what's out of view never lowers the limit. The cutting keeps about 32 digits, so the last printed digits can be off if a surface is over about 10²² times as large as its distance.
+That covers only a limit that's *suggested*. With `--pair`, one that's shown in the table but not suggested may hide another pair.
 
-It's also only tested that some point is really as near as `near` says, that the limit is the greatest with two digits within 90% of it, and that the printed limit reads back as the same number. So is the count of visible points, and with it "No sample is visible". Each run also checks that the count is the same with the new limit.
-
-With `--pair`, it's only tested that the numbers are that pair's, and that its limit is held back only when it reaches another pair. test/near_pairs.sh checks the table against `report`, with both limits, for each pair in scenes/.
+Only tested:
+- A first surface's distance, which comes from cutting it down to the part in view. That matches exact arithmetic on 20,000 awkward views, which also tests that what's out of view never lowers the limit. The last printed digits can be off if a surface is over about 10²² times as large as its distance.
+- That the limit is a good one: it's suggested just when it lowers the flicker of all the formats together, and it's the greatest with two digits within 90% of the nearest visible point's distance.
+- That this point is where `near` says, and that the printed limit reads back as the same number.
+- The count of visible points, and with it "No sample is visible". Each run also checks that the count is the same with the new limit.
+- With `--pair`, that the numbers are that pair's, and that its limit is held back only when it reaches another pair. test/near_pairs.sh checks the table against `report`, for each pair in scenes/.
 
 ### A least bias cures its pair, and none nearer to 0 does
 Proved, for each pair and format:
-- With the least bias that's found, the plain depth test ties or reverses no sampled pair, in any frame. With any bias nearer to 0, it does.
+- With the least bias that's found, the plain version ties or reverses no sampled pair, in any frame. With any bias nearer to 0, it does.
 - If none is found, every bias leaves a tie or a reversal.
 
-That supposes that the SIMD rounding gives the plain one's bits, and never more than those for 1. Both are tried on every 32-bit float from 0 to 1.
+That supposes that the two versions round alike (1 above), and never to more than 1, which is tried in the same way.
 
-The shift, the rows of "-" and the printing are only tested. test/cures.sh writes each bias that's printed for scenes/ on its pair's line, and checks the report.
+The shift and the rows of "-" are only tested. test/cures.sh writes each bias that's printed for scenes/ on its pair's line, and checks that `report` agrees.
 
 ### The rest
 Proved:
-- A bias changes neither which points and pairs are in view, nor which surface is really in front.
-- Given two stored depths and which surface is really in front, the plain depth test says "tied" just when they're equal, and "correct" just when the front one would be drawn.
+- In the plain version, a bias changes neither what's in view nor which surface is really in front.
+- The plain version calls a pair in view "tied" just when its two stored depths are equal, and "correct" just when the surface in front would be drawn.
 - A map's cell gets a mark just when its count of ties, or of reversals, isn't 0. Which samples and frames go in which cell is only tested.
-
-Only tested:
-- A depth is rounded to its format's nearest value, and a bias moves it as described above.
-- The geometry, the reading of scenes, and what's printed.
