@@ -108,7 +108,7 @@ The SIMD version has three ways to count a tile of samples, and less is proved o
 - A *shortcut* counts a whole tile from its bounds, and carries no samples.
 
 ### Each pair is counted once
-Proved, with any bias: in every format, the four counts add up to the number of sampled pairs, however the work is cut up and shared between cores. No sample that SIMD carries is missed or counted twice.
+Proved, with any bias: in every format, the four counts add up to the number of sampled pairs, however the work is cut up and shared between cores. Each sample that SIMD carries adds to just one count. In the quicker pipelines, it's only tested that it's judged by its own depths, and not by another sample's.
 
 That each pair is counted under the *right* outcome is proved for the plain version, on any one tile. For the SIMD version it's proved for a whole scene, but **only by supposing that the shortcuts and the quicker pipelines are right**, and they usually do most of the work. In all, the proof supposes three things, which src/premises.stet states and which are only tested:
 1. SIMD rounds a depth as the plain version does. That's tried on every 32-bit float from 0 to 1.
