@@ -970,3 +970,35 @@ test "a nearer pair holds back the limit for a farther one" with scenarios {
       == printed("Keep the near limit at 3. A visible point is only 3.2994635 ahead.")
   })
 }
+
+test "near protects what's in view at a stop that no frame lands on" with scenarios {
+  with_tool(() => {
+    write_file(
+      "a.scene",
+      """
+        lens fov 60 near 0.1 far 1000
+        samples columns 16 rows 16 frames 2
+        camera eye 0 0 50 target 0 0 0
+        camera eye 0 0 2 target 0 0 0
+        camera eye 0 0 60 target 0 0 0
+        pair poster corner -3 -2 0 across 6 0 0 along 0 4 0 gap 0.02
+        """,
+    )
+    expect run_command("near a.scene") == printed("""
+      The nearest visible point is 2 ahead of the camera.
+      With near 1.8, all 1,024 visible points stay visible.
+
+      tied or reversed  near 0.1         near 1.8
+      int16                  256  50.0%       256  50.0%
+      int24                    0     0%         0     0%
+      float16                512   100%       512   100%
+      float32                  0     0%         0     0%
+      int16-revz             256  50.0%       256  50.0%
+      int24-revz               0     0%         0     0%
+      float16-revz           256  50.0%       256  50.0%
+      float32-revz             0     0%         0     0%
+
+      Keep the near limit at 0.1. Raising it doesn't reduce the flicker.
+      """)
+  })
+}
