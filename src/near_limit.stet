@@ -69,14 +69,19 @@ spec fn hides_nothing(scene: Scene, limit: F32) -> Bool {
   }
 }
 
-// Whether this near limit is short of all that's in view of each first surface. It can't be equal,
-// since the distance may have been rounded up.
+// Whether this near limit is short of all that's in view of each first surface, in every frame and
+// at every stop. It can't be equal, since the distance may have been rounded up.
 spec fn cuts_nothing(scene: Scene, limit: F32) -> Bool {
   every pair in scene.pairs, frame in 0..scene.frames {
     if scene.shot(pair, frame) returns shot and clipping.nearest(shot) returns distance {
       limit < distance
     }
   }
+    and every pair in scene.pairs, stop in scene.path {
+      if scene.shot_at(pair, stop) returns shot and clipping.nearest(shot) returns distance {
+        limit < distance
+      }
+    }
 }
 
 fn survey_all(scene: Scene) -> Survey {

@@ -114,8 +114,9 @@ fn mesh_distances(shot: Shot) -> List<F64> {
 
 fn expect_whole_surfaces(scene: Scene, limit: F32) {
   for pair in scene.pairs {
-    for frame in 0..scene.frames {
-      for distance in mesh_distances(scene.shot(pair, frame)) {
+    in_frames = List.filled_by(scene.frames, frame => scene.shot(pair, frame))
+    for shot in in_frames + scene.path.map(stop => scene.shot_at(pair, stop)) {
+      for distance in mesh_distances(shot) {
         expect distance < F64(scene.lens.near) or distance > F64(limit)
       }
     }

@@ -19,7 +19,7 @@ fn can_count(grid: Grid, frames: Count, pairs: Size) -> Bool {
 
 pub data Pair { name: Text, surfaces: Surfaces, bias: Bias }
 
-// The eye isn't on its target in any frame.
+// The eye isn't on its target at any stop, or in any frame.
 pub data Scene { lens: Lens, grid: Grid, path: List<Waypoint>, frames: Count, pairs: List<Pair> }
   where path.size > 0, can_count(grid, frames, pairs.size)
 
@@ -29,6 +29,12 @@ fn Scene.view(self, frame: Int) -> View? { camera.along_path(@path, frame, @fram
 
 pub fn Scene.shot(self, pair: Pair, frame: Int) -> Shot {
   view = @view(frame) else panic("every frame was checked when the scene was read")
+  Shot(pair.surfaces, @grid, view, @lens, pair.bias)
+}
+
+// The camera at one of its stops, whether or not a frame lands there.
+pub fn Scene.shot_at(self, pair: Pair, stop: Waypoint) -> Shot {
+  view = stop.view() else panic("every stop was checked when the scene was read")
   Shot(pair.surfaces, @grid, view, @lens, pair.bias)
 }
 
