@@ -10,7 +10,7 @@
 4. A pair is only called correct if the depth test would draw the surface that's really in front.
 5. A depth is rounded to the nearest value that its format has, and only a bias moves it from there.
 6. A map never shows a place as clean if a sample there is tied or reversed.
-7. A suggested near limit never cuts away a part of a first surface that I could see in one of the scene's frames, however few columns and rows I ask for, and whichever pair I ask about.
+7. A suggested near limit never cuts away a part of a first surface that I could see in one of the scene's frames or at one of the camera's stops, however few columns, rows and frames I ask for, and whichever pair I ask about.
 8. What's out of view never lowers the suggested near limit.
 9. If I write a printed least bias on its pair's line, `report` shows no tie or reversal for that pair in that format, and no bias nearer to 0 does that. "none" means that no bias does.
 10. A bias never changes what's in view.
@@ -28,7 +28,7 @@
 - A surface is seen from both sides, and no pair of surfaces hides another.
 - A pair is out of view if its line of sight never meets the second surface.
 - A camera that looks straight up or down has +x to its right. A scene is refused if the eye is on its target at a stop or in a frame. Between stops, a difference along an axis counts as none if it's within 2e-15 of the stops' coordinates, since rounding can leave that much. With one frame, the camera is at the first stop.
-- The nearest visible point is the nearer of the nearest visible sampled point, on either surface, and the nearest point in view on any first surface in any frame. For that, the whole parallelogram counts, with its edges, even if it's seen edge on or none of its own samples is in view. Its distance comes from the true geometry, and is then rounded to the nearest 32-bit float. A surface that only grazes the border of the view, to within rounding, may count or not.
+- The nearest visible point is the nearer of the nearest visible sampled point, on either surface, and the nearest point in view on any first surface in any frame or at any stop, even with `frames 1`. A stop adds no samples. For that, the whole parallelogram counts, with its edges, even if it's seen edge on or none of its own samples is in view. Its distance comes from the true geometry, and is then rounded to the nearest 32-bit float. A surface that only grazes the border of the view, to within rounding, may count or not.
 - Where the present near limit cuts a first surface inside the picture, the nearest visible point is at that limit, and `near` says to keep it.
 - `near` counts only sampled points as "visible points", and suggests nothing if there's none, even if part of a surface is in view.
 - The suggested near limit is 90% of the distance to the nearest visible point, rounded down to two digits. It's never lower than the present limit, and is only suggested if it lowers the flicker of all the formats added together. One format may get a little worse, which the table shows.

@@ -24,7 +24,7 @@ When two surfaces get the same stored depth, a renderer can't tell which is in f
 
 `--near` tries another near limit with any command, and `flicker map --help` and the like list the other options. The exit code is 1 if `compare` finds a difference, 2 for a mistake in the scene or the options, and 3 if a command's output was lost.
 
-`near` suggests about 90% of the distance to the nearest visible point. That protects all that's in view of each first surface, however few columns and rows you ask for, and every visible sampled point of the second. **Two things stay unprotected: the camera's places between frames, and the second surface between its samples.**
+`near` suggests about 90% of the distance to the nearest visible point. That protects all that's in view of each first surface, in every frame and at every stop, however few columns, rows and frames you ask for, and every visible sampled point of the second. **Two things stay unprotected: the camera's other places between frames, and the second surface between its samples.** Stops add no samples, so a second surface is only protected in the frames.
 
 The formats are `int16`, `int24`, `float16` and `float32`, where the near limit is 0 and the far limit 1. Each also comes with reverse Z, as in `float32-revz`, which swaps the two. A *reversed pair* is something else: one whose stored depths put the wrong surface in front.
 
@@ -125,9 +125,9 @@ For the quicker pipelines that's only tested, depth by depth, on those same view
 It's proved that `compare` exits with 1 if it finds a difference and else with 0, unless its output is lost. That it does find a difference is only tested: slow/planted_bugs.sh tries it on builds with a bug in each pipeline.
 
 ### A suggested near limit hides no sample, and cuts no first surface
-Proved, for every pair and frame, even with `--pair`, and without supposing any of the three things above:
-- Every sampled point that's visible, on either surface, is still visible with the suggested limit, however the floats round.
-- The suggested limit is less than the distance that's found for each whole first surface. **Finding that distance is only tested.**
+Proved, for every pair, even with `--pair`, and without supposing any of the three things above:
+- Every sampled point that's visible, on either surface and in any frame, is still visible with the suggested limit, however the floats round.
+- The suggested limit is less than the distance that's found for each whole first surface, in each frame and at each stop. **Finding that distance is only tested.**
 
 One step is checked on every run instead: that rounding 90% of the distance down gives less than the distance.
 

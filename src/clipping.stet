@@ -2,7 +2,7 @@
 // geometry, with no samples and no F32 pipeline. It works in Wide, because a surface can be so much
 // larger than its distance that F64s would lose the whole answer in cutting it.
 import parallel
-import ./camera { Lens, Vector }
+import ./camera { Lens, Vector, Waypoint }
 import ./journey { Shot }
 import ./lanes
 import ./scene { Scene }
@@ -123,6 +123,27 @@ pub fn nearest_in(scene: Scene, frames: Span) -> F32 {
   for pair in scene.pairs {
     for frame in frames.from..frames.to {
       least = lanes.lesser(nearest(scene.shot(pair, frame)), least)
+    }
+  }
+
+  least
+}
+
+// The same for all of a scene's first surfaces, at some of the camera's stops.
+pub fn nearest_at(scene: Scene, stops: [Waypoint]) -> F32 {
+  claim not result.is_nan()
+  claim every pair in scene.pairs, stop in stops { result <= nearest(scene.shot_at(pair, stop)) }
+
+  if stops.size > 1 and stops.size * scene.pairs.size > job_size {
+    halves = [stops[..stops.size / 2], stops[stops.size / 2..]]
+    found = parallel.filled_by(2, half => nearest_at(scene, halves[half]))
+    return lanes.lesser(found[0], found[1])
+  }
+
+  var least = F32.infinity()
+  for pair in scene.pairs {
+    for stop in stops {
+      least = lanes.lesser(nearest(scene.shot_at(pair, stop)), least)
     }
   }
 

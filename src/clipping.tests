@@ -61,10 +61,11 @@ test "the narrowest lens still sees a wall" {
   expect nearest_of("{opening} aspect 1e-15 near 1 far 100", wall) == 5.0
 }
 
-test "the nearest point can be in any frame of a scene that's shared between cores" {
+test "the nearest point can be in any frame or at any stop of a scene that's shared between cores" {
   scene = scenes.parsed(scenes.poster)
   (close, distant) = (scene.path[0], scene.path[1])
   var path = List.filled(job_size + 2, distant)
   path[each(0, job_size / 2, job_size / 2 + 1, job_size + 1)] = close
   expect nearest_in(Scene { ..scene, path, frames: path.size }, Span.first(path.size)) == 2.0
+  expect nearest_at(scene, path) == 2.0
 }

@@ -98,8 +98,9 @@ fn nearest_visible(scene: Scene, surveyed: Survey) -> F32 {
     if limit < result { cuts_nothing(scene, limit) }
   }
 
-  guess = lanes.lesser(surveyed.nearest, clipping.nearest_in(scene, Span.first(scene.frames)))
-  search.in_scene(scene, guess)
+  in_frames = clipping.nearest_in(scene, Span.first(scene.frames))
+  on_surfaces = lanes.lesser(in_frames, clipping.nearest_at(scene, scene.path))
+  search.in_scene(scene, lanes.lesser(surveyed.nearest, on_surfaces))
 }
 
 fn flickering(found: Survey) -> Int { found.tallies.sum(tally => tally.flickering()) }

@@ -246,3 +246,9 @@ test "a stop counts however many frames there are" {
   expect text(scene)
     .starts_with("The nearest visible point is 2 ahead of the camera.\nWith near 1.8, ")
 }
+
+test "a stop adds no samples, and what's out of view there doesn't lower the limit" {
+  // The wall is behind, to one side, or within the near limit.
+  stop = each("0 0 -99 target 0 0 0", "0 0 -99 target 9 0 -98", "0 0 -99.995 target 0 0 -200")
+  expect text(scenes.parsed("{wall}\ncamera eye {stop}")) == text(scenes.parsed(wall))
+}
