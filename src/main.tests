@@ -1002,3 +1002,121 @@ test "near protects what's in view at a stop that no frame lands on" with scenar
       """)
   })
 }
+
+test "a limit that doesn't help a pair is still held back by another" with scenarios {
+  with_tool(() => {
+    write_file(
+      "a.scene",
+      """
+        lens fov 60 near 0.1 far 1000
+        samples columns 8 rows 8 frames 1
+        camera eye 0 0 0 target 0 0 -1
+        pair sign corner -1 -1 -40 across 2 0 0 along 0 2 0 gap 0
+        pair card corner -0.02 -0.02 -3 across 0.04 0 0 along 0 0.04 0 gap 0.01
+        """,
+    )
+    expect run_command("near a.scene --pair sign") == printed("""
+      The nearest visible point is 40 ahead of the camera.
+      With near 2.7, all 128 visible points stay visible.
+      The limit is held back by another pair, which is only 3 ahead.
+
+      tied or reversed  near 0.1        near 2.7
+      int16                   64  100%        64  100%
+      int24                   64  100%        64  100%
+      float16                 64  100%        64  100%
+      float32                 64  100%        64  100%
+      int16-revz              64  100%        64  100%
+      int24-revz              64  100%        64  100%
+      float16-revz            64  100%        64  100%
+      float32-revz            64  100%        64  100%
+
+      Keep the near limit at 0.1. Raising it doesn't reduce the flicker.
+      """)
+  })
+}
+
+test "a pair's limit leaves another pair the usual margin" with scenarios {
+  with_tool(() => {
+    write_file(
+      "a.scene",
+      """
+        lens fov 60 near 0.1 far 1000
+        samples columns 8 rows 8 frames 1
+        camera eye 0 0 0 target 0 0 -1
+        pair sign corner -1 -1 -32 across 2 0 0 along 0 2 0 gap 0.01
+        pair card corner -0.02 -0.02 -29 across 0.04 0 0 along 0 0.04 0 gap 0.01
+        """,
+    )
+    expect run_command("near a.scene --pair sign") == printed("""
+      The nearest visible point is 32 ahead of the camera.
+      With near 26, all 128 visible points stay visible.
+      The limit is held back by another pair, which is only 29 ahead.
+
+      tied or reversed  near 0.1        near 26
+      int16                   64  100%        0  0%
+      int24                    0    0%        0  0%
+      float16                 64  100%        0  0%
+      float32                  0    0%        0  0%
+      int16-revz              64  100%        0  0%
+      int24-revz               0    0%        0  0%
+      float16-revz            64  100%        0  0%
+      float32-revz             0    0%        0  0%
+
+      Suggested near limit: 26
+      """)
+  })
+}
+
+test "another pair holds a limit back from a stop that no frame lands on" with scenarios {
+  with_tool(() => {
+    write_file(
+      "a.scene",
+      """
+        # The one frame is at the first stop. The door is 5 ahead at the last, and the mat is then out of view.
+        lens fov 60 near 0.1 far 1000
+        samples columns 8 rows 8 frames 1
+        camera eye 0 0 50 target 0 0 0
+        camera eye 0 0 20 target 0 0 0
+        camera eye 0 0 20 target 5 0 20
+        pair door corner 5 -1 19 across 0 0 2 along 0 2 0 gap 0.01
+        pair mat corner -1 -3 21 across 2 0 0 along 0 0 -2 gap 0.01
+        pair poster corner -3 -2 0 across 6 0 0 along 0 4 0 gap 0.02
+        """,
+    )
+    expect run_command("near a.scene --pair poster") == printed("""
+      The nearest visible point is 20 ahead of the camera.
+      With near 4.5, all 128 visible points stay visible.
+      The limit is held back by another pair, which is only 5 ahead.
+
+      tied or reversed  near 0.1        near 4.5
+      int16                    0    0%         0    0%
+      int24                    0    0%         0    0%
+      float16                 64  100%        64  100%
+      float32                  0    0%         0    0%
+      int16-revz               0    0%         0    0%
+      int24-revz               0    0%         0    0%
+      float16-revz            64  100%        64  100%
+      float32-revz             0    0%         0    0%
+
+      Keep the near limit at 0.1. Raising it doesn't reduce the flicker.
+      """)
+  })
+}
+
+test "near says whose fault it is when only another pair leaves no room" with scenarios {
+  with_tool(() => {
+    write_file(
+      "a.scene",
+      """
+        lens fov 60 near 0.1 far 1000
+        samples columns 8 rows 8 frames 1
+        camera eye 0 0 0 target 0 0 -1
+        pair sign corner -1 -1 -50 across 2 0 0 along 0 2 0 gap 0.02
+        pair card corner -0.02 -0.02 -0.11 across 0.04 0 0 along 0 0.04 0 gap 0.01
+        """,
+    )
+    expect run_command("near a.scene --pair sign") == printed(
+      "Keep the near limit at 0.1. The limit is held back by another pair, which is only 0.11 ahead."
+    )
+  })
+}
