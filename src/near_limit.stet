@@ -200,6 +200,11 @@ fn Trial.text(self, near: F32, remark: Str = "") -> Text {
 pub fn text(scene: Scene, only: Pair? = none) -> Text {
   claim before suggestion(limit) { hides_nothing(scene, limit) and cuts_nothing(scene, limit) }
 
+  // The same goes for a limit that's only shown.
+  claim before Trial.text(trial, _, _) {
+    hides_nothing(scene, trial.limit) and cuts_nothing(scene, trial.limit)
+  }
+
   near = scene.lens.near
   advice = if only is some(pair) { advise_pair(scene, pair) } else { advise(scene) }
   match advice {

@@ -216,22 +216,42 @@ test "a limit that isn't suggested hides nothing, so it isn't held back" {
     == text(scenes.parsed(wall.replace("gap 0.01", "gap 0")))
 }
 
-test "a limit that's suggested for one pair hides no part of any pair" {
-  var own = 0, held_back = 0
+// The limit that an answer tries, whether or not it's suggested.
+fn tried_limit(answer: Str) -> F32? {
+  rest = try answer.cut_text("With near ").1
+  rest.cut(',').0.to_f32() else panic("a limit is a number")
+}
+
+test "a limit that's shown for one pair is the whole scene's, and hides no part of any pair" {
+  var own = 0, held_back = 0, unsuggested = 0
   for seed in 0..600 {
     scene = scenes.generated(u32(seed), max_columns: 4)
     for pair in scene.pairs {
       answer = text(scene, pair)
-      (_, some(number)) = answer.cut_text("Suggested near limit: ") else continue
-      limit = number.trim().to_f32() else panic("a limit is a number")
+      alone = text(Scene { ..scene, pairs: [pair] })
+      (own_limit, scene_limit) = (tried_limit(alone), tried_limit(text(scene)))
+      if own_limit is none or own_limit == scene_limit {
+        expect answer == alone
+      } else {
+        expect answer.contains("held back") and tried_limit(answer) == scene_limit
+      }
+
+      limit = tried_limit(answer) else continue
       expect scene.lens.near < limit
       expect visibility(scene.with_near(limit)) == visibility(scene)
       expect_whole_surfaces(scene, limit)
-      if answer.contains("held back") { held_back += 1 } else { own += 1 }
+      if not answer.ends_with("Suggested near limit: {limit}\n") {
+        expect not answer.contains("Suggested")
+        unsuggested += 1
+      } else if answer.contains("held back") {
+        held_back += 1
+      } else {
+        own += 1
+      }
     }
   }
 
-  expect own >= 100 and held_back >= 10
+  expect own >= 100 and held_back >= 10 and unsuggested >= 10
 }
 
 test "a stop counts however many frames there are" {

@@ -1,6 +1,6 @@
 #!/bin/sh
 # Asks `near` about each pair of the example scenes, with and without a bias. Its table has to have
-# `report`'s numbers for that pair, and a limit that it suggests has to leave every pair in view.
+# `report`'s numbers for that pair, and the limit that it shows has to leave every pair in view.
 set -eu
 
 # Prints the pair's ties and reversals, and their share, in each format with this near limit.
@@ -29,10 +29,7 @@ for scene in "$scenes"/*.scene biased.scene; do
     [ "$(reported "$present" | wc -l)" -eq 8 ]
     [ "$(awk '/^(int|float)/ { print $1, $2, $3 }' answer)" = "$(reported "$present")" ]
     [ "$(awk '/^(int|float)/ { print $1, $4, $5 }' answer)" = "$(reported "$raised")" ]
-    if grep -q '^Suggested' answer; then
-      [ "$(out_of_view "$raised")" = "$(out_of_view "$present")" ]
-    fi
-
+    [ "$(out_of_view "$raised")" = "$(out_of_view "$present")" ]
     tried=$((tried + 1))
   done
 done
