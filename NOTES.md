@@ -1,16 +1,16 @@
 # Notes
 
 ## Open questions
-- Should `near --pair` be allowed to suggest a limit that hides another pair? Its ticket takes the limit from the chosen pair alone, but a scene has one near limit, and rules 2 and 7 cover all of its pairs. On the high street, the poster's own limit of 4.7 would cut the paint, which comes within 2.96. The ticket doesn't name those rules, so they're kept: just where the pair's own limit would be suggested and would break one, `near` tries the whole scene's limit instead, and adds a line that says why.
+None.
 
 ## Rules that must always hold
 1. Each sampled pair is counted exactly once, as correct, tied, reversed or out of view, with any bias.
-2. A suggested near limit never hides a sampled point that I could see before, on either surface of any pair, even with `--pair`.
+2. A near limit that `near` prints, suggested or not, never hides a sampled point that I could see before, on either surface of any pair, even with `--pair`.
 3. The SIMD and plain versions store the same depths, with any bias.
 4. A pair is only called correct if the depth test would draw the surface that's really in front.
 5. A depth is rounded to the nearest value that its format has, and only a bias moves it from there.
 6. A map never shows a place as clean if a sample there is tied or reversed.
-7. A suggested near limit never cuts away a part of a first surface that I could see in one of the scene's frames or at one of the camera's stops, however few columns, rows and frames I ask for, and whichever pair I ask about.
+7. A near limit that `near` prints, suggested or not, never cuts away a part of any pair's first surface that I could see in one of the scene's frames or at one of the camera's stops, however few columns, rows and frames I ask for, and whichever pair I ask about.
 8. What's out of view never lowers the suggested near limit.
 9. If I write a printed least bias on its pair's line, `report` shows no tie or reversal for that pair in that format, and no bias nearer to 0 does that. "none" means that no bias does.
 10. A bias never changes what's in view.
@@ -32,8 +32,8 @@
 - Where the present near limit cuts a first surface inside the picture, the nearest visible point is at that limit, and `near` says to keep it.
 - `near` counts only sampled points as "visible points", and suggests nothing if there's none, even if part of a surface is in view.
 - The suggested near limit is 90% of the distance to the nearest visible point, rounded down to two digits. It's never lower than the present limit, and is only suggested if it lowers the flicker of all the formats added together. One format may get a little worse, which the table shows.
-- With `--pair`, the nearest visible point, the count of visible points, the table and the flicker that decides are that pair's alone, and so is the limit that's tried first. If that limit doesn't lower the pair's flicker, it's shown but not suggested, so the other pairs aren't looked at.
-- A pair's own limit is suggested only if it's less than the distance to the whole scene's nearest visible point, though it needn't leave the 10% margin there. Otherwise the limit comes from that point, by the usual margin and rounding, and the table and the advice are for that limit. If that leaves no room, `near` says to keep the present limit, and gives that point's distance.
+- With `--pair`, the nearest visible point, the count of visible points, the table and the flicker that decides are that pair's alone. The limit that's tried is the whole scene's, whether or not it helps. The "held back" line appears just when that's lower than the pair would get alone.
+- If the pair alone has no visible sample or no room, `near --pair` answers as if it were alone. If it has room and the scene has none, `near` says only to keep the present limit, and that another pair holds it back, with that pair's distance.
 - A map's worst frame is the earliest with the most ties and reversals, and among those the most pairs in view.
 - A map's options for tracing repeat any `--near` that it was given.
 - A trace's "distance to the next value" is between the distances that two neighboring stored values stand for: the point's, and the one above it, or at 1 the one below.

@@ -57,22 +57,17 @@ Each sample is paired with the point of the second surface that's on the same li
     tmp/flicker near scenes/high-street.scene --pair sign
 
     The nearest visible point is 3.2799828 ahead of the camera.
-    With near 2.9, all 12,811,761 visible points stay visible.
+    With near 2.6, all 12,811,761 visible points stay visible.
+    The limit is held back by another pair, which is only 2.9584801 ahead.
 
-    tied or reversed  near 0.05          near 2.9
-    int16             6,015,529  93.9%  2,486,218  38.8%
-    int24             1,055,679  16.5%     19,343   0.3%
+    tied or reversed  near 0.05          near 2.6
+    int16             6,015,529  93.9%  2,620,256  40.9%
+    int24             1,055,679  16.5%     21,751   0.3%
     ...
 
 The nearest point, the visible points and the table are that pair's, and the limit is suggested only if it lowers that pair's flicker.
 
-A scene has just one near limit, so **a suggestion still never hides another pair.** The high street's `poster` alone would get 4.7, which cuts the paint on the road. So `near` tries the whole scene's limit for it instead, and says why:
-
-    The nearest visible point is 5.272317 ahead of the camera.
-    With near 2.6, all 15,728,640 visible points stay visible.
-    The limit is held back by another pair, which is only 2.9584801 ahead.
-
-If the other pair leaves no room, `near` says to keep the present limit, and gives that pair's distance. A pair's own limit stands whenever it's short of the others, even by less than the usual 10%, as the sign's does.
+A scene has just one near limit, so **the limit that's tried is always the whole scene's,** whether or not it helps. The third line appears when that's lower than the pair would get alone. The sign would get 2.9, but the paint on the road comes nearer. If the pair has room and the scene has none, `near` only says to keep the present limit, and gives the other pair's distance.
 
 ## Curing a pair with a depth bias
 
@@ -124,21 +119,19 @@ For the quicker pipelines that's only tested, depth by depth, on those same view
 
 It's proved that `compare` exits with 1 if it finds a difference and else with 0, unless its output is lost. That it does find a difference is only tested: slow/planted_bugs.sh tries it on builds with a bug in each pipeline.
 
-### A suggested near limit hides no sample, and cuts no first surface
-Proved, for every pair, even with `--pair`, and without supposing any of the three things above:
-- Every sampled point that's visible, on either surface and in any frame, is still visible with the suggested limit, however the floats round.
-- The suggested limit is less than the distance that's found for each whole first surface, in each frame and at each stop. **Finding that distance is only tested.**
+### A near limit that's tried hides no sample, and cuts no first surface
+Proved, whether or not the limit is suggested, for every pair, even with `--pair`, and without supposing any of the three things above:
+- Every sampled point that's visible, on either surface and in any frame, is still visible with that limit, however the floats round.
+- The limit is less than the distance that's found for each whole first surface, in each frame and at each stop. **Finding that distance is only tested.**
 
 One step is checked on every run instead: that rounding 90% of the distance down gives less than the distance.
-
-That covers only a limit that's *suggested*. With `--pair`, one that's shown in the table but not suggested may hide another pair.
 
 Only tested:
 - A first surface's distance, which comes from cutting it down to the part in view. That matches exact arithmetic on 20,000 awkward views, which also tests that what's out of view never lowers the limit. The last printed digits can be off if a surface is over about 10²² times as large as its distance.
 - That the limit is a good one: it's suggested just when it lowers the flicker of all the formats together, and it's the greatest with two digits within 90% of the nearest visible point's distance.
 - That this point is where `near` says, and that the printed limit reads back as the same number.
 - The count of visible points, and with it "No sample is visible". Each run also checks that the count is the same with the new limit.
-- With `--pair`, that the numbers are that pair's, and that its limit is held back only when it reaches another pair. test/near_pairs.sh checks the table against `report`, for each pair in scenes/.
+- With `--pair`, that the numbers are that pair's, that the limit is just the one that the whole scene gets, and when it's said to be held back. test/near_pairs.sh checks the table against `report`, for each pair in scenes/.
 
 ### A least bias cures its pair, and none nearer to 0 does
 Proved, for each pair and format:

@@ -966,8 +966,9 @@ test "a nearer pair holds back the limit for a farther one" with scenarios {
 
       Suggested near limit: 2.9
       """)
-    expect run_command("near a.scene --pair board --near 3")
-      == printed("Keep the near limit at 3. A visible point is only 3.2994635 ahead.")
+    expect run_command("near a.scene --pair board --near 3") == printed(
+      "Keep the near limit at 3. The limit is held back by another pair, which is only 3.2994635 ahead."
+    )
   })
 }
 

@@ -117,52 +117,45 @@ fn Trial.of(scene: Scene, before: Survey, limit: F32) -> Trial {
 
 fn Trial.helps(self) -> Bool { flickering(@after) < flickering(@before) }
 
+// An obstacle is how near another pair comes.
 type Advice =
   | nothing_visible
   | no_room(nearest: F32)
   | tried(Trial)
-  | held_back(trial: Trial, obstacle: F32)  // by another pair, which comes this near
+  | held_back(trial: Trial, obstacle: F32)  // to a lower limit than the pair would get alone
+  | blocked(obstacle: F32)                  // though the pair alone has room
 
-fn advise(scene: Scene) -> Advice {
-  claim result is not :held_back(_, _)
+// With a pair, the answer is about that alone, but the limit is still the whole scene's.
+fn advise(scene: Scene, only: Pair? = none) -> Advice {
   claim if result is :tried(trial) {
-    search.is_spared(scene, trial.before.nearest)
+    (only is not none or search.is_spared(scene, trial.before.nearest))
       and hides_nothing(scene, trial.limit)
       and cuts_nothing(scene, trial.limit)
-  }
-
-  surveyed = survey_all(scene)
-  if surveyed.visible_points == 0 { return :nothing_visible }
-
-  before = Survey { ..surveyed, nearest: nearest_visible(scene, surveyed) }
-  limit = raised_limit(scene.lens.near, before.nearest) else return :no_room(before.nearest)
-  proof a_scene_stays_visible(scene, before.nearest, limit)
-  :tried(Trial.of(scene, before, limit))
-}
-
-// Answers as if the pair were alone, unless that would suggest a limit that hides part of another.
-fn advise_pair(scene: Scene, pair: Pair) -> Advice {
-  claim if result is :tried(trial) and trial.helps() {
-    hides_nothing(scene, trial.limit) and cuts_nothing(scene, trial.limit)
   }
 
   claim if result is :held_back(trial, obstacle) {
-    search.is_spared(scene, obstacle)
+    only is not none
+      and search.is_spared(scene, obstacle)
       and hides_nothing(scene, trial.limit)
       and cuts_nothing(scene, trial.limit)
   }
 
-  alone = Scene { ..scene, pairs: [pair] }
-  advice = advise(alone)
-  :tried(own) = advice else return advice
-  if not own.helps() { return advice }
+  subject = if only is some(pair) { Scene { ..scene, pairs: [pair] } } else { scene }
+  surveyed = survey_all(subject)
+  if surveyed.visible_points == 0 { return :nothing_visible }
 
-  nearest = nearest_visible(scene, survey_all(scene))
-  if own.limit < nearest { return advice }
+  before = Survey { ..surveyed, nearest: nearest_visible(subject, surveyed) }
+  own_limit = raised_limit(scene.lens.near, before.nearest) else return :no_room(before.nearest)
 
-  limit = raised_limit(scene.lens.near, nearest) else return :no_room(nearest)
+  nearest = if only is none { before.nearest } else { nearest_visible(scene, survey_all(scene)) }
+  limit = raised_limit(scene.lens.near, nearest) else return :blocked(nearest)
   proof a_scene_stays_visible(scene, nearest, limit)
-  :held_back(Trial.of(alone, own.before, limit), nearest)
+  trial = Trial.of(subject, before, limit)
+  if limit < own_limit { :held_back(trial, nearest) } else { :tried(trial) }
+}
+
+fn held_back_by(obstacle: F32) -> Text {
+  "The limit is held back by another pair, which is only {obstacle} ahead.\n"
 }
 
 // The one place where a limit is suggested.
@@ -206,13 +199,11 @@ pub fn text(scene: Scene, only: Pair? = none) -> Text {
   }
 
   near = scene.lens.near
-  advice = if only is some(pair) { advise_pair(scene, pair) } else { advise(scene) }
-  match advice {
+  match advise(scene, only) {
     :nothing_visible => "No sample is visible, so there's no near limit to suggest.\n"
     :no_room(nearest) => "Keep the near limit at {near}. A visible point is only {nearest} ahead.\n"
     :tried(trial) => trial.text(near)
-    :held_back(trial, obstacle) => {
-      trial.text(near, "The limit is held back by another pair, which is only {obstacle} ahead.\n")
-    }
+    :held_back(trial, obstacle) => trial.text(near, held_back_by(obstacle))
+    :blocked(obstacle) => "Keep the near limit at {near}. {held_back_by(obstacle)}"
   }
 }

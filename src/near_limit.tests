@@ -184,12 +184,17 @@ fn for_first_pair(written: Str) -> Text {
   text(scene, scene.pairs[0])
 }
 
-test "a pair keeps its own limit if that's short of the others, however narrowly" {
-  answer = for_first_pair(with_sign(each(200.0, 100.0, 95.0, 90.00001)))
-  expect answer == text(scenes.parsed(wall)) and answer.ends_with("Suggested near limit: 90\n")
+test "a pair isn't held back by one that leaves it the same limit, even a nearer one" {
+  (own, other) = each((100.0, 200.0), (100.0, 100.0), (101.0, 100.0))
+  answer = for_first_pair(with_sign(other).replace("-1 -100 ", "-1 {-own} "))
+  expect answer == text(scenes.parsed(wall.replace("-1 -100 ", "-1 {-own} ")))
+  expect answer.ends_with("Suggested near limit: 90\n")
 }
 
-test "a pair's limit is held back as soon as it reaches another" {
+test "a pair's limit is held back as soon as another needs a lower one" {
+  expect for_first_pair(with_sign(99.99999)).ends_with("Suggested near limit: 89\n")
+  expect for_first_pair(with_sign(95.0)).ends_with("Suggested near limit: 85\n")
+  expect for_first_pair(with_sign(90.00001)).ends_with("Suggested near limit: 81\n")
   expect for_first_pair(with_sign(90.0)).ends_with("Suggested near limit: 81\n")
   expect for_first_pair(with_sign(89.99999)).ends_with("Suggested near limit: 80\n")
 }
@@ -211,9 +216,13 @@ test "a limit that's held back too far to help isn't suggested" {
   expect answer.ends_with("Keep the near limit at 0.01. Raising it doesn't reduce the flicker.\n")
 }
 
-test "a limit that isn't suggested hides nothing, so it isn't held back" {
-  expect for_first_pair(with_sign(5.0).replace("gap 0.01", "gap 0"))
-    == text(scenes.parsed(wall.replace("gap 0.01", "gap 0")))
+test "a limit that could never help is held back too" {
+  expect for_first_pair(with_sign(5.0).replace("gap 0.01", "gap 0")).contains("\nWith near 4.5, ")
+}
+
+test "a pair that has no room of its own gives its own distance" {
+  expect for_first_pair(with_sign(95.0).replace("near 0.01", "near 92"))
+    == "Keep the near limit at 92. A visible point is only 100 ahead.\n"
 }
 
 // The limit that an answer tries, whether or not it's suggested.
