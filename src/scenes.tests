@@ -1,5 +1,8 @@
 // Scenes for the tests of several modules.
 import random
+import vectors { vec3 }
+import ./camera { Vector }
+import ./journey { Shot }
 import ./scene { Scene }
 
 pub fn parsed(text: Str) -> Scene {
@@ -81,4 +84,49 @@ pub fn street(seed: u32, max_side: Int = 24) -> Scene {
   eye = on_axes(front, [distance, [0.0, 1.7, 9.0][rng.below(3)], [0.0, 2.0][rng.below(2)]])
   text.add("camera eye {eye} target {on_axes(front, [1.0, 0.0, [0.0, 2.0][rng.below(2)]])}\n")
   parsed(text)
+}
+
+// Whole numbers are exact in floats, and so are their sums and products at these sizes.
+fn whole_vector(edit rng: random.Rng, most: Int) -> Vector {
+  vec3(0.0, 0.0, 0.0)
+    .map(_ => if rng.below(4) == 0 { 0.0 } else { F64(rng.below(2 * most + 1) - most) })
+}
+
+fn hundredths(whole: Vector) -> Text { "{whole.x / 100.0} {whole.y / 100.0} {whole.z / 100.0}" }
+
+// A wall that the camera sees exactly edge on, going by the decimals that are written for it, if
+// `miss` is 0. That moves the wall and the target aside. It may be a sliver, or far from the
+// origin, and the camera may be between two distant stops.
+pub fn edge_on(seed: u32, gap: F64, miss: F64 = 0.0) -> Shot {
+  var rng = random.new(seed)
+  var across = vec3(0.0, 0.0, 0.0), along = across
+  while across.cross(along).length() == 0.0 {
+    across = whole_vector(edit rng, 500)
+    along = if rng.below(4) == 0 {
+      across + whole_vector(edit rng, 2)
+    } else {
+      whole_vector(edit rng, 500)
+    }
+  }
+
+  target = whole_vector(edit rng, [0, 500, 900_000, 640_000_000][rng.below(4)])
+  eye = target + across.scale(F64(2 + rng.below(9))) + (along - across).scale(F64(rng.below(9) - 4))
+  aside = across.cross(along).normalize_or_zero().scale(100.0 * miss)
+  (earlier, later) = (rng.below(3), rng.below(3))
+  (eye_step, target_step) =
+    (whole_vector(edit rng, [9, 90_000][rng.below(2)]), whole_vector(edit rng, 9))
+
+  var text = "lens {["fov 60", "height 20"][rng.below(2)]} near 0.001 far 1e15\n"
+  text.add(
+    "samples columns {1 + rng.below(9)} rows {1 + rng.below(5)} frames {earlier + later + 1}\n"
+  )
+  for frame in [F64(-earlier), F64(later)] {
+    text.add("camera eye {hundredths(eye + eye_step.scale(frame))}")
+    text.add(" target {hundredths(target + aside + target_step.scale(frame))}\n")
+  }
+
+  text.add("pair wall corner {hundredths(target + aside)} across {hundredths(across)}")
+  text.add(" along {hundredths(along)} gap {gap}\n")
+  scene = parsed(text)
+  scene.shot(scene.pairs[0], earlier)
 }

@@ -63,6 +63,12 @@ test "edge on, from behind, on the limits and with the eye in the surface" {
   expect_agreement(shots.through(lens, shot), question.all_counts, Sizes { in_view: 4, other: 1 })
 }
 
+test "walls at any angle that are seen edge on, or nearly" (seed: u32, asked: Question, size: u8) {
+  miss = if seed % 4 == 0 { 0.0 } else { F64(2.0).powi(-20 - Int(size) % 32) }
+  shot = scenes.edge_on(seed, each(0.0, 1e-12, 0.02), miss)
+  expect_agreement(shot, asked, Sizes { in_view: 1 + size, other: 1 + size % 8 })
+}
+
 test "the halves of a tile cover it, and neither is empty" (
   tile: Tile,
   doubt: Ramp,
