@@ -4,7 +4,7 @@
 None.
 
 ## Rules that must always hold
-1. Each sampled pair is counted exactly once, as correct, tied, reversed or out of view, with any bias.
+1. Each sampled pair is counted exactly once, as correct, tied, reversed or out of view, with any bias, edge on or not.
 2. A near limit that `near` prints, suggested or not, never hides a sampled point that I could see before, on either surface of any pair, even with `--pair`.
 3. The SIMD and plain versions store the same depths, with any bias.
 4. A pair is only called correct if the depth test would draw the surface that's really in front.
@@ -15,6 +15,8 @@ None.
 9. If I write a printed least bias on its pair's line, `report` shows no tie or reversal for that pair in that format, and no bias nearer to 0 does that. "none" means that no bias does.
 10. A bias never changes what's in view.
 
+In every rule, a sampled point is "in view" as the 32-bit pipeline judges it.
+
 ## Other rules
 - A pair is a sample on the first surface, and the second surface's point on the same line of sight. The second surface has no edges.
 - A pair with only one point in view is out of view, though a suggested near limit still protects that point.
@@ -23,10 +25,10 @@ None.
 - A depth that's halfway between two stored values goes to the even one. `float16` keeps its subnormal values.
 - A bias moves the first surface's rounded depth by that many stored values toward the camera, or away if it's negative, and stops at 0 and at 1. Subnormal values count. The second surface never moves.
 - A bias is read as the scene's other numbers are, to the nearest 64-bit float, so `1e3` and `2.0` are whole. It's printed without commas, and only shows in a heading or a trace if it isn't 0.
-- Where surfaces touch exactly, the first counts as in front from either side, so with no bias they're tied. That includes a row where a changing gap is 0. It's judged in 64-bit floats, so it's just where a trace says "The surfaces touch here". They're out of view if they're seen exactly edge on.
+- Where surfaces touch exactly, the first counts as in front from either side, so with no bias they're tied. That includes a row where a changing gap is 0. It's judged in 64-bit floats, so it's just where a trace says "The surfaces touch here". They're out of view if they're seen edge on, at any angle to the axes.
 - A shift stops where the biased depth does, at the near or the far limit.
 - A surface is seen from both sides, and no pair of surfaces hides another.
-- A pair is out of view if its line of sight never meets the second surface.
+- A pair is out of view if its line of sight never meets the second surface, with either lens and however distant the far limit is. That includes a line that only 64-bit rounding keeps from being parallel, by README.md's limit. The first point may still be visible, and `near` then counts and protects it.
 - A camera that looks straight up or down has +x to its right. A scene is refused if the eye is on its target at a stop or in a frame. Between stops, a difference along an axis counts as none if it's within 2e-15 of the stops' coordinates, since rounding can leave that much. With one frame, the camera is at the first stop.
 - The nearest visible point is the nearer of the nearest visible sampled point, on either surface, and the nearest point in view on any first surface in any frame or at any stop, even with `frames 1`. A stop adds no samples. For that, the whole parallelogram counts, with its edges, even if it's seen edge on or none of its own samples is in view. Its distance comes from the true geometry, and is then rounded to the nearest 32-bit float. A surface that only grazes the border of the view, to within rounding, may count or not.
 - Where the present near limit cuts a first surface inside the picture, the nearest visible point is at that limit, and `near` says to keep it.

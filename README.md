@@ -50,6 +50,8 @@ With a bias, only tiles that are out of view are skipped. If each of the high st
 
 Each sample is paired with the point of the second surface that's on the same line of sight. Which is really in front is worked out in 64-bit floats. Both points then go through one 32-bit view-projection matrix, as vertices do. A real GPU also interpolates across triangles and may fuse multiplies with adds, so its last bits can differ.
 
+A pair is out of view if its line of sight is parallel to the second surface, as when a wall is seen edge on. **It counts as parallel if it's off by less than 4e-15 of the numbers that it's worked out from,** since 64-bit rounding can leave that much. What's measured is the line's product with the surface's normal, and those numbers are the terms of that product at their largest, from the pair's line and the camera's stops. For a wall a few units from the origin, that's a miss of about 1e-13. One that misses the eye by a millionth stays in view, unless the coordinates are in the tens of millions or the wall is a very thin sliver.
+
 ## A near limit for one pair
 
 `near` adds all of a scene's pairs together, so one that no limit cures can drown out the rest. To see whether a new limit helps the pair that you're working on, name it:
@@ -95,7 +97,7 @@ A bias is a whole number from -2000000000 to 2000000000, and 0 if it's left out.
 
 ## What's proved, and what's only tested
 
-The proofs take the plain version's word for where a sample is, whether it's in view, which surface is really in front, and what depth is stored. **All of that is only tested,** including the rounding to a format's nearest value and the move that a bias makes. So are the reading of scenes and the printing of answers. A mistake that both versions share passes `compare` too, and REVIEWS.md has one, for surfaces that are seen edge on.
+The proofs take the plain version's word for where a sample is, whether it's in view, which surface is really in front, and what depth is stored. **All of that is only tested,** including the rounding to a format's nearest value and the move that a bias makes. So are the reading of scenes and the printing of answers. A mistake that both versions share passes `compare` too. The rule for parallel lines of sight is tried on 2,000 walls that are exactly edge on, and on the same walls moved by a millionth.
 
 The SIMD version has three ways to count a tile of samples, and less is proved of the last two:
 - The *general pipeline* can carry any sample.

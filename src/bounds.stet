@@ -114,6 +114,7 @@ pub type Bounds {
   // The reach is minus the gap over the facing. Each comes with its greatest error.
   gap: (Ramp, F64),
   facing: (Ramp, F64),
+  slack: F64,  // the shot's
   distance: Gauge,
   edges: [Gauge; 4],
   clip_z: [Gauge; 2],
@@ -152,6 +153,7 @@ pub fn Bounds.of(shot: Shot, whole: Tile) -> Bounds? {
       largest_gap * f64_error + least_error,
     ),
     facing: (facing, largest_facing * f64_error + least_error),
+    slack: shot.slack,
     distance: Gauge(shot, lattice, matrix.distance, 0.0),
     edges: [
       Gauge(shot, lattice, matrix.clip_x, 1.0),
@@ -222,7 +224,7 @@ inline fn Bounds.read(self, gauge: Gauge, patch: Patch, w_size: F64) -> Reading 
 pub inline fn Bounds.patch(self, tile: Tile) -> Patch? {
   window = Window.of(tile)
   facing = @facing.0.over(window).widen(@facing.1)
-  if not (facing.clearance() > 0.0) { return none }
+  if not (facing.clearance() > @slack) { return none }
   reach = @gap.0.over(window).widen(@gap.1).negate().times(facing.reciprocal())
   if not (reach.size() < largest_reach) { return none }
 

@@ -34,17 +34,35 @@ pub fn Lens.depth_mapping(self, direction: Direction) -> (F64, F64) {
   (scale / (far - near), offset / (far - near))
 }
 
-// A stop on the camera's path.
-pub data Waypoint { eye: Vector, target: Vector }
+// A stop on the camera's path, or a place between two.
+pub data Waypoint {
+  eye: Vector,
+  target: Vector,
+
+  // Between stops, the sizes of the coordinates that were mixed.
+  mixed_eyes: Vector = vec3(0.0, 0.0, 0.0),
+  mixed_targets: Vector = vec3(0.0, 0.0, 0.0),
+}
 
 // The camera in one frame. Its three directions have a length of 1.
-pub data View { eye: Vector, forward: Vector, right: Vector, up: Vector }
+pub data View {
+  eye: Vector,
+  forward: Vector,
+  right: Vector,
+  up: Vector,
+
+  // The sizes of the terms that make each coordinate, which its rounding error is in proportion to.
+  eye_terms: Vector,
+  forward_terms: Vector,
+}
 
 // Returns none if the eye is on its target. Up is +y, unless the camera looks straight along y.
-pub fn Waypoint.view(self) -> View? {
+pub inline fn Waypoint.view(self) -> View? {
   forward = try (@target - @eye).normalize()
   right = forward.cross(vec3(0.0, 1.0, 0.0)).normalize() else vec3(1.0, 0.0, 0.0)
-  View { eye: @eye, forward, right, up: right.cross(forward) }
+  (eye_terms, target_terms) = (@eye.abs().max(@mixed_eyes), @target.abs().max(@mixed_targets))
+  forward_terms = (eye_terms + target_terms).scale(1.0 / forward.dot(@target - @eye))
+  View { eye: @eye, forward, right, up: right.cross(forward), eye_terms, forward_terms }
 }
 
 // A row of a matrix, which makes one number from a point in the world.
@@ -92,7 +110,7 @@ fn snap(value: F64, to: F64, within: F64) -> F64 {
 
 // Returns the camera in one frame. The first frame is at the first waypoint and the last at the
 // last, and each leg between two waypoints is a straight line that takes the same time.
-pub fn along_path(path: [Waypoint], frame: Int, frames: Int) -> Waypoint {
+pub inline fn along_path(path: [Waypoint], frame: Int, frames: Int) -> Waypoint {
   require path.size > 0, 0 <= frame < frames
 
   if frames == 1 { return path[0] }
@@ -112,5 +130,7 @@ pub fn along_path(path: [Waypoint], frame: Int, frames: Int) -> Waypoint {
       snap(target.y, eye.y, error.y),
       snap(target.z, eye.z, error.z),
     ),
+    mixed_eyes: from.eye.abs().max(to.eye.abs()),
+    mixed_targets: from.target.abs().max(to.target.abs()),
   }
 }

@@ -75,7 +75,8 @@ simd fn sweep(edit tests: Verdicts, shot: Shot, tile: Strips, stray: Stray) {
       }
 
       for line in 0..tile.lines() {
-        pairs = vector.pair_up(shot, spots(lane_shares, lines[line / width], line % width))
+        at = spots(lane_shares, lines[line / width], line % width)
+        pairs = vector.pair_up(shot, at, vector.no_slack)
         firsts[start + line] = pairs.first
         seconds[start + line] = pairs.second
       }

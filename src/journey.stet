@@ -1,7 +1,7 @@
 // The plain pipeline, which takes one point at a time from the world to a stored depth. It works in
 // F32, as a GPU does.
 import vectors { vec3 }
-import ./camera { Axis, Lens, Matrix, Vector, View }
+import ./camera { Axis, Lens, Matrix, Projection, Vector, View }
 import ./depth { Bias, Direction, Format }
 import ./span { Index, Tile }
 import ./surfaces { Grid, Row, Surfaces }
@@ -14,10 +14,28 @@ pub type Shot {
   pub readonly lens: Lens,
   pub readonly matrix: Matrix,
   pub readonly bias: Bias,
+
+  // Rounding alone could give a parallel line of sight any facing that's nearer to 0 than this.
+  pub readonly slack: F64,
+}
+
+// Reading a scene's numbers and working out a facing moves it by less than this share of its terms.
+const facing_error = 4e-15
+
+fn facing_slack(surfaces: Surfaces, view: View, projection: Projection) -> F64 {
+  edges = surfaces.across.abs() + surfaces.along.abs()
+  (sight, sight_terms) = if projection is :perspective(_) {
+    ((surfaces.corner - view.eye).abs() + edges, surfaces.corner.abs() + edges + view.eye_terms)
+  } else {
+    (view.forward.abs(), view.forward_terms)
+  }
+
+  facing_error * (surfaces.normal.abs().dot(sight_terms) + surfaces.normal_terms.dot(sight))
 }
 
 pub fn Shot.new(surfaces: Surfaces, grid: Grid, view: View, lens: Lens, bias: Bias = 0) -> Shot {
-  Shot { surfaces, grid, view, lens, matrix: view.matrix(lens), bias }
+  slack = facing_slack(surfaces, view, lens.projection)
+  Shot { surfaces, grid, view, lens, matrix: view.matrix(lens), bias, slack }
 }
 
 // The row of the matrix that makes clip w from any finite point.
@@ -119,7 +137,7 @@ pub spec fn Shot.sample_of(self, tile: Tile, number: Size) -> Sample {
 pub inline fn Shot.sample_in(self, row: Row, column: Int) -> Sample {
   point = row.point(column)
   sight = if @lens.projection is :perspective(_) { point - @view.eye } else { @view.forward }
-  reach = @surfaces.reach(row, sight)
+  reach = @surfaces.reach(row, sight, @slack)
   Sample {
     first: Journey.of(point, @matrix, @lens),
     second: Journey.of(point + sight.scale(reach), @matrix, @lens),

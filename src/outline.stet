@@ -5,6 +5,7 @@ import ./camera { Axis, Lens, Vector }
 import ./extent { Extent }
 import ./journey { Journey, Shot }
 import ./span { Span, Tile }
+import ./surfaces { snap_facing }
 
 data Brick<T: Float + Ordered> { x: Extent<T>, y: Extent<T>, z: Extent<T> }
 
@@ -64,6 +65,14 @@ inline fn middles(span: Span) -> Extent<F64> {
   Extent { low: F64(span.from) + 0.5, high: F64(span.to - 1) + 0.5 }
 }
 
+inline fn snap(facing: Extent<F64>, slack: F64) -> Extent<F64> {
+  claim every a: F64 {
+    if facing.holds(a) { result.holds(snap_facing(a, slack)) }
+  }
+
+  Extent { low: snap_facing(facing.low, slack), high: snap_facing(facing.high, slack) }
+}
+
 // Returns a brick around a tile's first points, and one around its second points.
 fn bricks(shot: Shot, tile: Tile) -> (Brick<F64>, Brick<F64>) {
   claim every row in tile.rows.from..tile.rows.to, column in tile.columns.from..tile.columns.to {
@@ -89,7 +98,7 @@ fn bricks(shot: Shot, tile: Tile) -> (Brick<F64>, Brick<F64>) {
     just(shot.view.forward)
   }
 
-  reach = extent.quotient(extent.negate(gap), sight.dot(surfaces.normal))
+  reach = extent.quotient(extent.negate(gap), snap(sight.dot(surfaces.normal), shot.slack))
   prove every row in tile.rows.from..tile.rows.to, column in tile.columns.from..tile.columns.to {
     spec sample = shot.sample(column, row)
     point.holds(sample.point) and sight.holds(sample.sight) and reach.holds(sample.reach)

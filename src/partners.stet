@@ -45,7 +45,7 @@ pub type Partners { x: Track, y: Track, z: Track }
 
 // Starts from the spots of 16 rows in one column. `step` leads to the next column.
 pub inline fn Partners.new(shot: Shot, spots: Spots, step: Vector, stray: Stray) -> Partners {
-  (second, reach) = vector.follow_sight(shot, spots)
+  (second, reach) = vector.follow_sight(shot, spots, vector.no_slack)
 
   // Lines of sight that fan out from the eye stretch the step.
   fan = if shot.lens.projection is :perspective(_) { 1.0 } else { 0.0 }

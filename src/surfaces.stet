@@ -1,5 +1,6 @@
 // Two nearly touching surfaces, and the points that are sampled on them. All of this is in F64, and
 // stands for the truth that the F32 pipeline is judged against.
+import vectors { vec3 }
 import ./camera { Vector }
 
 // A count of columns, rows or frames. The product of three has to fit in an Int.
@@ -21,6 +22,15 @@ pub type Surfaces {
 
   // The second surface's normal, scaled so that its product with a move says how much gap it adds.
   pub readonly normal: Vector,
+
+  // The sizes of the terms that make the normal, which its rounding error is in proportion to.
+  pub readonly normal_terms: Vector,
+}
+
+// The same for a cross product.
+fn cross_terms(left: Vector, right: Vector) -> Vector {
+  (a, b) = (left.abs(), right.abs())
+  vec3(a.y * b.z + a.z * b.y, a.z * b.x + a.x * b.z, a.x * b.y + a.y * b.x)
 }
 
 // Returns none if the edges span no area.
@@ -38,7 +48,11 @@ pub fn Surfaces.of(
   front = try area.normalize()
   side = front.cross(across)
   normal = front + side.scale((end_gap - start_gap) / side.dot(along))
-  Surfaces { corner, across, along, start_gap, end_gap, normal }
+
+  front_terms = cross_terms(across, along).scale(1.0 / area.length())
+  gap_terms = if start_gap == end_gap { 0.0 } else { start_gap.abs() + end_gap.abs() }
+  normal_terms = front_terms + cross_terms(front_terms, across).scale(gap_terms / area.length())
+  Surfaces { corner, across, along, start_gap, end_gap, normal, normal_terms }
 }
 
 pub fn Surfaces.is_touching(self) -> Bool { @start_gap == 0.0 and @end_gap == 0.0 }
@@ -57,6 +71,14 @@ pub fn Surfaces.row(self, grid: Grid, row: Int) -> Row {
 
 pub fn Row.point(self, column: Int) -> Vector { @start + @step.scale(F64(column) + 0.5) }
 
+// A facing is the normal's product with a line of sight. One that's within `slack` of 0 counts as
+// 0, so that the line is parallel to the second surface. A -0 keeps its sign, which a trace shows.
+pub inline fn snap_facing(facing: F64, slack: F64) -> F64 {
+  if (facing != 0.0) & (facing.abs() < slack) { 0.0 } else { facing }
+}
+
 // Returns how many times `sight` has to be added to a point of the row to reach the second surface.
 // That's negative if the second surface comes first, and isn't finite if it's seen edge on.
-pub fn Surfaces.reach(self, row: Row, sight: Vector) -> F64 { -row.gap / @normal.dot(sight) }
+pub fn Surfaces.reach(self, row: Row, sight: Vector, slack: F64) -> F64 {
+  -row.gap / snap_facing(@normal.dot(sight), slack)
+}

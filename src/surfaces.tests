@@ -22,9 +22,9 @@ test "edges that span no area are refused" {
 test "the second surface is behind from the front, and in front from behind" {
   surfaces = wall(0.25, 0.25)
   row = surfaces.row(Grid { columns: 1, rows: 1 }, 0)
-  expect surfaces.reach(row, vec3(0.0, 0.0, -1.0)) == 0.25
-  expect surfaces.reach(row, vec3(0.0, 0.0, 1.0)) == -0.25
-  expect not surfaces.reach(row, vec3(1.0, 0.0, 0.0)).is_finite()
+  expect surfaces.reach(row, vec3(0.0, 0.0, -1.0), 0.0) == 0.25
+  expect surfaces.reach(row, vec3(0.0, 0.0, 1.0), 0.0) == -0.25
+  expect not surfaces.reach(row, vec3(1.0, 0.0, 0.0), 0.0).is_finite()
 }
 
 test "a line of sight ends on a tilted second surface" (x: i8, y: i8, row_number: u8) {
@@ -34,6 +34,6 @@ test "a line of sight ends on a tilted second surface" (x: i8, y: i8, row_number
 
   row = surfaces.row(Grid { columns: 3, rows: 256 }, row_number)
   sight = vec3(F64(x), F64(y), -20.0)
-  met = row.point(1) + sight.scale(surfaces.reach(row, sight))
+  met = row.point(1) + sight.scale(surfaces.reach(row, sight, 0.0))
   expect met.z.is_near(-1.0 - met.y / 8.0, 1e-12)
 }

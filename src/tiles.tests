@@ -69,6 +69,19 @@ test "walls at any angle that are seen edge on, or nearly" (seed: u32, asked: Qu
   expect_agreement(shot, asked, Sizes { in_view: 1 + size, other: 1 + size % 8 })
 }
 
+// A sliver's normal is so uncertain that its slack is wider than the bounds' own room for rounding.
+test "a sliver that counts as edge on, though its bounds could tell that it isn't quite" {
+  scene = scenes.parsed("""
+    lens fov 60 near 0.1 far 100
+    samples columns 5 rows 2 frames 1
+    camera eye 1e-11 0 0 target 0 0 -1
+    pair sliver corner 1 0 -3 across 3 1 -9 along 3 1.001 -9 gap 0
+    """)
+  shot = scene.shot(scene.pairs[0], 0)
+  expect plain.survey(shot, whole(shot)).tally(:int16).in_view() == 0
+  expect_agreement(shot, question.all_counts, Sizes { other: 1 })
+}
+
 test "the halves of a tile cover it, and neither is empty" (
   tile: Tile,
   doubt: Ramp,

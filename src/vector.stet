@@ -13,7 +13,7 @@ import ./lanes { Doubles, Floats, Mask, doubles, floats, mask_where, middles, wi
 import ./plain { Stored, nothing_stored }
 import ./question { Question }
 import ./span { Index, Span, Tile }
-import ./surfaces { Count, Row }
+import ./surfaces { Count, Row, snap_facing }
 import ./tally { Survey }
 import ./verdicts { Slot, Verdicts, batch_slots }
 
@@ -83,13 +83,21 @@ pub inline fn sight(shot: Shot, at: Doubles, eye: F64, forward: F64) -> Doubles 
   if shot.lens.projection is :perspective(_) { doubles(k => at[k] - eye) } else { [forward; width] }
 }
 
+// A tile that has bounds is nowhere seen edge on, so its pipelines pass this to skip that test.
+pub const no_slack = 0.0
+
 // Returns the coordinates of each spot's partner on the second surface, and the reach to it.
-pub inline fn follow_sight(shot: Shot, at: Spots) -> ((Doubles, Doubles, Doubles), Doubles) {
+pub inline fn follow_sight(
+  shot: Shot,
+  at: Spots,
+  slack: F64,
+) -> ((Doubles, Doubles, Doubles), Doubles) {
   (eye, forward, normal) = (shot.view.eye, shot.view.forward, shot.surfaces.normal)
   x = sight(shot, at.x, eye.x, forward.x)
   y = sight(shot, at.y, eye.y, forward.y)
   z = sight(shot, at.z, eye.z, forward.z)
-  reach = doubles(k => -at.gap[k] / (normal.x * x[k] + normal.y * y[k] + normal.z * z[k]))
+  facing = doubles(k => normal.x * x[k] + normal.y * y[k] + normal.z * z[k])
+  reach = doubles(k => -at.gap[k] / snap_facing(facing[k], slack))
   second = (
     doubles(k => at.x[k] + x[k] * reach[k]),
     doubles(k => at.y[k] + y[k] * reach[k]),
@@ -107,17 +115,17 @@ spec fn Positions.holds(self, k: masks.Lane16, point: Journey) -> Bool {
   identical(vec3(@x[k], @y[k], @z[k]), point.world)
 }
 
-pub inline fn pair_up(shot: Shot, at: Spots) -> Pairs {
+pub inline fn pair_up(shot: Shot, at: Spots, slack: F64) -> Pairs {
   claim every k in 0..width, row: Row, column: i32 {
     spec sample = shot.sample_in(row, column)
-    if at.holds(k, row, column) {
+    if at.holds(k, row, column) and identical(slack, shot.slack) {
       result.first.holds(k, sample.first)
         and result.second.holds(k, sample.second)
         and has_bit(result.first_in_front, k) == sample.is_first_in_front()
     }
   }
 
-  ((x, y, z), reach) = follow_sight(shot, at)
+  ((x, y, z), reach) = follow_sight(shot, at, slack)
   Pairs {
     first: Positions.of(at.x, at.y, at.z),
     second: Positions.of(x, y, z),
@@ -179,7 +187,7 @@ inline fn Block.of(shot: Shot, tile: Tile, start: Int) -> Block {
   require 0 <= start < tile.size()
   claim every k in 0..width { result.holds(k, shot, shot.sample_of(tile, start + k)) }
 
-  pairs = pair_up(shot, spots(shot, Cells.of(tile, start)))
+  pairs = pair_up(shot, spots(shot, Cells.of(tile, start)), shot.slack)
   Block {
     first: project(shot, pairs.first),
     second: project(shot, pairs.second),
