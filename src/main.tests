@@ -1212,3 +1212,29 @@ test "every command knows that a slanted wall is seen edge on" with scenarios {
     expect run_command("compare a.scene").exit_code == 0
   })
 }
+
+test "a shift counts the near end of a road, where reverse Z floats move most" with scenarios {
+  with_tool(() => {
+    write_file(
+      "a.scene",
+      """
+        lens height 20 near 0.1 far 1000
+        samples columns 4 rows 64 frames 1
+        camera eye 0 10 0 target 0 0 -1000
+        pair road corner -1 0 0 across 2 0 0 along 0 0 -1000 gap 0
+        """,
+    )
+    expect run_command("bias a.scene") == printed("""
+      road: 256 sampled, near 0.1, far 1000
+      format        flicker  least bias      shift
+      int16            100%           1     0.0153
+      int24            100%           1  0.0000596
+      float16          100%           1      0.488
+      float32          100%           1  0.0000596
+      int16-revz       100%           1     0.0153
+      int24-revz       100%           1  0.0000596
+      float16-revz     100%           1      0.488
+      float32-revz     100%           1  0.0000596
+      """)
+  })
+}
