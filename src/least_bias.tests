@@ -37,6 +37,44 @@ test "a report is clean with the printed bias, and not with one that's nearer to
   }
 }
 
+// The first surface's stored depths, before any bias, for each of the first pair's samples in view.
+fn stored_in_view(scene: Scene, format: Format) -> List<u32> {
+  var stored = List<u32>()
+  for frame in 0..scene.frames {
+    shot = scene.shot(scene.pairs[0], frame)
+    for number in 0..scene.grid.columns * scene.grid.rows {
+      sample = shot.sample(number % scene.grid.columns, number / scene.grid.columns)
+      if sample.is_in_view(scene.lens) { stored.push(sample.first.stored(format)) }
+    }
+  }
+
+  stored
+}
+
+test "a shift is the greater of the moves at the two ends of what's in view" {
+  var moved = 0
+  for seed in u32(0)..300 {
+    scene = if seed % 2 == 0 {
+      scenes.generated(seed, max_columns: 7)
+    } else {
+      scenes.street(seed, max_side: 7)
+    }
+
+    for format in Format.all {
+      (least, cost) = printed(scene, format)
+      bias = least.to_int() else continue
+      stored = stored_in_view(scene, format).sorted()
+      moves = stored.map(
+        from => story.distance_between(scene.lens, format, from, format.biased(from, bias))
+      )
+      expect cost == story.roughly(max(moves[0], moves[moves.size - 1]))
+      if bias != 0 { moved += 1 }
+    }
+  }
+
+  expect moved >= 500
+}
+
 // A step of int16 is 1 long here.
 fn orthographic(pair: Str) -> Scene {
   scenes.parsed("""
