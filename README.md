@@ -93,7 +93,7 @@ A bias is a whole number from -2000000000 to 2000000000, and 0 if it's left out.
 
 - **flicker** is `report`'s, with the scene's present bias.
 - **least bias** is the one nearest to 0 that makes every sampled pair in view correct, in every frame. It would replace the present one. It's "none" if no bias does that, as can happen when a pair is seen from both sides, and "-" if no pair is in view.
-- **shift** is the cost: how far that bias moves the first surface's farthest stored value, among the pairs in view. In int16, the poster would show through things 4.25 in front of it.
+- **shift** is the cost: how far that bias moves the first surface's nearest or its farthest stored value, among the pairs in view, whichever moves more. **One in between may move more still.** In int16, the poster would show through things 4.25 in front of it.
 
 ## What's proved, and what's only tested
 

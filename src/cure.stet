@@ -3,9 +3,14 @@
 import ./depth { Bias, Format, max_bias }
 import ./journey { depth_test }
 
-// Each bias from `low` to `high` cures the pairs in one format. `farthest` is the greatest rank of
-// their first points. The defaults are for no pairs.
-pub data Cure { low: Int = -max_bias, high: Int = max_bias, farthest: Int = 0 }
+// Each bias from `low` to `high` cures the pairs in one format. `nearest` and `farthest` are the
+// least and greatest ranks of their first points. The defaults are for no pairs.
+pub data Cure {
+  low: Int = -max_bias,
+  high: Int = max_bias,
+  nearest: Int = Int.max_value(),
+  farthest: Int = 0,
+}
 
 // Returns how many stored values from the near limit's these bits are. It's its own inverse.
 pub inline fn rank(format: Format, stored: Int) -> Int {
@@ -24,7 +29,8 @@ pub inline fn Cure.of(format: Format, first: u32, second: u32, is_first_in_front
   (own, other) = (rank(format, first), rank(format, second))
   low = if other == 0 { max_bias + 1 } else { own - other + 1 }
   high = if other == format.encoding.top() { -max_bias - 1 } else { own - other - 1 }
-  if is_first_in_front { Cure { low, farthest: own } } else { Cure { high, farthest: own } }
+  any_bias = Cure { nearest: own, farthest: own }
+  if is_first_in_front { Cure { ..any_bias, low } } else { Cure { ..any_bias, high } }
 }
 
 pub spec fn Cure.has(self, bias: Int) -> Bool { @low <= bias <= @high }
@@ -34,6 +40,7 @@ pub inline fn Cure.plus(self, other: Cure) -> Cure {
   Cure {
     low: max(@low, other.low),
     high: min(@high, other.high),
+    nearest: min(@nearest, other.nearest),
     farthest: max(@farthest, other.farthest),
   }
 }

@@ -11,7 +11,7 @@ test "nothing cures two ties that are seen from opposite sides" {
 
 test "two pairs can leave just one bias" {
   expect Cure.of(:int24, 7, 7, true).plus(Cure.of(:int24, 11, 9, false))
-    == Cure { low: 1, high: 1, farthest: 11 }
+    == Cure { low: 1, high: 1, nearest: 7, farthest: 11 }
 }
 
 test "nothing gets past a second point at a limit" {

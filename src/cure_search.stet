@@ -63,11 +63,12 @@ inline fn both(first: Cures, second: Cures) -> Cures {
 data LaneCures {
   low: [Int; width] = [Cure {}.low; width],
   high: [Int; width] = [Cure {}.high; width],
+  nearest: [Int; width] = [Cure {}.nearest; width],
   farthest: [Int; width] = [Cure {}.farthest; width],
 }
 
 inline fn LaneCures.at(self, k: Lane16) -> Cure {
-  Cure { low: @low[k], high: @high[k], farthest: @farthest[k] }
+  Cure { low: @low[k], high: @high[k], nearest: @nearest[k], farthest: @farthest[k] }
 }
 
 spec fn LaneCures.has(self, bias: Bias) -> Bool {
@@ -91,7 +92,8 @@ inline fn LaneCures.add(edit self, block: Unbiased, format: Format) {
 
   for k in 0..width {
     sum = @at(k).plus(in_lane(block, format, k))
-    (@low[k], @high[k], @farthest[k]) = (sum.low, sum.high, sum.farthest)
+    (@low[k], @high[k]) = (sum.low, sum.high)
+    (@nearest[k], @farthest[k]) = (sum.nearest, sum.farthest)
   }
 }
 

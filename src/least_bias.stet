@@ -11,10 +11,15 @@ import ./story
 import ./survey { Region }
 import ./tally { Tally }
 
-// Returns how far a bias moves the first surface's farthest stored value.
-fn shift(lens: Lens, format: Format, found: Cure, bias: Bias) -> F64 {
-  stored = u32(cure.rank(format, found.farthest))
+// Returns how far a bias moves the stored value that has this rank.
+fn move_at(lens: Lens, format: Format, rank: Int, bias: Bias) -> F64 {
+  stored = u32(cure.rank(format, rank))
   story.distance_between(lens, format, stored, format.biased(stored, bias))
+}
+
+// Either end of the first surface may move more, by the lens, the format and where a move stops.
+fn shift(lens: Lens, format: Format, found: Cure, bias: Bias) -> F64 {
+  max(move_at(lens, format, found.nearest, bias), move_at(lens, format, found.farthest, bias))
 }
 
 fn row(lens: Lens, format: Format, tally: Tally, found: Cure) -> List<Text> {
