@@ -1238,3 +1238,63 @@ test "a shift counts the near end of a road, where reverse Z floats move most" w
       """)
   })
 }
+
+test "a depth with no rounding uses the limits as they were written" with scenarios {
+  with_tool(() => {
+    write_file(
+      "a.scene",
+      """
+        lens fov 60 near 0.1 far 10.9
+        samples columns 1 rows 1 frames 1
+        camera eye 0 0 10 target 0 0 0
+        pair poster corner -3 -2 0 across 6 0 0 along 0 4 0 gap 0.5
+        """,
+    )
+    expect run_command("trace a.scene --near 9.9") == printed("""
+      poster, frame 0, column 0, row 0
+      The eye is at 0 0 10, with near 9.9 and far 10.9.
+      The first surface is really 0.5 nearer along the line of sight.
+
+                                            first surface  second surface
+      1. World position, in 32-bit floats
+        x                                               0               0
+        y                                               0               0
+        z                                               0            -0.5
+      2. Camera transform
+        clip x                                          0               0
+        clip y                                          0               0
+        clip z                                  1.0900041        6.540004
+        clip w                                         10            10.5
+      3. Clipping
+        distance ahead                                 10            10.5
+        place                                     in view         in view
+      4. Perspective division
+        screen x = x / w                                0               0
+        screen y = y / w                                0               0
+        depth = z / w                      0.109000407159  0.622857511044
+        depth with no rounding             0.109000000000  0.622857142857
+      5. Rounding to int24
+        stored bits                              0x1be773        0x9f7396
+        which stand for                    0.109000391305  0.622857488564
+        distance to the next value                5.52e-8         6.09e-8
+
+      Result: correct, since the depth test draws the surface that's in front.
+      """)
+  })
+}
+
+test "a point on the near limit has a depth of 0 with no rounding" with scenarios {
+  with_tool(() => {
+    write_file(
+      "a.scene",
+      """
+        lens fov 60 near 0.3 far 1000
+        samples columns 1 rows 1 frames 1
+        camera eye 0 0 0.3 target 0 0 0
+        pair poster corner -3 -2 0 across 6 0 0 along 0 4 0 gap 0
+        """,
+    )
+    lines = run_command("trace a.scene").stdout.lines().map(line => line.words().list().join(" "))
+    expect lines.has("depth with no rounding 0 0")
+  })
+}
