@@ -1298,3 +1298,40 @@ test "a point on the near limit has a depth of 0 with no rounding" with scenario
     expect lines.has("depth with no rounding 0 0")
   })
 }
+
+// The limits and the distance are whole hundredths, so the exact depth is a ratio of whole numbers.
+test "a depth with no rounding is the exact one, to its last printed place" (
+  start: u8,
+  before: u8,
+  beyond: u8,
+  format: Format,
+  is_perspective: Bool,
+  is_option: Bool,
+) with scenarios {
+  near = 1 + Int(start)
+  (distance, far) = (near + before, near + before + beyond)
+  if near == far { return }
+  (rise, limit) = if format.direction is :standard { (before, far) } else { (beyond, near) }
+  exact = if is_perspective {
+    F64(limit * rise) / F64(distance * (far - near))
+  } else {
+    F64(rise) / F64(far - near)
+  }
+
+  (in_scene, option) = if is_option { ("0.001", " --near {near}e-2") } else { ("{near}e-2", "") }
+  with_tool(() => {
+    write_file(
+      "a.scene",
+      """
+        lens {if is_perspective { "fov 60" } else { "height 4" }} near {in_scene} far {far}e-2
+        samples columns 1 rows 1 frames 1
+        camera eye 0 0 {distance}e-2 target 0 0 0
+        pair poster corner -3 -2 0 across 6 0 0 along 0 4 0 gap 0
+        """,
+    )
+    told = run_command("trace a.scene --format {format.label}{option}").stdout
+    row = told.cut_text("depth with no rounding").1 else panic("the point is in view")
+    depth = row.words().first()?.to_float() else panic("a depth is a number")
+    expect (depth - exact).abs() < 1e-12 and (depth == 0.0) == (rise == 0)
+  })
+}
