@@ -37,6 +37,7 @@ In every rule, a sampled point is "in view" as the 32-bit pipeline judges it.
 - With `--pair`, the nearest visible point, the count of visible points, the table and the flicker that decides are that pair's alone. The limit that's tried is the whole scene's, whether or not it helps. The "held back" line appears just when that's lower than the pair would get alone.
 - If the pair alone has no visible sample or no room, `near --pair` answers as if it were alone. If it has room and the scene has none, `near` says only to keep the present limit, and that another pair holds it back, with that pair's distance.
 - A map's worst frame is the earliest with the most ties and reversals, and among those the most pairs in view.
-- A map's options for tracing repeat any `--near` that it was given.
+- A map's options for tracing repeat any `--near` that it was given, as a 32-bit float.
+- A trace's "depth with no rounding" uses the limits as they were written, in the scene or in `--near`, to the nearest 64-bit float, and is worked out in 64-bit floats. Everything else uses and prints the limits as 32-bit floats.
 - A trace's "distance to the next value" is between the distances that two neighboring stored values stand for: the point's, and the one above it, or at 1 the one below.
 - A scene's numbers can't be beyond ±1e15, and a lens's must be at least 1e-15, so that their products fit in a 32-bit float. Columns, rows and frames stop at a million each, so that their product fits in 64 bits. That product times the number of pairs stops at 2⁵², so that every count fits.

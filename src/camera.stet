@@ -9,7 +9,10 @@ pub type Projection =
   | perspective(fov: F64)      // the angle from the bottom of the picture to its top, in degrees
   | orthographic(height: F64)  // the height of the picture, in the scene's units
 
-pub data Lens { projection: Projection, aspect: F64, near: F32, far: F32 }
+// The near and far limits as the student wrote them, before they're rounded for the pipeline.
+pub data Limits { near: F64, far: F64 }
+
+pub data Lens { projection: Projection, aspect: F64, near: F32, far: F32, written: Limits }
 
 // Returns the factors that turn a view's x and y into clip x and y.
 pub fn Lens.zoom(self) -> (F64, F64) {

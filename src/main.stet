@@ -16,8 +16,24 @@ import ./survey
 
 // Shows where nearly touching surfaces will flicker.
 data Options {
-  near: F32?,  // use this near limit in place of the scene's
+  near: Near?,  // use this near limit in place of the scene's
   command: Command,
+}
+
+// Each width is read from the text, since rounding twice can give another F32.
+data Near { limit: F32, written: F64 }
+
+Near is Shown {
+  fn text(self) -> Text { "{@written}" }
+}
+
+Near is FromText {
+  is_number = true
+  misfit = "has to be a number, such as 0.5 or 1e-8"
+
+  fn read(text: Str) -> Near? {
+    Near { limit: try text.to_f32(), written: try text.to_float() }
+  }
 }
 
 type Command =
@@ -50,17 +66,17 @@ data BiasOptions {
   pair: Text?,  // show only this pair
 }
 
-Options is cli.Cli { command as "COMMAND" }
+Options is cli.Cli { near as "--near N", command as "COMMAND" }
 MapOptions is cli.Cli { format as "--format", pair as "--pair NAME" }
 TraceOptions is cli.Cli { format as "--format", pair as "--pair NAME" }
 NearOptions is cli.Cli { pair as "--pair NAME" }
 BiasOptions is cli.Cli { pair as "--pair NAME" }
 
-fn load(file: cli.File, near: F32?) -> Scene {
+fn load(file: cli.File, near: Near?) -> Scene {
   loaded = scene.parse(io.read_text(file.path()))
-  limit = near else return loaded
+  Near { limit, written } = near else return loaded
   scene.check_limits(limit, loaded.lens.far)
-  loaded.with_near(limit)
+  loaded.with_near(limit, written)
 }
 
 fn check_index(option: Str, index: Int, count: Int) {
@@ -115,7 +131,9 @@ fn run(options: Options) -> Output {
       loaded = load(file, options.near)
       Output { text: report.text(loaded, survey.of_scene(loaded, question.all_counts)) }
     }
-    :map(file, chosen) => Output { text: draw_maps(load(file, options.near), chosen, options.near) }
+    :map(file, chosen) => Output {
+      text: draw_maps(load(file, options.near), chosen, options.near?.limit),
+    }
     :trace(file, chosen) => Output { text: trace_sample(load(file, options.near), chosen) }
     :near(file, chosen) => Output { text: suggest_limit(load(file, options.near), chosen) }
     :bias(file, chosen) => Output { text: find_biases(load(file, options.near), chosen) }

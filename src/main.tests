@@ -216,7 +216,7 @@ test "trace" with scenarios {
         screen x = x / w                             0.01            0.01
         screen y = y / w                            0.005           0.005
         depth = z / w                      0.999909996986  0.999909996986
-        depth with no rounding             0.999909999102  0.999910009101
+        depth with no rounding             0.999909999100  0.999910009099
       5. Rounding to int16
         stored bits                                0xfff9          0xfff9
         which stand for                    0.999908445869  0.999908445869
@@ -656,7 +656,7 @@ test "a trace shows the bias as a step of its own" with scenarios {
         screen x = x / w                      -0.03602437     -0.03602436
         screen y = y / w                     -0.030674377    -0.030674372
         depth = z / w                      0.999868333340  0.999868273735
-        depth with no rounding             0.999868309665  0.999868350136
+        depth with no rounding             0.999868309662  0.999868350133
       5. Rounding to int24
         stored bits                              0xfff75e        0xfff75d
         which stand for                    0.999868333332  0.999868273727
@@ -1333,5 +1333,15 @@ test "a depth with no rounding is the exact one, to its last printed place" (
     row = told.cut_text("depth with no rounding").1 else panic("the point is in view")
     depth = row.words().first()?.to_float() else panic("a depth is a number")
     expect (depth - exact).abs() < 1e-12 and (depth == 0.0) == (rise == 0)
+  })
+}
+
+test "--near is rounded just once for the pipeline, and has to be a number" with scenarios {
+  with_tool(() => {
+    // The nearest F64 is halfway between two F32s.
+    expect run_command("report poster --near 1.00000005960464478").stdout
+      .contains("near 1.0000001,")
+    expect run_command("report poster --near {each("abc", "1e39")}")
+      == refused("--near has to be a number, such as 0.5 or 1e-8 (see --help)")
   })
 }

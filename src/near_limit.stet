@@ -1,7 +1,7 @@
 // Suggests a near limit that's just short of the nearest visible point.
 part proofs/near_limit
 
-import ./camera { Lens, Vector, View }
+import ./camera { Lens, Limits, Vector, View }
 import ./clipping
 import ./depth { Format }
 import ./journey { Journey, Shot }
@@ -38,8 +38,14 @@ fn raised_limit(near: F32, nearest: F32) -> F32? {
 
 // Changing the near limit changes the camera's matrix. But it can't move a point out of view,
 // however the floats round, unless the new limit is beyond that point.
-pub proof fn a_point_stays_visible(point: Vector, view: View, lens: Lens, limit: F32) {
-  spec raised = Lens { ..lens, near: limit }
+pub proof fn a_point_stays_visible(
+  point: Vector,
+  view: View,
+  lens: Lens,
+  limit: F32,
+  written: Limits,
+) {
+  spec raised = Lens { ..lens, near: limit, written }
   spec before = Journey.of(point, view.matrix(lens), lens)
   claim if before.place(lens) is :in_view and limit <= before.distance {
     Journey.of(point, view.matrix(raised), raised).place(raised) is :in_view

@@ -1,6 +1,6 @@
 // Reads a scene file. README.md describes its lines.
 import vectors { vec3 }
-import ./camera { Lens, Projection, Vector, View, Waypoint }
+import ./camera { Lens, Limits, Projection, Vector, View, Waypoint }
 import ./depth { Bias, format_count, max_bias }
 import ./journey { Shot }
 import ./surfaces { Count, Grid, Surfaces, max_count }
@@ -45,7 +45,10 @@ pub fn Scene.pair_named(self, name: Str) -> Pair {
   }
 }
 
-pub fn Scene.with_near(self, near: F32) -> Scene { Scene { ..self, lens: Lens { ..@lens, near } } }
+pub fn Scene.with_near(self, near: F32, as_written: F64? = none) -> Scene {
+  written = Limits { ..@lens.written, near: as_written else F64(near) }
+  Scene { ..self, lens: Lens { ..@lens, near, written } }
+}
 
 pub fn check_limits(near: F32, far: F32) {
   if not (near >= F32(smallest)) { fail Mistake { message: "near must be at least {smallest}" } }
@@ -134,10 +137,11 @@ fn read_lens(words: [Str]) -> Lens {
     fail Mistake { message: "fov must be less than 180 degrees" }
   }
 
-  (near, far) = (F32(fields.positive("near")), F32(fields.positive("far")))
+  written = Limits { near: fields.positive("near"), far: fields.positive("far") }
+  (near, far) = (F32(written.near), F32(written.far))
   check_limits(near, far)
   aspect = if fields.values.has("aspect") { fields.positive("aspect") } else { 16.0 / 9.0 }
-  Lens { projection, aspect, near, far }
+  Lens { projection, aspect, near, far, written }
 }
 
 data Sampling { grid: Grid, frames: Count }

@@ -15,8 +15,14 @@ fn mistake_in(text: Str) -> Text {
 
 test "a whole scene" {
   scene = parse(each(valid, "\u{feff}" + valid.replace("\n", "\r\n")))
-  expect scene.lens
-    == Lens { projection: :perspective(60.0), aspect: 16.0 / 9.0, near: 0.5, far: 100.0 }
+  expect scene.lens == Lens {
+    projection: :perspective(60.0),
+    aspect: 16.0 / 9.0,
+    near: 0.5,
+    far: 100.0,
+    written: Limits { near: 0.5, far: 100.0 },
+  }
+
   expect scene.grid == Grid { columns: 4, rows: 3 }
   expect List.filled_by(scene.frames, frame => scene.shot(scene.pairs[0], frame).view.eye.z)
     == [2.0, 5.0, 8.0]

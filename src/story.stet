@@ -1,5 +1,5 @@
 // Tells one sample's journey step by step, with its two points side by side.
-import ./camera { Lens, Vector }
+import ./camera { Lens, Limits, Vector }
 import ./depth { Direction, Format }
 import ./journey { Journey, Outcome, Place, Sample, Shot }
 import ./report
@@ -31,17 +31,20 @@ fn precisely(depth: F64) -> Text {
   depth.to_fixed((9.0 - depth.abs().log10().floor()).to_int_clamped(12, 100))
 }
 
-fn true_distance(shot: Shot, point: Vector) -> F64 { shot.view.forward.dot(point - shot.view.eye) }
+// Even along an axis, `forward` can be a bit short of 1. Dividing by its length makes that exact.
+fn true_distance(shot: Shot, point: Vector) -> F64 {
+  forward = shot.view.forward
+  forward.map(part => part / forward.length()).dot(point - shot.view.eye)
+}
 
-// Returns the depth that the point would get if nothing were rounded to an F32.
+// Returns the depth that the point would get if nothing were rounded to an F32, not even the
+// limits. The subtraction comes first, so that a point on a limit gets exactly 0.
 fn ideal_depth(shot: Shot, point: Vector, format: Format) -> F64 {
-  (scale, offset) = shot.lens.depth_mapping(format.direction)
+  Limits { near, far } = shot.lens.written
+  (at_0, at_1) = if format.direction is :standard { (near, far) } else { (far, near) }
   distance = true_distance(shot, point)
-  if shot.lens.projection is :perspective(_) {
-    scale + offset / distance
-  } else {
-    scale * distance + offset
-  }
+  share = (distance - at_0) / (at_1 - at_0)
+  if shot.lens.projection is :perspective(_) { share * at_1 / distance } else { share }
 }
 
 // Returns the distance that has this depth in perspective. Its reciprocal changes evenly with the

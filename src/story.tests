@@ -1,7 +1,7 @@
 import vectors { vec3 }
 import ./camera { Lens }
 import ./scenes
-import ./shots { biased, lens, poster, through }
+import ./shots { biased, lens, limited, poster, through }
 
 expect [0.0, 0.012345, -987_654.0, 9.996].map(roughly) == ["0", "0.0123", "-988000", "10"]
 expect [0.5, 1.25e-8].map(precisely) == ["0.500000000000", "0.00000001250000000"]
@@ -16,7 +16,7 @@ test "a step is as long as the textbook says" {
 
 test "the last step of a buffer ends at the far limit" {
   // float16's last two values stand for 20.07 and 1000 here.
-  shot = through(Lens { ..lens, near: 0.01 }, poster(1.0, vec3(0.0, 0.0, 160.0)))
+  shot = through(limited(0.01, 1000.0), poster(1.0, vec3(0.0, 0.0, 160.0)))
   expect roughly(step_length(shot, shot.sample(0, 0).first, :float16)) == "980"
 }
 
@@ -40,7 +40,8 @@ test "a step is the distance between two values that the buffer can hold" (
   projection = each(lens.projection, :orthographic(4.0))
   near = each(F32(0.001), F32(1.0), F32(500.0))
   distance = F64(near) * (1000.0 / F64(near)).pow(F64(place) / 255.0)
-  shot = through(Lens { ..lens, projection, near }, poster(1.0, vec3(0.0, 0.0, distance)))
+  shot =
+    through(Lens { ..limited(near, 1000.0), projection }, poster(1.0, vec3(0.0, 0.0, distance)))
 
   point = shot.sample(0, 0).first
   stored = point.stored(format)
@@ -60,7 +61,7 @@ test "the ideal depth is close to the one that's worked out in F32" {
 }
 
 test "a journey with reverse Z that was worked out by hand" {
-  shot = through(Lens { ..lens, far: 5.0 }, poster(2.0, vec3(0.0, 0.0, 2.0)))
+  shot = through(limited(1.0, 5.0), poster(2.0, vec3(0.0, 0.0, 2.0)))
   lines = tell(shot, 0, 0, :float16_revz).lines().map(line => line.words().list().join(" "))
   expect lines.has(
     each(

@@ -1,7 +1,7 @@
 // Random shots that strain the margins for rounding, for the scripts here.
 import random { Rng }
 import vectors { vec3 }
-import /src/camera { Lens, Vector, Waypoint }
+import /src/camera { Lens, Limits, Projection, Vector, Waypoint }
 import /src/journey { Shot }
 import /src/surfaces { Grid, Surfaces }
 
@@ -31,17 +31,18 @@ fn try_shot(edit rng: Rng, grid: Grid) -> Shot? {
 
   eye = center + any_vector(edit rng, distance)
   view = try Waypoint { eye, target: center + any_vector(edit rng, size) }.view()
-  lens = Lens {
-    projection: if rng.below(4) == 0 {
-      :orthographic(size * 2.0)
-    } else {
-      :perspective(5.0 + 160.0 * rng.float())
-    },
-    aspect: 1.5,
-    near: F32(max(distance * pick(edit rng, [1e-6, 1e-3, 0.1, 0.5]), 1e-15)),
-    far: F32(max(distance * pick(edit rng, [1.0, 10.0, 1e4]), 1e-14)),
+  projection: Projection = if rng.below(4) == 0 {
+    :orthographic(size * 2.0)
+  } else {
+    :perspective(5.0 + 160.0 * rng.float())
   }
 
+  written = Limits {
+    near: max(distance * pick(edit rng, [1e-6, 1e-3, 0.1, 0.5]), 1e-15),
+    far: max(distance * pick(edit rng, [1.0, 10.0, 1e4]), 1e-14),
+  }
+
+  lens = Lens { projection, aspect: 1.5, near: F32(written.near), far: F32(written.far), written }
   Shot(surfaces, grid, view, lens)
 }
 

@@ -9,7 +9,12 @@ proof fn a_shot_stays_visible(before: Shot, after: Shot, nearest: F32) {
     Shot(before.surfaces, before.grid, before.view, before.lens, before.bias),
   )
   require identical(after, Shot(before.surfaces, before.grid, before.view, after.lens, before.bias))
-  require identical(after.lens, Lens { ..before.lens, near: after.lens.near })
+  require identical(after.lens, Lens {
+    ..before.lens,
+    near: after.lens.near,
+    written: after.lens.written,
+  })
+
   require before.is_spared(whole, nearest), after.lens.near <= nearest
 
   claim all_stay_visible(before, after)
@@ -20,8 +25,10 @@ proof fn a_shot_stays_visible(before: Shot, after: Shot, nearest: F32) {
     spec sample = before.sample(column, row)
     spec partner = sample.point + sample.sight.scale(sample.reach)
     prove whole.has(column, row) and sample.is_spared(before.lens, nearest)
-    a_point_stays_visible(sample.point, before.view, before.lens, after.lens.near)
-    a_point_stays_visible(partner, before.view, before.lens, after.lens.near)
+    a_point_stays_visible(
+      sample.point, before.view, before.lens, after.lens.near, after.lens.written,
+    )
+    a_point_stays_visible(partner, before.view, before.lens, after.lens.near, after.lens.written)
   }
 }
 
