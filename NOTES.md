@@ -33,7 +33,7 @@ In every rule, a sampled point is "in view" as the 32-bit pipeline judges it.
 - The nearest visible point is the nearer of the nearest visible sampled point, on either surface, and the nearest point in view on any first surface in any frame or at any stop, even with `frames 1`. A stop adds no samples. For that, the whole parallelogram counts, with its edges, even if it's seen edge on or none of its own samples is in view. Its distance comes from the true geometry, and is then rounded to the nearest 32-bit float. A surface that only grazes the border of the view, to within rounding, may count or not.
 - Where the present near limit cuts a first surface inside the picture, the nearest visible point is at that limit, and `near` says to keep it.
 - `near` counts only sampled points as "visible points", and suggests nothing if there's none, even if part of a surface is in view.
-- The suggested near limit is 90% of the distance to the nearest visible point, rounded down to two digits. It's never lower than the present limit, and is only suggested if it lowers the flicker of all the formats added together. One format may get a little worse, which the table shows.
+- The suggested near limit is 90% of the distance to the nearest visible point, rounded down to two digits. It's never lower than the present limit, and is only suggested if it lowers the flicker of all the formats added together. One format may get much worse, even from 0% flicker to 100%, which only the table shows.
 - With `--pair`, the nearest visible point, the count of visible points, the table and the flicker that decides are that pair's alone. The limit that's tried is the whole scene's, whether or not it helps. The "held back" line appears just when that's lower than the pair would get alone.
 - If the pair alone has no visible sample or no room, `near --pair` answers as if it were alone. If it has room and the scene has none, `near` says only to keep the present limit, and that another pair holds it back, with that pair's distance.
 - A map's worst frame is the earliest with the most ties and reversals, and among those the most pairs in view.

@@ -26,6 +26,8 @@ When two surfaces get the same stored depth, a renderer can't tell which is in f
 
 `near` suggests about 90% of the distance to the nearest visible point. That protects all that's in view of each first surface, in every frame and at every stop, however few columns, rows and frames you ask for, and every visible sampled point of the second. **Two things stay unprotected: the camera's other places between frames, and the second surface between its samples.** Stops add no samples, so a second surface is only protected in the frames.
 
+A limit is suggested if it lowers the flicker of all the formats added together. **It can still take one format from 0% flicker to 100%,** so check your own format's row in the table.
+
 The formats are `int16`, `int24`, `float16` and `float32`, where the near limit is 0 and the far limit 1. Each also comes with reverse Z, as in `float32-revz`, which swaps the two. A *reversed pair* is something else: one whose stored depths put the wrong surface in front.
 
 On four cores with AVX-512, `report` gets through about nine billion of scenes/high-street.scene's pairs a second in all eight formats, in 2.5 MB. That's about a hundred times as many as the plain version. `bench/load.sh tmp/flicker` times the commands on your machine.
@@ -92,7 +94,7 @@ The poster is now clean in every format. The whole street's flicker in int24 is 
 A bias is a whole number from -2000000000 to 2000000000, and 0 if it's left out. After the first surface's depth is rounded, it moves that many of the format's stored values toward the camera, or away if the bias is negative. It stops at 0 and at 1. The second surface never moves, and a bias changes neither what's in view nor which surface is really in front, so it can cause reversals. Where the surfaces touch exactly, the first counts as in front. Every command uses the biased depths. **A bias that grows with a surface's slope, as a GPU's can, isn't modeled.**
 
 - **flicker** is `report`'s, with the scene's present bias.
-- **least bias** is the one nearest to 0 that makes every sampled pair in view correct, in every frame. It would replace the present one. It's "none" if no bias does that, as can happen when a pair is seen from both sides, and "-" if no pair is in view.
+- **least bias** is the one nearest to 0 that makes every sampled pair in view correct, in every frame. It would replace the present one. It's "none" if no bias does that, as can happen when a pair is seen from both sides, and "-" if no pair is in view. **It cures only the samples, and a denser grid may need more.** The high street's `sign` gets 9 in int24, but needs 11 with 1,024 columns and rows and 480 frames.
 - **shift** is the cost: how far that bias moves the first surface's nearest or its farthest stored value, among the pairs in view, whichever moves more. **One in between may move more still.** In int16, the poster would show through things 4.25 in front of it.
 
 ## What's proved, and what's only tested
