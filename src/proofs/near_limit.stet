@@ -25,6 +25,8 @@ proof fn a_shot_stays_visible(before: Shot, after: Shot, nearest: F32) {
     spec sample = before.sample(column, row)
     spec partner = sample.point + sample.sight.scale(sample.reach)
     prove whole.has(column, row) and sample.is_spared(before.lens, nearest)
+
+    // The lemma goes for each of the sample's two points.
     a_point_stays_visible(
       sample.point, before.view, before.lens, after.lens.near, after.lens.written,
     )
