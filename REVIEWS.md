@@ -1,4 +1,5 @@
 # Reviews
+Each review describes the program as it then was. Since these two, bugs 1, 3 and 4 have been fixed, and so have questions 2, 4 and 7. README.md warns of questions 1 and 8. The owner asked for no change for the rest.
 
 ## 2027-01-08, at 8a06b76
 
