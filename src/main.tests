@@ -11,27 +11,21 @@ fn with_tool(steps: fn()) {
   )
 }
 
-fn printed(text: Str) -> CommandResult { CommandResult { stdout: "{text}\n" } }
+// Writes a scene to a file and runs a command line on it, such as "near --pair sign".
+pub fn run_on(scene: Str, line: Str) -> CommandResult {
+  (command, options) = line.cut(' ')
+  var ended = CommandResult {}
+  scenarios.run(main, autostart: false, files: [("a.scene", scene)], () => {
+    ended = run_command("{command} a.scene {options else ""}")
+  })
 
-fn refused(message: Str) -> CommandResult {
-  CommandResult { exit_code: 2, stderr: "flicker: {message}\n" }
+  ended
 }
 
-test "report" with scenarios {
-  with_tool(() => {
-    expect run_command("report poster") == printed("""
-      poster: 16 sampled, near 0.01, far 1000
-      format        correct  tied  reversed  out of view  flicker
-      int16               4     8         0            4    66.7%
-      int24               4     8         0            4    66.7%
-      float16             0    12         0            4     100%
-      float32             4     8         0            4    66.7%
-      int16-revz          4     8         0            4    66.7%
-      int24-revz          4     8         0            4    66.7%
-      float16-revz        4     8         0            4    66.7%
-      float32-revz       12     0         0            4       0%
-      """)
-  })
+pub fn printed(text: Str) -> CommandResult { CommandResult { stdout: "{text}\n" } }
+
+pub fn refused(message: Str) -> CommandResult {
+  CommandResult { exit_code: 2, stderr: "flicker: {message}\n" }
 }
 
 test "--near replaces the scene's limit" with scenarios {
@@ -467,132 +461,12 @@ test "near suggests nothing without a visible sample, even if a surface is in vi
   })
 }
 
-const backing_away = """
-  lens fov 60 aspect 1.78 near 0.01 far 1000
-  samples columns 8 rows 8 frames 9
-  camera eye 1 1.7 4 target 0 2 0
-  camera eye 6 1.7 40 target 0 2 0
-  camera eye 9 3 160 target 0 2 0
-  """
-
-test "report and map use each pair's own bias" with scenarios {
-  with_tool(() => {
-    write_file(
-      "a.scene",
-      """
-        {backing_away}
-        pair poster corner -3 0.5 0 across 6 0 0 along 0 4 0 gap 0.02 bias 1
-        pair decal corner -1 1 0 across 2 0 0 along 0 2 0 gap 0 bias 1
-        pair sunk corner -1 1 0 across 2 0 0 along 0 2 0 gap 0 bias -1
-        pair plain corner -3 0.5 0 across 6 0 0 along 0 4 0 gap 0.02 bias 0
-        """,
-    )
-    expect run_command("report a.scene") == printed("""
-      poster: 576 sampled, near 0.01, far 1000, bias 1
-      format        correct  tied  reversed  out of view  flicker
-      int16             574     0         0            2       0%
-      int24             559    14         1            2     2.6%
-      float16           574     0         0            2       0%
-      float32           559    14         1            2     2.6%
-      int16-revz        574     0         0            2       0%
-      int24-revz        574     0         0            2       0%
-      float16-revz      574     0         0            2       0%
-      float32-revz      574     0         0            2       0%
-
-      decal: 576 sampled, near 0.01, far 1000, bias 1
-      format        correct  tied  reversed  out of view  flicker
-      int16             576     0         0            0       0%
-      int24             576     0         0            0       0%
-      float16           576     0         0            0       0%
-      float32           576     0         0            0       0%
-      int16-revz        576     0         0            0       0%
-      int24-revz        576     0         0            0       0%
-      float16-revz      576     0         0            0       0%
-      float32-revz      576     0         0            0       0%
-
-      sunk: 576 sampled, near 0.01, far 1000, bias -1
-      format        correct  tied  reversed  out of view  flicker
-      int16               0     0       576            0     100%
-      int24               0     0       576            0     100%
-      float16             0   320       256            0     100%
-      float32             0     0       576            0     100%
-      int16-revz          0     0       576            0     100%
-      int24-revz          0     0       576            0     100%
-      float16-revz        0     0       576            0     100%
-      float32-revz        0     0       576            0     100%
-
-      plain: 576 sampled, near 0.01, far 1000
-      format        correct  tied  reversed  out of view  flicker
-      int16              54   520         0            2    90.6%
-      int24             395   164        15            2    31.2%
-      float16             1   573         0            2    99.8%
-      float32           395   164        15            2    31.2%
-      int16-revz         54   520         0            2    90.6%
-      int24-revz        422   152         0            2    26.5%
-      float16-revz      393   181         0            2    31.5%
-      float32-revz      574     0         0            2       0%
-      """)
-    map = run_command("map a.scene --pair sunk").stdout
-    expect map.starts_with("sunk in int24, bias -1\n") and map.contains("reversed  |#########|")
-  })
-}
-
-test "a bias stops at the near and far limits" with scenarios {
-  with_tool(() => {
-    write_file(
-      "a.scene",
-      """
-        lens height 4 near 1 far 9
-        samples columns 2 rows 2 frames 1
-        camera eye 0 0 0 target 0 0 -1
-        pair at-near corner -1 -1 -1 across 2 0 0 along 0 2 0 gap 0 bias 2000000000
-        pair at-far corner -1 -1 -9 across 2 0 0 along 0 2 0 gap 0 bias -2000000000
-        pair middle corner -1 -1 -4 across 2 0 0 along 0 2 0 gap -1 bias 2000000000
-        """,
-    )
-    expect run_command("report a.scene") == printed("""
-      at-near: 4 sampled, near 1, far 9, bias 2000000000
-      format        correct  tied  reversed  out of view  flicker
-      int16               0     4         0            0     100%
-      int24               0     4         0            0     100%
-      float16             0     4         0            0     100%
-      float32             0     4         0            0     100%
-      int16-revz          0     4         0            0     100%
-      int24-revz          0     4         0            0     100%
-      float16-revz        0     4         0            0     100%
-      float32-revz        0     4         0            0     100%
-
-      at-far: 4 sampled, near 1, far 9, bias -2000000000
-      format        correct  tied  reversed  out of view  flicker
-      int16               0     4         0            0     100%
-      int24               0     4         0            0     100%
-      float16             0     4         0            0     100%
-      float32             0     4         0            0     100%
-      int16-revz          0     4         0            0     100%
-      int24-revz          0     4         0            0     100%
-      float16-revz        0     4         0            0     100%
-      float32-revz        0     4         0            0     100%
-
-      middle: 4 sampled, near 1, far 9, bias 2000000000
-      format        correct  tied  reversed  out of view  flicker
-      int16               0     0         4            0     100%
-      int24               0     0         4            0     100%
-      float16             0     0         4            0     100%
-      float32             0     0         4            0     100%
-      int16-revz          0     0         4            0     100%
-      int24-revz          0     0         4            0     100%
-      float16-revz        0     0         4            0     100%
-      float32-revz        0     0         4            0     100%
-      """)
-  })
-}
-
 test "near counts the flicker that's left after a bias" with scenarios {
   with_tool(() => {
     write_file(
       "a.scene",
       """
-        {backing_away}
+        {scenes.backing_away}
         pair poster corner -3 0.5 0 across 6 0 0 along 0 4 0 gap 0.02
         pair decal corner -1 1 0 across 2 0 0 along 0 2 0 gap 0 bias 1
         """,
@@ -619,7 +493,7 @@ test "near counts the flicker that's left after a bias" with scenarios {
 test "a bias has to be whole" with scenarios {
   with_tool(() => {
     pair = "pair poster corner -3 0.5 0 across 6 0 0 along 0 4 0 gap 0.02 bias 1.5"
-    write_file("a.scene", "{backing_away}\n{pair}")
+    write_file("a.scene", "{scenes.backing_away}\n{pair}")
     expect run_command("report a.scene")
       == refused("line 6: bias must be a whole number from -2000000000 to 2000000000")
   })
@@ -630,7 +504,7 @@ test "a trace shows the bias as a step of its own" with scenarios {
     write_file(
       "a.scene",
       """
-        {backing_away}
+        {scenes.backing_away}
         pair poster corner -3 0.5 0 across 6 0 0 along 0 4 0 gap 0.02 bias 3
         """,
     )
@@ -675,7 +549,7 @@ test "bias" with scenarios {
     write_file(
       "a.scene",
       """
-        {backing_away}
+        {scenes.backing_away}
         pair poster corner -3 0.5 0 across 6 0 0 along 0 4 0 gap 0.02
         pair decal corner -1 1 0 across 2 0 0 along 0 2 0 gap 0
         """,
@@ -711,7 +585,7 @@ test "the least bias doesn't depend on the present one" with scenarios {
     write_file(
       "a.scene",
       """
-        {backing_away}
+        {scenes.backing_away}
         pair decal corner -1 1 0 across 2 0 0 along 0 2 0 gap 0
         pair poster corner -3 0.5 0 across 6 0 0 along 0 4 0 gap 0.02 bias 1200
         """,
@@ -789,7 +663,7 @@ test "near answers for one pair" with scenarios {
     write_file(
       "a.scene",
       """
-        {backing_away}
+        {scenes.backing_away}
         pair board corner -10 5 -30 across 20 0 0 along 0 6 0 gap 0.01
         pair poster corner -3 0.5 0 across 6 0 0 along 0 4 0 gap 0.02
         """,
@@ -823,7 +697,7 @@ test "near answers for one pair with its own bias, and with --near" with scenari
     write_file(
       "a.scene",
       """
-        {backing_away}
+        {scenes.backing_away}
         pair poster corner -3 0.5 0 across 6 0 0 along 0 4 0 gap 0.002 0 bias 1
         pair board corner -10 5 -30 across 20 0 0 along 0 6 0 gap 0.01 bias -2
         """,
@@ -853,7 +727,7 @@ test "near suggests no limit for a pair that it doesn't help, though it helps th
     write_file(
       "a.scene",
       """
-        {backing_away}
+        {scenes.backing_away}
         pair board corner -10 5 -30 across 20 0 0 along 0 6 0 gap 0.01
         pair poster corner -3 0.5 0 across 6 0 0 along 0 4 0 gap 0
         """,
@@ -898,7 +772,7 @@ test "near suggests nothing for a pair that's out of view" with scenarios {
     write_file(
       "a.scene",
       """
-        {backing_away}
+        {scenes.backing_away}
         pair behind corner -3 0.5 161 across 6 0 0 along 0 4 0 gap 0.02
         pair poster corner -3 0.5 0 across 6 0 0 along 0 4 0 gap 0.02
         """,
@@ -913,7 +787,7 @@ test "a pair that's out of view doesn't hold back another's limit" with scenario
     write_file(
       "a.scene",
       """
-        {backing_away}
+        {scenes.backing_away}
         pair behind corner -3 0.5 161 across 6 0 0 along 0 4 0 gap 0.02
         pair board corner -10 5 -30 across 20 0 0 along 0 6 0 gap 0.01
         """,
@@ -942,7 +816,7 @@ test "a nearer pair holds back the limit for a farther one" with scenarios {
     write_file(
       "a.scene",
       """
-        {backing_away}
+        {scenes.backing_away}
         pair board corner -10 5 -30 across 20 0 0 along 0 6 0 gap 0.01
         pair poster corner -3 0.5 0 across 6 0 0 along 0 4 0 gap 0.02
         """,

@@ -18,6 +18,15 @@ pub const poster = """
   pair poster corner -4 -1 0 across 8 0 0 along 0 2 0 gap 0.01
   """
 
+// The start of a scene, whose camera backs away from the origin. It needs some pairs.
+pub const backing_away = """
+  lens fov 60 aspect 1.78 near 0.01 far 1000
+  samples columns 8 rows 8 frames 9
+  camera eye 1 1.7 4 target 0 2 0
+  camera eye 6 1.7 40 target 0 2 0
+  camera eye 9 3 160 target 0 2 0
+  """
+
 fn any_vector(edit rng: random.Rng, size: F64, center: F64) -> Text {
   List.filled_by(3, _ => "{center + (rng.float() - 0.5) * size}").join(" ")
 }
