@@ -264,15 +264,7 @@ test "a limit that's shown for one pair is the whole scene's, and hides no part 
 }
 
 test "a stop counts however many frames there are" {
-  scene = scenes.parsed("""
-    lens fov 60 near 0.1 far 1000
-    samples columns 16 rows 16 frames {each(1, 2, 3, 64)}
-    camera eye 0 0 50 target 0 0 0
-    camera eye 0 0 2 target 0 0 0
-    camera eye 0 0 60 target 0 0 0
-    pair poster corner -3 -2 0 across 6 0 0 along 0 4 0 gap 0.02
-    """)
-  expect text(scene)
+  expect text(scenes.parsed(scenes.close_stop(frames: each(1, 2, 3, 64))))
     .starts_with("The nearest visible point is 2 ahead of the camera.\nWith near 1.8, ")
 }
 

@@ -18,6 +18,18 @@ pub const poster = """
   pair poster corner -4 -1 0 across 8 0 0 along 0 2 0 gap 0.01
   """
 
+// The camera comes within 2 of a poster at its middle stop, which the frames may miss.
+pub fn close_stop(frames: Int) -> Text {
+  """
+    lens fov 60 near 0.1 far 1000
+    samples columns 16 rows 16 frames {frames}
+    camera eye 0 0 50 target 0 0 0
+    camera eye 0 0 2 target 0 0 0
+    camera eye 0 0 60 target 0 0 0
+    pair poster corner -3 -2 0 across 6 0 0 along 0 4 0 gap 0.02
+    """
+}
+
 // The start of a scene, whose camera backs away from the origin. It needs some pairs.
 pub const backing_away = """
   lens fov 60 aspect 1.78 near 0.01 far 1000
