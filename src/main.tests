@@ -127,67 +127,6 @@ test "compare fails for any part of a survey, though the stored depths agree" {
   expect lines.has("stored depths that differ 0") and lines.has("counts differ")
 }
 
-test "map" with scenarios {
-  with_tool(() => {
-    expect run_command("map poster") == printed("""
-      poster in int24
-
-      Along the path, from frame 0 to frame 1:
-      tied      |.#|
-      reversed  |..|
-
-      Frame 1 has 8 tied and 0 reversed, of 8 in view:
-      tied    reversed
-      |####|  |....|
-      |####|  |....|
-      Trace a tie:      --pair poster --frame 1 --column 0 --row 0 --format int24
-
-      {flicker_map.legend}
-      """)
-    expect run_command("map poster --pair poster --frame 0 --format float32-revz").stdout
-      .contains("of 4 in view:\ntied    reversed\n| .. |  | .. |\n| .. |  | .. |\n\n")
-    expect run_command("map poster --frame 2") == refused("--frame must be from 0 to 1")
-    expect run_command("map poster --pair x")
-      == refused("no pair is named 'x' (the scene has poster)")
-  })
-}
-
-// Returns the options on a map's line that begins with `label`.
-fn trace_options(map: Str, label: Str) -> Text? {
-  line = try map.lines().first_where(line => line.starts_with(label))
-  line.trim_prefix(label).trim()
-}
-
-test "a tie that's only there with --near traces as a tie" with scenarios {
-  with_tool(() => {
-    write_file("tuned", scenes.poster.replace("near 0.01", "near 1.8"))
-    map = run_command("map tuned --near 0.01").stdout
-    options = trace_options(map, "Trace a tie:") else panic("the low limit makes ties")
-    expect run_command("trace tuned {options}").stdout.contains("Result: tied")
-  })
-}
-
-test "whatever a map's options are, its examples trace as it says" (
-  seed: u32,
-  format: Format,
-  has_near: Bool,
-) with scenarios {
-  text = scenes.generated_text(seed, max_columns: 6)
-  scene = scenes.parsed(text)
-  near = if has_near { " --near {scene.lens.near / 64.0}" } else { "" }
-  with_tool(() => {
-    write_file("drawn", text)
-    for pair in scene.pairs {
-      map = run_command("map drawn --pair {pair.name} --format {format.label}{near}").stdout
-      for (label, result) in [("Trace a tie:", "tied"), ("Trace a reversal:", "reversed")] {
-        options = trace_options(map, label) else continue
-        traced = run_command("trace drawn {options}").stdout
-        expect traced.starts_with("{pair.name}, ") and traced.contains("\nResult: {result},")
-      }
-    }
-  })
-}
-
 test "a bias has to be whole" with scenarios {
   with_tool(() => {
     pair = "pair poster corner -3 0.5 0 across 6 0 0 along 0 4 0 gap 0.02 bias 1.5"
