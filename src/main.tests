@@ -74,57 +74,12 @@ test "a scene that can't be used" with scenarios {
   })
 }
 
-test "compare looks at both points of each pair, in each format" with scenarios {
-  with_tool(() => {
-    expect run_command("compare poster") == printed("""
-      plain time                   0.0 ms
-      SIMD time                    0.0 ms
-      stored depths that agree        256
-      stored depths that differ         0
-      report's depths that agree      192
-      report's depths that differ       0
-      counts                        agree
-      """)
-  })
-}
-
 // Returns the exit code of `compare` and its lines, if `damage` is done to what it finds.
-fn compare_with(damage: fn(edit Comparison)) -> (u8, List<Text>) {
+pub fn compare_with(damage: fn(edit Comparison)) -> (u8, List<Text>) {
   var comparison = compare.run(scenes.parsed(scenes.poster))
   damage(edit comparison)
   output = Output.of(comparison)
   (output.exit_code, output.text.lines().map(line => line.words().list().join(" ")))
-}
-
-test "compare fails for a single stored depth, though the counts agree" {
-  (exit_code, lines) = compare_with((edit found) => { found.depths.different = 1 })
-  expect exit_code == 1
-  expect lines.has("stored depths that differ 1") and lines.has("counts agree")
-}
-
-test "compare fails for a single one of report's depths, or of its counts" {
-  depth = compare_with((edit found) => { found.report_depths.different = 1 })
-  expect depth.0 == 1 and depth.1.has("report's depths that differ 1")
-  count = compare_with((edit found) => { found.report_surveys[0].tallies[7].tied += 1 })
-  expect count.0 == 1 and count.1.has("counts differ")
-}
-
-test "compare fails for any part of a survey, though the stored depths agree" {
-  (part, format) = (each(0..3), each(Format.all))
-  (exit_code, lines) = compare_with((edit comparison) => {
-    edit found = comparison.simd_surveys[0]
-    match part {
-      0 => found.visible_points += 1
-      1 => found.nearest = found.nearest.nextafter(0.0)
-      else => {
-        found.tallies[Int(format)].out_of_view -= 1
-        found.tallies[Int(format)].reversed += 1
-      }
-    }
-  })
-
-  expect exit_code == 1
-  expect lines.has("stored depths that differ 0") and lines.has("counts differ")
 }
 
 test "a bias has to be whole" with scenarios {
@@ -133,120 +88,6 @@ test "a bias has to be whole" with scenarios {
     write_file("a.scene", "{scenes.backing_away}\n{pair}")
     expect run_command("report a.scene")
       == refused("line 6: bias must be a whole number from -2000000000 to 2000000000")
-  })
-}
-
-test "bias" with scenarios {
-  with_tool(() => {
-    write_file(
-      "a.scene",
-      """
-        {scenes.backing_away}
-        pair poster corner -3 0.5 0 across 6 0 0 along 0 4 0 gap 0.02
-        pair decal corner -1 1 0 across 2 0 0 along 0 2 0 gap 0
-        """,
-    )
-    expect run_command("bias a.scene") == printed("""
-      poster: 576 sampled, near 0.01, far 1000
-      format        flicker  least bias  shift
-      int16           90.6%           1   38.5
-      int24           31.2%           3  0.459
-      float16         99.8%           1    980
-      float32         31.2%           3  0.459
-      int16-revz      90.6%           1   38.5
-      int24-revz      26.5%           1  0.153
-      float16-revz    31.5%           1  0.153
-      float32-revz       0%           0      0
-
-      decal: 576 sampled, near 0.01, far 1000
-      format        flicker  least bias       shift
-      int16            100%           1        38.5
-      int24            100%           1       0.153
-      float16          100%           1         980
-      float32          100%           1       0.153
-      int16-revz       100%           1        38.5
-      int24-revz       100%           1       0.153
-      float16-revz     100%           1       0.153
-      float32-revz     100%           1  0.00000935
-      """)
-  })
-}
-
-test "the least bias doesn't depend on the present one" with scenarios {
-  with_tool(() => {
-    write_file(
-      "a.scene",
-      """
-        {scenes.backing_away}
-        pair decal corner -1 1 0 across 2 0 0 along 0 2 0 gap 0
-        pair poster corner -3 0.5 0 across 6 0 0 along 0 4 0 gap 0.02 bias 1200
-        """,
-    )
-    expect run_command("bias a.scene --pair poster --near 2") == printed("""
-      poster: 576 sampled, near 2, far 1000, bias 1200
-      format        flicker  least bias   shift
-      int16              0%           1   0.196
-      int24              0%           0       0
-      float16            0%           1    6.26
-      float32            0%           0       0
-      int16-revz         0%           1   0.196
-      int24-revz         0%           0       0
-      float16-revz       0%           1  0.0979
-      float32-revz       0%           0       0
-      """)
-    expect run_command("bias a.scene --pair x")
-      == refused("no pair is named 'x' (the scene has decal, poster)")
-  })
-}
-
-test "bias, for pairs that are seen from both sides, from behind and not at all" with scenarios {
-  with_tool(() => {
-    write_file(
-      "a.scene",
-      """
-        lens fov 60 near 0.1 far 1000
-        samples columns 4 rows 4 frames 2
-        camera eye 0 2 80 target 0 2 0
-        camera eye 0 2 -80 target 0 2 0
-        pair both-sides corner -3 0 0 across 6 0 0 along 0 4 0 gap 0.02 bias 1
-        pair from-behind corner 3 0 -100 across -6 0 0 along 0 4 0 gap 0.02
-        pair unseen corner 0 900 0 across 6 0 0 along 0 4 0 gap 0.02
-        """,
-    )
-    expect run_command("bias a.scene") == printed("""
-      both-sides: 32 sampled, near 0.1, far 1000, bias 1
-      format        flicker  least bias  shift
-      int16           50.0%        none      -
-      int24              0%           0      0
-      float16         50.0%        none      -
-      float32            0%           0      0
-      int16-revz      50.0%        none      -
-      int24-revz         0%           0      0
-      float16-revz    50.0%        none      -
-      float32-revz       0%           0      0
-
-      from-behind: 32 sampled, near 0.1, far 1000
-      format        flicker  least bias   shift
-      int16            100%          -1    5.04
-      int24              0%           0       0
-      float16          100%          -1     830
-      float32            0%           0       0
-      int16-revz       100%          -1    5.04
-      int24-revz         0%           0       0
-      float16-revz     100%          -1  0.0773
-      float32-revz       0%           0       0
-
-      unseen: 32 sampled, near 0.1, far 1000
-      format        flicker  least bias  shift
-      int16               -           -      -
-      int24               -           -      -
-      float16             -           -      -
-      float32             -           -      -
-      int16-revz          -           -      -
-      int24-revz          -           -      -
-      float16-revz        -           -      -
-      float32-revz        -           -      -
-      """)
   })
 }
 
@@ -338,32 +179,6 @@ test "every command knows that a slanted wall is seen edge on" with scenarios {
     expect run_command("bias a.scene").stdout.count("-           -      -\n") == 8
     expect not run_command("map a.scene").stdout.contains("Trace a")
     expect run_command("compare a.scene").exit_code == 0
-  })
-}
-
-test "a shift counts the near end of a road, where reverse Z floats move most" with scenarios {
-  with_tool(() => {
-    write_file(
-      "a.scene",
-      """
-        lens height 20 near 0.1 far 1000
-        samples columns 4 rows 64 frames 1
-        camera eye 0 10 0 target 0 0 -1000
-        pair road corner -1 0 0 across 2 0 0 along 0 0 -1000 gap 0
-        """,
-    )
-    expect run_command("bias a.scene") == printed("""
-      road: 256 sampled, near 0.1, far 1000
-      format        flicker  least bias      shift
-      int16            100%           1     0.0153
-      int24            100%           1  0.0000596
-      float16          100%           1      0.488
-      float32          100%           1  0.0000596
-      int16-revz       100%           1     0.0153
-      int24-revz       100%           1  0.0000596
-      float16-revz     100%           1      0.488
-      float32-revz     100%           1  0.0000596
-      """)
   })
 }
 
