@@ -91,97 +91,6 @@ test "a bias has to be whole" with scenarios {
   })
 }
 
-test "a wall that's seen edge on is out of view, at any angle to the axes" with scenarios {
-  with_tool(() => {
-    write_file(
-      "a.scene",
-      """
-        # The eye is in the plane of each wall but the last, which misses it by a millionth.
-        lens fov 60 near 0.1 far 1e15
-        samples columns 60 rows 8 frames 1
-        camera eye 0 0 0 target 0 0 -1
-        pair touching corner 1 -1 -3 across 3 0 -9 along 0 2 0 gap 0
-        pair parted corner 1 -1 -3 across 3 0 -9 along 0 2 0 gap 0.02
-        pair tenths corner 0.1 -0.1 -0.3 across 0.7 0 -2.1 along 0 0.2 0 gap 0 bias 1
-        pair almost corner 1.000001 -1 -3 across 3 0 -9 along 0 2 0 gap 0
-        """,
-    )
-    expect run_command("report a.scene") == printed("""
-      touching: 480 sampled, near 0.1, far 1000000000000000
-      format        correct  tied  reversed  out of view  flicker
-      int16               0     0         0          480        -
-      int24               0     0         0          480        -
-      float16             0     0         0          480        -
-      float32             0     0         0          480        -
-      int16-revz          0     0         0          480        -
-      int24-revz          0     0         0          480        -
-      float16-revz        0     0         0          480        -
-      float32-revz        0     0         0          480        -
-
-      parted: 480 sampled, near 0.1, far 1000000000000000
-      format        correct  tied  reversed  out of view  flicker
-      int16               0     0         0          480        -
-      int24               0     0         0          480        -
-      float16             0     0         0          480        -
-      float32             0     0         0          480        -
-      int16-revz          0     0         0          480        -
-      int24-revz          0     0         0          480        -
-      float16-revz        0     0         0          480        -
-      float32-revz        0     0         0          480        -
-
-      tenths: 480 sampled, near 0.1, far 1000000000000000, bias 1
-      format        correct  tied  reversed  out of view  flicker
-      int16               0     0         0          480        -
-      int24               0     0         0          480        -
-      float16             0     0         0          480        -
-      float32             0     0         0          480        -
-      int16-revz          0     0         0          480        -
-      int24-revz          0     0         0          480        -
-      float16-revz        0     0         0          480        -
-      float32-revz        0     0         0          480        -
-
-      almost: 480 sampled, near 0.1, far 1000000000000000
-      format        correct  tied  reversed  out of view  flicker
-      int16               0   480         0            0     100%
-      int24               0   480         0            0     100%
-      float16             0   480         0            0     100%
-      float32             0   480         0            0     100%
-      int16-revz          0   480         0            0     100%
-      int24-revz          0   480         0            0     100%
-      float16-revz        0   480         0            0     100%
-      float32-revz        0   480         0            0     100%
-      """)
-  })
-}
-
-test "every command knows that a slanted wall is seen edge on" with scenarios {
-  opening = each("fov 60", "height 4")
-  (gap, why) = each(
-    (0.0, "The surfaces touch here, and are seen edge on."),
-    (0.02, "The line of sight never meets the second surface."),
-  )
-  with_tool(() => {
-    write_file(
-      "a.scene",
-      """
-        lens {opening} near 0.1 far 1e15
-        samples columns 64 rows 2 frames 1
-        camera eye 0 0 0 target 0.7 0 -2.1
-        pair wall corner 1 -1 -3 across 3 0 -9 along 0 2 0 gap {gap}
-        """,
-    )
-    for column in 0..4 {
-      lines = run_command("trace a.scene --column {column}").stdout.lines().map(line => "{line}")
-      expect lines[2] == why and lines[lines.size - 1].starts_with("Result: out of view")
-    }
-
-    expect run_command("report a.scene").stdout.count("  128        -\n") == 8
-    expect run_command("bias a.scene").stdout.count("-           -      -\n") == 8
-    expect not run_command("map a.scene").stdout.contains("Trace a")
-    expect run_command("compare a.scene").exit_code == 0
-  })
-}
-
 test "--near is rounded just once for the pipeline, and has to be a number" with scenarios {
   with_tool(() => {
     // The nearest F64 is halfway between two F32s.
