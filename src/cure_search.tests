@@ -19,7 +19,7 @@ test "it finds the plain version's cures, with any present bias and tiles of any
   bias: Bias,
   leaf: u8,
 ) {
-  scene = if seed % 2 == 0 { scenes.generated(seed) } else { scenes.street(seed, max_side: 10) }
+  scene = scenes.of_either_kind(seed, max_side: 10)
   shot = scene.shot(Pair { ..scene.pairs[0], bias }, 0)
   expect in_tile(shot, Region.whole(scene).tile(), 1 + leaf % 40)
     == one_at_a_time(scene.shot(scene.pairs[0], 0))

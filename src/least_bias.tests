@@ -16,12 +16,7 @@ test "a report is clean with the printed bias, and not with one that's nearer to
   format: Format,
   other: Bias,
 ) {
-  scene = if seed % 2 == 0 {
-    scenes.generated(seed, max_columns: 5)
-  } else {
-    scenes.street(seed, max_side: 5)
-  }
-
+  scene = scenes.of_either_kind(seed, max_columns: 5, max_side: 5)
   (least, cost) = printed(scene, format)
   expect (least == "-") == (tally_with(scene, format, other).in_view() == 0)
   expect (cost == "-") == (least == "-" or least == "none")
@@ -54,12 +49,7 @@ fn stored_in_view(scene: Scene, format: Format) -> List<u32> {
 test "a shift is the greater of the moves at the two ends of what's in view" {
   var moved = 0
   for seed in u32(0)..300 {
-    scene = if seed % 2 == 0 {
-      scenes.generated(seed, max_columns: 7)
-    } else {
-      scenes.street(seed, max_side: 7)
-    }
-
+    scene = scenes.of_either_kind(seed, max_columns: 7, max_side: 7)
     for format in Format.all {
       (least, cost) = printed(scene, format)
       bias = least.to_int() else continue

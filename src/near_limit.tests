@@ -124,12 +124,7 @@ fn expect_whole_surfaces(scene: Scene, limit: F32) {
 }
 
 test "a suggested limit cuts away no part of a first surface that was visible" (seed: u32) {
-  scene = if seed % 2 == 0 {
-    scenes.generated(seed, max_columns: 2)
-  } else {
-    scenes.street(seed, max_side: 2)
-  }
-
+  scene = scenes.of_either_kind(seed, max_columns: 2, max_side: 2)
   :tried(trial) = advise(scene) else return
   expect_whole_surfaces(scene, trial.limit)
 }

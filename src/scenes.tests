@@ -107,6 +107,11 @@ pub fn street(seed: u32, max_side: Int = 24) -> Scene {
   parsed(text)
 }
 
+// A generated scene or a street, by turns.
+pub fn of_either_kind(seed: u32, max_columns: Int = 40, max_side: Int = 24) -> Scene {
+  if seed % 2 == 0 { generated(seed, max_columns) } else { street(seed, max_side) }
+}
+
 // Whole numbers are exact in floats, and so are their sums and products at these sizes.
 fn whole_vector(edit rng: random.Rng, most: Int) -> Vector {
   vec3(0.0, 0.0, 0.0)

@@ -15,7 +15,7 @@ fn plain_nearest(scene: Scene) -> F32 {
 }
 
 test "it finds the plain version's nearest point, from any guess that's not below it" (seed: u32) {
-  scene = if seed % 2 == 0 { scenes.generated(seed) } else { scenes.street(seed) }
+  scene = scenes.of_either_kind(seed)
   expected = plain_nearest(scene)
   for guess in [expected, expected.nextafter(F32.infinity()), F32.infinity()] {
     expect in_scene(scene, guess) == expected
@@ -23,7 +23,7 @@ test "it finds the plain version's nearest point, from any guess that's not belo
 }
 
 test "so it does however small the tiles are" (seed: u32, leaf: u8) {
-  scene = if seed % 2 == 0 { scenes.generated(seed) } else { scenes.street(seed, max_side: 12) }
+  scene = scenes.of_either_kind(seed, max_side: 12)
   (shot, tile) = (scene.shot(scene.pairs[0], 0), Region.whole(scene).tile())
   expect in_tile(shot, tile, F32.infinity(), 1 + leaf % 20) == plain.survey(shot, tile).nearest
 }

@@ -38,6 +38,15 @@ pub fn distant_poster(grid: Grid) -> Shot {
   Shot(surfaces, grid, view, lens)
 }
 
+// `poster` is seen from these edge on, from behind, on each limit and from within its surface.
+pub const awkward_eyes: List<Vector> = [
+  vec3(3.0, 0.0, 0.0),
+  vec3(0.0, 0.0, -3.0),
+  vec3(0.0, 0.0, 1.0),
+  vec3(0.0, 0.0, 1000.0),
+  vec3(0.25, 0.0, 0.0),
+]
+
 pub fn through(other: Lens, shot: Shot) -> Shot {
   Shot(shot.surfaces, shot.grid, shot.view, other, shot.bias)
 }

@@ -94,7 +94,7 @@ test "a line of sight that lies in the second surface isn't said to miss it" {
 }
 
 test "what the story says is in front is true of any sample" (seed: u32) {
-  scene = if seed % 2 == 0 { scenes.generated(seed) } else { scenes.street(seed) }
+  scene = scenes.of_either_kind(seed)
   shot = scene.shot(scene.pairs[0], 0)
   for row in 0..scene.grid.rows {
     sample = shot.sample(0, row)

@@ -1,4 +1,3 @@
-import vectors { vec3 }
 import ./camera { Lens }
 import ./scene { Scene }
 import ./scenes
@@ -45,19 +44,13 @@ test "generated scenes and streets with a bias" (
   size: u8,
   large: depth.Bias,
 ) {
-  scene = if seed % 2 == 0 { scenes.generated(seed) } else { scenes.street(seed, max_side: 12) }
+  scene = scenes.of_either_kind(seed, max_side: 12)
   shot = shots.biased(if size % 3 == 0 { large } else { large % 4 }, scene.shot(scene.pairs[0], 0))
   expect_agreement(shot, asked, Sizes { in_view: 1 + size, other: 1 + size % 8 })
 }
 
 test "edge on, from behind, on the limits and with the eye in the surface" {
-  eye = each(
-    vec3(3.0, 0.0, 0.0),
-    vec3(0.0, 0.0, -3.0),
-    vec3(0.0, 0.0, 1.0),
-    vec3(0.0, 0.0, 1000.0),
-    vec3(0.25, 0.0, 0.0),
-  )
+  eye = each(shots.awkward_eyes)
   shot = shots.poster(each(0.0, 1e-300, 0.01, -1.0, 1e15), eye, Grid { columns: 4, rows: 2 })
   lens = each(shots.lens, Lens { ..shots.lens, projection: :orthographic(1.5) })
   expect_agreement(shots.through(lens, shot), question.all_counts, Sizes { in_view: 4, other: 1 })
@@ -126,12 +119,7 @@ test "what the proof supposes of the bounds is true of any part of a shot" (
   seed: u32,
   picks: [u8; 4],
 ) {
-  scene = if seed % 2 == 0 {
-    scenes.generated(seed, max_columns: 12)
-  } else {
-    scenes.street(seed, max_side: 6)
-  }
-
+  scene = scenes.of_either_kind(seed, max_columns: 12, max_side: 6)
   shot = scene.shot(scene.pairs[0], 0)
   bounds = Bounds.of(shot, whole(shot)) else return
   part = Tile {

@@ -1,4 +1,3 @@
-import vectors { vec3 }
 import ./camera { Lens }
 import ./depth { format_count }
 import ./plain
@@ -58,13 +57,7 @@ test "rows that end before, at and after the end of a block" {
 }
 
 test "edge on, from behind, on the limits and with the eye in the surface" {
-  eye = each(
-    vec3(3.0, 0.0, 0.0),
-    vec3(0.0, 0.0, -3.0),
-    vec3(0.0, 0.0, 1.0),
-    vec3(0.0, 0.0, 1000.0),
-    vec3(0.25, 0.0, 0.0),
-  )
+  eye = each(shots.awkward_eyes)
   shot = shots.poster(each(0.0, 0.01, -1.0), eye, Grid { columns: 4, rows: 1 })
   lens = each(shots.lens, Lens { ..shots.lens, projection: :orthographic(1.5) })
   expect_agreement(shots.through(lens, shot), 0)
