@@ -57,11 +57,11 @@ test "a single sample is within its bounds" (seed: u32) {
   }
 }
 
-const whole = Tile { columns: Span.first(8), rows: Span.first(8) }
+const grid = Grid { columns: 8, rows: 8 }
+const whole = Tile.whole(grid)
 
 fn patch_of(gap: F64, eye: Vector) -> (Bounds, Patch?) {
-  bounds = Bounds.of(shots.poster(gap, eye, Grid { columns: 8, rows: 8 }), whole)
-    else panic("its numbers are small")
+  bounds = Bounds.of(shots.poster(gap, eye, grid), whole) else panic("its numbers are small")
   (bounds, bounds.patch(whole))
 }
 

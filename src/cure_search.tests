@@ -1,9 +1,9 @@
 import ./scenes
+import ./shots
 
 fn one_at_a_time(shot: Shot) -> Cures {
   var cures = no_pairs
-  for number in 0..shot.grid.columns * shot.grid.rows {
-    sample = shot.sample(number % shot.grid.columns, number / shot.grid.columns)
+  for sample in shots.samples(shot) {
     if not sample.is_in_view(shot.lens) { continue }
     for index, format in Format.all {
       (first, second) = (sample.first.stored(format), sample.second.stored(format))
@@ -21,7 +21,7 @@ test "it finds the plain version's cures, with any present bias and tiles of any
 ) {
   scene = scenes.of_either_kind(seed, max_side: 10)
   shot = scene.shot(Pair { ..scene.pairs[0], bias }, 0)
-  expect in_tile(shot, Region.whole(scene).tile(), 1 + leaf % 40)
+  expect in_tile(shot, Tile.whole(scene.grid), 1 + leaf % 40)
     == one_at_a_time(scene.shot(scene.pairs[0], 0))
 }
 

@@ -1,5 +1,5 @@
 import ./scenes
-import ./shots { biased, distant_poster, lens, poster, through }
+import ./shots { biased, distant_poster, lens, poster, samples, through }
 
 fn outcome(shot: Shot, format: Format) -> Outcome { shot.sample(0, 0).outcome(shot.lens, format) }
 
@@ -80,16 +80,7 @@ test "an orthographic lens has the same steps at every distance" {
 
 test "far from the origin, rounding to F32 reverses pairs even in the best format" {
   shot = distant_poster(Grid { columns: 200, rows: 1 })
-  samples = List.filled_by(200, column => shot.sample(column, 0))
-  expect samples.any(sample => sample.outcome(lens, :float32_revz) is :reversed)
-}
-
-fn samples(shot: Shot) -> List<Sample> {
-  columns = shot.grid.columns
-  List.filled_by(
-    columns * shot.grid.rows,
-    number => shot.sample(number % columns, number / columns),
-  )
+  expect samples(shot).any(sample => sample.outcome(lens, :float32_revz) is :reversed)
 }
 
 test "no line of sight meets a wall that's seen exactly edge on" {

@@ -34,16 +34,8 @@ test "a report is clean with the printed bias, and not with one that's nearer to
 
 // The first surface's stored depths, before any bias, for each of the first pair's samples in view.
 fn stored_in_view(scene: Scene, format: Format) -> List<u32> {
-  var stored = List<u32>()
-  for frame in 0..scene.frames {
-    shot = scene.shot(scene.pairs[0], frame)
-    for number in 0..scene.grid.columns * scene.grid.rows {
-      sample = shot.sample(number % scene.grid.columns, number / scene.grid.columns)
-      if sample.is_in_view(scene.lens) { stored.push(sample.first.stored(format)) }
-    }
-  }
-
-  stored
+  in_view = scenes.samples(scene, scene.pairs[0]).filter(sample => sample.is_in_view(scene.lens))
+  in_view.map(sample => sample.first.stored(format))
 }
 
 test "a shift is the greater of the moves at the two ends of what's in view" {

@@ -68,21 +68,10 @@ test "every limit that could be suggested reads back the same, from an option or
 }
 
 // Says of each point whether it's in view, by the plain pipeline and with no survey.
-fn visibility(scene: Scene) -> List<Bool> {
-  var seen = List<Bool>()
-  for pair in scene.pairs {
-    for frame in 0..scene.frames {
-      shot = scene.shot(pair, frame)
-      for index in 0..scene.grid.rows * scene.grid.columns {
-        sample = shot.sample(index % scene.grid.columns, index / scene.grid.columns)
-        for point in [sample.first, sample.second] {
-          seen.push(point.place(scene.lens) is :in_view)
-        }
-      }
-    }
-  }
-
-  seen
+fn visibility(scene: Scene) -> List<(Bool, Bool)> {
+  scene.pairs.flat_map(pair => scenes.samples(scene, pair)).map(sample => {
+    (sample.first.place(scene.lens) is :in_view, sample.second.place(scene.lens) is :in_view)
+  })
 }
 
 test "a suggested limit hides no point that was visible" (seed: u32) {

@@ -4,7 +4,7 @@ import ./shots
 import ./surfaces { Grid }
 
 const grid = Grid { columns: 100, rows: 100 }
-const whole = Tile { columns: Span.first(100), rows: Span.first(100) }
+const whole = Tile.whole(grid)
 
 test "a wall that faces along an axis is bounded to the last bit" {
   (eye, nearest) = each((4.0, F32(4.0)), (-4.0, F32(3.5)))

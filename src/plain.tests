@@ -1,14 +1,11 @@
 import vectors { vec3 }
 import ./scenes
-import ./shots { lens, poster, through }
-import ./span { Span }
+import ./shots { lens, poster, samples, through }
 import ./surfaces { Grid }
 
 const grid = Grid { columns: 10, rows: 10 }
 
-fn whole(shot: Shot) -> Survey {
-  survey(shot, Tile { columns: Span.first(10), rows: Span.first(10) })
-}
+fn whole(shot: Shot) -> Survey { survey(shot, Tile.whole(shot.grid)) }
 
 test "samples beyond the picture's edges are out of view" {
   // The picture is 1.2 wide and high, so it holds the middle 6 by 6 samples.
@@ -37,19 +34,12 @@ test "the second surface can be the nearest" {
 
 test "each sample gets the stored depths and the outcome of its own journey" (seed: u32) {
   scene = scenes.generated(seed, max_columns: 5)
-  (shot, columns, rows) = (scene.shot(scene.pairs[0], 0), scene.grid.columns, scene.grid.rows)
+  shot = scene.shot(scene.pairs[0], 0)
   var found = Survey {}, stored = nothing_stored
-  carry(
-    edit found,
-    edit stored,
-    shot,
-    Tile { columns: Span.first(columns), rows: Span.first(rows) },
-    0,
-  )
+  carry(edit found, edit stored, shot, Tile.whole(shot.grid), 0)
   for format in Format.all {
     var expected = Tally {}
-    for index in 0..columns * rows {
-      sample = shot.sample(index % columns, index / columns)
+    for index, sample in samples(shot) {
       expect stored[Int(format)][0][index] == sample.first.stored(format)
       expect stored[Int(format)][1][index] == sample.second.stored(format)
       expected.record(sample.outcome(scene.lens, format))

@@ -2,11 +2,17 @@
 import random
 import vectors { vec3 }
 import ./camera { Vector }
-import ./journey { Shot }
-import ./scene { Scene }
+import ./journey { Sample, Shot }
+import ./scene { Pair, Scene }
+import ./shots
 
 pub fn parsed(text: Str) -> Scene {
   scene.parse(text) catch e { panic("{e.message}") }
+}
+
+// Each of a pair's samples by the plain pipeline, in every frame.
+pub fn samples(scene: Scene, pair: Pair) -> List<Sample> {
+  List.filled_by(scene.frames, frame => scene.shot(pair, frame)).flat_map(shots.samples)
 }
 
 // A poster that fills the picture from 2 away, and is then seen from 100 away.

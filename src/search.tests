@@ -6,7 +6,7 @@ fn plain_nearest(scene: Scene) -> F32 {
   var least = F32.infinity()
   for pair in scene.pairs {
     for frame in 0..scene.frames {
-      found = plain.survey(scene.shot(pair, frame), Region.whole(scene).tile())
+      found = plain.survey(scene.shot(pair, frame), Tile.whole(scene.grid))
       least = lanes.lesser(found.nearest, least)
     }
   }
@@ -24,7 +24,7 @@ test "it finds the plain version's nearest point, from any guess that's not belo
 
 test "so it does however small the tiles are" (seed: u32, leaf: u8) {
   scene = scenes.of_either_kind(seed, max_side: 12)
-  (shot, tile) = (scene.shot(scene.pairs[0], 0), Region.whole(scene).tile())
+  (shot, tile) = (scene.shot(scene.pairs[0], 0), Tile.whole(scene.grid))
   expect in_tile(shot, tile, F32.infinity(), 1 + leaf % 20) == plain.survey(shot, tile).nearest
 }
 

@@ -2,7 +2,7 @@
 import vectors { vec3 }
 import ./camera { Lens, Limits, Vector, Waypoint }
 import ./depth { Bias }
-import ./journey { Shot }
+import ./journey { Sample, Shot }
 import ./surfaces { Grid, Surfaces }
 
 pub const lens = Lens {
@@ -53,4 +53,10 @@ pub fn through(other: Lens, shot: Shot) -> Shot {
 
 pub fn biased(bias: Bias, shot: Shot) -> Shot {
   Shot(shot.surfaces, shot.grid, shot.view, shot.lens, bias)
+}
+
+// Each of a shot's samples by the plain pipeline, along each row in turn.
+pub fn samples(shot: Shot) -> List<Sample> {
+  Grid { columns, rows } = shot.grid
+  List.filled_by(columns * rows, number => shot.sample(number % columns, number / columns))
 }

@@ -1,4 +1,4 @@
-import ./surfaces { Count, max_count }
+import ./surfaces { Count, Grid, max_count }
 
 pub type Index = Int where 0 <= it <= max_count
 
@@ -46,6 +46,10 @@ pub fn Span.parts(self, most: Count) -> List<Span> {
 
 // A rectangle of a surface's samples. They're numbered from 0, along each row in turn.
 pub data Tile { columns: Span, rows: Span }
+
+pub fn Tile.whole(grid: Grid) -> Tile {
+  Tile { columns: Span.first(grid.columns), rows: Span.first(grid.rows) }
+}
 
 pub fn Tile.size(self) -> Size { @rows.size() * @columns.size() }
 

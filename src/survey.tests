@@ -1,14 +1,7 @@
 import ./depth { Format }
-import ./journey { Outcome, Sample }
+import ./journey { Outcome }
 import ./question
 import ./scenes
-
-fn every_sample(scene: Scene, pair: Pair) -> List<Sample> {
-  (columns, rows) = (scene.grid.columns, scene.grid.rows)
-  List.filled_by(scene.frames * rows * columns, index => {
-    scene.shot(pair, index / (rows * columns)).sample(index % columns, index / columns % rows)
-  })
-}
 
 test "however the work is cut up, each pair is counted once under its own outcome" (
   seed: u32,
@@ -16,7 +9,7 @@ test "however the work is cut up, each pair is counted once under its own outcom
 ) {
   scene = scenes.generated(seed)
   found = of_region(scene, scene.pairs[0], Region.whole(scene), question.everything, 1 + grain % 40)
-  samples = every_sample(scene, scene.pairs[0])
+  samples = scenes.samples(scene, scene.pairs[0])
   for format in Format.all {
     outcomes = samples.map(sample => sample.outcome(scene.lens, format))
     tally = found.tally(format)

@@ -5,10 +5,6 @@ import ./shots
 import ./surfaces { Grid }
 import ./tally { Matches }
 
-fn whole(shot: Shot) -> Tile {
-  Tile { columns: Span.first(shot.grid.columns), rows: Span.first(shot.grid.rows) }
-}
-
 // This also checks each depth that the survey tests.
 fn survey(shot: Shot, tile: Tile, asked: Question, sizes: Sizes) -> Survey {
   var surveyor = Surveyor(is_audited: true)
@@ -19,7 +15,7 @@ fn survey(shot: Shot, tile: Tile, asked: Question, sizes: Sizes) -> Survey {
 
 // With small sizes, a small grid is cut up as much as a large one would be.
 fn expect_agreement(shot: Shot, asked: Question, sizes: Sizes) {
-  tile = whole(shot)
+  tile = Tile.whole(shot.grid)
   expected = plain.survey(shot, tile)
   expect survey(shot, tile, question.everything, sizes) == expected
   expect survey(shot, tile, asked, sizes) == expected.only(asked)
@@ -71,7 +67,7 @@ test "a sliver that counts as edge on, though its bounds could tell that it isn'
     pair sliver corner 1 0 -3 across 3 1 -9 along 3 1.001 -9 gap 0
     """)
   shot = scene.shot(scene.pairs[0], 0)
-  expect plain.survey(shot, whole(shot)).tally(:int16).in_view() == 0
+  expect plain.survey(shot, Tile.whole(shot.grid)).tally(:int16).in_view() == 0
   expect_agreement(shot, question.all_counts, Sizes { other: 1 })
 }
 
@@ -111,7 +107,10 @@ test "an audit sees both depths of every pair that the bounds leave open" {
   // The gap is within the rounding error, so the bounds settle nothing.
   shot = shots.distant_poster(each(Grid { columns: 40, rows: 17 }, Grid { columns: 17, rows: 40 }))
   var surveyor = Surveyor(is_audited: true)
-  surveyor.add(shot, whole(shot), question.counts_in(:float32), Sizes { other: each(1, 1000) })
+  surveyor.add(shot, Tile.whole(shot.grid), question.counts_in(:float32), Sizes {
+    other: each(1, 1000),
+  })
+
   expect surveyor.found.audited == Matches { same: 2 * 40 * 17 }
 }
 
@@ -121,7 +120,7 @@ test "what the proof supposes of the bounds is true of any part of a shot" (
 ) {
   scene = scenes.of_either_kind(seed, max_columns: 12, max_side: 6)
   shot = scene.shot(scene.pairs[0], 0)
-  bounds = Bounds.of(shot, whole(shot)) else return
+  bounds = Bounds.of(shot, Tile.whole(shot.grid)) else return
   part = Tile {
     columns: part_of(shot.grid.columns, picks[0], picks[1]),
     rows: part_of(shot.grid.rows, picks[2], picks[3]),

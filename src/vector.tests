@@ -6,18 +6,16 @@ import ./scenes
 import ./shots
 import ./surfaces { Grid, max_count }
 
-fn survey(shot: Shot, columns: Span, rows: Span) -> Survey {
+fn survey(shot: Shot, tile: Tile) -> Survey {
   var found = Survey {}, tests = Verdicts()
-  in_view = add(edit found, edit tests, shot, Tile { columns, rows }, question.everything)
+  in_view = add(edit found, edit tests, shot, tile, question.everything)
   expect in_view == found.tally(:int16).in_view()
   found
 }
 
 fn expect_agreement(shot: Shot, from: Int) {
-  columns = Span { from, to: shot.grid.columns }
-  rows = Span.first(shot.grid.rows)
-  expect survey(shot, columns, rows) == plain.survey(shot, Tile { columns, rows })
-  tile = Tile { columns, rows }
+  tile = Tile { ..Tile.whole(shot.grid), columns: Span { from, to: shot.grid.columns } }
+  expect survey(shot, tile) == plain.survey(shot, tile)
   var found = Survey {}, expected = nothing_stored
   for start in 0..tile.size() by width {
     plain.carry(edit found, edit expected, shot, tile, start)
@@ -67,11 +65,11 @@ test "the last samples of the largest grid" {
   shot = shots.distant_poster(Grid { columns: max_count, rows: max_count })
   columns = Span { from: max_count - each(1, 3, 49), to: max_count }
   rows = Span { from: max_count - 7, to: max_count }
-  expect survey(shot, columns, rows) == plain.survey(shot, Tile { columns, rows })
+  expect survey(shot, Tile { columns, rows }) == plain.survey(shot, Tile { columns, rows })
 }
 
 test "a tile that needs more than one set of slots" {
   shot = shots.distant_poster(Grid { columns: 17, rows: 242 })
-  (columns, rows) = (Span.first(17), Span.first(242))
-  expect survey(shot, columns, rows) == plain.survey(shot, Tile { columns, rows })
+  tile = Tile.whole(shot.grid)
+  expect survey(shot, tile) == plain.survey(shot, tile)
 }

@@ -6,7 +6,7 @@ import /src/depth { Bias, Format, max_bias }
 import /src/journey { Shot }
 import /src/plain
 import /src/question
-import /src/span { Span, Tile }
+import /src/span { Tile }
 import /src/surfaces { Grid }
 import /src/tiles { Sizes, Surveyor }
 import ./awkward
@@ -22,7 +22,7 @@ fn count_audited(seed: Int) -> Int? {
   drawn = awkward.shot(edit rng, grid)
   bias = if seed < unbiased_count { 0 } else { biases[seed % biases.size] }
   shot = Shot(drawn.surfaces, grid, drawn.view, drawn.lens, bias)
-  tile = Tile { columns: Span.first(grid.columns), rows: Span.first(grid.rows) }
+  tile = Tile.whole(grid)
   expected = plain.survey(shot, tile)
   for asked in [
     question.everything,

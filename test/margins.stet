@@ -67,7 +67,7 @@ fn partner(sample: Sample) -> Vector { sample.point + sample.sight.scale(sample.
 fn count_bounded(seed: Int) -> u8? {
   var rng = random.new(seed), count: u8 = 0
   shot = awkward.shot(edit rng, Grid { columns: side, rows: side })
-  bounds = Bounds.of(shot, Tile { columns: Span.first(side), rows: Span.first(side) }) else return 0
+  bounds = Bounds.of(shot, Tile.whole(shot.grid)) else return 0
   for row in 0..side {
     if not is_straight(shot, bounds, row) { return none }
   }

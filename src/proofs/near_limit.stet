@@ -2,7 +2,7 @@
 part of near_limit
 
 proof fn a_shot_stays_visible(before: Shot, after: Shot, nearest: F32) {
-  spec whole = Tile { columns: Span.first(before.grid.columns), rows: Span.first(before.grid.rows) }
+  spec whole = Tile.whole(before.grid)
 
   require identical(
     before,
