@@ -146,7 +146,7 @@ pub fn Bounds.of(shot: Shot, whole: Tile) -> Bounds? {
   bounds = Bounds {
     lattice,
     is_perspective: is_perspective(shot),
-    limits: Interval { low: shot.lens.near, high: shot.lens.far },
+    limits: Interval { low: shot.lens.near.rounded, high: shot.lens.far.rounded },
     sight_size,
     gap: (
       Ramp { start: surfaces.start_gap, per_column: 0.0, per_row: gap_step },

@@ -2,6 +2,7 @@
 // matrix in F64, which is then rounded to F32, as a renderer does before it hands it to a GPU.
 import vectors { vec3 }
 import ./depth { Direction }
+import ./limit { Limit }
 
 pub type Vector = vectors.Vec3<F64>
 
@@ -9,10 +10,7 @@ pub type Projection =
   | perspective(fov: F64)      // the angle from the bottom of the picture to its top, in degrees
   | orthographic(height: F64)  // the height of the picture, in the scene's units
 
-// The near and far limits as the student wrote them, before they're rounded for the pipeline.
-pub data Limits { near: F64, far: F64 }
-
-pub data Lens { projection: Projection, aspect: F64, near: F32, far: F32, written: Limits }
+pub data Lens { projection: Projection, aspect: F64, near: Limit, far: Limit }
 
 // Returns the factors that turn a view's x and y into clip x and y.
 pub fn Lens.zoom(self) -> (F64, F64) {
@@ -26,7 +24,7 @@ pub fn Lens.zoom(self) -> (F64, F64) {
 
 // Returns a scale and an offset, such that clip z is `scale * distance + offset`.
 pub fn Lens.depth_mapping(self, direction: Direction) -> (F64, F64) {
-  (near, far) = (F64(@near), F64(@far))
+  (near, far) = (F64(@near.rounded), F64(@far.rounded))
   (scale, offset) = match (@projection, direction) {
     (:perspective(_), :standard) => (far, -far * near)
     (:perspective(_), :reverse_z) => (-near, far * near)

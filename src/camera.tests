@@ -72,14 +72,7 @@ fn along_z(z: F32, offset: F32) -> Axis { Axis { x: 0.0, y: 0.0, z, offset } }
 
 test "the limits map to 0 and 1, or to 1 and 0 with reverse Z" {
   view = from_z(5.0).view() else panic("it has a direction")
-  lens = Lens {
-    projection: :perspective(90.0),
-    aspect: 2.0,
-    near: 1.0,
-    far: 5.0,
-    written: Limits { near: 1.0, far: 5.0 },
-  }
-
+  lens = Lens { projection: :perspective(90.0), aspect: 2.0, near: Limit(1.0), far: Limit(5.0) }
   deep = view.matrix(lens)
   expect (deep.clip_x.x, deep.clip_y.y, deep.distance) == (0.5, 1.0, along_z(-1.0, 5.0))
   expect (deep.standard_z, deep.reverse_z) == (along_z(-1.25, 5.0), along_z(0.25, 0.0))

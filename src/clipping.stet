@@ -32,8 +32,8 @@ fn Border.position(self, vertex: Vertex, lens: Lens) -> Wide {
   match self {
     :left | :bottom => clip_w.negate()
     :right | :top => clip_w
-    :far => Wide(F64(lens.far))
-    :near => Wide(F64(lens.near))
+    :far => Wide(F64(lens.far.rounded))
+    :near => Wide(F64(lens.near.rounded))
   }
 }
 

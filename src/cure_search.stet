@@ -145,7 +145,7 @@ fn is_out_of_view(shot: Shot, tile: Tile) -> Bool {
     if result { is_tile_cured(shot, tile, trial) }
   }
 
-  shot.lens.far.is_finite() and outline.is_spared(shot, tile, F32.infinity())
+  shot.lens.far.rounded.is_finite() and outline.is_spared(shot, tile, F32.infinity())
 }
 
 fn in_tile(shot: Shot, tile: Tile, leaf: Int = leaf_size) -> Cures {

@@ -1,6 +1,7 @@
 // Draws where ties and reversals are: along the camera's path, and over the surface in one frame.
 import parallel
 import ./depth { Format }
+import ./limit { Limit }
 import ./question
 import ./report
 import ./scene { Pair, Scene }
@@ -48,7 +49,7 @@ fn reversals(cells: [Tally]) -> Text {
 }
 
 // What one map is about. `near_option` is the --near that the scene's limit came from, if any.
-pub data Subject { scene: read Scene, pair: read Pair, format: Format, near_option: F32? = none }
+pub data Subject { scene: read Scene, pair: read Pair, format: Format, near_option: Limit? = none }
 
 fn Subject.tally(self, region: Region) -> Tally {
   survey.of_region(@scene, @pair, region, question.counts_in(@format)).tally(@format)

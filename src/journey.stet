@@ -79,10 +79,10 @@ pub inline fn Journey.of(point: Vector, matrix: Matrix, lens: Lens) -> Journey {
 // rounding have no say in what's visible. A point with a NaN in it is off the screen.
 pub fn Journey.place(self, lens: Lens) -> Place {
   is_on_screen = @clip_x.abs() <= @clip_w and @clip_y.abs() <= @clip_w
-  if is_on_screen and lens.near <= @distance <= lens.far { return :in_view }
-  if @distance < lens.near {
+  if is_on_screen and lens.near.rounded <= @distance <= lens.far.rounded { return :in_view }
+  if @distance < lens.near.rounded {
     :too_near
-  } else if @distance > lens.far {
+  } else if @distance > lens.far.rounded {
     :too_far
   } else {
     :off_screen

@@ -1,12 +1,12 @@
 import ./scenes
-import ./shots { biased, distant_poster, lens, poster, samples, through }
+import ./shots { biased, distant_poster, lens, limited, poster, samples, through }
 
 fn outcome(shot: Shot, format: Format) -> Outcome { shot.sample(0, 0).outcome(shot.lens, format) }
 
 fn on_axis(z: F64) -> Vector { vec3(0.0, 0.0, z) }
 
 test "a journey that was worked out by hand" {
-  short = Lens { ..lens, aspect: 2.0, far: 5.0 }
+  short = Lens { ..limited(1.0, 5.0), aspect: 2.0 }
   journey = Journey.of(vec3(1.0, -0.5, 2.0), poster(1.0, on_axis(4.0)).view.matrix(short), short)
   expect journey.distance == 2.0
   expect (journey.clip_x, journey.clip_y, journey.clip_w) == (0.5, -0.5, 2.0)

@@ -7,6 +7,7 @@ import ./compare { Comparison }
 import ./depth { Format }
 import ./flicker_map { Subject }
 import ./least_bias
+import ./limit { Limit }
 import ./near_limit
 import ./question
 import ./report
@@ -16,24 +17,8 @@ import ./survey
 
 // Shows where nearly touching surfaces will flicker.
 data Options {
-  near: Near?,  // use this near limit in place of the scene's
+  near: Limit?,  // use this near limit in place of the scene's
   command: Command,
-}
-
-// Each width is read from the text, since rounding twice can give another F32.
-data Near { limit: F32, written: F64 }
-
-Near is Shown {
-  fn text(self) -> Text { "{@written}" }
-}
-
-Near is FromText {
-  is_number = true
-  misfit = "has to be a number, such as 0.5 or 1e-8"
-
-  fn read(text: Str) -> Near? {
-    Near { limit: try text.to_f32(), written: try text.to_float() }
-  }
 }
 
 type Command =
@@ -72,11 +57,11 @@ TraceOptions is cli.Cli { format as "--format", pair as "--pair NAME" }
 NearOptions is cli.Cli { pair as "--pair NAME" }
 BiasOptions is cli.Cli { pair as "--pair NAME" }
 
-fn load(file: cli.File, near: Near?) -> Scene {
+fn load(file: cli.File, near: Limit?) -> Scene {
   loaded = scene.parse(io.read_text(file.path()))
-  Near { limit, written } = near else return loaded
+  limit = near else return loaded
   scene.check_limits(limit, loaded.lens.far)
-  loaded.with_near(limit, written)
+  loaded.with_near(limit)
 }
 
 fn check_index(option: Str, index: Int, count: Int) {
@@ -89,7 +74,7 @@ fn chosen_pairs(loaded: Scene, pair_option: Text?) -> List<Pair> {
   if pair_option is some(name) { [loaded.pair_named(name)] } else { loaded.pairs }
 }
 
-fn draw_maps(loaded: Scene, options: MapOptions, near_option: F32?) -> Text {
+fn draw_maps(loaded: Scene, options: MapOptions, near_option: Limit?) -> Text {
   if options.frame is some(frame) { check_index("--frame", frame, loaded.frames) }
   maps = chosen_pairs(loaded, options.pair).map(pair => {
     Subject { scene: loaded, pair, format: options.format, near_option }.draw(options.frame)
@@ -131,9 +116,7 @@ fn run(options: Options) -> Output {
       loaded = load(file, options.near)
       Output { text: report.text(loaded, survey.of_scene(loaded, question.all_counts)) }
     }
-    :map(file, chosen) => Output {
-      text: draw_maps(load(file, options.near), chosen, options.near?.limit),
-    }
+    :map(file, chosen) => Output { text: draw_maps(load(file, options.near), chosen, options.near) }
     :trace(file, chosen) => Output { text: trace_sample(load(file, options.near), chosen) }
     :near(file, chosen) => Output { text: suggest_limit(load(file, options.near), chosen) }
     :bias(file, chosen) => Output { text: find_biases(load(file, options.near), chosen) }

@@ -1,11 +1,12 @@
 // Suggests a near limit that's just short of the nearest visible point.
 part proofs/near_limit
 
-import ./camera { Lens, Limits, Vector, View }
+import ./camera { Lens, Vector, View }
 import ./clipping
 import ./depth { Format }
 import ./journey { Journey, Shot }
 import ./lanes
+import ./limit { Limit }
 import ./question
 import ./report
 import ./scene { Pair, Scene }
@@ -20,34 +21,28 @@ const tenths_kept = 9.0
 // Takes the margin off, and rounds down to two significant digits, so that the limit is easy to
 // type. The product is exact, and the rest is done in decimal, since 6.3 / 0.1 is below 63 in
 // floats.
-fn short_of(distance: F32) -> F32 {
+fn short_of(distance: F32) -> Limit {
   tenths = (F64(distance) * tenths_kept).decimal_digits() else panic("a visible distance is finite")
   var digits = tenths.0, exponent = tenths.1 - 1
   while digits >= 100 { (digits, exponent) = (digits / 10, exponent + 1) }
-  F32(F64.from_decimal(digits, exponent))
+  Limit(F64.from_decimal(digits, exponent))
 }
 
 // Returns none if there's no room to raise the limit.
-fn raised_limit(near: F32, nearest: F32) -> F32? {
-  claim if result is some(limit) { near < limit < nearest }
+fn raised_limit(near: Limit, nearest: F32) -> Limit? {
+  claim if result is some(limit) { near.rounded < limit.rounded < nearest }
 
   limit = short_of(nearest)
-  if not (limit < nearest) { panic("rounding down went up") }
-  if limit > near { limit } else { none }
+  if not (limit.rounded < nearest) { panic("rounding down went up") }
+  if limit.rounded > near.rounded { limit } else { none }
 }
 
 // Changing the near limit changes the camera's matrix. But it can't move a point out of view,
 // however the floats round, unless the new limit is beyond that point.
-pub proof fn a_point_stays_visible(
-  point: Vector,
-  view: View,
-  lens: Lens,
-  limit: F32,
-  written: Limits,
-) {
-  spec raised = Lens { ..lens, near: limit, written }
+pub proof fn a_point_stays_visible(point: Vector, view: View, lens: Lens, limit: Limit) {
+  spec raised = Lens { ..lens, near: limit }
   spec before = Journey.of(point, view.matrix(lens), lens)
-  claim if before.place(lens) is :in_view and limit <= before.distance {
+  claim if before.place(lens) is :in_view and limit.rounded <= before.distance {
     Journey.of(point, view.matrix(raised), raised).place(raised) is :in_view
   }
 }
@@ -66,7 +61,7 @@ spec fn all_stay_visible(before: Shot, after: Shot) -> Bool {
 }
 
 // Whether each sampled point that's visible is still visible with this near limit.
-spec fn hides_nothing(scene: Scene, limit: F32) -> Bool {
+spec fn hides_nothing(scene: Scene, limit: Limit) -> Bool {
   every pair in scene.pairs, frame in 0..scene.frames {
     if scene.shot(pair, frame) returns before
         and scene.with_near(limit).shot(pair, frame) returns after {
@@ -77,15 +72,15 @@ spec fn hides_nothing(scene: Scene, limit: F32) -> Bool {
 
 // Whether this near limit is short of all that's in view of each first surface, in every frame and
 // at every stop. It can't be equal, since the distance may have been rounded up.
-spec fn cuts_nothing(scene: Scene, limit: F32) -> Bool {
+spec fn cuts_nothing(scene: Scene, limit: Limit) -> Bool {
   every pair in scene.pairs, frame in 0..scene.frames {
     if scene.shot(pair, frame) returns shot and clipping.nearest(shot) returns distance {
-      limit < distance
+      limit.rounded < distance
     }
   }
     and every pair in scene.pairs, stop in scene.path {
       if scene.shot_at(pair, stop) returns shot and clipping.nearest(shot) returns distance {
-        limit < distance
+        limit.rounded < distance
       }
     }
 }
@@ -100,8 +95,8 @@ fn survey_all(scene: Scene) -> Survey {
 // so it's taken as a guess.
 fn nearest_visible(scene: Scene, surveyed: Survey) -> F32 {
   claim search.is_spared(scene, result)
-  claim every limit: F32 {
-    if limit < result { cuts_nothing(scene, limit) }
+  claim every limit: Limit {
+    if limit.rounded < result { cuts_nothing(scene, limit) }
   }
 
   in_frames = clipping.nearest_in(scene, Span.first(scene.frames))
@@ -112,9 +107,9 @@ fn nearest_visible(scene: Scene, surveyed: Survey) -> F32 {
 fn flickering(found: Survey) -> Int { found.tallies.sum(tally => tally.flickering()) }
 
 // A raised limit, and what a scene looks like before and after.
-data Trial { limit: F32, before: Survey, after: Survey }
+data Trial { limit: Limit, before: Survey, after: Survey }
 
-fn Trial.of(scene: Scene, before: Survey, limit: F32) -> Trial {
+fn Trial.of(scene: Scene, before: Survey, limit: Limit) -> Trial {
   // Raising the limit can't bring a point into view, so an equal count means that none was lost.
   after = survey_all(scene.with_near(limit))
   if after.visible_points != before.visible_points { panic("the new near limit hides a sample") }
@@ -157,7 +152,7 @@ fn advise(scene: Scene, only: Pair? = none) -> Advice {
   limit = raised_limit(scene.lens.near, nearest) else return :blocked(nearest)
   proof a_scene_stays_visible(scene, nearest, limit)
   trial = Trial.of(subject, before, limit)
-  if limit < own_limit { :held_back(trial, nearest) } else { :tried(trial) }
+  if limit.rounded < own_limit.rounded { :held_back(trial, nearest) } else { :tried(trial) }
 }
 
 fn held_back_by(obstacle: F32) -> Text {
@@ -165,9 +160,9 @@ fn held_back_by(obstacle: F32) -> Text {
 }
 
 // The one place where a limit is suggested.
-fn suggestion(limit: F32) -> Text { "Suggested near limit: {limit}" }
+fn suggestion(limit: Limit) -> Text { "Suggested near limit: {limit}" }
 
-fn Trial.text(self, near: F32, remark: Str = "") -> Text {
+fn Trial.text(self, near: Limit, remark: Str = "") -> Text {
   var rows: List<List<Text>> = [["tied or reversed", "near {near}", "", "near {@limit}", ""]]
   for format in Format.all {
     (before, after) = (@before.tally(format), @after.tally(format))

@@ -1,17 +1,19 @@
 import ./scenes
 import ./tally { Tally }
 
+fn raised(near: F32, nearest: F32) -> F32? { raised_limit(Limit(near), nearest)?.rounded }
+
 test "the limit is a round number a little short of the nearest point" {
-  expect raised_limit(0.01, 2.0) == 1.8
-  expect raised_limit(0.01, 1234.5) == 1100.0
-  expect raised_limit(1e-15, 3.3e-14) == 2.9e-14
-  expect raised_limit(1.0, 1e15) == 8.9e14  // The F32 is just under 1e15.
-  expect raised_limit(each(F32(1.8), F32(2.0)), 2.0) is none
+  expect raised(0.01, 2.0) == 1.8
+  expect raised(0.01, 1234.5) == 1100.0
+  expect raised(1e-15, 3.3e-14) == 2.9e-14
+  expect raised(1.0, 1e15) == 8.9e14  // The F32 is just under 1e15.
+  expect raised(each(F32(1.8), F32(2.0)), 2.0) is none
 }
 
 test "90% that already has two digits isn't rounded further down" {
-  expect raised_limit(0.01, 7.0) == 6.3
-  expect raised_limit(8.0, 9.0) == 8.1
+  expect raised(0.01, 7.0) == 6.3
+  expect raised(8.0, 9.0) == 8.1
 }
 
 // Whether digits × 10^exponent is at most 90% of `nearest`. Whole numbers leave nothing to
@@ -43,7 +45,7 @@ test "the limit is the greatest with two digits that's within 90%, wherever that
     edge = F32(limit / 0.9)
     for nearest in [edge.nextafter(0.0), edge, edge.nextafter(F32.infinity())] {
       expected = if is_within_margin(digits, exponent, nearest) { limit } else { below }
-      expect raised_limit(1e-15, nearest) == F32(expected)
+      expect raised(1e-15, nearest) == F32(expected)
     }
   }
 }
@@ -51,7 +53,7 @@ test "the limit is the greatest with two digits that's within 90%, wherever that
 test "a limit is found at any scale, and reads back as it's printed" (bits: u32) {
   (low, high) = (F32(1e-14).bits(), F32(1e15).bits())
   nearest = F32.from_bits(low + bits % (high - low))
-  limit = raised_limit(1e-15, nearest) else panic("there's room")
+  limit = raised(1e-15, nearest) else panic("there's room")
   expect 0.8 * nearest <= limit <= 0.91 * nearest
   expect "{limit}".to_f32() == limit
 }
@@ -59,10 +61,11 @@ test "a limit is found at any scale, and reads back as it's printed" (bits: u32)
 test "every limit that could be suggested reads back the same, from an option or a scene" {
   for exponent in -17..=15 {
     for digits in 9..=100 {
-      limit = F32(F64.from_decimal(digits, exponent))
+      limit = Limit(F64.from_decimal(digits, exponent))
       printed = suggestion(limit)
       number = printed.trim_prefix("Suggested near limit: ")
-      expect number.to_f32() == limit and number.to_float().map(read => F32(read)) == limit
+      expect number.to_f32() == limit.rounded
+      expect number.to_float().map(read => F32(read)) == limit.rounded
     }
   }
 }
@@ -77,7 +80,7 @@ fn visibility(scene: Scene) -> List<(Bool, Bool)> {
 test "a suggested limit hides no point that was visible" (seed: u32) {
   scene = scenes.generated(seed, max_columns: 8)
   if advise(scene) is :tried(trial) {
-    expect scene.lens.near < trial.limit < scene.lens.far
+    expect scene.lens.near.rounded < trial.limit.rounded < scene.lens.far.rounded
     expect visibility(scene.with_near(trial.limit)) == visibility(scene)
   }
 }
@@ -106,7 +109,7 @@ fn expect_whole_surfaces(scene: Scene, limit: F32) {
     in_frames = List.filled_by(scene.frames, frame => scene.shot(pair, frame))
     for shot in in_frames + scene.path.map(stop => scene.shot_at(pair, stop)) {
       for distance in mesh_distances(shot) {
-        expect distance < F64(scene.lens.near) or distance > F64(limit)
+        expect distance < F64(scene.lens.near.rounded) or distance > F64(limit)
       }
     }
   }
@@ -115,7 +118,7 @@ fn expect_whole_surfaces(scene: Scene, limit: F32) {
 test "a suggested limit cuts away no part of a first surface that was visible" (seed: u32) {
   scene = scenes.of_either_kind(seed, max_columns: 2, max_side: 2)
   :tried(trial) = advise(scene) else return
-  expect_whole_surfaces(scene, trial.limit)
+  expect_whole_surfaces(scene, trial.limit.rounded)
 }
 
 test "a nearer surface that's out of view doesn't change the answer" {
@@ -146,7 +149,7 @@ test "a limit is suggested just when it lowers the ties and reversals of all the
   var was = Survey {}, now = Survey {}
   was.tallies[Int(formats.0)] = Tally { tied: before.0, reversed: before.1 }
   now.tallies[Int(formats.1)] = Tally { tied: after.0, reversed: after.1 }
-  expect Trial { limit: 2.0, before: was, after: now }.text(1.0)
+  expect Trial { limit: Limit(2.0), before: was, after: now }.text(Limit(1.0))
       .contains("Suggested near limit: 2\n")
     == (Int(after.0) + after.1 < Int(before.0) + before.1)
 }
@@ -230,8 +233,8 @@ test "a limit that's shown for one pair is the whole scene's, and hides no part 
       }
 
       limit = tried_limit(answer) else continue
-      expect scene.lens.near < limit
-      expect visibility(scene.with_near(limit)) == visibility(scene)
+      expect scene.lens.near.rounded < limit
+      expect visibility(scene.with_near(Limit(limit))) == visibility(scene)
       expect_whole_surfaces(scene, limit)
       if not answer.ends_with("Suggested near limit: {limit}\n") {
         expect not answer.contains("Suggested")

@@ -124,7 +124,9 @@ fn is_brick_spared(brick: Brick<F64>, shot: Shot, limit: F32) -> Bool {
 
   world = Brick { x: extent.to_f32(brick.x), y: extent.to_f32(brick.y), z: extent.to_f32(brick.z) }
   distance = measure(shot.matrix.distance, world)
-  if distance.low >= limit or distance.low > shot.lens.far or distance.high < shot.lens.near {
+  if distance.low >= limit
+      or distance.low > shot.lens.far.rounded
+      or distance.high < shot.lens.near.rounded {
     return true
   }
 

@@ -1,8 +1,9 @@
 // Reads a scene file. README.md describes its lines.
 import vectors { vec3 }
-import ./camera { Lens, Limits, Projection, Vector, View, Waypoint }
+import ./camera { Lens, Projection, Vector, View, Waypoint }
 import ./depth { Bias, format_count, max_bias }
 import ./journey { Shot }
+import ./limit { Limit }
 import ./surfaces { Count, Grid, Surfaces, max_count }
 
 // The projection multiplies two of a scene's numbers, and the product has to fit in an F32.
@@ -45,14 +46,16 @@ pub fn Scene.pair_named(self, name: Str) -> Pair {
   }
 }
 
-pub fn Scene.with_near(self, near: F32, as_written: F64? = none) -> Scene {
-  written = Limits { ..@lens.written, near: as_written else F64(near) }
-  Scene { ..self, lens: Lens { ..@lens, near, written } }
+pub fn Scene.with_near(self, near: Limit) -> Scene {
+  Scene { ..self, lens: Lens { ..@lens, near } }
 }
 
-pub fn check_limits(near: F32, far: F32) {
-  if not (near >= F32(smallest)) { fail Mistake { message: "near must be at least {smallest}" } }
-  if near >= far { fail Mistake { message: "near must be less than far" } }
+pub fn check_limits(near: Limit, far: Limit) {
+  if not (near.rounded >= F32(smallest)) {
+    fail Mistake { message: "near must be at least {smallest}" }
+  }
+
+  if near.rounded >= far.rounded { fail Mistake { message: "near must be less than far" } }
 }
 
 // The rest of a line, as names that are each followed by numbers.
@@ -137,11 +140,10 @@ fn read_lens(words: [Str]) -> Lens {
     fail Mistake { message: "fov must be less than 180 degrees" }
   }
 
-  written = Limits { near: fields.positive("near"), far: fields.positive("far") }
-  (near, far) = (F32(written.near), F32(written.far))
+  (near, far) = (Limit(fields.positive("near")), Limit(fields.positive("far")))
   check_limits(near, far)
   aspect = if fields.values.has("aspect") { fields.positive("aspect") } else { 16.0 / 9.0 }
-  Lens { projection, aspect, near, far, written }
+  Lens { projection, aspect, near, far }
 }
 
 data Sampling { grid: Grid, frames: Count }

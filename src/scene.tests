@@ -18,15 +18,20 @@ test "a whole scene" {
   expect scene.lens == Lens {
     projection: :perspective(60.0),
     aspect: 16.0 / 9.0,
-    near: 0.5,
-    far: 100.0,
-    written: Limits { near: 0.5, far: 100.0 },
+    near: Limit(0.5),
+    far: Limit(100.0),
   }
 
   expect scene.grid == Grid { columns: 4, rows: 3 }
   expect List.filled_by(scene.frames, frame => scene.shot(scene.pairs[0], frame).view.eye.z)
     == [2.0, 5.0, 8.0]
   expect scene.pairs.map(pair => (pair.name, pair.surfaces.end_gap)) == [("poster", 0.001)]
+}
+
+test "a scene's limit is rounded twice, unlike --near" {
+  // The nearest F64 is halfway between two F32s.
+  near = parse(valid.replace("near 0.5", "near 1.00000005960464478")).lens.near
+  expect (near.rounded, near.written) == (1.0, 1.0000000596046448)
 }
 
 test "an orthographic lens, and a gap that changes" {

@@ -1,21 +1,19 @@
 // Shots for the tests of several modules.
 import vectors { vec3 }
-import ./camera { Lens, Limits, Vector, Waypoint }
+import ./camera { Lens, Vector, Waypoint }
 import ./depth { Bias }
 import ./journey { Sample, Shot }
+import ./limit { Limit }
 import ./surfaces { Grid, Surfaces }
 
 pub const lens = Lens {
   projection: :perspective(90.0),
   aspect: 1.0,
-  near: 1.0,
-  far: 1000.0,
-  written: Limits { near: 1.0, far: 1000.0 },
+  near: Limit(1.0),
+  far: Limit(1000.0),
 }
 
-pub fn limited(near: F32, far: F32) -> Lens {
-  Lens { ..lens, near, far, written: Limits { near, far } }
-}
+pub fn limited(near: F32, far: F32) -> Lens { Lens { ..lens, near: Limit(near), far: Limit(far) } }
 
 // A 2 by 2 poster around the origin, which faces +z and has its wall `gap` behind it.
 pub fn poster(gap: F64, eye: Vector, grid: Grid = Grid { columns: 1, rows: 1 }) -> Shot {

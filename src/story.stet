@@ -1,5 +1,5 @@
 // Tells one sample's journey step by step, with its two points side by side.
-import ./camera { Lens, Limits, Vector }
+import ./camera { Lens, Vector }
 import ./depth { Direction, Format }
 import ./journey { Journey, Outcome, Place, Sample, Shot }
 import ./report
@@ -40,7 +40,7 @@ fn true_distance(shot: Shot, point: Vector) -> F64 {
 // Returns the depth that the point would get if nothing were rounded to an F32, not even the
 // limits. The subtraction comes first, so that a point on a limit gets exactly 0.
 fn ideal_depth(shot: Shot, point: Vector, format: Format) -> F64 {
-  Limits { near, far } = shot.lens.written
+  (near, far) = (shot.lens.near.written, shot.lens.far.written)
   (at_0, at_1) = if format.direction is :standard { (near, far) } else { (far, near) }
   distance = true_distance(shot, point)
   share = (distance - at_0) / (at_1 - at_0)
@@ -51,7 +51,7 @@ fn ideal_depth(shot: Shot, point: Vector, format: Format) -> F64 {
 // depth, from one limit's to the other's.
 fn perspective_distance(lens: Lens, direction: Direction, depth: F64) -> F64 {
   (at_0, at_1) = if direction is :standard { (lens.near, lens.far) } else { (lens.far, lens.near) }
-  1.0 / ((1.0 - depth) / F64(at_0) + depth / F64(at_1))
+  1.0 / ((1.0 - depth) / F64(at_0.rounded) + depth / F64(at_1.rounded))
 }
 
 // Returns how far apart the distances are that two stored values stand for.

@@ -22,7 +22,7 @@ test "the last step of a buffer ends at the far limit" {
 
 // Searches between the limits for the distance whose ideal depth is this stored value.
 fn distance_of(stored: u32, shot: Shot, format: Format) -> F64 {
-  var low = F64(shot.lens.near), high = F64(shot.lens.far)
+  var low = F64(shot.lens.near.rounded), high = F64(shot.lens.far.rounded)
   for _ in 0..80 {
     middle = (low + high) / 2.0
     depth = ideal_depth(shot, shot.view.eye + shot.view.forward.scale(middle), format)

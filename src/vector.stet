@@ -159,8 +159,8 @@ inline fn project(shot: Shot, at: Positions) -> Points {
   (clip_x, clip_y) = (measure(shot.matrix.clip_x, at), measure(shot.matrix.clip_y, at))
   clip_w = if shot.lens.projection is :perspective(_) { distance } else { [F32(1); width] }
   in_view = mask_where(k => {
-    (distance[k] >= shot.lens.near)
-      & (distance[k] <= shot.lens.far)
+    (distance[k] >= shot.lens.near.rounded)
+      & (distance[k] <= shot.lens.far.rounded)
       & (clip_x[k].abs() <= clip_w[k])
       & (clip_y[k].abs() <= clip_w[k])
   })

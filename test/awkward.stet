@@ -1,8 +1,9 @@
 // Random shots that strain the margins for rounding, for the scripts here.
 import random { Rng }
 import vectors { vec3 }
-import /src/camera { Lens, Limits, Projection, Vector, Waypoint }
+import /src/camera { Lens, Projection, Vector, Waypoint }
 import /src/journey { Shot }
+import /src/limit { Limit }
 import /src/surfaces { Grid, Surfaces }
 
 fn pick(edit rng: Rng, choices: [F64]) -> F64 { choices[rng.below(choices.size)] }
@@ -37,12 +38,9 @@ fn try_shot(edit rng: Rng, grid: Grid) -> Shot? {
     :perspective(5.0 + 160.0 * rng.float())
   }
 
-  written = Limits {
-    near: max(distance * pick(edit rng, [1e-6, 1e-3, 0.1, 0.5]), 1e-15),
-    far: max(distance * pick(edit rng, [1.0, 10.0, 1e4]), 1e-14),
-  }
-
-  lens = Lens { projection, aspect: 1.5, near: F32(written.near), far: F32(written.far), written }
+  near = Limit(max(distance * pick(edit rng, [1e-6, 1e-3, 0.1, 0.5]), 1e-15))
+  far = Limit(max(distance * pick(edit rng, [1.0, 10.0, 1e4]), 1e-14))
+  lens = Lens { projection, aspect: 1.5, near, far }
   Shot(surfaces, grid, view, lens)
 }
 

@@ -78,8 +78,8 @@ fn exact_nearest(shot: Shot, growth: F64) -> F32 {
     mix(unit, half_height * shot.lens.aspect, x, -1.0),
     mix(unit, half_height, y, 1.0),
     mix(unit, half_height, y, -1.0),
-    mix(one, -F64(shot.lens.near) / growth, distance, 1.0),
-    mix(one, F64(shot.lens.far) * growth, distance, -1.0),
+    mix(one, -F64(shot.lens.near.rounded) / growth, distance, 1.0),
+    mix(one, F64(shot.lens.far.rounded) * growth, distance, -1.0),
   ]
 
   var least = F64.infinity()

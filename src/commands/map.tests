@@ -137,7 +137,7 @@ test "whatever a map's options are, its examples trace as it says" (
 ) {
   text = scenes.generated_text(seed, max_columns: 6)
   scene = scenes.parsed(text)
-  near = if has_near { " --near {scene.lens.near / 64.0}" } else { "" }
+  near = if has_near { " --near {scene.lens.near.rounded / 64.0}" } else { "" }
   for pair in scene.pairs {
     map = run_on(text, "map --pair {pair.name} --format {format.label}{near}").stdout
     for (label, result) in [("Trace a tie:", "tied"), ("Trace a reversal:", "reversed")] {

@@ -9,13 +9,8 @@ proof fn a_shot_stays_visible(before: Shot, after: Shot, nearest: F32) {
     Shot(before.surfaces, before.grid, before.view, before.lens, before.bias),
   )
   require identical(after, Shot(before.surfaces, before.grid, before.view, after.lens, before.bias))
-  require identical(after.lens, Lens {
-    ..before.lens,
-    near: after.lens.near,
-    written: after.lens.written,
-  })
-
-  require before.is_spared(whole, nearest), after.lens.near <= nearest
+  require identical(after.lens, Lens { ..before.lens, near: after.lens.near })
+  require before.is_spared(whole, nearest), after.lens.near.rounded <= nearest
 
   claim all_stay_visible(before, after)
 
@@ -27,15 +22,13 @@ proof fn a_shot_stays_visible(before: Shot, after: Shot, nearest: F32) {
     prove whole.has(column, row) and sample.is_spared(before.lens, nearest)
 
     // The lemma goes for each of the sample's two points.
-    a_point_stays_visible(
-      sample.point, before.view, before.lens, after.lens.near, after.lens.written,
-    )
-    a_point_stays_visible(partner, before.view, before.lens, after.lens.near, after.lens.written)
+    a_point_stays_visible(sample.point, before.view, before.lens, after.lens.near)
+    a_point_stays_visible(partner, before.view, before.lens, after.lens.near)
   }
 }
 
-proof fn a_scene_stays_visible(scene: Scene, nearest: F32, limit: F32) {
-  require search.is_spared(scene, nearest), limit <= nearest
+proof fn a_scene_stays_visible(scene: Scene, nearest: F32, limit: Limit) {
+  require search.is_spared(scene, nearest), limit.rounded <= nearest
   claim hides_nothing(scene, limit)
 
   spec raised = scene.with_near(limit)
