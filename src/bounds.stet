@@ -15,6 +15,10 @@ const f32_error = 1.001 / 16_777_216.0
 // This covers 500 roundings to an F64, here and in the pipeline, which make fewer than 50.
 const f64_error = 6e-14
 
+// This covers 36 roundings to an F64, and a stray has 12. It has nothing to do with the slack in
+// edge_on.stet, whose share is the same only because that also allows for 36.
+const stray_error = 4e-15
+
 // These cover numbers that are too small to be rounded in proportion to their size.
 const least_coordinate = 1e-20
 const least_error = 1e-40
@@ -220,7 +224,7 @@ inline fn Bounds.read(self, gauge: Gauge, patch: Patch, w_size: F64) -> Reading 
   }
 }
 
-// Returns none if the second surface may be seen edge on.
+// Returns none if the second surface may be seen edge on, which the interior's pipelines rely on.
 pub inline fn Bounds.patch(self, tile: Tile) -> Patch? {
   window = Window.of(tile)
   facing = @facing.0.over(window).widen(@facing.1)
@@ -299,11 +303,10 @@ pub inline fn Bounds.stray(self, patch: Patch) -> Stray {
   facing_change = @facing.0.per_column.abs() * 2.0 * patch.window.half_width + 2.0 * @facing.1
   facing = @facing.0.over(patch.window).widen(@facing.1).clearance()
 
-  // The second term covers 36 roundings to an F64, and there are 12.
   reach = patch.reach.size()
   Stray {
     sizes: patch.coordinate_sizes,
-    limits: @lattice.limit.scale(reach * facing_change / facing + 4e-15 * (1.0 + reach)),
+    limits: @lattice.limit.scale(reach * facing_change / facing + stray_error * (1.0 + reach)),
   }
 }
 

@@ -2,6 +2,7 @@
 // matrix in F64, which is then rounded to F32, as a renderer does before it hands it to a GPU.
 import vectors { vec3 }
 import ./depth { Direction }
+import ./edge_on { ViewTerms }
 import ./limit { Limit }
 
 pub type Vector = vectors.Vec3<F64>
@@ -36,35 +37,21 @@ pub fn Lens.depth_mapping(self, direction: Direction) -> (F64, F64) {
 }
 
 // A stop on the camera's path, or a place between two.
-pub data Waypoint {
-  eye: Vector,
-  target: Vector,
-
-  // Between stops, the sizes of the coordinates that were mixed.
-  mixed_eyes: Vector = vec3(0.0, 0.0, 0.0),
-  mixed_targets: Vector = vec3(0.0, 0.0, 0.0),
-}
+pub data Waypoint { eye: Vector, target: Vector }
 
 // The camera in one frame. Its three directions have a length of 1.
-pub data View {
-  eye: Vector,
-  forward: Vector,
-  right: Vector,
-  up: Vector,
-
-  // The sizes of the terms that make each coordinate, which its rounding error is in proportion to.
-  eye_terms: Vector,
-  forward_terms: Vector,
-}
+pub data View { eye: Vector, forward: Vector, right: Vector, up: Vector, terms: ViewTerms }
 
 // Returns none if the eye is on its target. Up is +y, unless the camera looks straight along y.
-pub inline fn Waypoint.view(self) -> View? {
+inline fn Waypoint.view_between(self, from: Waypoint, to: Waypoint) -> View? {
   forward = try (@target - @eye).normalize()
   right = forward.cross(vec3(0.0, 1.0, 0.0)).normalize() else vec3(1.0, 0.0, 0.0)
-  (eye_terms, target_terms) = (@eye.abs().max(@mixed_eyes), @target.abs().max(@mixed_targets))
-  forward_terms = (eye_terms + target_terms).scale(1.0 / forward.dot(@target - @eye))
-  View { eye: @eye, forward, right, up: right.cross(forward), eye_terms, forward_terms }
+  terms = ViewTerms.of(self, from, to, forward)
+  View { eye: @eye, forward, right, up: right.cross(forward), terms }
 }
+
+// Returns the view from a stop, or none if the eye is on its target.
+pub inline fn Waypoint.view(self) -> View? { @view_between(self, self) }
 
 // A row of a matrix, which makes one number from a point in the world.
 pub data Axis { x: F32, y: F32, z: F32, offset: F32 }
@@ -109,29 +96,25 @@ fn snap(value: F64, to: F64, within: F64) -> F64 {
   if (value - to).abs() <= within { to } else { value }
 }
 
-// Returns the camera in one frame. The first frame is at the first waypoint and the last at the
-// last, and each leg between two waypoints is a straight line that takes the same time.
-pub inline fn along_path(path: [Waypoint], frame: Int, frames: Int) -> Waypoint {
+// Returns the view in one frame, or none if the eye is on its target. The first frame is at the
+// first stop and the last at the last, and each leg is a straight line that takes the same time.
+pub inline fn along_path(path: [Waypoint], frame: Int, frames: Int) -> View? {
   require path.size > 0, 0 <= frame < frames
 
-  if frames == 1 { return path[0] }
+  if frames == 1 { return path[0].view() }
   progress = frame * (path.size - 1)
   (leg, rest) = (progress / (frames - 1), progress % (frames - 1))
-  if rest == 0 { return path[leg] }
+  if rest == 0 { return path[leg].view() }
   (from, to) = (path[leg], path[leg + 1])
   part = F64(rest) / F64(frames - 1)
   (eye, target) = (from.eye.mix(to.eye, part), from.target.mix(to.target, part))
 
   // If only rounding parts the eye and the target along an axis, it mustn't turn the camera.
   error = (from.eye.abs() + to.eye.abs() + from.target.abs() + to.target.abs()).scale(path_error)
-  Waypoint {
-    eye,
-    target: vec3(
-      snap(target.x, eye.x, error.x),
-      snap(target.y, eye.y, error.y),
-      snap(target.z, eye.z, error.z),
-    ),
-    mixed_eyes: from.eye.abs().max(to.eye.abs()),
-    mixed_targets: from.target.abs().max(to.target.abs()),
-  }
+  snapped = vec3(
+    snap(target.x, eye.x, error.x),
+    snap(target.y, eye.y, error.y),
+    snap(target.z, eye.z, error.z),
+  )
+  Waypoint { eye, target: snapped }.view_between(from, to)
 }

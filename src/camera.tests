@@ -18,9 +18,9 @@ expect from_z(0.0).view() is none
 
 test "frames are spread evenly over the legs of the path" {
   path = [from_z(2.0), from_z(4.0), from_z(12.0)]
-  expect List.filled_by(5, frame => along_path(path, frame, 5).eye.z) == [2.0, 3.0, 4.0, 8.0, 12.0]
-  expect along_path(path, 0, 1) == path[0]
-  expect along_path(path[..1], each(0..3), 3) == path[0]
+  for frame, z in [2.0, 3.0, 4.0, 8.0, 12.0] { expect along_path(path, frame, 5)?.eye.z == z }
+  expect along_path(path, 0, 1) == path[0].view()
+  expect along_path(path[..1], each(0..3), 3) == path[0].view()
 }
 
 test "a camera that flies right over its target has +x to its right there" {
@@ -29,7 +29,7 @@ test "a camera that flies right over its target has +x to its right there" {
     target: vec3(0.0, 0.0, 0.0),
   })
 
-  expect along_path(path, 1, 4).view()?.right == vec3(1.0, 0.0, 0.0)
+  expect along_path(path, 1, 4)?.right == vec3(1.0, 0.0, 0.0)
 }
 
 // A point that moves evenly, in thousandths as a scene might give them.
@@ -59,7 +59,7 @@ test "a frame's view is the one that exact numbers give" (
     }
   })
 
-  found = along_path(path, earlier, last + 1).view()
+  found = along_path(path, earlier, last + 1)
   exact = Waypoint { eye: apart.at(0), target: vec3(0.0, 0.0, 0.0) }.view()
   expect (found is none) == (exact is none)
   if found is some(view) and exact is some(expected) {

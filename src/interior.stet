@@ -3,6 +3,7 @@
 import masks
 import vectors { vec3 }
 import ./bounds { Stray }
+import ./edge_on
 import ./journey { Shot }
 import ./lanes { doubles, floats, width }
 import ./partners { Partners }
@@ -76,7 +77,7 @@ simd fn sweep(edit tests: Verdicts, shot: Shot, tile: Strips, stray: Stray) {
 
       for line in 0..tile.lines() {
         at = spots(lane_shares, lines[line / width], line % width)
-        pairs = vector.pair_up(shot, at, vector.no_slack)
+        pairs = vector.pair_up(shot, at, edge_on.no_slack)
         firsts[start + line] = pairs.first
         seconds[start + line] = pairs.second
       }

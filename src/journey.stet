@@ -1,8 +1,9 @@
 // The plain pipeline, which takes one point at a time from the world to a stored depth. It works in
 // F32, as a GPU does.
 import vectors { vec3 }
-import ./camera { Axis, Lens, Matrix, Projection, Vector, View }
+import ./camera { Axis, Lens, Matrix, Vector, View }
 import ./depth { Bias, Direction, Format }
+import ./edge_on
 import ./span { Index, Tile }
 import ./surfaces { Grid, Row, Surfaces }
 
@@ -14,27 +15,11 @@ pub type Shot {
   pub readonly lens: Lens,
   pub readonly matrix: Matrix,
   pub readonly bias: Bias,
-
-  // Rounding alone could give a parallel line of sight any facing that's nearer to 0 than this.
-  pub readonly slack: F64,
-}
-
-// Reading a scene's numbers and working out a facing moves it by less than this share of its terms.
-const facing_error = 4e-15
-
-fn facing_slack(surfaces: Surfaces, view: View, projection: Projection) -> F64 {
-  edges = surfaces.across.abs() + surfaces.along.abs()
-  (sight, sight_terms) = if projection is :perspective(_) {
-    ((surfaces.corner - view.eye).abs() + edges, surfaces.corner.abs() + edges + view.eye_terms)
-  } else {
-    (view.forward.abs(), view.forward_terms)
-  }
-
-  facing_error * (surfaces.normal.abs().dot(sight_terms) + surfaces.normal_terms.dot(sight))
+  pub readonly slack: F64,  // for the rule in edge_on.stet
 }
 
 pub fn Shot.new(surfaces: Surfaces, grid: Grid, view: View, lens: Lens, bias: Bias = 0) -> Shot {
-  slack = facing_slack(surfaces, view, lens.projection)
+  slack = edge_on.slack(surfaces, view, lens.projection)
   Shot { surfaces, grid, view, lens, matrix: view.matrix(lens), bias, slack }
 }
 

@@ -2,10 +2,10 @@
 // makes them much wider than those in bounds, but they have no margins, and are proved.
 import vectors { Vec3 }
 import ./camera { Axis, Lens, Vector }
+import ./edge_on { snap_facing }
 import ./extent { Extent }
 import ./journey { Journey, Shot }
 import ./span { Span, Tile }
-import ./surfaces { snap_facing }
 
 data Brick<T: Float + Ordered> { x: Extent<T>, y: Extent<T>, z: Extent<T> }
 

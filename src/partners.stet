@@ -5,6 +5,7 @@
 // above. Where both round to the same F32, so does the plain pipeline's point.
 import ./bounds { Stray }
 import ./camera { Vector }
+import ./edge_on
 import ./journey { Shot }
 import ./lanes { Doubles, Floats, Mask, doubles, floats, mask_where }
 import ./vector { Positions, Spots }
@@ -45,7 +46,7 @@ pub type Partners { x: Track, y: Track, z: Track }
 
 // Starts from the spots of 16 rows in one column. `step` leads to the next column.
 pub inline fn Partners.new(shot: Shot, spots: Spots, step: Vector, stray: Stray) -> Partners {
-  (second, reach) = vector.follow_sight(shot, spots, vector.no_slack)
+  (second, reach) = vector.follow_sight(shot, spots, edge_on.no_slack)
 
   // Lines of sight that fan out from the eye stretch the step.
   fan = if shot.lens.projection is :perspective(_) { 1.0 } else { 0.0 }

@@ -26,7 +26,7 @@ pub data Scene { lens: Lens, grid: Grid, path: List<Waypoint>, frames: Count, pa
 
 pub data Mistake { message: Text }
 
-fn Scene.view(self, frame: Int) -> View? { camera.along_path(@path, frame, @frames).view() }
+fn Scene.view(self, frame: Int) -> View? { camera.along_path(@path, frame, @frames) }
 
 pub fn Scene.shot(self, pair: Pair, frame: Int) -> Shot {
   view = @view(frame) else panic("every frame was checked when the scene was read")

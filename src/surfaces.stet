@@ -1,7 +1,7 @@
 // Two nearly touching surfaces, and the points that are sampled on them. All of this is in F64, and
 // stands for the truth that the F32 pipeline is judged against.
-import vectors { vec3 }
 import ./camera { Vector }
+import ./edge_on { snap_facing }
 
 // A count of columns, rows or frames. The product of three has to fit in an Int.
 pub const max_count = 1_000_000
@@ -22,15 +22,7 @@ pub type Surfaces {
 
   // The second surface's normal, scaled so that its product with a move says how much gap it adds.
   pub readonly normal: Vector,
-
-  // The sizes of the terms that make the normal, which its rounding error is in proportion to.
-  pub readonly normal_terms: Vector,
-}
-
-// The same for a cross product.
-fn cross_terms(left: Vector, right: Vector) -> Vector {
-  (a, b) = (left.abs(), right.abs())
-  vec3(a.y * b.z + a.z * b.y, a.z * b.x + a.x * b.z, a.x * b.y + a.y * b.x)
+  pub readonly normal_terms: Vector,  // for the rule in edge_on.stet
 }
 
 // Returns none if the edges span no area.
@@ -48,10 +40,7 @@ pub fn Surfaces.of(
   front = try area.normalize()
   side = front.cross(across)
   normal = front + side.scale((end_gap - start_gap) / side.dot(along))
-
-  front_terms = cross_terms(across, along).scale(1.0 / area.length())
-  gap_terms = if start_gap == end_gap { 0.0 } else { start_gap.abs() + end_gap.abs() }
-  normal_terms = front_terms + cross_terms(front_terms, across).scale(gap_terms / area.length())
+  normal_terms = edge_on.normal_terms(across, along, start_gap, end_gap)
   Surfaces { corner, across, along, start_gap, end_gap, normal, normal_terms }
 }
 
@@ -70,12 +59,6 @@ pub fn Surfaces.row(self, grid: Grid, row: Int) -> Row {
 }
 
 pub fn Row.point(self, column: Int) -> Vector { @start + @step.scale(F64(column) + 0.5) }
-
-// A facing is the normal's product with a line of sight. One that's within `slack` of 0 counts as
-// 0, so that the line is parallel to the second surface. A -0 keeps its sign, which a trace shows.
-pub inline fn snap_facing(facing: F64, slack: F64) -> F64 {
-  if (facing != 0.0) & (facing.abs() < slack) { 0.0 } else { facing }
-}
 
 // Returns how many times `sight` has to be added to a point of the row to reach the second surface.
 // That's negative if the second surface comes first, and isn't finite if it's seen edge on.

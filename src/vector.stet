@@ -8,12 +8,13 @@ import ./audit
 import ./camera { Axis, Lens, Vector }
 import ./census { Heading }
 import ./depth { Bias, Direction, Format, each_direction }
+import ./edge_on { snap_facing }
 import ./journey { Journey, Sample, Shot }
 import ./lanes { Doubles, Floats, Mask, doubles, floats, mask_where, middles, width }
 import ./plain { Stored, nothing_stored }
 import ./question { Question }
 import ./span { Index, Span, Tile }
-import ./surfaces { Count, Row, snap_facing }
+import ./surfaces { Count, Row }
 import ./tally { Survey }
 import ./verdicts { Slot, Verdicts, batch_slots }
 
@@ -82,9 +83,6 @@ inline fn spots(shot: Shot, cells: Cells) -> Spots {
 pub inline fn sight(shot: Shot, at: Doubles, eye: F64, forward: F64) -> Doubles {
   if shot.lens.projection is :perspective(_) { doubles(k => at[k] - eye) } else { [forward; width] }
 }
-
-// A tile that has bounds is nowhere seen edge on, so its pipelines pass this to skip that test.
-pub const no_slack = 0.0
 
 // Returns the coordinates of each spot's partner on the second surface, and the reach to it.
 pub inline fn follow_sight(
