@@ -2,11 +2,10 @@
 // geometry, with no samples and no F32 pipeline. It works in Wide, because a surface can be so much
 // larger than its distance that F64s would lose the whole answer in cutting it.
 import parallel
-import ./camera { Lens, Vector, Waypoint }
+import ./camera { Lens, Vector }
 import ./journey { Shot }
 import ./lanes
-import ./scene { Scene }
-import ./span { Span }
+import ./scene { Pair, Scene }
 import ./wide { Wide }
 
 // Cutting no more surfaces than this isn't worth sharing between cores.
@@ -105,47 +104,52 @@ pub fn nearest(shot: Shot) -> F32 {
   least
 }
 
-// The same for all of a scene's first surfaces, in some of its frames.
-pub fn nearest_in(scene: Scene, frames: Span) -> F32 {
+// A scene's vantages are its frames and then its stops, numbered from 0.
+fn shot_from(scene: Scene, pair: Pair, vantage: Int) -> Shot {
+  if vantage < scene.frames { return scene.shot(pair, vantage) }
+  scene.shot_at(pair, scene.path[vantage - scene.frames])
+}
+
+// The nearest of all the first surfaces, from the vantages `from` up to `to`.
+fn nearest_from(scene: Scene, from: Size, to: Size) -> F32 {
   claim not result.is_nan()
-  claim every pair in scene.pairs, frame in frames.from..frames.to {
+  claim every pair in scene.pairs, frame in from..min(to, scene.frames) {
     result <= nearest(scene.shot(pair, frame))
   }
 
-  if frames.size() > 1 and frames.size() * scene.pairs.size > job_size {
-    (early, late) = frames.halves()
-    halves = [early, late]
-    found = parallel.filled_by(2, half => nearest_in(scene, halves[half]))
+  claim every pair in scene.pairs, index in 0..scene.path.size {
+    if from <= scene.frames + index < to {
+      result <= nearest(scene.shot_at(pair, scene.path[index]))
+    }
+  }
+
+  count = to - from
+  if count > 1 and count * scene.pairs.size > job_size {
+    ends = [from, from + count / 2, to]
+    found = parallel.filled_by(2, half => nearest_from(scene, ends[half], ends[half + 1]))
     return lanes.lesser(found[0], found[1])
   }
 
   var least = F32.infinity()
   for pair in scene.pairs {
-    for frame in frames.from..frames.to {
-      least = lanes.lesser(nearest(scene.shot(pair, frame)), least)
+    for vantage in from..to {
+      least = lanes.lesser(nearest(shot_from(scene, pair, vantage)), least)
     }
   }
 
   least
 }
 
-// The same for all of a scene's first surfaces, at some of the camera's stops.
-pub fn nearest_at(scene: Scene, stops: [Waypoint]) -> F32 {
+// The nearest of all the first surfaces, in any frame or at any stop.
+pub fn nearest_in(scene: Scene) -> F32 {
   claim not result.is_nan()
-  claim every pair in scene.pairs, stop in stops { result <= nearest(scene.shot_at(pair, stop)) }
-
-  if stops.size > 1 and stops.size * scene.pairs.size > job_size {
-    halves = [stops[..stops.size / 2], stops[stops.size / 2..]]
-    found = parallel.filled_by(2, half => nearest_at(scene, halves[half]))
-    return lanes.lesser(found[0], found[1])
+  claim every pair in scene.pairs, frame in 0..scene.frames {
+    result <= nearest(scene.shot(pair, frame))
   }
 
-  var least = F32.infinity()
-  for pair in scene.pairs {
-    for stop in stops {
-      least = lanes.lesser(nearest(scene.shot_at(pair, stop)), least)
-    }
+  claim every pair in scene.pairs, stop in scene.path {
+    result <= nearest(scene.shot_at(pair, stop))
   }
 
-  least
+  nearest_from(scene, 0, scene.frames + scene.path.size)
 }

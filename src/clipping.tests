@@ -66,6 +66,8 @@ test "the nearest point can be in any frame or at any stop of a scene that's sha
   (close, distant) = (scene.path[0], scene.path[1])
   var path = List.filled(job_size + 2, distant)
   path[each(0, job_size / 2, job_size / 2 + 1, job_size + 1)] = close
-  expect nearest_in(Scene { ..scene, path, frames: path.size }, Span.first(path.size)) == 2.0
-  expect nearest_at(scene, path) == 2.0
+  in_frames = Scene { ..scene, path, frames: path.size }
+  expect nearest_from(in_frames, 0, in_frames.frames) == 2.0
+  at_stops = Scene { ..scene, path, frames: 1 }
+  expect nearest_from(at_stops, 1, 1 + path.size) == 2.0 and nearest_in(at_stops) == 2.0
 }

@@ -11,7 +11,7 @@ import ./question
 import ./report
 import ./scene { Pair, Scene }
 import ./search
-import ./span { Index, Span, Tile }
+import ./span { Index, Tile }
 import ./survey
 import ./tally { Survey }
 
@@ -99,9 +99,7 @@ fn nearest_visible(scene: Scene, surveyed: Survey) -> F32 {
     if limit.rounded < result { cuts_nothing(scene, limit) }
   }
 
-  in_frames = clipping.nearest_in(scene, Span.first(scene.frames))
-  on_surfaces = lanes.lesser(in_frames, clipping.nearest_at(scene, scene.path))
-  search.in_scene(scene, lanes.lesser(surveyed.nearest, on_surfaces))
+  search.in_scene(scene, lanes.lesser(surveyed.nearest, clipping.nearest_in(scene)))
 }
 
 fn flickering(found: Survey) -> Int { found.tallies.sum(tally => tally.flickering()) }
