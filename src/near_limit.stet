@@ -85,73 +85,81 @@ spec fn cuts_nothing(scene: Scene, limit: Limit) -> Bool {
     }
 }
 
+// What `near` promises of every limit that it prints: nothing that was visible is lost.
+spec fn is_safe(scene: Scene, limit: Limit) -> Bool {
+  hides_nothing(scene, limit) and cuts_nothing(scene, limit)
+}
+
 fn survey_all(scene: Scene) -> Survey {
   var all = Survey {}
   for found in survey.of_scene(scene, question.everything) { all = all.plus(found) }
   all
 }
 
-// How far ahead the nearest visible point is. The survey's rests on margins that are only tested,
-// so it's taken as a guess.
-fn nearest_visible(scene: Scene, surveyed: Survey) -> F32 {
-  claim search.is_spared(scene, result)
+// How far ahead a scene's nearest visible point is, and the higher limit that fits there, if any.
+data Room { nearest: F32, limit: Limit? }
+
+// The survey's nearest point rests on margins that are only tested, so it's taken as a guess.
+fn Room.of(scene: Scene, surveyed: Survey) -> Room {
+  claim search.is_spared(scene, result.nearest)
   claim every limit: Limit {
-    if limit.rounded < result { cuts_nothing(scene, limit) }
+    if limit.rounded < result.nearest { cuts_nothing(scene, limit) }
   }
 
-  search.in_scene(scene, lanes.lesser(surveyed.nearest, clipping.nearest_in(scene)))
+  claim if result.limit is some(limit) { is_safe(scene, limit) }
+
+  nearest = search.in_scene(scene, lanes.lesser(surveyed.nearest, clipping.nearest_in(scene)))
+  limit = raised_limit(scene.lens.near, nearest) else return Room { nearest, limit: none }
+  proof a_scene_stays_visible(scene, nearest, limit)
+  Room { nearest, limit }
 }
 
-fn flickering(found: Survey) -> Int { found.tallies.sum(tally => tally.flickering()) }
+// A limit to try, and what's in view with the present one. An obstacle is how near another pair
+// comes, if that holds the limit below the one that a pair would get alone.
+data Proposal { limit: Limit, before: Survey, obstacle: F32? = none }
 
-// A raised limit, and what a scene looks like before and after.
-data Trial { limit: Limit, before: Survey, after: Survey }
-
-fn Trial.of(scene: Scene, before: Survey, limit: Limit) -> Trial {
-  // Raising the limit can't bring a point into view, so an equal count means that none was lost.
-  after = survey_all(scene.with_near(limit))
-  if after.visible_points != before.visible_points { panic("the new near limit hides a sample") }
-  Trial { limit, before, after }
-}
-
-fn Trial.helps(self) -> Bool { flickering(@after) < flickering(@before) }
-
-// An obstacle is how near another pair comes.
 type Advice =
   | nothing_visible
   | no_room(nearest: F32)
-  | tried(Trial)
-  | held_back(trial: Trial, obstacle: F32)  // to a lower limit than the pair would get alone
-  | blocked(obstacle: F32)                  // though the pair alone has room
+  | blocked(obstacle: F32)  // by another pair, though this one has room
+  | raise(Proposal)
 
-// With a pair, the answer is about that alone, but the limit is still the whole scene's.
-fn advise(scene: Scene, only: Pair? = none) -> Advice {
-  claim if result is :tried(trial) {
-    (only is not none or search.is_spared(scene, trial.before.nearest))
-      and hides_nothing(scene, trial.limit)
-      and cuts_nothing(scene, trial.limit)
+fn advise(scene: Scene) -> Advice {
+  claim if result is :raise(proposal) {
+    is_safe(scene, proposal.limit)
+      and search.is_spared(scene, proposal.before.nearest)
+      and proposal.obstacle is none
   }
 
-  claim if result is :held_back(trial, obstacle) {
-    only is not none
-      and search.is_spared(scene, obstacle)
-      and hides_nothing(scene, trial.limit)
-      and cuts_nothing(scene, trial.limit)
-  }
-
-  subject = if only is some(pair) { Scene { ..scene, pairs: [pair] } } else { scene }
-  surveyed = survey_all(subject)
+  surveyed = survey_all(scene)
   if surveyed.visible_points == 0 { return :nothing_visible }
-
-  before = Survey { ..surveyed, nearest: nearest_visible(subject, surveyed) }
-  own_limit = raised_limit(scene.lens.near, before.nearest) else return :no_room(before.nearest)
-
-  nearest = if only is none { before.nearest } else { nearest_visible(scene, survey_all(scene)) }
-  limit = raised_limit(scene.lens.near, nearest) else return :blocked(nearest)
-  proof a_scene_stays_visible(scene, nearest, limit)
-  trial = Trial.of(subject, before, limit)
-  if limit.rounded < own_limit.rounded { :held_back(trial, nearest) } else { :tried(trial) }
+  room = Room.of(scene, surveyed)
+  limit = room.limit else return :no_room(room.nearest)
+  :raise(Proposal { limit, before: Survey { ..surveyed, nearest: room.nearest } })
 }
+
+// Takes the advice for one pair alone. A scene has just one limit, so this puts in the scene's.
+fn Advice.within(self, scene: Scene) -> Advice {
+  claim if result is :raise(proposal) { is_safe(scene, proposal.limit) }
+  claim if result is :raise(Proposal { obstacle: some(obstacle), .. }) {
+    search.is_spared(scene, obstacle)
+  }
+
+  :raise(alone) = self else return self
+  room = Room.of(scene, survey_all(scene))
+  limit = room.limit else return :blocked(room.nearest)
+  obstacle: F32? = if limit.rounded < alone.limit.rounded { room.nearest } else { none }
+  :raise(Proposal { limit, before: alone.before, obstacle })
+}
+
+fn Proposal.survey_after(self, subject: Scene) -> Survey {
+  // Raising the limit can't bring a point into view, so an equal count means that none was lost.
+  after = survey_all(subject.with_near(@limit))
+  if after.visible_points != @before.visible_points { panic("the new near limit hides a sample") }
+  after
+}
+
+fn flickering(found: Survey) -> Int { found.tallies.sum(tally => tally.flickering()) }
 
 fn held_back_by(obstacle: F32) -> Text {
   "The limit is held back by another pair, which is only {obstacle} ahead.\n"
@@ -160,20 +168,21 @@ fn held_back_by(obstacle: F32) -> Text {
 // The one place where a limit is suggested.
 fn suggestion(limit: Limit) -> Text { "Suggested near limit: {limit}" }
 
-fn Trial.text(self, near: Limit, remark: Str = "") -> Text {
+fn Proposal.text(self, near: Limit, after: Survey) -> Text {
   var rows: List<List<Text>> = [["tied or reversed", "near {near}", "", "near {@limit}", ""]]
   for format in Format.all {
-    (before, after) = (@before.tally(format), @after.tally(format))
+    (was, now) = (@before.tally(format), after.tally(format))
     rows.push([
       format.label,
-      before.flickering().with_commas(),
-      report.flicker_share(before),
-      after.flickering().with_commas(),
-      report.flicker_share(after),
+      was.flickering().with_commas(),
+      report.flicker_share(was),
+      now.flickering().with_commas(),
+      report.flicker_share(now),
     ])
   }
 
-  conclusion = if @helps() {
+  remark = if @obstacle is some(obstacle) { held_back_by(obstacle) } else { "" }
+  conclusion = if flickering(after) < flickering(@before) {
     suggestion(@limit)
   } else {
     "Keep the near limit at {near}. Raising it doesn't reduce the flicker."
@@ -181,7 +190,7 @@ fn Trial.text(self, near: Limit, remark: Str = "") -> Text {
 
   """
     The nearest visible point is {@before.nearest} ahead of the camera.
-    With near {@limit}, all {@after.visible_points.with_commas()} visible points stay visible.
+    With near {@limit}, all {after.visible_points.with_commas()} visible points stay visible.
     {remark}
     {report.number_table(rows)}
     {conclusion}
@@ -189,20 +198,25 @@ fn Trial.text(self, near: Limit, remark: Str = "") -> Text {
     """
 }
 
-pub fn text(scene: Scene, only: Pair? = none) -> Text {
-  claim before suggestion(limit) { hides_nothing(scene, limit) and cuts_nothing(scene, limit) }
-
-  // The same goes for a limit that's only shown.
-  claim before Trial.text(trial, _, _) {
-    hides_nothing(scene, trial.limit) and cuts_nothing(scene, trial.limit)
-  }
-
-  near = scene.lens.near
-  match advise(scene, only) {
+// The subject has the pairs that were asked about.
+fn Advice.text(self, subject: Scene) -> Text {
+  near = subject.lens.near
+  match self {
     :nothing_visible => "No sample is visible, so there's no near limit to suggest.\n"
     :no_room(nearest) => "Keep the near limit at {near}. A visible point is only {nearest} ahead.\n"
-    :tried(trial) => trial.text(near)
-    :held_back(trial, obstacle) => trial.text(near, held_back_by(obstacle))
     :blocked(obstacle) => "Keep the near limit at {near}. {held_back_by(obstacle)}"
+    :raise(proposal) => proposal.text(near, proposal.survey_after(subject))
   }
+}
+
+// With a pair, the numbers are that pair's alone, but the limit is still the whole scene's.
+pub fn text(scene: Scene, only: Pair? = none) -> Text {
+  claim before suggestion(limit) { is_safe(scene, limit) }
+
+  // The same goes for a limit that's only shown.
+  claim before Proposal.text(proposal, _, _) { is_safe(scene, proposal.limit) }
+
+  pair = only else return advise(scene).text(scene)
+  alone = Scene { ..scene, pairs: [pair] }
+  advise(alone).within(scene).text(alone)
 }

@@ -79,9 +79,10 @@ fn visibility(scene: Scene) -> List<(Bool, Bool)> {
 
 test "a suggested limit hides no point that was visible" (seed: u32) {
   scene = scenes.generated(seed, max_columns: 8)
-  if advise(scene) is :tried(trial) {
-    expect scene.lens.near.rounded < trial.limit.rounded < scene.lens.far.rounded
-    expect visibility(scene.with_near(trial.limit)) == visibility(scene)
+  if advise(scene) is :raise(proposal) {
+    expect scene.lens.near.rounded < proposal.limit.rounded < scene.lens.far.rounded
+    expect visibility(scene.with_near(proposal.limit)) == visibility(scene)
+    expect proposal.survey_after(scene).visible_points == proposal.before.visible_points
   }
 }
 
@@ -117,8 +118,9 @@ fn expect_whole_surfaces(scene: Scene, limit: F32) {
 
 test "a suggested limit cuts away no part of a first surface that was visible" (seed: u32) {
   scene = scenes.of_either_kind(seed, max_columns: 2, max_side: 2)
-  :tried(trial) = advise(scene) else return
-  expect_whole_surfaces(scene, trial.limit.rounded)
+  :raise(proposal) = advise(scene) else return
+  expect_whole_surfaces(scene, proposal.limit.rounded)
+  expect proposal.survey_after(scene).visible_points == proposal.before.visible_points
 }
 
 test "a nearer surface that's out of view doesn't change the answer" {
@@ -149,7 +151,7 @@ test "a limit is suggested just when it lowers the ties and reversals of all the
   var was = Survey {}, now = Survey {}
   was.tallies[Int(formats.0)] = Tally { tied: before.0, reversed: before.1 }
   now.tallies[Int(formats.1)] = Tally { tied: after.0, reversed: after.1 }
-  expect Trial { limit: Limit(2.0), before: was, after: now }.text(Limit(1.0))
+  expect Proposal { limit: Limit(2.0), before: was }.text(Limit(1.0), after: now)
       .contains("Suggested near limit: 2\n")
     == (Int(after.0) + after.1 < Int(before.0) + before.1)
 }
