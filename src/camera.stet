@@ -1,7 +1,7 @@
 // Where a camera stands and what its lens does. The view and the projection are multiplied into one
 // matrix in F64, which is then rounded to F32, as a renderer does before it hands it to a GPU.
 import vectors { vec3 }
-import ./depth { Direction }
+import ./depth { Direction, Format }
 import ./edge_on { ViewTerms }
 import ./limit { Limit }
 
@@ -34,6 +34,25 @@ pub fn Lens.depth_mapping(self, direction: Direction) -> (F64, F64) {
   }
 
   (scale / (far - near), offset / (far - near))
+}
+
+// Returns the distance that has this depth in perspective. Its reciprocal changes evenly with the
+// depth, from one limit's to the other's.
+fn Lens.perspective_distance(self, direction: Direction, depth: F64) -> F64 {
+  (at_0, at_1) = if direction is :standard { (@near, @far) } else { (@far, @near) }
+  1.0 / ((1.0 - depth) / F64(at_0.rounded) + depth / F64(at_1.rounded))
+}
+
+// Returns how far apart the distances are that two stored values stand for.
+pub fn Lens.distance_between(self, format: Format, one: u32, other: u32) -> F64 {
+  (encoding, direction) = (format.encoding, format.direction)
+  (low, high) = (encoding.value(min(one, other)), encoding.value(max(one, other)))
+  (scale, offset) = @depth_mapping(direction)
+  if @projection is :orthographic(_) { return (high - low) / scale.abs() }
+
+  // This is the difference of the two distances, which may be too close together to subtract.
+  (high - low) / offset.abs() * @perspective_distance(direction, low)
+    * @perspective_distance(direction, high)
 }
 
 // A stop on the camera's path, or a place between two.

@@ -4,11 +4,11 @@ import ./journey { Shot }
 import ./lanes { mask_where, width }
 import ./plain { Stored, nothing_stored }
 import ./question
-import ./report
 import ./scene { Pair, Scene }
 import ./survey { Region }
 import ./tally { Matches, Survey }
 import ./vector
+import ./wording
 
 // The plain version takes most of the time, so it only runs once. It takes turns with the SIMD
 // version, so that it can be timed alone and yet few of its depths have to be kept.
@@ -158,7 +158,7 @@ pub fn Comparison.agrees(self) -> Bool {
 fn milliseconds(time: Duration) -> Text { "{(time.float_seconds() * 1000.0).to_fixed(1)} ms" }
 
 pub fn Comparison.table(self) -> Text {
-  report.number_table([
+  wording.number_table([
     ["plain time", milliseconds(@plain_time)],
     ["SIMD time", milliseconds(@simd_time)],
     ["stored depths that agree", @depths.same.with_commas()],

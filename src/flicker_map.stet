@@ -3,11 +3,11 @@ import parallel
 import ./depth { Format }
 import ./limit { Limit }
 import ./question
-import ./report
 import ./scene { Pair, Scene }
 import ./span { Span }
 import ./survey { Region }
 import ./tally { Tally }
+import ./wording
 
 // These fit a terminal that's 80 columns wide.
 const timeline_width = 64
@@ -107,7 +107,7 @@ pub fn Subject.draw(self, chosen_frame: Int?) -> Text {
   (tally, region) = (by_frame[frame], @frame(frame))
   counts = "{tally.tied.with_commas()} tied and {tally.reversed.with_commas()} reversed"
   var text = """
-    {@pair.name} in {@format.label}{report.bias_note(@pair)}
+    {@pair.name} in {@format.label}{wording.bias_note(@pair)}
 
     {timeline(by_frame)}
 

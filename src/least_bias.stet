@@ -5,16 +5,15 @@ import ./cure_search { Trial }
 import ./depth { Bias, Format }
 import ./lanes
 import ./question
-import ./report
 import ./scene { Pair, Scene }
-import ./story
 import ./survey { Region }
 import ./tally { Tally }
+import ./wording
 
 // Returns how far a bias moves the stored value that has this rank.
 fn move_at(lens: Lens, format: Format, rank: Int, bias: Bias) -> F64 {
   stored = u32(cure.rank(format, rank))
-  story.distance_between(lens, format, stored, format.biased(stored, bias))
+  lens.distance_between(format, stored, format.biased(stored, bias))
 }
 
 // Either end of the first surface may move more, by the lens, the format and where a move stops.
@@ -24,9 +23,9 @@ fn shift(lens: Lens, format: Format, found: Cure, bias: Bias) -> F64 {
 
 fn row(lens: Lens, format: Format, tally: Tally, found: Cure) -> List<Text> {
   if tally.in_view() == 0 { return [format.label, "-", "-", "-"] }
-  flicker = report.flicker_share(tally)
+  flicker = wording.flicker_share(tally)
   least = found.least() else return [format.label, flicker, "none", "-"]
-  [format.label, flicker, "{least}", story.roughly(shift(lens, format, found, least))]
+  [format.label, flicker, "{least}", wording.roughly(shift(lens, format, found, least))]
 }
 
 spec fn is_cure(bias: Bias, scene: Scene, pair: Pair, format: Format) -> Bool {
@@ -55,5 +54,5 @@ pub fn text(scene: Scene, pair: Pair) -> Text {
     rows.push(row(scene.lens, format, present.tally(format), cures[Int(format)]))
   }
 
-  "{report.heading(scene, pair)}\n{report.number_table(rows)}"
+  "{wording.heading(scene, pair)}\n{wording.number_table(rows)}"
 }

@@ -46,10 +46,9 @@ test "a shift is the greater of the moves at the two ends of what's in view" {
       (least, cost) = printed(scene, format)
       bias = least.to_int() else continue
       stored = stored_in_view(scene, format).sorted()
-      moves = stored.map(
-        from => story.distance_between(scene.lens, format, from, format.biased(from, bias))
-      )
-      expect cost == story.roughly(max(moves[0], moves[moves.size - 1]))
+      moves =
+        stored.map(from => scene.lens.distance_between(format, from, format.biased(from, bias)))
+      expect cost == wording.roughly(max(moves[0], moves[moves.size - 1]))
       if bias != 0 { moved += 1 }
     }
   }

@@ -8,12 +8,12 @@ import ./journey { Journey, Shot }
 import ./lanes
 import ./limit { Limit }
 import ./question
-import ./report
 import ./scene { Pair, Scene }
 import ./search
 import ./span { Index, Tile }
 import ./survey
 import ./tally { Survey }
+import ./wording
 
 // A surface may come a little nearer between frames, and a second surface between its samples.
 const tenths_kept = 9.0
@@ -175,9 +175,9 @@ fn Proposal.text(self, near: Limit, after: Survey) -> Text {
     rows.push([
       format.label,
       was.flickering().with_commas(),
-      report.flicker_share(was),
+      wording.flicker_share(was),
       now.flickering().with_commas(),
-      report.flicker_share(now),
+      wording.flicker_share(now),
     ])
   }
 
@@ -192,7 +192,7 @@ fn Proposal.text(self, near: Limit, after: Survey) -> Text {
     The nearest visible point is {@before.nearest} ahead of the camera.
     With near {@limit}, all {after.visible_points.with_commas()} visible points stay visible.
     {remark}
-    {report.number_table(rows)}
+    {wording.number_table(rows)}
     {conclusion}
 
     """

@@ -1,8 +1,8 @@
 // Tells one sample's journey step by step, with its two points side by side.
-import ./camera { Lens, Vector }
-import ./depth { Direction, Format }
+import ./camera { Vector }
+import ./depth { Format }
 import ./journey { Journey, Outcome, Place, Sample, Shot }
-import ./report
+import ./wording { number_table, roughly }
 
 table describe(place: Place) -> Str {
   :in_view    => "in view"
@@ -16,13 +16,6 @@ table verdict(outcome: Outcome) -> Str {
   :tied        => "the depth test can't tell the surfaces apart"
   :reversed    => "the depth test draws the surface that's behind"
   :out_of_view => "the two points don't compete for a pixel"
-}
-
-pub fn roughly(number: F64) -> Text {
-  if number == 0.0 or not number.is_finite() { return "{number}" }
-  exponent = (number.abs().log10().floor().to_int() else panic("it's finite")) - 2
-  digits = (number / F64(10.0).powi(exponent)).round().to_int() else return "{number}"
-  "{F64.from_decimal(digits, exponent)}"
 }
 
 // Reverse Z makes tiny depths, which need more places for two neighboring F32s to look different.
@@ -47,30 +40,11 @@ fn ideal_depth(shot: Shot, point: Vector, format: Format) -> F64 {
   if shot.lens.projection is :perspective(_) { share * at_1 / distance } else { share }
 }
 
-// Returns the distance that has this depth in perspective. Its reciprocal changes evenly with the
-// depth, from one limit's to the other's.
-fn perspective_distance(lens: Lens, direction: Direction, depth: F64) -> F64 {
-  (at_0, at_1) = if direction is :standard { (lens.near, lens.far) } else { (lens.far, lens.near) }
-  1.0 / ((1.0 - depth) / F64(at_0.rounded) + depth / F64(at_1.rounded))
-}
-
-// Returns how far apart the distances are that two stored values stand for.
-pub fn distance_between(lens: Lens, format: Format, one: u32, other: u32) -> F64 {
-  (encoding, direction) = (format.encoding, format.direction)
-  (low, high) = (encoding.value(min(one, other)), encoding.value(max(one, other)))
-  (scale, offset) = lens.depth_mapping(direction)
-  if lens.projection is :orthographic(_) { return (high - low) / scale.abs() }
-
-  // This is the difference of the two distances, which may be too close together to subtract.
-  (high - low) / offset.abs() * perspective_distance(lens, direction, low)
-    * perspective_distance(lens, direction, high)
-}
-
 // Returns how much distance lies between the point's stored depth and the next. Nothing is stored
 // above 1, so there it's the one before.
 fn step_length(shot: Shot, point: Journey, format: Format) -> F64 {
   lower = min(point.stored(format), format.encoding.top() - 1)
-  distance_between(shot.lens, format, lower, lower + 1)
+  shot.lens.distance_between(format, lower, lower + 1)
 }
 
 fn both(label: Str, sample: Sample, cell: fn(Journey) -> Text) -> List<Text> {
@@ -149,7 +123,7 @@ pub fn tell(shot: Shot, column: Int, row: Int, format: Format) -> Text {
     The eye is at {eye.x} {eye.y} {eye.z}, with near {shot.lens.near} and far {shot.lens.far}.
     {truth(sample)}
 
-    {report.number_table(steps)}
+    {number_table(steps)}
     Result: {outcome.label}, since {verdict(outcome)}.
 
     """

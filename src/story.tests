@@ -3,7 +3,6 @@ import ./camera { Lens }
 import ./scenes
 import ./shots { biased, lens, limited, poster, through }
 
-expect [0.0, 0.012345, -987_654.0, 9.996].map(roughly) == ["0", "0.0123", "-988000", "10"]
 expect [0.5, 1.25e-8].map(precisely) == ["0.500000000000", "0.00000001250000000"]
 
 test "a step is as long as the textbook says" {
