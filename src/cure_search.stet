@@ -10,7 +10,6 @@ import ./journey { Shot }
 import ./lanes { width }
 import ./outline
 import ./scene { Pair, Scene }
-import ./search
 import ./span { Span, Tile }
 import ./surfaces { max_count }
 import ./survey { Region }
@@ -24,34 +23,36 @@ pub type Cures = [Cure; format_count]
 const no_pairs: Cures = [Cure {}; format_count]
 
 // A bias that might be written on a pair's line, and the format that it's tried in.
-pub data Trial { format: Format, bias: Bias }
+pub data Candidate { format: Format, bias: Bias }
 
-pub spec fn allows(cures: Cures, trial: Trial) -> Bool { cures[Int(trial.format)].has(trial.bias) }
+pub spec fn allows(cures: Cures, candidate: Candidate) -> Bool {
+  cures[Int(candidate.format)].has(candidate.bias)
+}
 
-spec fn is_sample_cured(shot: Shot, column: Int, row: Int, trial: Trial) -> Bool {
+spec fn is_sample_cured(shot: Shot, column: Int, row: Int, candidate: Candidate) -> Bool {
   opaque
 
   0 <= column <= max_count
     and 0 <= row <= max_count
-    and shot.sample(column, row).is_cured(shot.lens, trial.format, trial.bias)
+    and shot.sample(column, row).is_cured(shot.lens, candidate.format, candidate.bias)
 }
 
-spec fn is_tile_cured(shot: Shot, tile: Tile, trial: Trial) -> Bool {
+spec fn is_tile_cured(shot: Shot, tile: Tile, candidate: Candidate) -> Bool {
   every column: Int, row: Int {
-    if tile.has(column, row) { is_sample_cured(shot, column, row, trial) }
+    if tile.has(column, row) { is_sample_cured(shot, column, row, candidate) }
   }
 }
 
 // Whether a tile's first `count` samples are cured.
-spec fn is_run_cured(shot: Shot, tile: Tile, count: Int, trial: Trial) -> Bool {
+spec fn is_run_cured(shot: Shot, tile: Tile, count: Int, candidate: Candidate) -> Bool {
   every number in 0..min(count, tile.size()) {
-    is_sample_cured(shot, tile.column_of(number), tile.row_of(number), trial)
+    is_sample_cured(shot, tile.column_of(number), tile.row_of(number), candidate)
   }
 }
 
 inline fn both(first: Cures, second: Cures) -> Cures {
-  claim every trial: Trial {
-    allows(result, trial) == (allows(first, trial) and allows(second, trial))
+  claim every candidate: Candidate {
+    allows(result, candidate) == (allows(first, candidate) and allows(second, candidate))
   }
 
   var cures = no_pairs
@@ -81,13 +82,13 @@ inline fn in_lane(block: Unbiased, format: Format, k: Lane16) -> Cure {
   if (block.in_view & (u16(1) << k)) != 0 { own } else { Cure {} }
 }
 
-spec fn is_block_cured(block: Unbiased, trial: Trial) -> Bool {
-  every k in 0..width { in_lane(block, trial.format, k).has(trial.bias) }
+spec fn is_block_cured(block: Unbiased, candidate: Candidate) -> Bool {
+  every k in 0..width { in_lane(block, candidate.format, k).has(candidate.bias) }
 }
 
 inline fn LaneCures.add(edit self, block: Unbiased, format: Format) {
   claim every bias: Bias {
-    @has(bias) == ((old self).has(bias) and is_block_cured(block, Trial { format, bias }))
+    @has(bias) == ((old self).has(bias) and is_block_cured(block, Candidate { format, bias }))
   }
 
   for k in 0..width {
@@ -106,28 +107,31 @@ inline fn LaneCures.joined(self) -> Cure {
 }
 
 simd fn in_leaf(shot: Shot, tile: Tile) -> Cures {
-  claim every trial: Trial {
-    if lanes.stores_in_range() { allows(result, trial) == is_tile_cured(shot, tile, trial) }
+  claim every candidate: Candidate {
+    if lanes.stores_in_range() {
+      allows(result, candidate) == is_tile_cured(shot, tile, candidate)
+    }
   } by {
-    by_number(shot, tile, trial)
+    by_number(shot, tile, candidate)
   }
 
   var found = [LaneCures {}; format_count], start = 0
   while start < tile.size() {
-    invariant every trial: Trial {
+    invariant every candidate: Candidate {
       if lanes.stores_in_range() {
-        found[Int(trial.format)].has(trial.bias) == is_run_cured(shot, tile, start, trial)
+        found[Int(candidate.format)].has(candidate.bias)
+          == is_run_cured(shot, tile, start, candidate)
       }
     }
 
     block = Unbiased.of(shot, tile, start)
-    prove every trial: Trial {
+    prove every candidate: Candidate {
       if lanes.stores_in_range() {
-        is_run_cured(shot, tile, start + width, trial)
-          == (is_run_cured(shot, tile, start, trial) and is_block_cured(block, trial))
+        is_run_cured(shot, tile, start + width, candidate)
+          == (is_run_cured(shot, tile, start, candidate) and is_block_cured(block, candidate))
       }
     } by {
-      by_block(block, shot, tile, start, trial)
+      by_block(block, shot, tile, start, candidate)
     }
 
     each_format(format => found[Int(format)].add(block, format))
@@ -141,44 +145,48 @@ simd fn in_leaf(shot: Shot, tile: Tile) -> Cures {
 
 // Whether the outline shows that no point is visible. It may miss that.
 fn is_out_of_view(shot: Shot, tile: Tile) -> Bool {
-  claim every trial: Trial {
-    if result { is_tile_cured(shot, tile, trial) }
+  claim every candidate: Candidate {
+    if result { is_tile_cured(shot, tile, candidate) }
   }
 
   shot.lens.far.rounded.is_finite() and outline.is_spared(shot, tile, F32.infinity())
 }
 
 fn in_tile(shot: Shot, tile: Tile, leaf: Int = leaf_size) -> Cures {
-  claim every trial: Trial {
-    if lanes.stores_in_range() { allows(result, trial) == is_tile_cured(shot, tile, trial) }
+  claim every candidate: Candidate {
+    if lanes.stores_in_range() {
+      allows(result, candidate) == is_tile_cured(shot, tile, candidate)
+    }
   }
 
   if is_out_of_view(shot, tile) { return no_pairs }
   if tile.size() <= leaf { return in_leaf(shot, tile) }
-  (first, second) = search.halves(shot, tile)
+  (first, second) = outline.halves(shot, tile)
   both(in_tile(shot, first, leaf), in_tile(shot, second, leaf))
 }
 
 // Whether none of a region's samples would be tied or reversed.
-pub spec fn is_cured(scene: Scene, pair: Pair, region: Region, trial: Trial) -> Bool {
+pub spec fn is_cured(scene: Scene, pair: Pair, region: Region, candidate: Candidate) -> Bool {
   every frame in region.frames.from..region.frames.to {
-    if scene.shot(pair, frame) returns shot { is_tile_cured(shot, region.tile(), trial) }
+    if scene.shot(pair, frame) returns shot { is_tile_cured(shot, region.tile(), candidate) }
   }
 }
 
 pub fn in_region(scene: Scene, pair: Pair, region: Region) -> Cures {
-  claim every trial: Trial {
+  claim every candidate: Candidate {
     if lanes.stores_in_range() {
-      allows(result, trial) == is_cured(scene, pair, region, trial)
+      allows(result, candidate) == is_cured(scene, pair, region, candidate)
     }
   }
 
   if region.is_one_job() {
     var cures = no_pairs
     for frame in region.frames.from..region.frames.to {
-      invariant every trial: Trial {
+      invariant every candidate: Candidate {
         spec done = Region { ..region, frames: Span { from: region.frames.from, to: frame } }
-        if lanes.stores_in_range() { allows(cures, trial) == is_cured(scene, pair, done, trial) }
+        if lanes.stores_in_range() {
+          allows(cures, candidate) == is_cured(scene, pair, done, candidate)
+        }
       }
 
       cures = both(cures, in_tile(scene.shot(pair, frame), region.tile()))

@@ -1,7 +1,7 @@
 // The table of the least bias that cures a pair of surfaces in each format, and what it costs.
 import ./camera { Lens }
 import ./cure { Cure }
-import ./cure_search { Trial }
+import ./cure_search { Candidate }
 import ./depth { Bias, Format }
 import ./lanes
 import ./question
@@ -29,7 +29,7 @@ fn row(lens: Lens, format: Format, tally: Tally, found: Cure) -> List<Text> {
 }
 
 spec fn is_cure(bias: Bias, scene: Scene, pair: Pair, format: Format) -> Bool {
-  cure_search.is_cured(scene, pair, Region.whole(scene), Trial { format, bias })
+  cure_search.is_cured(scene, pair, Region.whole(scene), Candidate { format, bias })
 }
 
 // Whether the answer cures the pair and no other bias that's as near to 0 does, or it's none and no

@@ -7,9 +7,9 @@ import ./depth { Format }
 import ./journey { Journey, Shot }
 import ./lanes
 import ./limit { Limit }
+import ./nearest_search
 import ./question
 import ./scene { Pair, Scene }
-import ./search
 import ./span { Index, Tile }
 import ./survey
 import ./tally { Survey }
@@ -101,14 +101,15 @@ data Room { nearest: F32, limit: Limit? }
 
 // The survey's nearest point rests on margins that are only tested, so it's taken as a guess.
 fn Room.of(scene: Scene, surveyed: Survey) -> Room {
-  claim search.is_spared(scene, result.nearest)
+  claim nearest_search.is_spared(scene, result.nearest)
   claim every limit: Limit {
     if limit.rounded < result.nearest { cuts_nothing(scene, limit) }
   }
 
   claim if result.limit is some(limit) { is_safe(scene, limit) }
 
-  nearest = search.in_scene(scene, lanes.lesser(surveyed.nearest, clipping.nearest_in(scene)))
+  nearest =
+    nearest_search.in_scene(scene, lanes.lesser(surveyed.nearest, clipping.nearest_in(scene)))
   limit = raised_limit(scene.lens.near, nearest) else return Room { nearest, limit: none }
   proof a_scene_stays_visible(scene, nearest, limit)
   Room { nearest, limit }
@@ -127,7 +128,7 @@ type Advice =
 fn advise(scene: Scene) -> Advice {
   claim if result is :raise(proposal) {
     is_safe(scene, proposal.limit)
-      and search.is_spared(scene, proposal.before.nearest)
+      and nearest_search.is_spared(scene, proposal.before.nearest)
       and proposal.obstacle is none
   }
 
@@ -142,7 +143,7 @@ fn advise(scene: Scene) -> Advice {
 fn Advice.within(self, scene: Scene) -> Advice {
   claim if result is :raise(proposal) { is_safe(scene, proposal.limit) }
   claim if result is :raise(Proposal { obstacle: some(obstacle), .. }) {
-    search.is_spared(scene, obstacle)
+    nearest_search.is_spared(scene, obstacle)
   }
 
   :raise(alone) = self else return self

@@ -1,7 +1,7 @@
 // Bounds on where a tile's points are. They follow the plain pipeline one operation at a time. That
 // makes them much wider than those in bounds, but they have no margins, and are proved.
 import vectors { Vec3 }
-import ./camera { Axis, Lens, Vector }
+import ./camera { Axis, Vector }
 import ./edge_on { snap_facing }
 import ./extent { Extent }
 import ./journey { Journey, Shot }
@@ -141,4 +141,19 @@ pub fn is_spared(shot: Shot, tile: Tile, limit: F32) -> Bool {
 
   (first, second) = bricks(shot, tile)
   is_brick_spared(first, shot, limit) and is_brick_spared(second, shot, limit)
+}
+
+// Cuts a tile on the side that's longer in the world, since that's what makes an outline wide.
+pub fn halves(shot: Shot, tile: Tile) -> (Tile, Tile) {
+  claim tile.is_cut_into(result.0, result.1)
+
+  across = shot.surfaces.across.length() * F64(tile.columns.size() - 1) / F64(shot.grid.columns)
+  along = shot.surfaces.along.length() * F64(tile.rows.size() - 1) / F64(shot.grid.rows)
+  if across > along or tile.rows.size() == 1 {
+    (left, right) = tile.columns.halves()
+    (Tile { ..tile, columns: left }, Tile { ..tile, columns: right })
+  } else {
+    (low, high) = tile.rows.halves()
+    (Tile { ..tile, rows: low }, Tile { ..tile, rows: high })
+  }
 }

@@ -1,5 +1,6 @@
 // Bounds that never showed anything would satisfy the claims, so these check that they're of use.
 import vectors { vec3 }
+import ./camera { Lens }
 import ./shots
 import ./surfaces { Grid }
 

@@ -1,6 +1,6 @@
 // The table of counts for each pair of surfaces and each depth format.
 import ./depth { Format }
-import ./scene { Pair, Scene }
+import ./scene { Scene }
 import ./tally { Survey }
 import ./wording
 

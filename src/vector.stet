@@ -1,5 +1,6 @@
-// The SIMD pipeline, which carries 16 pairs side by side. It does the same float operations in the
-// same order as the plain one, so that their stored depths agree to the bit.
+// The general SIMD pipeline, which can carry any 16 pairs side by side. It does the same float
+// operations in the same order as the plain one, so that their stored depths agree to the bit.
+// Tiles that are wholly in view go to the quicker pipelines in interior.
 part proofs/vector
 
 import masks
@@ -10,10 +11,10 @@ import ./census { Heading }
 import ./depth { Bias, Direction, Format, each_direction }
 import ./edge_on { snap_facing }
 import ./journey { Journey, Sample, Shot }
-import ./lanes { Doubles, Floats, Mask, doubles, floats, mask_where, middles, width }
+import ./lanes { Doubles, Floats, Mask, doubles, floats, mask_where, width }
 import ./plain { Stored, nothing_stored }
 import ./question { Question }
-import ./span { Index, Span, Tile }
+import ./span { Index, Tile }
 import ./surfaces { Count, Row }
 import ./tally { Survey }
 import ./verdicts { Slot, Verdicts, batch_slots }

@@ -4,6 +4,7 @@ import ./plain
 import ./question
 import ./scenes
 import ./shots
+import ./span { Span }
 import ./surfaces { Grid, max_count }
 
 fn survey(shot: Shot, tile: Tile) -> Survey {

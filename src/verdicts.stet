@@ -1,4 +1,4 @@
-// The depth tests of the SIMD pipeline. A test only saves a mask, and the masks are counted
+// The depth tests of the SIMD pipelines. A test only saves a mask, and the masks are counted
 // afterwards, which takes far fewer instructions than counting each as it's made.
 part proofs/verdicts
 

@@ -28,7 +28,7 @@ proof fn a_shot_stays_visible(before: Shot, after: Shot, nearest: F32) {
 }
 
 proof fn a_scene_stays_visible(scene: Scene, nearest: F32, limit: Limit) {
-  require search.is_spared(scene, nearest), limit.rounded <= nearest
+  require nearest_search.is_spared(scene, nearest), limit.rounded <= nearest
   claim hides_nothing(scene, limit)
 
   spec raised = scene.with_near(limit)

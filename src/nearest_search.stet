@@ -13,28 +13,13 @@ import ./vector
 // Carrying this many pairs is quicker than cutting them up.
 const leaf_size = 256
 
-// Cuts the side that's longer in the world, since that's what makes an outline wide.
-pub fn halves(shot: Shot, tile: Tile) -> (Tile, Tile) {
-  claim tile.is_cut_into(result.0, result.1)
-
-  across = shot.surfaces.across.length() * F64(tile.columns.size() - 1) / F64(shot.grid.columns)
-  along = shot.surfaces.along.length() * F64(tile.rows.size() - 1) / F64(shot.grid.rows)
-  if across > along or tile.rows.size() == 1 {
-    (left, right) = tile.columns.halves()
-    (Tile { ..tile, columns: left }, Tile { ..tile, columns: right })
-  } else {
-    (low, high) = tile.rows.halves()
-    (Tile { ..tile, rows: low }, Tile { ..tile, rows: high })
-  }
-}
-
 fn in_tile(shot: Shot, tile: Tile, limit: F32, leaf: Int = leaf_size) -> F32 {
   proved require not limit.is_nan()
   claim result <= limit and shot.is_spared(tile, result)
 
   if outline.is_spared(shot, tile, limit) { return limit }
   if tile.size() <= leaf { return vector.nearest(shot, tile, limit) }
-  (first, second) = halves(shot, tile)
+  (first, second) = outline.halves(shot, tile)
   in_tile(shot, second, in_tile(shot, first, limit, leaf), leaf)
 }
 
