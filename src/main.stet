@@ -57,6 +57,13 @@ TraceOptions is cli.Cli { format as "--format", pair as "--pair NAME" }
 NearOptions is cli.Cli { pair as "--pair NAME" }
 BiasOptions is cli.Cli { pair as "--pair NAME" }
 
+fn Command.scene_file(self) -> cli.File {
+  match self {
+    :report(file) | :compare(file) => file
+    :map(file, _) | :trace(file, _) | :near(file, _) | :bias(file, _) => file
+  }
+}
+
 fn load(file: cli.File, near: Limit?) -> Scene {
   loaded = scene.parse(io.read_text(file.path()))
   limit = near else return loaded
@@ -111,17 +118,17 @@ fn Output.of(comparison: Comparison) -> Output {
 }
 
 fn run(options: Options) -> Output {
-  match options.command {
-    :report(file) => {
-      loaded = load(file, options.near)
-      Output { text: report.text(loaded, survey.of_scene(loaded, question.all_counts)) }
-    }
-    :map(file, chosen) => Output { text: draw_maps(load(file, options.near), chosen, options.near) }
-    :trace(file, chosen) => Output { text: trace_sample(load(file, options.near), chosen) }
-    :near(file, chosen) => Output { text: suggest_limit(load(file, options.near), chosen) }
-    :bias(file, chosen) => Output { text: find_biases(load(file, options.near), chosen) }
-    :compare(file) => Output.of(compare.run(load(file, options.near)))
+  loaded = load(options.command.scene_file(), options.near)
+  text = match options.command {
+    :report(_) => report.text(loaded, survey.of_scene(loaded, question.all_counts))
+    :map(_, chosen) => draw_maps(loaded, chosen, options.near)
+    :trace(_, chosen) => trace_sample(loaded, chosen)
+    :near(_, chosen) => suggest_limit(loaded, chosen)
+    :bias(_, chosen) => find_biases(loaded, chosen)
+    :compare(_) => return Output.of(compare.run(loaded))
   }
+
+  Output { text }
 }
 
 fn complain(exit_code: u8, message: Str) -> u8 {
